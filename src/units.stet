@@ -1,0 +1,16 @@
+// The quantities that the library counts in. They're all whole numbers, so the same plan gives the
+// same allowances on every computer.
+
+// The limits keep every product within an i128. The largest supercomputers have a few billion core
+// hours in a week.
+pub type Hours = Int where 0 <= it <= 1_000_000_000_000
+pub type Shares = Int where 1 <= it <= 1_000_000
+
+pub const billion = 1_000_000_000
+
+// Hours added up over any number of users.
+pub type TotalHours = i128 where it >= 0
+
+// Shares after the discount for past usage, in billionths of a share. A weight is never zero, so
+// even the heaviest user can have hours that nobody else wants.
+pub type Weight = Int where 1 <= it <= 1_000_000 * billion
