@@ -1,4 +1,6 @@
 // Divides a pool of hours among the members of one branch.
+part proofs/siblings
+
 import ./units { Hours, TotalHours, Weight }
 
 pub data Bid { weight: Weight, wanted: TotalHours }
@@ -30,6 +32,26 @@ fn Rate.meets(self, bid: Bid) -> Bool { bid.wanted <= @hours_for(bid) }
 // Gives each bid hours in proportion to its weight, but no more than it wants. What one doesn't
 // want goes to the others, again by weight. Hours are left over only if every bid is met.
 pub fn divide(pool: Hours, bids: [Bid]) -> List<Grant> {
+  claim result.size == bids.size
+  claim result.sum(grant => grant.hours) == min(pool, bids.sum(bid => bid.wanted))
+  claim every at, bid in bids { result[at].hours <= bid.wanted }
+
+  // Lending never costs a member hours that it wants from its own portion.
+  claim every at, bid in bids {
+    result[at].portion == pool * bid.weight / bids.sum(each => each.weight)
+      and result[at].hours >= min(bid.wanted, result[at].portion)
+  }
+
+  // Whoever still wants more has as much for its weight as any sibling, apart from an odd hour.
+  claim every short in 0..bids.size {
+    every other in 0..bids.size {
+      if result[short].hours < bids[short].wanted {
+        (result[other].hours - 1) * bids[short].weight
+          < (result[short].hours + 1) * bids[other].weight
+      }
+    }
+  }
+
   if bids.is_empty() { return [] }
 
   opening = Rate { hours: pool, weight: bids.sum(bid => i128(bid.weight)) }
@@ -40,9 +62,44 @@ pub fn divide(pool: Hours, bids: [Bid]) -> List<Grant> {
   })
 
   odd_hours = pool - grants.sum(grant => grant.hours)
-  for at in rounding_order(closing, bids).first_items(odd_hours) {
+  rounded_up = rounding_order(closing, bids).first_items(odd_hours)
+
+  prove grants.sum(grant => grant.hours) == rounded_down(closing, bids)
+  proof odd_hours_fit(pool, closing, bids)
+  prove every bid in bids {
+    min(bid.wanted, opening.hours_for(bid)) <= closing.hours_for(bid)
+  } by {
+    lending_only_adds(opening, closing, bids, bid)
+  }
+
+  spec before = grants
+
+  for done, at in rounded_up {
+    invariant grants.size == bids.size
+    invariant grants.sum(grant => grant.hours) == pool - odd_hours + done
+    invariant every i in done..rounded_up.size { not grants[rounded_up[i]].has_odd_hour }
+    invariant every i, grant in grants {
+      grant.portion == before[i].portion
+        and if grant.has_odd_hour {
+          grant.hours == before[i].hours + 1 and not closing.meets(bids[i])
+        } else {
+          grant.hours == before[i].hours
+        }
+    }
+
     grants[at].hours += 1
     grants[at].has_odd_hour = true
+  }
+
+  prove every short in 0..bids.size {
+    every other in 0..bids.size {
+      if grants[short].hours < bids[short].wanted {
+        (grants[other].hours - 1) * bids[short].weight
+          < (grants[short].hours + 1) * bids[other].weight
+      }
+    }
+  } by {
+    same_rate_is_fair(closing, bids[short], bids[other], grants[short].hours, grants[other].hours)
   }
 
   grants
@@ -52,13 +109,16 @@ pub fn divide(pool: Hours, bids: [Bid]) -> List<Grant> {
 // that meets no more of them. Each round roughly halves either the weight that's still bidding or
 // the hours that are still to be lent, so there are few rounds however many bids there are.
 fn rate_after_lending(opening: Rate, bids: [Bid]) -> Rate {
+  claim is_settled(result, opening.hours, bids)
+
   var rate = opening
   loop {
-    unmet_weight = bids.sum(bid => if rate.meets(bid) { 0 } else { i128(bid.weight) })
-    if unmet_weight == 0 { return rate }
+    hours =
+      Hours(opening.hours - bids.sum(bid => if rate.meets(bid) { i128(bid.wanted) } else { 0 }))
+    weight = bids.sum(bid => if rate.meets(bid) { 0 } else { i128(bid.weight) })
+    if weight == 0 { return rate }
 
-    set_aside = bids.sum(bid => if rate.meets(bid) { i128(bid.wanted) } else { 0 })
-    next = Rate { hours: Hours(opening.hours - set_aside), weight: unmet_weight }
+    next = Rate { hours, weight }
     if next == rate { return rate }
     rate = next
   }
@@ -67,6 +127,12 @@ fn rate_after_lending(opening: Rate, bids: [Bid]) -> Rate {
 // The positions of the bids that want more, starting with the one that lost most by rounding down.
 // The sort is stable, so a tie goes to the one that's listed first.
 fn rounding_order(rate: Rate, bids: [Bid]) -> List<Int> {
+  claim result.size == bids.count(bid => not rate.meets(bid))
+  claim every at in result { 0 <= at < bids.size and not rate.meets(bids[at]) }
+  claim every i in 0..result.size {
+    every j in 0..i { result[i] != result[j] }
+  }
+
   var order = List<Int>()
   for at, bid in bids {
     if not rate.meets(bid) { order.push(at) }

@@ -1,0 +1,115 @@
+// The arithmetic behind the claims of `divide`.
+part of siblings
+
+spec fn met_hours(rate: Rate, bids: [Bid]) -> Int {
+  bids.sum(bid => if rate.meets(bid) { bid.wanted } else { 0 })
+}
+
+spec fn unmet_weight(rate: Rate, bids: [Bid]) -> Int {
+  bids.sum(bid => if rate.meets(bid) { 0 } else { bid.weight })
+}
+
+spec fn unmet_count(rate: Rate, bids: [Bid]) -> Int { bids.count(bid => not rate.meets(bid)) }
+
+// The hours that are given out before any are rounded up.
+spec fn rounded_down(rate: Rate, bids: [Bid]) -> Int {
+  bids.sum(bid => min(bid.wanted, rate.hours_for(bid)))
+}
+
+// Either the pool meets every bid, or the rate spreads just what the met bids leave over the rest.
+spec fn is_settled(rate: Rate, pool: Int, bids: [Bid]) -> Bool {
+  if unmet_weight(rate, bids) == 0 {
+    met_hours(rate, bids) <= pool
+  } else {
+    rate.weight == unmet_weight(rate, bids) and rate.hours == pool - met_hours(rate, bids)
+  }
+}
+
+proof fn floor_bounds(rate: Rate, bid: Bid) {
+  claim rate.hours_for(bid) * rate.weight <= rate.hours * bid.weight
+  claim rate.hours * bid.weight < (rate.hours_for(bid) + 1) * rate.weight
+}
+
+// Each unmet bid loses less than an hour by rounding down, and no met bid takes more than its rate.
+proof fn sums_at_rate(rate: Rate, bids: [Bid]) {
+  spec spread = rounded_down(rate, bids) - met_hours(rate, bids)
+  spec weight = unmet_weight(rate, bids)
+
+  claim spread * rate.weight <= rate.hours * weight
+  claim rate.hours * weight <= (spread + unmet_count(rate, bids)) * rate.weight
+  claim met_hours(rate, bids) * rate.weight <= rate.hours * (bids.sum(bid => bid.weight) - weight)
+
+  if bids.last() is some(last) {
+    sums_at_rate(rate, bids[..bids.size - 1])
+    floor_bounds(rate, last)
+  }
+}
+
+proof fn all_are_met(rate: Rate, bids: [Bid]) {
+  require unmet_weight(rate, bids) == 0
+
+  claim every bid in bids { rate.meets(bid) }
+  claim unmet_count(rate, bids) == 0
+  claim met_hours(rate, bids) == bids.sum(bid => bid.wanted)
+  claim rounded_down(rate, bids) == bids.sum(bid => bid.wanted)
+}
+
+proof fn unmet_bids_have_room(rate: Rate, bids: [Bid]) {
+  claim rounded_down(rate, bids) + unmet_count(rate, bids) <= bids.sum(bid => bid.wanted)
+}
+
+// There are enough unmet bids to take one odd hour each, unless every bid is met.
+proof fn odd_hours_fit(pool: Int, rate: Rate, bids: [Bid]) {
+  require is_settled(rate, pool, bids)
+
+  claim rounded_down(rate, bids) <= pool
+  claim min(pool, rounded_down(rate, bids) + unmet_count(rate, bids))
+    == min(pool, bids.sum(bid => bid.wanted))
+
+  if unmet_weight(rate, bids) == 0 {
+    all_are_met(rate, bids)
+  } else {
+    sums_at_rate(rate, bids)
+    unmet_bids_have_room(rate, bids)
+  }
+}
+
+proof fn lending_only_adds(opening: Rate, closing: Rate, bids: [Bid], bid: Bid) {
+  require opening.weight == bids.sum(each => each.weight)
+  require is_settled(closing, opening.hours, bids), bids.has(bid)
+
+  claim min(bid.wanted, opening.hours_for(bid)) <= closing.hours_for(bid)
+
+  if unmet_weight(closing, bids) == 0 {
+    all_are_met(closing, bids)
+  } else {
+    sums_at_rate(closing, bids)
+    higher_rate_gives_more(opening, closing, bid)
+  }
+}
+
+proof fn higher_rate_gives_more(low: Rate, high: Rate, bid: Bid) {
+  require low.hours * high.weight <= high.hours * low.weight
+
+  claim low.hours_for(bid) <= high.hours_for(bid)
+
+  floor_bounds(low, bid)
+  floor_bounds(high, bid)
+  prove low.hours_for(bid) * low.weight * high.weight <= low.hours * bid.weight * high.weight
+  prove low.hours * bid.weight * high.weight <= high.hours * bid.weight * low.weight
+  prove low.hours_for(bid) * high.weight <= high.hours * bid.weight
+}
+
+proof fn same_rate_is_fair(rate: Rate, short: Bid, other: Bid, short_hours: Int, other_hours: Int) {
+  claim if short_hours >= rate.hours_for(short) and other_hours <= rate.hours_for(other) + 1 {
+    (other_hours - 1) * short.weight < (short_hours + 1) * other.weight
+  }
+
+  floor_bounds(rate, short)
+  floor_bounds(rate, other)
+  prove rate.hours_for(other) * rate.weight * short.weight
+    <= rate.hours * other.weight * short.weight
+  prove rate.hours * other.weight * short.weight
+    < (rate.hours_for(short) + 1) * rate.weight * other.weight
+  prove rate.hours_for(other) * short.weight < (rate.hours_for(short) + 1) * other.weight
+}
