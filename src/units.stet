@@ -14,3 +14,10 @@ pub type TotalHours = i128 where it >= 0
 // Shares after the discount for past usage, in billionths of a share. A weight is never zero, so
 // even the heaviest user can have hours that nobody else wants.
 pub type Weight = Int where 1 <= it <= 1_000_000 * billion
+
+// Billionths of an hour, for entitlements and faded usage, which are seldom whole hours.
+pub type FineHours = i128 where it >= 0
+pub type Entitlement = i128 where 0 <= it <= 1_000_000_000_000_000_000_000
+
+// How much of its past usage is forgotten each week.
+pub type FadePercent = Int where 1 <= it <= 100

@@ -1,0 +1,58 @@
+// Fades past usage, and discounts shares for it.
+import ./units { Entitlement, FadePercent, FineHours, Hours, Shares, Weight, billion }
+
+// Returns a weekly average in which each week counts `fade` percent less than the one after it.
+// `weeks` starts with last week. At 50, last week counts for a half, the week before for a quarter,
+// and so on.
+//
+// Only the factors are rounded, and never the hours, so usage fades to the same total however it's
+// spread over users.
+pub fn faded(weeks: [Hours], fade: FadePercent) -> FineHours {
+  claim result == range_list(0, weeks.size).sum(age => weeks[age] * factor_at(age, fade))
+
+  var total: FineHours = 0, factor = fade * (billion / 100)
+  for age, hours in weeks {
+    invariant factor == factor_at(age, fade)
+    invariant total == range_list(0, age).sum(each => weeks[each] * factor_at(each, fade))
+
+    total += i128(hours) * factor
+    factor = factor * (100 - fade) / 100
+  }
+
+  total
+}
+
+// What an hour counts for after `age` more weeks, in billionths.
+pub spec fn factor_at(age: Int, fade: FadePercent) -> Int {
+  claim 0 <= result <= billion
+
+  if age <= 0 { fade * billion / 100 } else { factor_at(age - 1, fade) * (100 - fade) / 100 }
+}
+
+pub proof fn older_usage_never_counts_for_more(newer: Int, older: Int, fade: FadePercent) {
+  require 0 <= newer <= older
+
+  claim factor_at(older, fade) <= factor_at(newer, fade)
+}
+
+// Returns shares × entitlement ÷ (entitlement + usage). So using just the entitlement each week
+// halves a weight, and siblings who all do that keep the proportions of their shares.
+pub fn weight(shares: Shares, entitlement: Entitlement, usage: FineHours) -> Weight {
+  claim result <= shares * billion
+  claim if usage == 0 { result == shares * billion }
+
+  full = shares * billion
+  if usage == 0 { return full }
+  Weight(max(full * entitlement / (entitlement + usage), 1))
+}
+
+pub proof fn more_usage_never_raises_a_weight(
+  shares: Shares,
+  entitlement: Entitlement,
+  less: FineHours,
+  more: FineHours,
+) {
+  require less <= more
+
+  claim weight(shares, entitlement, more) <= weight(shares, entitlement, less)
+}
