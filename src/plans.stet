@@ -1,0 +1,101 @@
+// What the operations staff supply: the machines, and the tree of those who share them.
+import json { Json }
+import ./units { FadePercent, Hours, Shares }
+
+// A slash joins names into a path, as in north/climate/ann.
+pub type Name = Text where is_name(it), "can't be empty, or have a slash or a control character"
+
+fn is_name(text: Str) -> Bool {
+  not text.is_empty() and text.chars.all(c => c != '/' and not c.is_unsafe_to_print())
+}
+
+// Every Map in a plan is keyed by a kind of machine.
+pub data Plan {
+  machines: Map<Name, Hours>,  // Next week's hours.
+  weekly_fade_percent: FadePercent = 50,
+  institutions: List<Institution>,
+}
+
+pub data Institution {
+  name: Name,
+  shares: Shares,
+  machine_shares: Map<Name, Shares> = Map(),  // These replace `shares` on the machines named.
+  cap: Map<Name, Hours> = Map(),
+  projects: List<Project> = [],
+}
+
+pub data Project {
+  name: Name,
+  shares: Shares,
+  machine_shares: Map<Name, Shares> = Map(),
+  cap: Map<Name, Hours> = Map(),
+  users: List<User> = [],
+}
+
+pub data User {
+  name: Name,
+  shares: Shares = 1,
+  machine_shares: Map<Name, Shares> = Map(),
+  cap: Map<Name, Hours> = Map(),
+  demand: Map<Name, Hours> = Map(),       // No entry means that the user wants no hours there.
+  usage: Map<Name, List<Hours>> = Map(),  // The hours used each week, starting with last week.
+}
+
+pub Plan is Json
+
+pub type Problem = repeated_name(path: Text) | unlisted_machine(path: Text, machine: Text)
+
+Problem is Shown {
+  fn text(self) -> Text {
+    match self {
+      :repeated_name(path) => "{path} is listed twice"
+      :unlisted_machine(path, machine) => "{path} names the machine {machine}, which isn't listed"
+    }
+  }
+}
+
+// Reads a plan from JSON, and checks it. An unknown field is refused, since it may be a misspelled
+// cap.
+pub fn read(source: [u8]) -> Plan {
+  plan = json.decode_strict<Plan>(source)
+  plan.check()
+  plan
+}
+
+// Fails if a path could mean two members, or if a cap, a demand or a usage would be ignored because
+// its machine is misspelled.
+pub fn Plan.check(self) fails Problem {
+  var paths = Set<Text>()
+  for institution in @institutions {
+    add_path(edit paths, institution.name)
+    @check_machines(institution.name, institution.machine_shares)
+    @check_machines(institution.name, institution.cap)
+
+    for project in institution.projects {
+      project_path = "{institution.name}/{project.name}"
+      add_path(edit paths, project_path)
+      @check_machines(project_path, project.machine_shares)
+      @check_machines(project_path, project.cap)
+
+      for user in project.users {
+        user_path = "{project_path}/{user.name}"
+        add_path(edit paths, user_path)
+        @check_machines(user_path, user.machine_shares)
+        @check_machines(user_path, user.cap)
+        @check_machines(user_path, user.demand)
+        @check_machines(user_path, user.usage)
+      }
+    }
+  }
+}
+
+fn add_path(edit paths: Set<Text>, path: Str) fails Problem {
+  if paths.has(path) { fail :repeated_name(path) }
+  paths.add(path)
+}
+
+fn Plan.check_machines<T>(self, path: Str, by_machine: Map<Name, T>) fails Problem {
+  for machine, _ in by_machine {
+    if not @machines.has(machine) { fail :unlisted_machine(path, machine) }
+  }
+}

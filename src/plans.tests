@@ -1,0 +1,59 @@
+// A plan with one project. Each argument is spliced into the JSON.
+fn plan_text(users: Str, project: Str = "", institution: Str = "") -> Text {
+  `{"machines": {"cpu": 100}, "institutions": [{"name": "north", "shares": 1, `
+    + institution
+    + `"projects": [{"name": "ice", "shares": 2, `
+    + project
+    + `"users": [`
+    + users
+    + `]}]}]}`
+}
+
+test "what a plan leaves out takes its default" {
+  plan = read(plan_text(`{"name": "ann"}, {"name": "Zoë", "usage": {"cpu": [5, 6]}}`))
+  expect plan.weekly_fade_percent == 50
+  users = plan.institutions[0].projects[0].users
+  expect users[0] == User { name: "ann", shares: 1 }
+  expect users[1].usage.get("cpu") == [5, 6]
+}
+
+test "siblings need different names, but a person can be in two projects" {
+  expect read(plan_text(`{"name": "ann"}, {"name": "ann"}`)) fails Problem.repeated_name(
+    "north/ice/ann"
+  )
+
+  var plan = read(plan_text(`{"name": "ann"}`))
+  plan.institutions[0].projects.push(plan.institutions[0].projects[0])
+  expect plan.check() fails :repeated_name("north/ice")
+  plan.institutions[0].projects[1].name = "fire"
+  plan.check()
+  plan.institutions.push(Institution { name: "north", shares: 1 })
+  expect plan.check() fails :repeated_name("north")
+}
+
+test "a misspelled machine is refused wherever it is" {
+  field = each(`"cap": {"cup": 1}`, `"machine_shares": {"cup": 1}`)
+  expect read(plan_text("", institution: "{field},")) fails Problem.unlisted_machine("north", "cup")
+  expect read(plan_text("", project: "{field},")) fails Problem.unlisted_machine("north/ice", "cup")
+
+  user_field = each(field, `"demand": {"cup": 1}`, `"usage": {"cup": []}`)
+  expect read(plan_text(`{"name": "ann", ` + user_field + `}`)) fails Problem.unlisted_machine(
+    "north/ice/ann",
+    "cup",
+  )
+}
+
+test "a bad name, number or field is refused" {
+  user = each(
+    `{"name": ""}`,
+    `{"name": "a/b"}`,
+    `{"name": "a\nb"}`,
+    `{"name": "ann", "shares": 0}`,
+    `{"name": "ann", "demand": {"cpu": -1}}`,
+    `{"name": "ann", "demand": {"cpu": 1.5}}`,
+    `{"name": "ann", "demand": {"cpu": 1000000000001}}`,
+    `{"name": "ann", "cap": {"cpu": 1, "cpu": 2}}`,
+    `{"name": "ann", "caps": {"cpu": 1}}`,
+  )
+  expect read(plan_text(user)) fails json.Error { .. }
+}
