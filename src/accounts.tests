@@ -1,0 +1,97 @@
+import ./plans { User }
+import ./samples { Sketch, institution, plan, project, user }
+
+// The users' allowances, in the plan's order.
+fn allowances(of: Plan) -> List<Int> {
+  projects = allocate(of, "cpu").members.flat_map(each => each.members)
+  projects.flat_map(each => each.members).map(each => Int(each.allowance()))
+}
+
+// Ann and Bob share a project, Cy's is beside it, and Di is at another institution.
+fn family(ann: User, bob: User, cy: User, di: User, ice_cap: Hours? = none) -> Plan {
+  north = institution("north", [project("ice", [ann, bob], cap: ice_cap), project("air", [cy])])
+  plan(800, [north, institution("south", [project("sea", [di])])])
+}
+
+fn asking(ann: Hours, bob: Hours, cy: Hours, di: Hours, ice_cap: Hours? = none) -> List<Int> {
+  allowances(family(user("ann", ann), user("bob", bob), user("cy", cy), user("di", di), ice_cap))
+}
+
+test "unwanted hours go to the nearest relative who wants them" {
+  expect asking(999, 999, 999, 999) == [100, 100, 200, 400]
+  expect asking(0, 999, 999, 999) == [0, 200, 200, 400]
+  expect asking(0, 150, 999, 999) == [0, 150, 250, 400]
+  expect asking(0, 150, 210, 999) == [0, 150, 210, 440]
+  expect asking(999, 0, 0, 0) == [800, 0, 0, 0]
+  expect asking(1, 2, 3, 4) == [1, 2, 3, 4]
+}
+
+test "a project's cap binds its users, even when hours are idle" {
+  expect asking(999, 999, 999, 999, ice_cap: 50) == [25, 25, 350, 400]
+  expect asking(999, 999, 0, 0, ice_cap: 50) == [25, 25, 0, 0]
+  expect asking(999, 999, 0, 999, ice_cap: 0) == [0, 0, 0, 800]
+}
+
+test "usage lowers the weight of the user and of each branch above" {
+  // Ann's faded usage is 400: all of north's entitlement, twice ice's and four times her own.
+  busy = family(user("ann", 999, used: [800]), user("bob", 999), user("cy", 999), user("di", 999))
+  expect allowances(busy) == [11, 56, 200, 533]
+}
+
+test "usage that's long past no longer matters" {
+  ann = user("ann", 999, used: List.filled(30, Hours(0)) + [Hours(800)])
+  expect allowances(family(ann, user("bob", 999), user("cy", 999), user("di", 999)))
+    == [100, 100, 200, 400]
+}
+
+test "week after week, heavy users come back to their entitlements" {
+  var history: List<List<Hours>> = [[5000], [], [], []]
+  var latest = List<Int>()
+  for _ in 0..40 {
+    users = List.filled_by(4, at => user("u{at}", 999, used: history[at]))
+    latest = allowances(family(users[0], users[1], users[2], users[3]))
+    for at, hours in latest { history[at].insert(0, Hours(hours)) }
+  }
+
+  expect latest == [100, 100, 200, 400]
+}
+
+test "an empty tree, an empty project and a machine with no hours" {
+  expect allocate(plan(9, []), "cpu").unused() == 9
+  projects = [project("empty", []), project("ice", [user("ann", 99, used: [5])])]
+  expect allowances(plan(9, [institution("north", projects)])) == [9]
+  expect allowances(plan(0, [institution("north", projects)])) == [0]
+}
+
+test "a plan that's built in code is checked too" {
+  expect allocate(plan(9, []), "gpu") fails UnknownMachine { name: "gpu" }
+  expect allocate(
+    plan(9, [institution("a", []), institution("a", [])]),
+    "cpu",
+  ) fails plans.Problem.repeated_name("a")
+}
+
+// Lists each project's entitlement and allowance.
+fn project_figures(of: Plan) -> List<(i128, Int)> {
+  projects = allocate(of, "cpu").members.flat_map(each => each.members)
+  projects.map(each => (i128(each.entitlement), Int(each.allowance())))
+}
+
+test "a project gains nothing by spreading its demand and usage over more users" (sketch: Sketch) {
+  var split = sketch.plan()
+  for edit branch in split.institutions {
+    for edit team in branch.projects {
+      edit first = team.users.get(0) else continue
+      if not first.cap.is_empty() { continue }
+
+      demand = first.demand.get("cpu") else 0
+      used = first.usage.get("cpu") else []
+      twin = user("twin", demand / 2, shares: 1000, used: used.map(hours => Hours(hours / 2)))
+      first.usage["cpu"] = used.map(hours => Hours(hours - hours / 2))
+      first.demand["cpu"] = demand - demand / 2
+      team.users.push(twin)
+    }
+  }
+
+  expect project_figures(split) == project_figures(sketch.plan())
+}
