@@ -14,6 +14,27 @@ pub type Account {
   pub readonly pool: Hours,  // What it offered its members. What they left went to its siblings.
   pub readonly members: List<Account>,  // These are in the plan's order.
 }
+  // These hold at every level of the tree. A branch's allowance is the sum of its members'.
+  claim @terms.level == :user or @grant.hours == @members.sum(member => member.grant.hours)
+
+  // Nobody gets more than they can use, or less than the part of their own portion that they can.
+  claim min(@terms.wanted, @grant.portion) <= @grant.hours <= @terms.wanted
+  claim every member in @members {
+    member.grant.portion == @pool * member.weight / @members.sum(each => each.weight)
+  }
+
+  // A branch lets hours of its portion go only if it's at its cap or no member can use them.
+  claim if @grant.hours < @grant.portion or @grant.hours == @terms.wanted {
+    @terms.cap == @grant.hours
+      or (@terms.level == :user and @grant.hours == @terms.demand)
+      or (@terms.level != :user
+        and every member in @members { member.grant.hours == member.terms.wanted })
+  }
+
+  claim every member in @members {
+    member.entitlement
+      == @entitlement * member.terms.shares / @members.sum(each => each.terms.shares)
+  }
 
 pub fn Account.allowance(self) -> Hours { @grant.hours }
 
@@ -40,6 +61,11 @@ pub fn allocate(plan: Plan, machine: Name) -> Account {
 // Each branch has already said how much it can use, so its siblings have been lent the rest. Its
 // own members are still offered its whole portion, which gives them the first call on those hours.
 fn settle(request: Request, entitlement: Entitlement, weight: Weight, grant: Grant) -> Account {
+  proved require min(request.terms.wanted, grant.portion) <= grant.hours <= request.terms.wanted
+
+  claim result.entitlement == entitlement and result.weight == weight and result.grant == grant
+  claim answers(result, request)
+
   pool = Hours(requests.within_cap(max(grant.portion, grant.hours), request.terms.cap))
   all_shares = request.members.sum(member => Int(member.terms.shares))
   bids = request.members.map(member => Bid {
@@ -55,6 +81,15 @@ fn settle(request: Request, entitlement: Entitlement, weight: Weight, grant: Gra
 
   var members = List<Account>()
   for at, member in request.members {
+    invariant members.size == at
+    invariant every i in 0..at {
+      answers(members[i], request.members[i])
+        and members[i].terms == request.members[i].terms
+        and members[i].grant == grants[i]
+        and members[i].weight == bids[i].weight
+        and members[i].entitlement == entitlement * request.members[i].terms.shares / all_shares
+    }
+
     own_entitlement = part_of(entitlement, member.terms.shares, all_shares)
     members.push(settle(member, own_entitlement, bids[at].weight, grants[at]))
   }
@@ -64,4 +99,11 @@ fn settle(request: Request, entitlement: Entitlement, weight: Weight, grant: Gra
 
 fn part_of(entitlement: Entitlement, shares: Int, all_shares: Int) -> Entitlement {
   Entitlement(entitlement * shares / all_shares)
+}
+
+// The account has the request's shape, and the same terms for each member.
+spec fn answers(account: Account, request: Request) -> Bool {
+  account.terms == request.terms
+    and account.members.size == request.members.size
+    and every at in 0..request.members.size { answers(account.members[at], request.members[at]) }
 }
