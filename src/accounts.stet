@@ -51,11 +51,18 @@ UnknownMachine is Shown {
 
 // Works out next week's allowances on one kind of machine.
 pub fn allocate(plan: Plan, machine: Name) -> Account {
+  // guarantees.stet derives the spec's promises from this.
+  claim if succeeds {
+    any request: Request { is_allocation(result, request, plan, machine) }
+  }
+
   plan.check()
   hours = plan.machines.get(machine) else fail UnknownMachine { name: machine }
   request = requests.for_machine(plan, machine)
   grant = Grant { portion: hours, hours: Hours(min(request.terms.wanted, hours)) }
-  settle(request, i128(hours) * billion, billion, grant)
+  root = settle(request, i128(hours) * billion, billion, grant)
+  prove is_allocation(root, request, plan, machine)
+  root
 }
 
 // Each branch has already said how much it can use, so its siblings have been lent the rest. Its
@@ -102,8 +109,17 @@ fn part_of(entitlement: Entitlement, shares: Int, all_shares: Int) -> Entitlemen
 }
 
 // The account has the request's shape, and the same terms for each member.
-spec fn answers(account: Account, request: Request) -> Bool {
+pub spec fn answers(account: Account, request: Request) -> Bool {
   account.terms == request.terms
     and account.members.size == request.members.size
     and every at in 0..request.members.size { answers(account.members[at], request.members[at]) }
+}
+
+// The root was offered all of the machine's hours, and answers a request that describes the plan.
+pub spec fn is_allocation(root: Account, request: Request, plan: Plan, machine: Name) -> Bool {
+  requests.describes_plan(request, plan, machine)
+    and answers(root, request)
+    and plan.machines.get(machine) == root.grant.portion
+    and root.grant.hours <= root.grant.portion
+    and root.entitlement == root.grant.portion * billion
 }

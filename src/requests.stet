@@ -35,24 +35,35 @@ pub fn within_cap(hours: TotalHours, cap: Hours?) -> TotalHours {
 }
 
 pub fn for_machine(plan: Plan, machine: Name) -> Request {
+  claim describes_plan(result, plan, machine)
+
   fade = plan.weekly_fade_percent
-  members = plan.institutions.map(institution => for_institution(institution, machine, fade))
+  var members = List<Request>()
+  for institution in plan.institutions { members.push(for_institution(institution, machine, fade)) }
   for_branch(:machine, machine, 1, none, members)
 }
 
 fn for_institution(institution: Institution, machine: Name, fade: FadePercent) -> Request {
+  claim describes_institution(result, institution, machine)
+
   shares = institution.machine_shares.get(machine) else institution.shares
-  members = institution.projects.map(project => for_project(project, machine, fade))
+  var members = List<Request>()
+  for project in institution.projects { members.push(for_project(project, machine, fade)) }
   for_branch(:institution, institution.name, shares, institution.cap.get(machine), members)
 }
 
 fn for_project(project: Project, machine: Name, fade: FadePercent) -> Request {
+  claim describes_project(result, project, machine)
+
   shares = project.machine_shares.get(machine) else project.shares
-  members = project.users.map(user => for_user(user, machine, fade))
+  var members = List<Request>()
+  for user in project.users { members.push(for_user(user, machine, fade)) }
   for_branch(:project, project.name, shares, project.cap.get(machine), members)
 }
 
 fn for_user(user: User, machine: Name, fade: FadePercent) -> Request {
+  claim describes_user(result, user, machine)
+
   cap: Hours? = user.cap.get(machine)
   demand: TotalHours = user.demand.get(machine) else 0
   terms = Terms {
@@ -75,17 +86,59 @@ fn for_branch(
   cap: Hours?,
   take members: List<Request>,
 ) -> Request {
-  require level != :user
+  proved require level != :user
 
   terms = Terms {
     level,
     name,
     shares,
     cap,
-    demand: members.sum(member => i128(member.terms.demand)),
-    wanted: within_cap(members.sum(member => i128(member.terms.wanted)), cap),
-    usage: members.sum(member => i128(member.terms.usage)),
+    demand: members.sum(member => member.terms.demand),
+    wanted: within_cap(members.sum(member => member.terms.wanted), cap),
+    usage: members.sum(member => member.terms.usage),
   }
 
   Request { terms, members }
+}
+
+// These say that a request has the plan's shape, and its names, shares, caps and demands.
+pub spec fn describes_plan(request: Request, plan: Plan, machine: Name) -> Bool {
+  request.terms.level == :machine
+    and request.terms.cap is none
+    and request.members.size == plan.institutions.size
+    and every at, institution in plan.institutions {
+      describes_institution(request.members[at], institution, machine)
+    }
+}
+
+pub spec fn describes_institution(
+  request: Request,
+  institution: Institution,
+  machine: Name,
+) -> Bool {
+  request.terms.level == :institution
+    and request.terms.name == institution.name
+    and request.terms.shares == (institution.machine_shares.get(machine) else institution.shares)
+    and request.terms.cap == institution.cap.get(machine)
+    and request.members.size == institution.projects.size
+    and every at, project in institution.projects {
+      describes_project(request.members[at], project, machine)
+    }
+}
+
+pub spec fn describes_project(request: Request, project: Project, machine: Name) -> Bool {
+  request.terms.level == :project
+    and request.terms.name == project.name
+    and request.terms.shares == (project.machine_shares.get(machine) else project.shares)
+    and request.terms.cap == project.cap.get(machine)
+    and request.members.size == project.users.size
+    and every at, user in project.users { describes_user(request.members[at], user, machine) }
+}
+
+pub spec fn describes_user(request: Request, user: User, machine: Name) -> Bool {
+  request.terms.level == :user
+    and request.terms.name == user.name
+    and request.terms.shares == (user.machine_shares.get(machine) else user.shares)
+    and request.terms.cap == user.cap.get(machine)
+    and request.terms.demand == (user.demand.get(machine) else 0)
 }

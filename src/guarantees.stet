@@ -1,0 +1,119 @@
+// The spec's promises, stated from the plan that staff supply to the allowances that they get back.
+// `i`, `p` and `u` are the positions of an institution, one of its projects and one of its users.
+import ./accounts { Account }
+import ./plans { Name, Plan }
+import ./requests { Request }
+import ./units { Hours, billion }
+
+// One call of `allocate`, which claims that this is what every call that succeeds is like.
+pub spec data Run { plan: Plan, machine: Name, request: Request, root: Account }
+
+spec fn is_real(run: Run) -> Bool {
+  accounts.is_allocation(run.root, run.request, run.plan, run.machine)
+}
+
+spec fn machine_hours(run: Run) -> Int { run.plan.machines.get(run.machine) else 0 }
+
+spec fn has_project(plan: Plan, i: Int, p: Int) -> Bool {
+  0 <= i < plan.institutions.size and 0 <= p < plan.institutions[i].projects.size
+}
+
+spec fn has_user(plan: Plan, i: Int, p: Int, u: Int) -> Bool {
+  has_project(plan, i, p) and 0 <= u < plan.institutions[i].projects[p].users.size
+}
+
+spec fn adds_up(account: Account) -> Bool {
+  account.allowance() == account.members.sum(member => member.allowance())
+}
+
+spec fn is_within(account: Account, cap: Hours?) -> Bool {
+  if cap is some(most) { account.allowance() <= most } else { true }
+}
+
+pub proof fn machines_add_up(run: Run) {
+  require is_real(run)
+
+  claim run.root.members.size == run.plan.institutions.size
+  claim adds_up(run.root) and run.root.allowance() <= machine_hours(run)
+}
+
+pub proof fn institutions_add_up_within_their_caps(run: Run, i: Int) {
+  require is_real(run), 0 <= i < run.plan.institutions.size
+
+  spec institution = run.plan.institutions[i]
+  spec account = run.root.members[i]
+  claim account.terms.name == institution.name and account.members.size == institution.projects.size
+  claim adds_up(account) and is_within(account, institution.cap.get(run.machine))
+}
+
+pub proof fn projects_add_up_within_their_caps(run: Run, i: Int, p: Int) {
+  require is_real(run), has_project(run.plan, i, p)
+
+  spec project = run.plan.institutions[i].projects[p]
+  spec account = run.root.members[i].members[p]
+  claim account.terms.name == project.name and account.members.size == project.users.size
+  claim adds_up(account) and is_within(account, project.cap.get(run.machine))
+
+  prove accounts.answers(run.root.members[i], run.request.members[i])
+  prove accounts.answers(run.root.members[i].members[p], run.request.members[i].members[p])
+}
+
+pub proof fn users_stay_within_demand_and_cap(run: Run, i: Int, p: Int, u: Int) {
+  require is_real(run), has_user(run.plan, i, p, u)
+
+  spec user = run.plan.institutions[i].projects[p].users[u]
+  spec account = run.root.members[i].members[p].members[u]
+  claim account.terms.name == user.name
+  claim account.allowance() <= (user.demand.get(run.machine) else 0)
+  claim is_within(account, user.cap.get(run.machine))
+
+  follows_to_user(run, i, p, u)
+}
+
+// If any hours are idle, each user has all that they asked for, or a cap in their way is full.
+pub proof fn no_wanted_hours_sit_idle(run: Run, i: Int, p: Int, u: Int) {
+  require is_real(run), has_user(run.plan, i, p, u)
+  require run.root.allowance() < machine_hours(run)
+
+  spec institution = run.plan.institutions[i]
+  spec project = institution.projects[p]
+  spec user = project.users[u]
+  spec hours = run.root.members[i].members[p].members[u].allowance()
+  claim hours == (user.demand.get(run.machine) else 0)
+    or user.cap.get(run.machine) == hours
+    or project.cap.get(run.machine) == run.root.members[i].members[p].allowance()
+    or institution.cap.get(run.machine) == run.root.members[i].allowance()
+
+  follows_to_user(run, i, p, u)
+}
+
+// A project's entitlement comes from the machine's hours and from the shares of institutions and
+// projects. No user has a part in it, so adding users anywhere leaves it as it was.
+pub proof fn users_never_change_an_entitlement(run: Run, i: Int, p: Int) {
+  require is_real(run), has_project(run.plan, i, p)
+
+  spec institutions =
+    run.plan.institutions.map(each => each.machine_shares.get(run.machine) else each.shares)
+  spec projects = run.plan.institutions[i].projects.map(
+    each => each.machine_shares.get(run.machine) else each.shares
+  )
+  claim run.root.members[i].members[p].entitlement
+    == machine_hours(run) * billion * institutions[i] / institutions.sum() * projects[p]
+      / projects.sum()
+
+  prove accounts.answers(run.root.members[i], run.request.members[i])
+  prove run.root.members.map(each => each.terms.shares) == institutions
+  prove run.root.members[i].members.map(each => each.terms.shares) == projects
+}
+
+proof fn follows_to_user(run: Run, i: Int, p: Int, u: Int) {
+  require is_real(run), has_user(run.plan, i, p, u)
+
+  spec institution = run.request.members[i]
+  claim run.root.members[i].terms == institution.terms
+  claim run.root.members[i].members[p].terms == institution.members[p].terms
+  claim run.root.members[i].members[p].members[u].terms == institution.members[p].members[u].terms
+
+  prove accounts.answers(run.root.members[i], run.request.members[i])
+  prove accounts.answers(run.root.members[i].members[p], run.request.members[i].members[p])
+}
