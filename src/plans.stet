@@ -43,11 +43,22 @@ pub data User {
 
 pub Plan is Json
 
-pub type Problem = repeated_name(path: Text) | unlisted_machine(path: Text, machine: Text)
+pub type Problem =
+  | malformed(line: Int?, field: Text, reason: Text)  // An empty field means the whole plan.
+  | repeated_name(path: Text)
+  | unlisted_machine(path: Text, machine: Text)
 
 Problem is Shown {
   fn text(self) -> Text {
     match self {
+      :malformed(line, field, reason) => {
+        subject = if field.is_empty() { "the plan" } else { "{field}:" }
+        if line is some(number) {
+          "{subject} {reason} (line {number})"
+        } else {
+          "{subject} {reason}"
+        }
+      }
       :repeated_name(path) => "{path} is listed twice"
       :unlisted_machine(path, machine) => "{path} names the machine {machine}, which isn't listed"
     }
@@ -56,8 +67,12 @@ Problem is Shown {
 
 // Reads a plan from JSON, and checks it. An unknown field is refused, since it may be a misspelled
 // cap.
-pub fn read(source: [u8]) -> Plan {
-  plan = json.decode_strict<Plan>(source)
+pub fn read(source: [u8]) -> Plan fails Problem {
+  plan = json.decode_strict<Plan>(source) catch e {
+    line = e.offset.map(offset => 1 + source.first_items(offset).count(byte => byte == '\n'))
+    fail :malformed(line, e.path, "{e.reason}")
+  }
+
   plan.check()
   plan
 }

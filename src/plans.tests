@@ -55,5 +55,9 @@ test "a bad name, number or field is refused" {
     `{"name": "ann", "cap": {"cpu": 1, "cpu": 2}}`,
     `{"name": "ann", "caps": {"cpu": 1}}`,
   )
-  expect read(plan_text(user)) fails json.Error { .. }
+  expect read(plan_text(user)) fails :malformed(some(1), _, _)
+}
+
+test "bytes that aren't UTF-8 are refused, though the error has no line" {
+  expect read([0x80]) fails :malformed(none, "", _)
 }

@@ -11,13 +11,15 @@ pub data Grant {
   has_odd_hour: Bool = false,  // Whether one of those hours came from rounding up.
 }
 
-// The hours that it got from portions that its siblings couldn't use.
-pub fn Grant.borrowed(self) -> Int {
-  max(@hours - @portion - (if @has_odd_hour { 1 } else { 0 }), 0)
+pub fn Grant.rounding(self) -> Int {
+  if @has_odd_hour { 1 } else { 0 }
 }
 
+// The hours that it got from portions that its siblings couldn't use.
+pub fn Grant.borrowed(self) -> Int { max(@hours - @portion - @rounding(), 0) }
+
 // The hours of its portion that it couldn't use.
-pub fn Grant.lent(self) -> Int { max(@portion - @hours, 0) }
+pub fn Grant.released(self) -> Int { max(@portion - @hours, 0) }
 
 // A rate of so many hours for so much weight, kept as an exact fraction.
 data Rate { hours: Hours, weight: i128 } where weight > 0

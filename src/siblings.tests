@@ -25,10 +25,11 @@ test "an odd hour goes to the largest fraction, and a tie to the first listed" {
   expect hours_of(11, [(1, 0), (1, 99), (1, 99)]) == [0, 6, 5]
 }
 
-test "a grant says what was lent, borrowed and rounded" {
+test "a grant says what was released, borrowed and rounded" {
   grants = divide(31, [4, 99, 99].map(wanted => Bid { weight: 1, wanted: TotalHours(wanted) }))
-  expect grants.map(grant => (grant.portion, grant.lent(), grant.borrowed(), grant.has_odd_hour))
-    == [(10, 6, 0, false), (10, 0, 3, true), (10, 0, 3, false)]
+  expect grants.map(
+    grant => (grant.portion, grant.released(), grant.borrowed(), grant.has_odd_hour)
+  ) == [(10, 6, 0, false), (10, 0, 3, true), (10, 0, 3, false)]
 }
 
 test "the largest numbers fit" {

@@ -1,0 +1,23 @@
+// Writes numbers for people to read.
+import unicode
+import ./units { billion }
+
+pub fn whole(number: i128) -> Text { "{number}".with_commas() }
+
+// Rounds a number of billionths to the nearest whole one.
+pub fn rounded(billionths: i128) -> Text { whole((billionths + billion / 2) / billion) }
+
+// Zero is left blank, so that the figures that matter stand out in a table.
+pub fn unless_zero(number: i128) -> Text {
+  if number == 0 { "" } else { whole(number) }
+}
+
+// Lines up rows that each have a label and then figures. The first row has the headings.
+pub fn as_columns(rows: [List<Text>]) -> Text {
+  alignments =
+    List<unicode.Align>.filled_by(rows[0].size, at => if at == 0 { :left } else { :right })
+  unicode.format_table(rows, alignments)
+}
+
+expect whole(-1234567) == "-1,234,567" and unless_zero(0) == ""
+expect rounded(1_499_999_999) == "1" and rounded(1_500_000_000) == "2"
