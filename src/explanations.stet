@@ -1,0 +1,166 @@
+// Explains why two members of the tree get different allowances, from where their branches part.
+import ./accounts { Account }
+import ./requests { Terms }
+import ./siblings { Grant }
+import ./units { Entitlement, Hours, Weight }
+
+pub data Explanation {
+  machine: Text,
+  fork: Text,  // The path of the lowest branch that holds both, or "" if only the machine does.
+  first: Side,
+  second: Side,
+}
+
+// The way down from the fork to one of the two members.
+pub data Side { path: Text, steps: Steps, breakdown: Breakdown }
+pub type Steps = List<Step> where it.size > 0
+
+// How one member fared beside its siblings.
+pub data Step {
+  terms: Terms,
+  entitlement: Entitlement,
+  weight: Weight,
+  grant: Grant,
+  pool: Hours,      // The hours that the siblings were dividing.
+  all_shares: Int,  // The siblings' shares, with this member's.
+  all_weight: i128,
+}
+
+pub type Cause = shares | usage | demand | caps | borrowing | rounding
+
+// An allowance as a sum. It starts with what shares alone would give the member from the fork's
+// pool, and each later field is the change that one more rule makes.
+pub data Breakdown {
+  shares: Int,
+  // This is a gain if its relatives have used more, for their entitlements, than it has.
+  usage: Int,
+  demand: Int,     // The hours that it didn't ask for, as a loss.
+  caps: Int,       // The hours that it asked for and a cap kept from it, as a loss.
+  borrowing: Int,  // The net gain from loans, with any odd hours that came with them.
+  rounding: Int,   // The gain from odd hours, if nothing was borrowed.
+}
+
+pub fn Breakdown.hours(self, cause: Cause) -> Int {
+  match cause {
+    :shares => @shares
+    :usage => @usage
+    :demand => @demand
+    :caps => @caps
+    :borrowing => @borrowing
+    :rounding => @rounding
+  }
+}
+
+pub spec fn Breakdown.total(self) -> Int {
+  @shares + @usage + @demand + @caps + @borrowing + @rounding
+}
+
+pub fn Side.member(self) -> read Step { @steps[@steps.size - 1] }
+
+pub fn Side.allowance(self) -> Hours { @member().grant.hours }
+
+// How many more hours the first gets than the second, which may be negative.
+pub fn Explanation.difference(self) -> Int { @first.allowance() - @second.allowance() }
+
+// The part of the difference that one cause accounts for.
+pub fn Explanation.difference_from(self, cause: Cause) -> Int {
+  @first.breakdown.hours(cause) - @second.breakdown.hours(cause)
+}
+
+// Why the one with fewer hours has fewer, or none if they have the same.
+pub fn Explanation.main_cause(self) -> Cause? {
+  if @difference() == 0 { return none }
+
+  // No weight could have given more to a member that has all it can take.
+  lesser = if @difference() < 0 { @first.member() } else { @second.member() }
+  if lesser.grant.hours == lesser.terms.demand { return :demand }
+  if lesser.grant.hours == lesser.terms.wanted { return :caps }
+
+  Cause.all.max_by(cause => @difference_from(cause) * @difference().sign())
+}
+
+pub type Problem = unknown_member(path: Text) | same_member | different_levels
+
+Problem is Shown {
+  fn text(self) -> Text {
+    match self {
+      :unknown_member(path) => "the plan has nobody with the path {path}"
+      :same_member => "the two paths are the same"
+      :different_levels => "compare two users, two projects or two institutions"
+    }
+  }
+}
+
+// Compares two users, two projects or two institutions, given by paths such as north/climate/ann.
+pub fn explain(root: Account, first: Str, second: Str) -> Explanation fails Problem {
+  // Every hour of each allowance is accounted for, and so every hour of the difference is.
+  claim if succeeds {
+    result.first.breakdown.total() == result.first.allowance()
+      and result.second.breakdown.total() == result.second.allowance()
+  }
+
+  first_steps = steps_to(root, first)
+  second_steps = steps_to(root, second)
+  if first_steps.size != second_steps.size { fail :different_levels }
+
+  var shared = 0
+  while first_steps[shared].terms.name == second_steps[shared].terms.name {
+    shared += 1
+    if shared == first_steps.size { fail :same_member }
+  }
+
+  Explanation {
+    machine: root.terms.name,
+    fork: first_steps[..shared].map(step => step.terms.name).join("/"),
+    first: side(first, first_steps[shared..]),
+    second: side(second, second_steps[shared..]),
+  }
+}
+
+fn steps_to(root: Account, path: Str) -> List<Step> fails Problem {
+  var steps = List<Step>()
+  var parent: read Account = root
+  for name in path.split('/') {
+    member =
+      parent.members.first_where(each => each.terms.name == name) else fail :unknown_member(path)
+    steps.push(Step {
+      terms: member.terms,
+      entitlement: member.entitlement,
+      weight: member.weight,
+      grant: member.grant,
+      pool: parent.pool,
+      all_shares: parent.members.sum(each => Int(each.terms.shares)),
+      all_weight: parent.members.sum(each => i128(each.weight)),
+    })
+
+    parent = member
+  }
+
+  steps
+}
+
+fn side(path: Str, take steps: Steps) -> Side {
+  claim result.breakdown.total() == result.allowance()
+
+  var by_shares: Int = steps[0].pool, by_weight: Int = steps[0].pool
+  for step in steps {
+    by_shares = Int(i128(by_shares) * step.terms.shares / step.all_shares)
+    by_weight = Int(i128(by_weight) * step.weight / step.all_weight)
+  }
+
+  // Lending never costs a member hours that it wants, so only a cap can leave it with less.
+  member = steps[steps.size - 1]
+  asked_for = Int(min(member.terms.demand, by_weight))
+  gain = member.grant.hours - asked_for
+  has_borrowed = steps.any(step => step.grant.borrowed() > 0)
+  breakdown = Breakdown {
+    shares: by_shares,
+    usage: by_weight - by_shares,
+    demand: asked_for - by_weight,
+    caps: min(gain, 0),
+    borrowing: if has_borrowed { max(gain, 0) } else { 0 },
+    rounding: if has_borrowed { 0 } else { max(gain, 0) },
+  }
+
+  Side { path, steps, breakdown }
+}

@@ -1,0 +1,110 @@
+import ./plans { Plan, User }
+import ./samples { Sketch, institution, plan, project, user }
+
+// Ann and Bob share a project, Cy's is beside it, and Di is at another institution.
+fn family(ann: User, bob: User, ice_cap: Hours? = none) -> Account {
+  ice = project("ice", [ann, bob], cap: ice_cap)
+  north = institution("north", [ice, project("air", [user("cy", 999)])])
+  south = institution("south", [project("sea", [user("di", 999)])])
+  accounts.allocate(plan(800, [north, south]), "cpu")
+}
+
+// The parts of the difference between Ann and Cy, in the order of Cause, and the main cause.
+fn ann_and_cy(root: Account) -> (List<Int>, Cause?) {
+  explanation = explain(root, "north/ice/ann", "north/air/cy")
+  (Cause.all.map(cause => explanation.difference_from(cause)), explanation.main_cause())
+}
+
+test "an explanation starts where the branches part" {
+  root = family(user("ann", 999), user("bob", 999))
+  for (other, fork, pool, names) in [
+    ("north/ice/bob", "north/ice", 200, "ann"),
+    ("north/air/cy", "north", 400, "ice ann"),
+    ("south/sea/di", "", 800, "north ice ann"),
+  ] {
+    explanation = explain(root, "north/ice/ann", other)
+    expect explanation.fork == fork and explanation.first.steps[0].pool == pool
+    expect explanation.first.steps.map(step => step.terms.name).join(" ") == names
+  }
+
+  expect explain(root, "north/ice", "south/sea").difference() == -200
+  expect explain(root, "north", "south").main_cause() is none
+}
+
+test "each cause is found" {
+  bob = user("bob", 999)
+  expect ann_and_cy(family(user("ann", 999), bob)) == ([-100, 0, 0, 0, 0, 0], :shares)
+  expect ann_and_cy(family(user("ann", 30), bob)) == ([-100, 0, -70, 0, 0, 0], :demand)
+  expect ann_and_cy(family(user("ann", 999, cap: 30), bob)) == ([-100, 0, 0, -70, 0, 0], :caps)
+  expect ann_and_cy(family(user("ann", 999, shares: 3), bob, ice_cap: 40))
+    == ([-50, 0, 0, -120, -160, 0], :borrowing)
+
+  // North now has 267 hours. Shares would give Ann 99 and Cy 133, and weights give them 29 and 200.
+  expect ann_and_cy(family(user("ann", 999, shares: 3, used: [800]), bob))
+    == ([-34, -137, 0, 0, 0, 1], :usage)
+}
+
+test "an odd hour is called rounding" {
+  twins = [institution("north", [project("ice", [user("ann", 9), user("bob", 9)])])]
+  explanation = explain(accounts.allocate(plan(7, twins), "cpu"), "north/ice/ann", "north/ice/bob")
+  expect explanation.difference() == 1 and explanation.main_cause() == :rounding
+}
+
+test "on an idle machine, larger shares aren't given the credit" {
+  root = accounts.allocate(
+    plan(1000, [
+      institution("north", [project("ice", [user("ann", 50, shares: 9), user("bob", 10)])]),
+    ]),
+    "cpu",
+  )
+  expect explain(root, "north/ice/ann", "north/ice/bob").main_cause() == :demand
+}
+
+test "the paths have to name two different members at one level" {
+  root = family(user("ann", 1), user("bob", 1))
+  unknown = each("", "ann", "north/ice/", "north/air/ann", "north/ice/ann/x")
+  expect explain(root, "north/ice/bob", unknown) fails :unknown_member(_)
+  expect explain(root, "north/ice", "north/ice") fails :same_member
+  expect explain(root, "north/ice", "north/ice/ann") fails :different_levels
+}
+
+// Lists the paths and allowances of the members that are `depth` levels below.
+fn members_at(account: Account, depth: Int) -> List<(Text, Int)> {
+  account.members.flat_map(member => {
+    name = member.terms.name
+    if depth == 1 { return [(Text(name), Int(member.allowance()))] }
+    members_at(member, depth - 1).map(((path, hours)) => ("{name}/{path}", hours))
+  })
+}
+
+test "an explanation adds up, and blames nothing that isn't there" (
+  sketch: Sketch,
+  pick: (u8, u8),
+) {
+  root = accounts.allocate(sketch.plan(), "cpu")
+  members = members_at(root, each(1, 2, 3))
+  if members.size < 2 { return }
+
+  at = Int(pick.0) % members.size
+  first = members[at]
+  second = members[(at + 1 + Int(pick.1) % (members.size - 1)) % members.size]
+  explanation = explain(root, first.0, second.0)
+  expect Cause.all.sum(cause => explanation.difference_from(cause)) == first.1 - second.1
+
+  side = explanation.first
+  terms = side.member().terms
+  if side.breakdown.caps < 0 {
+    expect terms.wanted < terms.demand or side.steps.any(step => step.terms.cap == step.grant.hours)
+  }
+
+  if side.breakdown.demand < 0 {
+    expect side.breakdown.borrowing + side.breakdown.rounding == 0
+  }
+
+  if root.terms.usage == 0 { expect side.breakdown.usage == 0 }
+  expect side.breakdown.rounding <= side.steps.size
+
+  for Step { grant, .. } in side.steps {
+    expect grant.portion - grant.released() + grant.borrowed() + grant.rounding() == grant.hours
+  }
+}
