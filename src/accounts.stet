@@ -41,8 +41,6 @@ pub fn Account.allowance(self) -> Hours { @grant.hours }
 // The hours of its pool that none of its members could use. At the root, these are idle.
 pub fn Account.unused(self) -> Int { @pool - @allowance() }
 
-pub fn Account.is_at_cap(self) -> Bool { @terms.cap == @allowance() }
-
 pub data UnknownMachine { name: Text }
 
 UnknownMachine is Shown {

@@ -25,7 +25,7 @@ fn add_rows(edit rows: List<List<Text>>, members: [Account], indent: Str) {
       rounded(member.entitlement),
       rounded(member.terms.usage),
       whole(member.terms.demand),
-      if member.terms.cap is some(cap) { whole(cap) } else { "" },
+      figures.cap(member.terms.cap),
       whole(member.grant.portion),
       unless_zero(member.grant.released()),
       unless_zero(member.grant.borrowed()),

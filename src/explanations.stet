@@ -12,7 +12,14 @@ pub data Explanation {
 }
 
 // The way down from the fork to one of the two members.
-pub data Side { path: Text, steps: Steps, breakdown: Breakdown }
+pub data Side {
+  path: Text,
+  steps: Steps,
+  breakdown: Breakdown,
+  // The path of the lowest member at its cap on the way here, even above the fork.
+  full_cap: Text?,
+}
+
 pub type Steps = List<Step> where it.size > 0
 
 // How one member fared beside its siblings.
@@ -111,9 +118,9 @@ pub fn explain(root: Account, first: Str, second: Str) -> Explanation fails Prob
 
   Explanation {
     machine: root.terms.name,
-    fork: first_steps[..shared].map(step => step.terms.name).join("/"),
-    first: side(first, first_steps[shared..]),
-    second: side(second, second_steps[shared..]),
+    fork: path_of(first_steps[..shared]),
+    first: side(first_steps, shared),
+    second: side(second_steps, shared),
   }
 }
 
@@ -139,8 +146,22 @@ fn steps_to(root: Account, path: Str) -> List<Step> fails Problem {
   steps
 }
 
-fn side(path: Str, take steps: Steps) -> Side {
-  claim result.breakdown.total() == result.allowance()
+fn path_of(steps: [Step]) -> Text { steps.map(step => step.terms.name).join("/") }
+
+// `lineage` starts at the institution, and its first `shared` steps lead to the fork.
+fn side(lineage: [Step], shared: Int) -> Side {
+  steps: Steps = lineage[shared..]
+  full = lineage.find_last_where(step => step.terms.cap == step.grant.hours)
+  Side {
+    path: path_of(lineage),
+    steps,
+    breakdown: break_down(steps),
+    full_cap: full.map(at => path_of(lineage[..at + 1])),
+  }
+}
+
+fn break_down(steps: Steps) -> Breakdown {
+  claim result.total() == steps[steps.size - 1].grant.hours
 
   var by_shares: Int = steps[0].pool, by_weight: Int = steps[0].pool
   for step in steps {
@@ -153,7 +174,7 @@ fn side(path: Str, take steps: Steps) -> Side {
   asked_for = Int(min(member.terms.demand, by_weight))
   gain = member.grant.hours - asked_for
   has_borrowed = steps.any(step => step.grant.borrowed() > 0)
-  breakdown = Breakdown {
+  Breakdown {
     shares: by_shares,
     usage: by_weight - by_shares,
     demand: asked_for - by_weight,
@@ -161,6 +182,4 @@ fn side(path: Str, take steps: Steps) -> Side {
     borrowing: if has_borrowed { max(gain, 0) } else { 0 },
     rounding: if has_borrowed { 0 } else { max(gain, 0) },
   }
-
-  Side { path, steps, breakdown }
 }

@@ -1,6 +1,6 @@
 // Writes numbers for people to read.
 import unicode
-import ./units { billion }
+import ./units { Hours, billion }
 
 pub fn whole(number: i128) -> Text { "{number}".with_commas() }
 
@@ -12,6 +12,20 @@ pub fn unless_zero(number: i128) -> Text {
   if number == 0 { "" } else { whole(number) }
 }
 
+pub fn signed(number: i128) -> Text {
+  if number > 0 { "+{whole(number)}" } else { whole(number) }
+}
+
+pub fn cap(hours: Hours?) -> Text {
+  if hours is some(most) { whole(most) } else { "" }
+}
+
+// Rounds to two places.
+pub fn percent(part: i128, total: i128) -> Text {
+  hundredths = Int((part * 10_000 + total / 2) / total)
+  "{hundredths / 100}.{(hundredths % 100).zero_pad(2)}%"
+}
+
 // Lines up rows that each have a label and then figures. The first row has the headings.
 pub fn as_columns(rows: [List<Text>]) -> Text {
   alignments =
@@ -21,3 +35,5 @@ pub fn as_columns(rows: [List<Text>]) -> Text {
 
 expect whole(-1234567) == "-1,234,567" and unless_zero(0) == ""
 expect rounded(1_499_999_999) == "1" and rounded(1_500_000_000) == "2"
+expect [signed(1000), signed(0), signed(-5)] == ["+1,000", "0", "-5"]
+expect percent(2, 3) == "66.67%" and percent(1, 2000) == "0.05%"

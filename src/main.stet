@@ -4,6 +4,8 @@ import io
 import system
 import ./accounts { Account }
 import ./allowance_report
+import ./explanation_report
+import ./explanations
 import ./plans { Name }
 
 // Divides next week's computing hours down a tree of institutions, projects and users.
@@ -14,6 +16,8 @@ data Options {
 
 type Command =
   | allocate(plan: cli.FileOrDash, Allocate)  // print everyone's allowance
+  // compare two paths, such as north/climate/ann
+  | explain(plan: cli.FileOrDash, first: Text, second: Text)
 
 data Allocate {
   json: Bool,  // print JSON in place of tables
@@ -35,6 +39,12 @@ fn output_for(options: Options) -> Text {
       roots = allocate_from(file, options.machine)
       if allocate.json { return allowance_report.as_json(roots) }
       roots.map(root => allowance_report.as_table(root)).join("\n")
+    }
+    :explain(file, first, second) => {
+      roots = allocate_from(file, options.machine)
+      roots
+        .map(root => explanation_report.as_text(explanations.explain(root, first, second)))
+        .join("\n")
     }
   }
 }

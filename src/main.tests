@@ -3,6 +3,7 @@ import server/scenarios { CommandResult, run_command, start_command }
 
 const week: Str = embed "../examples/week.json"
 const week_allowances: Str = embed "../test/expected/allocate.txt"
+const ann_and_di: Str = embed "../test/expected/explain.txt"
 
 fn with_tool(scene: fn()) {
   scenarios.run(main, autostart: false, files: [("week.json", week)], scene)
@@ -33,6 +34,34 @@ test "allocate prints JSON" with scenarios {
   })
 }
 
+test "explain prints the verdict, the sum and the working" with scenarios {
+  with_tool(() => {
+    expect run_command("explain week.json north/climate/ann south/genomes/di --machine cpu")
+      == CommandResult { stdout: ann_and_di }
+
+    on_each = run_command("explain week.json north/climate north/quarks").stdout
+    expect on_each.starts_with("cpu: north/climate gets 16,667 hours more than north/quarks,")
+    expect on_each.contains("\n\ngpu: north/climate gets 500 hours less than north/quarks,")
+    expect on_each.contains("Their branches part at north, which has 2,160 hours to divide.")
+  })
+}
+
+test "explain says what stops each one from getting more" with scenarios {
+  with_tool(() => {
+    for (paths, sentence) in [
+      (
+        "north/quarks/cy south/stars/fay",
+        "of the 4,000 asked for, and north/quarks is at its cap.",
+      ),
+      ("north/quarks/cy south/stars/fay", "fay gets 200 hours, which is all that was asked for."),
+      ("north south", "of the 4,500 asked for, and caps inside it hold back the rest."),
+      ("north/climate/bob south/genomes/eve", "bob gets the same as south/genomes/eve."),
+    ] {
+      expect run_command("explain week.json {paths} --machine gpu").stdout.contains(sentence)
+    }
+  })
+}
+
 test "a mistake is reported, and nothing is printed" with scenarios {
   with_tool(() => {
     expect run_command("allocate x") == refusal(2, `"x": no such file or folder`)
@@ -46,6 +75,12 @@ test "a mistake is reported, and nothing is printed" with scenarios {
       1,
       "institutions[0].projects[0].users[0].demand.cpu: must be 0 to 1000000000000 (line 7)",
     )
+    expect run_command("explain week.json north west")
+      == refusal(1, "the plan has nobody with the path west")
+    expect run_command("explain week.json north south/stars")
+      == refusal(1, "compare two users, two projects or two institutions")
+    expect run_command("explain - a b", input: `{"machines": {}, "institutions": []}`)
+      == refusal(1, "machines: can't be empty (line 1)")
     expect run_command("allocate").exit_code == 2
   })
 }

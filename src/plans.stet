@@ -11,10 +11,13 @@ fn is_name(text: Str) -> Bool {
 
 // Every Map in a plan is keyed by a kind of machine.
 pub data Plan {
-  machines: Map<Name, Hours>,  // Next week's hours.
+  machines: Machines,
   weekly_fade_percent: FadePercent = 50,
   institutions: List<Institution>,
 }
+
+// Next week's hours on each kind of machine.
+pub type Machines = Map<Name, Hours> where not it.is_empty(), "can't be empty"
 
 pub data Institution {
   name: Name,
