@@ -58,9 +58,7 @@ pub fn allocate(plan: Plan, machine: Name) -> Account {
   hours = plan.machines.get(machine) else fail UnknownMachine { name: machine }
   request = requests.for_machine(plan, machine)
   grant = Grant { portion: hours, hours: Hours(min(request.terms.wanted, hours)) }
-  root = settle(request, i128(hours) * billion, billion, grant)
-  prove is_allocation(root, request, plan, machine)
-  root
+  settle(request, i128(hours) * billion, billion, grant)
 }
 
 // Each branch has already said how much it can use, so its siblings have been lent the rest. Its

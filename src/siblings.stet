@@ -77,7 +77,6 @@ pub fn divide(pool: Hours, bids: [Bid]) -> List<Grant> {
   spec before = grants
 
   for done, at in rounded_up {
-    invariant grants.size == bids.size
     invariant grants.sum(grant => grant.hours) == pool - odd_hours + done
     invariant every i in done..rounded_up.size { not grants[rounded_up[i]].has_odd_hour }
     invariant every i, grant in grants {

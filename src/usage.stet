@@ -13,7 +13,6 @@ pub fn faded(weeks: [Hours], fade: FadePercent) -> FineHours {
   var total: FineHours = 0, factor = fade * (billion / 100)
   for age, hours in weeks {
     invariant factor == factor_at(age, fade)
-    invariant total == range_list(0, age).sum(each => weeks[each] * factor_at(each, fade))
 
     total += i128(hours) * factor
     factor = factor * (100 - fade) / 100

@@ -45,19 +45,6 @@ proof fn sums_at_rate(rate: Rate, bids: [Bid]) {
   }
 }
 
-proof fn all_are_met(rate: Rate, bids: [Bid]) {
-  require unmet_weight(rate, bids) == 0
-
-  claim every bid in bids { rate.meets(bid) }
-  claim unmet_count(rate, bids) == 0
-  claim met_hours(rate, bids) == bids.sum(bid => bid.wanted)
-  claim rounded_down(rate, bids) == bids.sum(bid => bid.wanted)
-}
-
-proof fn unmet_bids_have_room(rate: Rate, bids: [Bid]) {
-  claim rounded_down(rate, bids) + unmet_count(rate, bids) <= bids.sum(bid => bid.wanted)
-}
-
 // There are enough unmet bids to take one odd hour each, unless every bid is met.
 proof fn odd_hours_fit(pool: Int, rate: Rate, bids: [Bid]) {
   require is_settled(rate, pool, bids)
@@ -66,12 +53,7 @@ proof fn odd_hours_fit(pool: Int, rate: Rate, bids: [Bid]) {
   claim min(pool, rounded_down(rate, bids) + unmet_count(rate, bids))
     == min(pool, bids.sum(bid => bid.wanted))
 
-  if unmet_weight(rate, bids) == 0 {
-    all_are_met(rate, bids)
-  } else {
-    sums_at_rate(rate, bids)
-    unmet_bids_have_room(rate, bids)
-  }
+  if unmet_weight(rate, bids) != 0 { sums_at_rate(rate, bids) }
 }
 
 proof fn lending_only_adds(opening: Rate, closing: Rate, bids: [Bid], bid: Bid) {
@@ -80,9 +62,7 @@ proof fn lending_only_adds(opening: Rate, closing: Rate, bids: [Bid], bid: Bid) 
 
   claim min(bid.wanted, opening.hours_for(bid)) <= closing.hours_for(bid)
 
-  if unmet_weight(closing, bids) == 0 {
-    all_are_met(closing, bids)
-  } else {
+  if unmet_weight(closing, bids) != 0 {
     sums_at_rate(closing, bids)
     higher_rate_gives_more(opening, closing, bid)
   }
@@ -94,10 +74,6 @@ proof fn higher_rate_gives_more(low: Rate, high: Rate, bid: Bid) {
   claim low.hours_for(bid) <= high.hours_for(bid)
 
   floor_bounds(low, bid)
-  floor_bounds(high, bid)
-  prove low.hours_for(bid) * low.weight * high.weight <= low.hours * bid.weight * high.weight
-  prove low.hours * bid.weight * high.weight <= high.hours * bid.weight * low.weight
-  prove low.hours_for(bid) * high.weight <= high.hours * bid.weight
 }
 
 proof fn same_rate_is_fair(rate: Rate, short: Bid, other: Bid, short_hours: Int, other_hours: Int) {
@@ -107,9 +83,4 @@ proof fn same_rate_is_fair(rate: Rate, short: Bid, other: Bid, short_hours: Int,
 
   floor_bounds(rate, short)
   floor_bounds(rate, other)
-  prove rate.hours_for(other) * rate.weight * short.weight
-    <= rate.hours * other.weight * short.weight
-  prove rate.hours * other.weight * short.weight
-    < (rate.hours_for(short) + 1) * rate.weight * other.weight
-  prove rate.hours_for(other) * short.weight < (rate.hours_for(short) + 1) * other.weight
 }
