@@ -23,6 +23,9 @@ pub type Account {
     member.grant.portion == @pool * member.weight / @members.sum(each => each.weight)
   }
 
+  // A branch offers its members its whole portion and all that it borrowed, up to its cap.
+  claim @pool == requests.capped(max(@grant.portion, @grant.hours), @terms.cap)
+
   // A branch lets hours of its portion go only if it's at its cap or no member can use them.
   claim if @grant.hours < @grant.portion or @grant.hours == @terms.wanted {
     @terms.cap == @grant.hours
@@ -31,6 +34,7 @@ pub type Account {
         and every member in @members { member.grant.hours == member.terms.wanted })
   }
 
+  // An entitlement is divided by shares, and nothing else has a part in it.
   claim every member in @members {
     member.entitlement
       == @entitlement * member.terms.shares / @members.sum(each => each.terms.shares)
