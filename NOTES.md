@@ -15,3 +15,15 @@
 5. Hours that I don't want go to my siblings before they go to anyone else, and I never lose hours of my own portion that I do want.
 6. Having used more never raises my weight, and older usage never counts for more than newer.
 7. An explanation starts where the two branches part, and accounts for every hour of the difference.
+
+## Other rules that a user would notice
+- A project with no users or no demand keeps its entitlement, and lends all of its portion.
+- Shares can't be 0. To keep a member off a machine, give it a cap of 0 there.
+- A weight never falls to 0, so the heaviest user still gets hours that nobody else wants.
+- A branch's usage is that of the users listed in it. Keep someone who has left in the plan, with no demand, until their usage has faded.
+- A person in two projects is two users, each with their own demand, cap and usage.
+- A plan is refused if it has no machines, an unknown field, a machine that isn't listed, or a name that's empty or has a control character. Names are compared exactly, so Ann and ann differ.
+- Entitlements, usage and weights are kept in billionths, and shown rounded. Because of odd hours, a member can get an hour less when its parent gets an hour more.
+- An explanation compares two users, two projects or two institutions, and never a mix.
+- An explanation applies its causes in order: shares, past usage, demand, then caps or borrowing. It shows their net effect, so a cap that only limits borrowing shows as less borrowed, and odd hours count as borrowed if anything was.
+- The main cause is demand if the one with fewer hours got all it asked for, and a cap if it got all that its own cap or those inside it allow. Otherwise it's the cause that accounts for the most hours.

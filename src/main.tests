@@ -103,3 +103,12 @@ test "a reader that goes away ends the tool with 141" with scenarios {
     expect process.wait_for_exit(1m) == 141
   })
 }
+
+test "the README's example of the library" {
+  plan = plans.read(week)
+  cpu = accounts.allocate(plan, "cpu")
+  expect cpu.members[0].allowance() == 66_667
+
+  why = explanations.explain(cpu, "north/climate/ann", "south/genomes/di")
+  expect why.difference() == -666 and why.main_cause() == :usage
+}
