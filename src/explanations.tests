@@ -60,6 +60,22 @@ test "on an idle machine, larger shares aren't given the credit" {
   expect explain(root, "north/ice/ann", "north/ice/bob").main_cause() == :demand
 }
 
+// The cap that's named for Ann, who shares a project and 100 hours with Bob. Each asks for 80.
+fn full_cap_of_ann(ann_cap: Hours?, ice_cap: Hours?, north_cap: Hours?) -> Text? {
+  ice = project("ice", [user("ann", 80, cap: ann_cap), user("bob", 80)], cap: ice_cap)
+  root = accounts.allocate(plan(100, [institution("north", [ice], cap: north_cap)]), "cpu")
+  explain(root, "north/ice/ann", "north/ice/bob").first.full_cap
+}
+
+test "the cap that's named is the lowest one that's full" {
+  expect full_cap_of_ann(none, none, none) is none
+  expect full_cap_of_ann(51, 101, 101) is none
+  expect full_cap_of_ann(51, 101, 60) == "north"
+  expect full_cap_of_ann(51, 60, 70) == "north/ice"
+  expect full_cap_of_ann(51, 60, 60) == "north/ice"
+  expect full_cap_of_ann(30, 60, 60) == "north/ice/ann"
+}
+
 test "the paths have to name two different members at one level" {
   root = family(user("ann", 1), user("bob", 1))
   unknown = each("", "ann", "north/ice/", "north/air/ann", "north/ice/ann/x")

@@ -79,6 +79,7 @@ test "a mistake is reported, and nothing is printed" with scenarios {
       == refusal(1, "the plan has nobody with the path west")
     expect run_command("explain week.json north south/stars")
       == refusal(1, "compare two users, two projects or two institutions")
+    expect run_command("explain week.json north north") == refusal(1, "the two paths are the same")
     expect run_command("explain - a b", input: `{"machines": {}, "institutions": []}`)
       == refusal(1, "machines: can't be empty (line 1)")
     expect run_command("allocate").exit_code == 2
