@@ -17,6 +17,15 @@ pub type Account {
   // These hold at every level of the tree. A branch's allowance is the sum of its members'.
   claim @terms.level == :user or @grant.hours == @members.sum(member => member.grant.hours)
 
+  // So are its demand and its usage, and it can use what they can, up to its cap.
+  claim if @terms.level == :user {
+    @members.is_empty() and @terms.wanted == requests.capped(@terms.demand, @terms.cap)
+  } else {
+    @terms.wanted == requests.capped(@members.sum(member => member.terms.wanted), @terms.cap)
+      and @terms.demand == @members.sum(member => member.terms.demand)
+      and @terms.usage == @members.sum(member => member.terms.usage)
+  }
+
   // Nobody gets more than they can use, or less than the part of their own portion that they can.
   claim min(@terms.wanted, @grant.portion) <= @grant.hours <= @terms.wanted
   claim every member in @members {

@@ -1,9 +1,10 @@
 // The spec's promises, stated from the plan that staff supply to the allowances that they get back.
 // `i`, `p` and `u` are the positions of an institution, one of its projects and one of its users.
 import ./accounts { Account }
-import ./plans { Name, Plan }
+import ./plans { Institution, Name, Plan, Project, User }
 import ./requests { Request }
 import ./units { Hours, billion }
+import ./usage
 
 // One call of `allocate`, which claims that this is what every call that succeeds is like.
 pub spec data Run { plan: Plan, machine: Name, request: Request, root: Account }
@@ -104,6 +105,52 @@ pub proof fn users_never_change_an_entitlement(run: Run, i: Int, p: Int) {
   prove accounts.answers(run.root.members[i], run.request.members[i])
   prove run.root.members.map(each => each.terms.shares) == institutions
   prove run.root.members[i].members.map(each => each.terms.shares) == projects
+}
+
+spec fn demand_of(user: User, run: Run) -> Int { user.demand.get(run.machine) else 0 }
+
+spec fn usage_of(user: User, run: Run) -> Int {
+  usage.weekly_average(user.usage.get(run.machine) else [], run.plan.weekly_fade_percent)
+}
+
+// A user's usage is their own history on this machine, faded at the plan's rate.
+pub proof fn users_have_their_own_demand_and_usage(run: Run, i: Int, p: Int, u: Int) {
+  require is_real(run), has_user(run.plan, i, p, u)
+
+  spec user = run.plan.institutions[i].projects[p].users[u]
+  spec terms = run.root.members[i].members[p].members[u].terms
+  claim terms.demand == demand_of(user, run) and terms.usage == usage_of(user, run)
+
+  follows_to_user(run, i, p, u)
+}
+
+pub proof fn projects_have_their_users_demand_and_usage(run: Run, i: Int, p: Int) {
+  require is_real(run), has_project(run.plan, i, p)
+
+  spec users = run.plan.institutions[i].projects[p].users
+  spec terms = run.root.members[i].members[p].terms
+  claim terms.demand == users.sum(user => demand_of(user, run))
+  claim terms.usage == users.sum(user => usage_of(user, run))
+
+  prove accounts.answers(run.root.members[i], run.request.members[i])
+  prove accounts.answers(run.root.members[i].members[p], run.request.members[i].members[p])
+}
+
+pub proof fn institutions_have_their_users_demand_and_usage(run: Run, i: Int) {
+  require is_real(run), 0 <= i < run.plan.institutions.size
+
+  spec projects = run.plan.institutions[i].projects
+  spec account = run.root.members[i]
+  claim account.terms.demand == projects.sum(each => each.users.sum(user => demand_of(user, run)))
+  claim account.terms.usage == projects.sum(each => each.users.sum(user => usage_of(user, run)))
+
+  institutions_add_up_within_their_caps(run, i)
+  prove every p in 0..projects.size {
+    account.members[p].terms.demand == projects[p].users.sum(user => demand_of(user, run))
+      and account.members[p].terms.usage == projects[p].users.sum(user => usage_of(user, run))
+  } by {
+    projects_have_their_users_demand_and_usage(run, i, p)
+  }
 }
 
 proof fn follows_to_user(run: Run, i: Int, p: Int, u: Int) {

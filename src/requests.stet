@@ -22,6 +22,8 @@ pub type Request { pub readonly terms: Terms, pub readonly members: List<Request
     @members.is_empty() and @terms.wanted == capped(@terms.demand, @terms.cap)
   } else {
     @terms.wanted == capped(@members.sum(member => member.terms.wanted), @terms.cap)
+      and @terms.demand == @members.sum(member => member.terms.demand)
+      and @terms.usage == @members.sum(member => member.terms.usage)
   }
 
 pub spec fn capped(hours: Int, cap: Hours?) -> Int {
@@ -44,7 +46,7 @@ pub fn for_machine(plan: Plan, machine: Name) -> Request {
 }
 
 fn for_institution(institution: Institution, machine: Name, fade: FadePercent) -> Request {
-  claim describes_institution(result, institution, machine)
+  claim describes_institution(result, institution, machine, fade)
 
   shares = institution.machine_shares.get(machine) else institution.shares
   var members = List<Request>()
@@ -53,7 +55,7 @@ fn for_institution(institution: Institution, machine: Name, fade: FadePercent) -
 }
 
 fn for_project(project: Project, machine: Name, fade: FadePercent) -> Request {
-  claim describes_project(result, project, machine)
+  claim describes_project(result, project, machine, fade)
 
   shares = project.machine_shares.get(machine) else project.shares
   var members = List<Request>()
@@ -62,7 +64,7 @@ fn for_project(project: Project, machine: Name, fade: FadePercent) -> Request {
 }
 
 fn for_user(user: User, machine: Name, fade: FadePercent) -> Request {
-  claim describes_user(result, user, machine)
+  claim describes_user(result, user, machine, fade)
 
   cap: Hours? = user.cap.get(machine)
   demand: TotalHours = user.demand.get(machine) else 0
@@ -101,13 +103,14 @@ fn for_branch(
   Request { terms, members }
 }
 
-// These say that a request has the plan's shape, and its names, shares, caps and demands.
+// These say that a request has the plan's shape, and its names, shares, caps, demands and usage.
 pub spec fn describes_plan(request: Request, plan: Plan, machine: Name) -> Bool {
   request.terms.level == :machine
+    and request.terms.name == machine
     and request.terms.cap is none
     and request.members.size == plan.institutions.size
     and every at, institution in plan.institutions {
-      describes_institution(request.members[at], institution, machine)
+      describes_institution(request.members[at], institution, machine, plan.weekly_fade_percent)
     }
 }
 
@@ -115,6 +118,7 @@ pub spec fn describes_institution(
   request: Request,
   institution: Institution,
   machine: Name,
+  fade: FadePercent,
 ) -> Bool {
   request.terms.level == :institution
     and request.terms.name == institution.name
@@ -122,23 +126,29 @@ pub spec fn describes_institution(
     and request.terms.cap == institution.cap.get(machine)
     and request.members.size == institution.projects.size
     and every at, project in institution.projects {
-      describes_project(request.members[at], project, machine)
+      describes_project(request.members[at], project, machine, fade)
     }
 }
 
-pub spec fn describes_project(request: Request, project: Project, machine: Name) -> Bool {
+pub spec fn describes_project(
+  request: Request,
+  project: Project,
+  machine: Name,
+  fade: FadePercent,
+) -> Bool {
   request.terms.level == :project
     and request.terms.name == project.name
     and request.terms.shares == (project.machine_shares.get(machine) else project.shares)
     and request.terms.cap == project.cap.get(machine)
     and request.members.size == project.users.size
-    and every at, user in project.users { describes_user(request.members[at], user, machine) }
+    and every at, user in project.users { describes_user(request.members[at], user, machine, fade) }
 }
 
-pub spec fn describes_user(request: Request, user: User, machine: Name) -> Bool {
+pub spec fn describes_user(request: Request, user: User, machine: Name, fade: FadePercent) -> Bool {
   request.terms.level == :user
     and request.terms.name == user.name
     and request.terms.shares == (user.machine_shares.get(machine) else user.shares)
     and request.terms.cap == user.cap.get(machine)
     and request.terms.demand == (user.demand.get(machine) else 0)
+    and request.terms.usage == usage.weekly_average(user.usage.get(machine) else [], fade)
 }

@@ -8,7 +8,7 @@ import ./units { Entitlement, FadePercent, FineHours, Hours, Shares, Weight, bil
 // Only the factors are rounded, and never the hours, so usage fades to the same total however it's
 // spread over users.
 pub fn faded(weeks: [Hours], fade: FadePercent) -> FineHours {
-  claim result == range_list(0, weeks.size).sum(age => weeks[age] * factor_at(age, fade))
+  claim result == weekly_average(weeks, fade)
 
   var total: FineHours = 0, factor = fade * (billion / 100)
   for age, hours in weeks {
@@ -19,6 +19,10 @@ pub fn faded(weeks: [Hours], fade: FadePercent) -> FineHours {
   }
 
   total
+}
+
+pub spec fn weekly_average(weeks: [Hours], fade: FadePercent) -> Int {
+  range_list(0, weeks.size).sum(age => weeks[age] * factor_at(age, fade))
 }
 
 // What an hour counts for after `age` more weeks, in billionths.
