@@ -49,6 +49,11 @@ pub type Account {
       == @entitlement * member.terms.shares / @members.sum(each => each.terms.shares)
   }
 
+  // A weight is the member's shares, discounted for its own usage beside its own entitlement.
+  claim every member in @members {
+    member.weight == usage.discounted(member.terms.shares, member.entitlement, member.terms.usage)
+  }
+
 pub fn Account.allowance(self) -> Hours { @grant.hours }
 
 // The hours of its pool that none of its members could use. At the root, these are idle.

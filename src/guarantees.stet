@@ -1,9 +1,11 @@
 // The spec's promises, stated from the plan that staff supply to the allowances that they get back.
 // `i`, `p` and `u` are the positions of an institution, one of its projects and one of its users.
+part proofs/guarantees
+
 import ./accounts { Account }
 import ./plans { Institution, Name, Plan, Project, User }
 import ./requests { Request }
-import ./units { Hours, billion }
+import ./units { Hours, Shares, billion }
 import ./usage
 
 // One call of `allocate`, which claims that this is what every call that succeeds is like.
@@ -88,23 +90,69 @@ pub proof fn no_wanted_hours_sit_idle(run: Run, i: Int, p: Int, u: Int) {
   follows_to_user(run, i, p, u)
 }
 
+spec fn institution_shares(run: Run) -> [Shares] {
+  run.plan.institutions.map(each => each.machine_shares.get(run.machine) else each.shares)
+}
+
+spec fn project_shares(run: Run, institution: Institution) -> [Shares] {
+  institution.projects.map(each => each.machine_shares.get(run.machine) else each.shares)
+}
+
+spec fn user_shares(run: Run, project: Project) -> [Shares] {
+  project.users.map(each => each.machine_shares.get(run.machine) else each.shares)
+}
+
+// The branch's members have these shares, and are entitled to those parts of its entitlement.
+spec fn is_shared_as(branch: Account, shares: [Shares]) -> Bool {
+  branch.members.size == shares.size and every at, member in branch.members {
+    member.terms.shares == shares[at]
+      and member.entitlement == branch.entitlement * shares[at] / shares.sum()
+  }
+}
+
+pub proof fn machines_are_shared_as_planned(run: Run) {
+  require is_real(run)
+
+  claim run.root.entitlement == machine_hours(run) * billion
+  claim is_shared_as(run.root, institution_shares(run))
+
+  shares_give_entitlements(run.root, institution_shares(run))
+}
+
+pub proof fn institutions_are_shared_as_planned(run: Run, i: Int) {
+  require is_real(run), 0 <= i < run.plan.institutions.size
+
+  claim is_shared_as(run.root.members[i], project_shares(run, run.plan.institutions[i]))
+
+  prove accounts.answers(run.root.members[i], run.request.members[i])
+
+  shares_give_entitlements(run.root.members[i], project_shares(run, run.plan.institutions[i]))
+}
+
+pub proof fn projects_are_shared_as_planned(run: Run, i: Int, p: Int) {
+  require is_real(run), has_project(run.plan, i, p)
+
+  spec shares = user_shares(run, run.plan.institutions[i].projects[p])
+  claim is_shared_as(run.root.members[i].members[p], shares)
+
+  prove accounts.answers(run.root.members[i], run.request.members[i])
+  prove accounts.answers(run.root.members[i].members[p], run.request.members[i].members[p])
+  shares_give_entitlements(run.root.members[i].members[p], shares)
+}
+
 // A project's entitlement comes from the machine's hours and from the shares of institutions and
 // projects. No user has a part in it, so adding users anywhere leaves it as it was.
 pub proof fn users_never_change_an_entitlement(run: Run, i: Int, p: Int) {
   require is_real(run), has_project(run.plan, i, p)
 
-  spec institutions =
-    run.plan.institutions.map(each => each.machine_shares.get(run.machine) else each.shares)
-  spec projects = run.plan.institutions[i].projects.map(
-    each => each.machine_shares.get(run.machine) else each.shares
-  )
+  spec institutions = institution_shares(run)
+  spec projects = project_shares(run, run.plan.institutions[i])
   claim run.root.members[i].members[p].entitlement
     == machine_hours(run) * billion * institutions[i] / institutions.sum() * projects[p]
       / projects.sum()
 
-  prove accounts.answers(run.root.members[i], run.request.members[i])
-  prove run.root.members.map(each => each.terms.shares) == institutions
-  prove run.root.members[i].members.map(each => each.terms.shares) == projects
+  machines_are_shared_as_planned(run)
+  institutions_are_shared_as_planned(run, i)
 }
 
 spec fn demand_of(user: User, run: Run) -> Int { user.demand.get(run.machine) else 0 }
@@ -153,14 +201,57 @@ pub proof fn institutions_have_their_users_demand_and_usage(run: Run, i: Int) {
   }
 }
 
-proof fn follows_to_user(run: Run, i: Int, p: Int, u: Int) {
-  require is_real(run), has_user(run.plan, i, p, u)
+// The two runs have the same hours, fade, tree and shares, and no user in the first has used more
+// in any week than in the second. Their demands and caps may differ.
+spec fn has_used_no_more(light: Run, heavy: Run) -> Bool {
+  machine_hours(light) == machine_hours(heavy)
+    and light.plan.weekly_fade_percent == heavy.plan.weekly_fade_percent
+    and institution_shares(light) == institution_shares(heavy)
+    and every i, institution in light.plan.institutions {
+      project_shares(light, institution) == project_shares(heavy, heavy.plan.institutions[i])
+        and every p, project in institution.projects {
+          project_has_used_no_more(light, project, heavy, heavy.plan.institutions[i].projects[p])
+        }
+    }
+}
 
-  spec institution = run.request.members[i]
-  claim run.root.members[i].terms == institution.terms
-  claim run.root.members[i].members[p].terms == institution.members[p].terms
-  claim run.root.members[i].members[p].members[u].terms == institution.members[p].members[u].terms
+spec fn project_has_used_no_more(light: Run, own: Project, heavy: Run, other: Project) -> Bool {
+  user_shares(light, own) == user_shares(heavy, other) and every u, user in own.users {
+    usage.is_no_heavier(
+      user.usage.get(light.machine) else [],
+      other.users[u].usage.get(heavy.machine) else [],
+    )
+  }
+}
 
-  prove accounts.answers(run.root.members[i], run.request.members[i])
-  prove accounts.answers(run.root.members[i].members[p], run.request.members[i].members[p])
+// Using more hours in any week never raises the weight of a user, their project or its institution.
+pub proof fn using_more_never_raises_a_weight(light: Run, heavy: Run, i: Int, p: Int, u: Int) {
+  require is_real(light), is_real(heavy), has_used_no_more(light, heavy)
+  require has_user(light.plan, i, p, u)
+
+  spec before = light.root.members[i]
+  spec after = heavy.root.members[i]
+  claim after.weight <= before.weight
+  claim after.members[p].weight <= before.members[p].weight
+  claim after.members[p].members[u].weight <= before.members[p].members[u].weight
+
+  machines_are_shared_as_planned(light)
+  machines_are_shared_as_planned(heavy)
+  institutions_are_shared_as_planned(light, i)
+  institutions_are_shared_as_planned(heavy, i)
+  projects_are_shared_as_planned(light, i, p)
+  projects_are_shared_as_planned(heavy, i, p)
+
+  institution_usage_grows(light, heavy, i)
+  project_usage_grows(light, heavy, i, p)
+  user_usage_grows(light, heavy, i, p, u)
+
+  weight_falls(light.root, heavy.root, institution_shares(light), i)
+  weight_falls(before, after, project_shares(light, light.plan.institutions[i]), p)
+  weight_falls(
+    before.members[p],
+    after.members[p],
+    user_shares(light, light.plan.institutions[i].projects[p]),
+    u,
+  )
 }

@@ -38,9 +38,27 @@ pub proof fn older_usage_never_counts_for_more(newer: Int, older: Int, fade: Fad
   claim factor_at(older, fade) <= factor_at(newer, fade)
 }
 
+// No week of the first history has more hours than the same week of the second.
+pub spec fn is_no_heavier(light: [Hours], heavy: [Hours]) -> Bool {
+  every age, hours in light { hours <= (heavy.get(age) else 0) }
+}
+
+pub proof fn more_hours_never_lower_usage(light: [Hours], heavy: [Hours], fade: FadePercent) {
+  require is_no_heavier(light, heavy)
+
+  claim weekly_average(light, fade) <= weekly_average(heavy, fade)
+
+  spec both = max(light.size, heavy.size)
+  prove weekly_average(light, fade)
+    == range_list(0, both).sum(age => (light.get(age) else 0) * factor_at(age, fade))
+  prove weekly_average(heavy, fade)
+    == range_list(0, both).sum(age => (heavy.get(age) else 0) * factor_at(age, fade))
+}
+
 // Returns shares × entitlement ÷ (entitlement + usage). So using just the entitlement each week
 // halves a weight, and siblings who all do that keep the proportions of their shares.
 pub fn weight(shares: Shares, entitlement: Entitlement, usage: FineHours) -> Weight {
+  claim result == discounted(shares, entitlement, usage)
   claim result <= shares * billion
   claim if usage == 0 { result == shares * billion }
 
@@ -49,13 +67,19 @@ pub fn weight(shares: Shares, entitlement: Entitlement, usage: FineHours) -> Wei
   Weight(max(full * entitlement / (entitlement + usage), 1))
 }
 
+// In billionths of a share, rounded down, but never to zero.
+pub spec fn discounted(shares: Shares, entitlement: Entitlement, usage: Int) -> Int {
+  if usage <= 0 { return shares * billion }
+  max(shares * billion * entitlement / (entitlement + usage), 1)
+}
+
 pub proof fn more_usage_never_raises_a_weight(
   shares: Shares,
   entitlement: Entitlement,
-  less: FineHours,
-  more: FineHours,
+  less: Int,
+  more: Int,
 ) {
   require less <= more
 
-  claim weight(shares, entitlement, more) <= weight(shares, entitlement, less)
+  claim discounted(shares, entitlement, more) <= discounted(shares, entitlement, less)
 }

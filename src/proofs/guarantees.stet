@@ -1,0 +1,104 @@
+// The steps behind the promises in guarantees.stet.
+part of guarantees
+
+proof fn shares_give_entitlements(branch: Account, shares: [Shares]) {
+  require branch.members.map(member => member.terms.shares) == shares
+
+  claim is_shared_as(branch, shares)
+}
+
+proof fn weight_falls(light: Account, heavy: Account, shares: [Shares], at: Int) {
+  require is_shared_as(light, shares), is_shared_as(heavy, shares), 0 <= at < shares.size
+  require light.entitlement == heavy.entitlement
+  require light.members[at].terms.usage <= heavy.members[at].terms.usage
+
+  spec before = light.members[at]
+  spec after = heavy.members[at]
+  claim after.entitlement == before.entitlement and after.weight <= before.weight
+
+  usage.more_usage_never_raises_a_weight(
+    shares[at],
+    before.entitlement,
+    before.terms.usage,
+    after.terms.usage,
+  )
+}
+
+proof fn user_usage_grows(light: Run, heavy: Run, i: Int, p: Int, u: Int) {
+  require is_real(light), is_real(heavy), has_used_no_more(light, heavy)
+  require has_user(light.plan, i, p, u)
+
+  claim has_user(heavy.plan, i, p, u)
+  claim light.root.members[i].members[p].members[u].terms.usage
+    <= heavy.root.members[i].members[p].members[u].terms.usage
+
+  prove has_user(heavy.plan, i, p, u)
+
+  users_have_their_own_demand_and_usage(light, i, p, u)
+  users_have_their_own_demand_and_usage(heavy, i, p, u)
+  usage.more_hours_never_lower_usage(
+    light.plan.institutions[i].projects[p].users[u].usage.get(light.machine) else [],
+    heavy.plan.institutions[i].projects[p].users[u].usage.get(heavy.machine) else [],
+    light.plan.weekly_fade_percent,
+  )
+}
+
+proof fn project_usage_grows(light: Run, heavy: Run, i: Int, p: Int) {
+  require is_real(light), is_real(heavy), has_used_no_more(light, heavy)
+  require has_project(light.plan, i, p)
+
+  spec before = light.root.members[i].members[p]
+  spec after = heavy.root.members[i].members[p]
+  claim before.terms.usage <= after.terms.usage
+
+  projects_are_shared_as_planned(light, i, p)
+  projects_are_shared_as_planned(heavy, i, p)
+  prove accounts.answers(light.root.members[i], light.request.members[i])
+  prove accounts.answers(heavy.root.members[i], heavy.request.members[i])
+  prove every u in 0..before.members.size {
+    before.members[u].terms.usage <= after.members[u].terms.usage
+  } by {
+    user_usage_grows(light, heavy, i, p, u)
+  }
+
+  branch_usage_grows(before, after)
+}
+
+proof fn institution_usage_grows(light: Run, heavy: Run, i: Int) {
+  require is_real(light), is_real(heavy), has_used_no_more(light, heavy)
+  require 0 <= i < light.plan.institutions.size
+
+  spec before = light.root.members[i]
+  spec after = heavy.root.members[i]
+  claim before.terms.usage <= after.terms.usage
+
+  institutions_are_shared_as_planned(light, i)
+  institutions_are_shared_as_planned(heavy, i)
+  prove every p in 0..before.members.size {
+    before.members[p].terms.usage <= after.members[p].terms.usage
+  } by {
+    project_usage_grows(light, heavy, i, p)
+  }
+
+  branch_usage_grows(before, after)
+}
+
+proof fn branch_usage_grows(light: Account, heavy: Account) {
+  require light.terms.level != :user, heavy.terms.level != :user
+  require light.members.size == heavy.members.size
+  require every at, member in light.members { member.terms.usage <= heavy.members[at].terms.usage }
+
+  claim light.terms.usage <= heavy.terms.usage
+}
+
+proof fn follows_to_user(run: Run, i: Int, p: Int, u: Int) {
+  require is_real(run), has_user(run.plan, i, p, u)
+
+  spec institution = run.request.members[i]
+  claim run.root.members[i].terms == institution.terms
+  claim run.root.members[i].members[p].terms == institution.members[p].terms
+  claim run.root.members[i].members[p].members[u].terms == institution.members[p].members[u].terms
+
+  prove accounts.answers(run.root.members[i], run.request.members[i])
+  prove accounts.answers(run.root.members[i].members[p], run.request.members[i].members[p])
+}
