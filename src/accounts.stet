@@ -31,6 +31,17 @@ pub type Account {
   claim every member in @members {
     member.grant.portion == @pool * member.weight / @members.sum(each => each.weight)
   }
+  claim every member in @members { member.grant.adds_up() }
+
+  // Hours are lent by weight. Whoever could use more has as much for its weight as any sibling,
+  // apart from an odd hour.
+  claim every short in @members {
+    every other in @members {
+      if short.grant.hours < short.terms.wanted {
+        (other.grant.hours - 1) * short.weight < (short.grant.hours + 1) * other.weight
+      }
+    }
+  }
 
   // A branch offers its members its whole portion and all that it borrowed, up to its cap.
   claim @pool == requests.capped(max(@grant.portion, @grant.hours), @terms.cap)

@@ -90,6 +90,42 @@ pub proof fn no_wanted_hours_sit_idle(run: Run, i: Int, p: Int, u: Int) {
   follows_to_user(run, i, p, u)
 }
 
+// No sibling has more hours for its weight than this member, apart from an odd hour on each side.
+spec fn has_its_part(branch: Account, at: Int) -> Bool {
+  0 <= at < branch.members.size and every other in branch.members {
+    (other.allowance() - 1) * branch.members[at].weight
+      < (branch.members[at].allowance() + 1) * other.weight
+  }
+}
+
+// If a user has less than they asked for, then up to the first full cap in their way, they, their
+// project and its institution each have as much for their weight as any sibling, loans included.
+pub proof fn hours_are_lent_by_weight(run: Run, i: Int, p: Int, u: Int) {
+  require is_real(run), has_user(run.plan, i, p, u)
+
+  spec institution = run.plan.institutions[i]
+  spec project = institution.projects[p]
+  spec user = project.users[u]
+  spec account = run.root.members[i]
+  spec hours = account.members[p].members[u].allowance()
+  spec user_is_short = hours < demand_of(user, run) and user.cap.get(run.machine) != hours
+  spec project_is_short =
+    user_is_short and project.cap.get(run.machine) != account.members[p].allowance()
+  spec institution_is_short =
+    project_is_short and institution.cap.get(run.machine) != account.allowance()
+  claim if user_is_short { has_its_part(account.members[p], u) }
+  claim if project_is_short { has_its_part(account, p) }
+  claim if institution_is_short { has_its_part(run.root, i) }
+
+  follows_to_user(run, i, p, u)
+  prove if user_is_short { hours < account.members[p].members[u].terms.wanted }
+  prove if project_is_short {
+    account.members[p].allowance() < account.members[p].terms.wanted
+  }
+
+  prove if institution_is_short { account.allowance() < account.terms.wanted }
+}
+
 spec fn institution_shares(run: Run) -> [Shares] {
   run.plan.institutions.map(each => each.machine_shares.get(run.machine) else each.shares)
 }

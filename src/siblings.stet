@@ -21,6 +21,10 @@ pub fn Grant.borrowed(self) -> Int { max(@hours - @portion - @rounding(), 0) }
 // The hours of its portion that it couldn't use.
 pub fn Grant.released(self) -> Int { max(@portion - @hours, 0) }
 
+pub spec fn Grant.adds_up(self) -> Bool {
+  @portion - @released() + @borrowed() + @rounding() == @hours
+}
+
 // A rate of so many hours for so much weight, kept as an exact fraction.
 data Rate { hours: Hours, weight: i128 } where weight > 0
 
@@ -43,6 +47,9 @@ pub fn divide(pool: Hours, bids: [Bid]) -> List<Grant> {
     result[at].portion == pool * bid.weight / bids.sum(each => each.weight)
       and result[at].hours >= min(bid.wanted, result[at].portion)
   }
+
+  // An odd hour is on top of the portion, so it never hides an hour that was released.
+  claim every grant in result { grant.adds_up() }
 
   // Whoever still wants more has as much for its weight as any sibling, apart from an odd hour.
   claim every short in 0..bids.size {
