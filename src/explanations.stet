@@ -1,4 +1,6 @@
 // Explains why two members of the tree get different allowances, from where their branches part.
+part proofs/explanations
+
 import ./accounts { Account }
 import ./requests { Terms }
 import ./siblings { Grant }
@@ -100,6 +102,37 @@ Problem is Shown {
 
 // Compares two users, two projects or two institutions, given by paths such as north/climate/ann.
 pub fn explain(root: Account, first: Str, second: Str) -> Explanation fails Problem {
+  spec first_names = first.parts('/')
+  spec second_names = second.parts('/')
+
+  // It refuses only a path that leads to nobody, two levels, or the same member twice.
+  claim succeeds
+    == (member_at(root, first_names) is not none
+      and member_at(root, second_names) is not none
+      and first_names.size == second_names.size
+      and first != second)
+
+  // The fork is where the paths part, and the sides lead from it to the members asked for.
+  claim if succeeds {
+    depth = first_names.size - result.first.steps.size
+    part_at(first_names, second_names, depth)
+      and result.machine == root.terms.name
+      and result.fork == first_names[..depth].join("/")
+      and result.first.path == first
+      and result.second.path == second
+      and leads_down(root, first_names, depth, result.first.steps)
+      and leads_down(root, second_names, depth, result.second.steps)
+  }
+
+  // So their hours are those that `allocate` gave.
+  claim if succeeds {
+    member_at(root, first_names) is some(one)
+      and member_at(root, second_names) is some(other)
+      and result.first.allowance() == one.allowance()
+      and result.second.allowance() == other.allowance()
+      and result.difference() == one.allowance() - other.allowance()
+  }
+
   // Every hour of each allowance is accounted for, and so every hour of the difference is.
   claim if succeeds {
     result.first.breakdown.total() == result.first.allowance()
@@ -110,8 +143,14 @@ pub fn explain(root: Account, first: Str, second: Str) -> Explanation fails Prob
   second_steps = steps_to(root, second)
   if first_steps.size != second_steps.size { fail :different_levels }
 
+  proof path_reads_back(root, first, first_steps)
+  proof path_reads_back(root, second, second_steps)
+
   var shared = 0
   while first_steps[shared].terms.name == second_steps[shared].terms.name {
+    invariant 0 <= shared < first_steps.size
+    invariant every at in 0..shared { first_names[at] == second_names[at] }
+
     shared += 1
     if shared == first_steps.size { fail :same_member }
   }
@@ -125,9 +164,18 @@ pub fn explain(root: Account, first: Str, second: Str) -> Explanation fails Prob
 }
 
 fn steps_to(root: Account, path: Str) -> List<Step> fails Problem {
+  spec names = path.parts('/')
+  claim succeeds == (member_at(root, names) is not none)
+  claim if succeeds { leads_down(root, names, 0, result) }
+
   var steps = List<Step>()
   var parent: read Account = root
   for name in path.split('/') {
+    invariant steps.size <= names.size and _rest.remaining() == names[steps.size..]
+    invariant member_at(root, names[..steps.size]) is some(found) and identical(found, parent)
+    invariant every at, step in steps { is_step_to(root, names, at, step) }
+
+    proof nobody_is_below_nobody(root, names, steps.size + 1)
     member =
       parent.members.first_where(each => each.terms.name == name) else fail :unknown_member(path)
     steps.push(Step {
@@ -182,4 +230,38 @@ fn break_down(steps: Steps) -> Breakdown {
     borrowing: if has_borrowed { max(gain, 0) } else { 0 },
     rounding: if has_borrowed { 0 } else { max(gain, 0) },
   }
+}
+
+// The account that a path's names lead to. With no names, that's the root.
+pub spec fn member_at(root: Account, names: [[u8]]) -> Account? {
+  name = names.last() else return root
+  parent = try member_at(root, names[..names.size - 1])
+  parent.members.first_where(member => member.terms.name == name)
+}
+
+// The two paths have their first `depth` names in common, and no more.
+pub spec fn part_at(first: [[u8]], second: [[u8]], depth: Int) -> Bool {
+  0 <= depth < min(first.size, second.size)
+    and first[..depth] == second[..depth]
+    and first[depth] != second[depth]
+}
+
+// There's a step for each of the path's names after the first `depth`.
+pub spec fn leads_down(root: Account, names: [[u8]], depth: Int, steps: [Step]) -> Bool {
+  depth + steps.size == names.size
+    and every at, step in steps { is_step_to(root, names, depth + at, step) }
+}
+
+// The step has the figures of the member that `names[at]` stands for.
+pub spec fn is_step_to(root: Account, names: [[u8]], at: Int, step: Step) -> Bool {
+  0 <= at < names.size
+    and member_at(root, names[..at]) is some(parent)
+    and member_at(root, names[..at + 1]) is some(member)
+    and step.terms == member.terms
+    and step.entitlement == member.entitlement
+    and step.weight == member.weight
+    and step.grant == member.grant
+    and step.pool == parent.pool
+    and step.all_shares == parent.members.sum(each => each.terms.shares)
+    and step.all_weight == parent.members.sum(each => each.weight)
 }
