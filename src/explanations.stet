@@ -133,6 +133,11 @@ pub fn explain(root: Account, first: Str, second: Str) -> Explanation fails Prob
       and result.difference() == one.allowance() - other.allowance()
   }
 
+  claim if succeeds {
+    is_lowest_full_cap(root, first_names, result.first.full_cap)
+      and is_lowest_full_cap(root, second_names, result.second.full_cap)
+  }
+
   // Every hour of each allowance is accounted for, and so every hour of the difference is.
   claim if succeeds {
     result.first.breakdown.total() == result.first.allowance()
@@ -155,12 +160,17 @@ pub fn explain(root: Account, first: Str, second: Str) -> Explanation fails Prob
     if shared == first_steps.size { fail :same_member }
   }
 
-  Explanation {
+  explanation = Explanation {
     machine: root.terms.name,
     fork: path_of(first_steps[..shared]),
     first: side(first_steps, shared),
     second: side(second_steps, shared),
   }
+
+  proof full_cap_is_found(root, first_names, first_steps, explanation.first.full_cap)
+  proof full_cap_is_found(root, second_names, second_steps, explanation.second.full_cap)
+
+  explanation
 }
 
 fn steps_to(root: Account, path: Str) -> List<Step> fails Problem {
@@ -264,4 +274,22 @@ pub spec fn is_step_to(root: Account, names: [[u8]], at: Int, step: Step) -> Boo
     and step.pool == parent.pool
     and step.all_shares == parent.members.sum(each => each.terms.shares)
     and step.all_weight == parent.members.sum(each => each.weight)
+}
+
+// `path` is that of the lowest member on the way down whose cap is full, or none if there isn't
+// one.
+pub spec fn is_lowest_full_cap(root: Account, names: [[u8]], path: Text?) -> Bool {
+  if path is some(named) {
+    any at in 0..names.size {
+      named == names[..at + 1].join("/")
+        and is_at_cap(root, names[..at + 1])
+        and every below in at + 1..names.size { not is_at_cap(root, names[..below + 1]) }
+    }
+  } else {
+    every at in 0..names.size { not is_at_cap(root, names[..at + 1]) }
+  }
+}
+
+pub spec fn is_at_cap(root: Account, names: [[u8]]) -> Bool {
+  member_at(root, names) is some(member) and member.terms.cap == member.allowance()
 }

@@ -21,3 +21,25 @@ proof fn path_reads_back(root: Account, path: Str, steps: [Step]) {
   prove every at, step in steps { step.terms.name == names[at] }
   parts_rejoin(path, names, "/")
 }
+
+proof fn full_cap_is_found(root: Account, names: [[u8]], steps: [Step], path: Text?) {
+  spec full = steps.find_last_where(step => step.terms.cap == step.grant.hours)
+
+  require leads_down(root, names, 0, steps)
+  require if full is some(at) {
+    path is some(named) and named == steps[..at + 1].map(step => step.terms.name).join("/")
+  } else {
+    path is none
+  }
+
+  claim is_lowest_full_cap(root, names, path)
+
+  prove every at, step in steps {
+    step.terms.name == names[at]
+      and is_at_cap(root, names[..at + 1]) == (step.terms.cap == step.grant.hours)
+  }
+
+  if full is some(at) {
+    prove steps[..at + 1].map(step => step.terms.name) == names[..at + 1]
+  }
+}
