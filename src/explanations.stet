@@ -2,9 +2,10 @@
 part proofs/explanations
 
 import ./accounts { Account }
-import ./requests { Terms }
+import ./requests { Terms, capped }
 import ./siblings { Grant }
-import ./units { Entitlement, Hours, Weight }
+import ./units { Entitlement, Hours, Weight, billion }
+import ./usage
 
 pub data Explanation {
   machine: Text,
@@ -14,13 +15,16 @@ pub data Explanation {
 }
 
 // The way down from the fork to one of the two members.
-pub data Side {
-  path: Text,
-  steps: Steps,
-  breakdown: Breakdown,
+pub type Side {
+  pub readonly path: Text,
+  pub readonly steps: Steps,
+  pub readonly breakdown: Breakdown,
   // The path of the lowest member at its cap on the way here, even above the fork.
-  full_cap: Text?,
+  pub readonly full_cap: Text?,
 }
+  claim @breakdown.total() == @steps[@steps.size - 1].grant.hours
+  claim @breakdown.follows_the_rules(@steps)
+  claim @breakdown.blames_only_what_happened(@steps)
 
 pub type Steps = List<Step> where it.size > 0
 
@@ -138,10 +142,11 @@ pub fn explain(root: Account, first: Str, second: Str) -> Explanation fails Prob
       and is_lowest_full_cap(root, second_names, result.second.full_cap)
   }
 
-  // Every hour of each allowance is accounted for, and so every hour of the difference is.
-  claim if succeeds {
-    result.first.breakdown.total() == result.first.allowance()
-      and result.second.breakdown.total() == result.second.allowance()
+  // Past usage is no cause if nobody below the fork has any.
+  claim if succeeds
+      and member_at(root, first_names[..first_names.size - result.first.steps.size]) is some(fork)
+      and fork.terms.usage == 0 {
+    result.first.breakdown.usage == 0 and result.second.breakdown.usage == 0
   }
 
   first_steps = steps_to(root, first)
@@ -160,6 +165,9 @@ pub fn explain(root: Account, first: Str, second: Str) -> Explanation fails Prob
     if shared == first_steps.size { fail :same_member }
   }
 
+  proof lineage_is_a_descent(root, first_names, first_steps, shared)
+  proof lineage_is_a_descent(root, second_names, second_steps, shared)
+
   explanation = Explanation {
     machine: root.terms.name,
     fork: path_of(first_steps[..shared]),
@@ -167,6 +175,8 @@ pub fn explain(root: Account, first: Str, second: Str) -> Explanation fails Prob
     second: side(second_steps, shared),
   }
 
+  proof no_usage_is_no_cause(root, first_names, shared, explanation.first.steps)
+  proof no_usage_is_no_cause(root, second_names, shared, explanation.second.steps)
   proof full_cap_is_found(root, first_names, first_steps, explanation.first.full_cap)
   proof full_cap_is_found(root, second_names, second_steps, explanation.second.full_cap)
 
@@ -208,6 +218,8 @@ fn path_of(steps: [Step]) -> Text { steps.map(step => step.terms.name).join("/")
 
 // `lineage` starts at the institution, and its first `shared` steps lead to the fork.
 fn side(lineage: [Step], shared: Int) -> Side {
+  proved require 0 <= shared < lineage.size and is_descent(lineage[shared..])
+
   steps: Steps = lineage[shared..]
   full = lineage.find_last_where(step => step.terms.cap == step.grant.hours)
   Side {
@@ -219,13 +231,22 @@ fn side(lineage: [Step], shared: Int) -> Side {
 }
 
 fn break_down(steps: Steps) -> Breakdown {
+  proved require is_descent(steps)
+
   claim result.total() == steps[steps.size - 1].grant.hours
+  claim result.follows_the_rules(steps) and result.blames_only_what_happened(steps)
 
   var by_shares: Int = steps[0].pool, by_weight: Int = steps[0].pool
-  for step in steps {
+  for at, step in steps {
+    invariant by_shares == hours_by_shares(steps, at) and by_weight == hours_by_weight(steps, at)
+
     by_shares = Int(i128(by_shares) * step.terms.shares / step.all_shares)
     by_weight = Int(i128(by_weight) * step.weight / step.all_weight)
   }
+
+  proof only_a_cap_leaves_less(steps, steps.size - 1)
+  proof only_odd_hours_add_without_a_loan(steps, steps.size - 1)
+  proof usage_is_the_only_discount(steps, steps.size)
 
   // Lending never costs a member hours that it wants, so only a cap can leave it with less.
   member = steps[steps.size - 1]
@@ -240,6 +261,48 @@ fn break_down(steps: Steps) -> Breakdown {
     borrowing: if has_borrowed { max(gain, 0) } else { 0 },
     rounding: if has_borrowed { 0 } else { max(gain, 0) },
   }
+}
+
+// What's left of the fork's pool after the first `count` steps, if each takes its part by shares.
+pub spec fn hours_by_shares(steps: Steps, count: Int) -> Int {
+  if not 0 < count <= steps.size { return steps[0].pool }
+  step = steps[count - 1]
+  hours_by_shares(steps, count - 1) * step.terms.shares / max(step.all_shares, 1)
+}
+
+// The same, if each takes its part by weight.
+pub spec fn hours_by_weight(steps: Steps, count: Int) -> Int {
+  if not 0 < count <= steps.size { return steps[0].pool }
+  step = steps[count - 1]
+  hours_by_weight(steps, count - 1) * step.weight / max(step.all_weight, 1)
+}
+
+// The causes are applied in order: shares, past usage, demand, and then caps, loans or odd hours.
+pub spec fn Breakdown.follows_the_rules(self, steps: Steps) -> Bool {
+  member = steps[steps.size - 1]
+  asked_for = min(hours_by_weight(steps, steps.size), member.terms.demand)
+  gain = max(member.grant.hours - asked_for, 0)
+  @shares == hours_by_shares(steps, steps.size)
+    and @shares + @usage == hours_by_weight(steps, steps.size)
+    and @shares + @usage + @demand == asked_for
+    and @caps == min(member.grant.hours - asked_for, 0)
+    and @borrowing == (if steps.any(step => step.grant.borrowed() > 0) { gain } else { 0 })
+    and @rounding == gain - @borrowing
+}
+
+// The last causes take whatever is left, so this says that nothing else is hidden in them.
+pub spec fn Breakdown.blames_only_what_happened(self, steps: Steps) -> Bool {
+  member = steps[steps.size - 1]
+
+  // A cap is blamed only if one on the way is full, or those inside the member allow no more.
+  has_met_a_cap = steps.any(step => step.terms.cap == step.grant.hours)
+    or member.grant.hours == member.terms.wanted < member.terms.demand
+
+  (@caps == 0 or has_met_a_cap)
+    and (@demand == 0 or has_met_a_cap or member.grant.hours == member.terms.demand)
+    and (@demand == 0 or @borrowing + @rounding == 0)
+    and (@usage >= 0 or steps[0].terms.usage > 0)
+    and @rounding <= steps.count(step => step.grant.has_odd_hour)
 }
 
 // The account that a path's names lead to. With no names, that's the root.

@@ -43,3 +43,234 @@ proof fn full_cap_is_found(root: Account, names: [[u8]], steps: [Step], path: Te
     prove steps[..at + 1].map(step => step.terms.name) == names[..at + 1]
   }
 }
+
+// What the claims of an Account say of one of its members.
+spec fn is_settled(step: Step) -> Bool {
+  step.terms.shares <= step.all_shares
+    and step.weight <= step.all_weight <= step.all_shares * billion
+    and (step.terms.usage > 0 or step.weight == step.terms.shares * billion)
+    and step.grant.portion == step.pool * step.weight / step.all_weight
+    and step.grant.adds_up()
+    and min(step.terms.wanted, step.grant.portion) <= step.grant.hours <= step.terms.wanted
+    and step.terms.wanted <= capped(step.terms.demand, step.terms.cap)
+}
+
+// What they say of the branch and that member together.
+spec fn is_above(branch: Step, member: Step) -> Bool {
+  member.pool == capped(max(branch.grant.portion, branch.grant.hours), branch.terms.cap)
+    and member.terms.usage <= branch.terms.usage
+    and (branch.grant.hours < branch.terms.wanted
+      or branch.terms.cap == branch.grant.hours
+      or member.grant.hours == member.terms.wanted)
+}
+
+spec fn is_descent(steps: [Step]) -> Bool {
+  (every step in steps { is_settled(step) })
+    and every at in 1..steps.size { is_above(steps[at - 1], steps[at]) }
+}
+
+proof fn wants_no_more_than_its_demand(account: Account) {
+  claim account.terms.wanted <= capped(account.terms.demand, account.terms.cap)
+
+  prove every member in account.members { member.terms.wanted <= member.terms.demand } by {
+    wants_no_more_than_its_demand(member)
+  }
+}
+
+proof fn weights_are_within_shares(branch: Account) {
+  spec all_shares = branch.members.sum(member => member.terms.shares)
+  spec all_weight = branch.members.sum(member => member.weight)
+  claim all_weight <= all_shares * billion
+  claim if branch.terms.usage == 0 { all_weight == all_shares * billion }
+
+  prove every member in branch.members { member.weight <= member.terms.shares * billion } by {
+    usage.more_usage_never_raises_a_weight(
+      member.terms.shares,
+      member.entitlement,
+      0,
+      member.terms.usage,
+    )
+  }
+
+  prove if branch.terms.usage == 0 {
+    every member in branch.members { member.weight == member.terms.shares * billion }
+  }
+}
+
+proof fn step_is_settled(root: Account, names: [[u8]], at: Int, step: Step) {
+  require is_step_to(root, names, at, step)
+
+  claim is_settled(step)
+
+  if member_at(root, names[..at]) is some(parent)
+      and member_at(root, names[..at + 1]) is some(member) {
+    prove parent.members.has(member)
+    wants_no_more_than_its_demand(member)
+    weights_are_within_shares(parent)
+  }
+}
+
+proof fn step_is_above(root: Account, names: [[u8]], at: Int, branch: Step, step: Step) {
+  require is_step_to(root, names, at - 1, branch), is_step_to(root, names, at, step)
+
+  claim is_above(branch, step)
+
+  if member_at(root, names[..at]) is some(parent)
+      and member_at(root, names[..at + 1]) is some(member) {
+    prove parent.members.has(member)
+  }
+}
+
+proof fn lineage_is_a_descent(root: Account, names: [[u8]], steps: [Step], depth: Int) {
+  require leads_down(root, names, 0, steps), 0 <= depth <= steps.size
+
+  claim is_descent(steps[depth..])
+
+  prove every at, step in steps { is_settled(step) } by { step_is_settled(root, names, at, step) }
+  prove every at in 1..steps.size { is_above(steps[at - 1], steps[at]) } by {
+    step_is_above(root, names, at, steps[at - 1], steps[at])
+  }
+}
+
+// A part of more hours is no less, and is more by no more than they are.
+proof fn part_grows(less: Int, more: Int, part: Int, whole: Int) {
+  require 0 <= less <= more, 0 < part <= whole
+
+  claim 0 <= less * part / whole <= more * part / whole <= less * part / whole + (more - less)
+}
+
+proof fn hours_stay_in_the_pool(steps: Steps, count: Int) {
+  require is_descent(steps), 0 <= count <= steps.size
+  decreases count
+
+  claim 0 <= hours_by_shares(steps, count) <= steps[0].pool
+  claim 0 <= hours_by_weight(steps, count) <= steps[0].pool
+
+  if count > 0 {
+    spec step = steps[count - 1]
+    hours_stay_in_the_pool(steps, count - 1)
+    part_grows(0, hours_by_shares(steps, count - 1), step.terms.shares, step.all_shares)
+    part_grows(0, hours_by_weight(steps, count - 1), step.weight, step.all_weight)
+  }
+}
+
+proof fn only_a_cap_leaves_less(steps: Steps, at: Int) {
+  require is_descent(steps), 0 <= at < steps.size
+  decreases at
+
+  spec step = steps[at]
+  claim step.grant.hours >= min(step.terms.wanted, hours_by_weight(steps, at + 1))
+    or any above in 0..at { steps[above].terms.cap == steps[above].grant.hours }
+
+  if at > 0 {
+    only_a_cap_leaves_less(steps, at - 1)
+    hours_stay_in_the_pool(steps, at)
+    prove is_above(steps[at - 1], step) and is_settled(steps[at - 1]) and is_settled(step)
+    if hours_by_weight(steps, at) <= step.pool {
+      part_grows(hours_by_weight(steps, at), step.pool, step.weight, step.all_weight)
+    }
+  }
+}
+
+proof fn only_odd_hours_add_without_a_loan(steps: Steps, at: Int) {
+  require is_descent(steps), 0 <= at < steps.size
+  decreases at
+
+  spec step = steps[at]
+  claim if every each in steps { each.grant.borrowed() == 0 } {
+    max(step.grant.portion, step.grant.hours)
+      <= hours_by_weight(steps, at + 1) + steps[..at + 1].count(each => each.grant.has_odd_hour)
+  }
+
+  if at > 0 {
+    only_odd_hours_add_without_a_loan(steps, at - 1)
+    hours_stay_in_the_pool(steps, at)
+    prove is_above(steps[at - 1], step) and is_settled(step)
+    spec by_weight = hours_by_weight(steps, at)
+    part_grows(min(by_weight, step.pool), max(by_weight, step.pool), step.weight, step.all_weight)
+  }
+}
+
+proof fn larger_part_of_more(
+  less: Int,
+  more: Int,
+  small: Int,
+  small_whole: Int,
+  large: Int,
+  large_whole: Int,
+) {
+  require 0 <= less <= more, 0 < small <= small_whole, 0 < large <= large_whole
+  require small * large_whole <= large * small_whole
+
+  claim less * small / small_whole <= more * large / large_whole
+
+  prove less * small / small_whole * large_whole <= less * large
+
+  part_grows(less, more, large, large_whole)
+}
+
+proof fn usage_is_the_only_discount(steps: Steps, count: Int) {
+  require is_descent(steps), 0 <= count <= steps.size
+  decreases count
+
+  claim if steps[0].terms.usage == 0 {
+    hours_by_shares(steps, count) <= hours_by_weight(steps, count)
+      and every at in 0..count { steps[at].terms.usage == 0 }
+  }
+
+  if count > 0 and steps[0].terms.usage == 0 {
+    spec step = steps[count - 1]
+    usage_is_the_only_discount(steps, count - 1)
+    hours_stay_in_the_pool(steps, count - 1)
+    prove step.terms.usage == 0 and is_settled(step)
+    larger_part_of_more(
+      hours_by_shares(steps, count - 1),
+      hours_by_weight(steps, count - 1),
+      step.terms.shares,
+      step.all_shares,
+      step.weight,
+      step.all_weight,
+    )
+  }
+}
+
+proof fn no_usage_is_no_cause(root: Account, names: [[u8]], depth: Int, steps: Steps) {
+  require 0 <= depth, leads_down(root, names, depth, steps), is_descent(steps)
+
+  claim if member_at(root, names[..depth]) is some(fork) and fork.terms.usage == 0 {
+    hours_by_weight(steps, steps.size) == hours_by_shares(steps, steps.size)
+  }
+
+  if member_at(root, names[..depth]) is some(fork) and fork.terms.usage == 0 {
+    weights_follow_shares(root, names, depth, steps, steps.size)
+  }
+}
+
+proof fn weights_follow_shares(root: Account, names: [[u8]], depth: Int, steps: Steps, count: Int) {
+  require 0 <= depth, leads_down(root, names, depth, steps), is_descent(steps)
+  require member_at(root, names[..depth]) is some(fork) and fork.terms.usage == 0
+  require 0 <= count <= steps.size
+  decreases count
+
+  claim member_at(root, names[..depth + count]) is some(member) and member.terms.usage == 0
+  claim hours_by_weight(steps, count) == hours_by_shares(steps, count)
+
+  if count > 0 {
+    spec step = steps[count - 1]
+    spec hours = hours_by_shares(steps, count - 1)
+    weights_follow_shares(root, names, depth, steps, count - 1)
+    hours_stay_in_the_pool(steps, count - 1)
+    prove is_step_to(root, names, depth + count - 1, step) and is_settled(step)
+    if member_at(root, names[..depth + count - 1]) is some(parent) {
+      weights_are_within_shares(parent)
+    }
+
+    prove step.terms.usage == 0
+    larger_part_of_more(
+      hours, hours, step.terms.shares, step.all_shares, step.weight, step.all_weight,
+    )
+    larger_part_of_more(
+      hours, hours, step.weight, step.all_weight, step.terms.shares, step.all_shares,
+    )
+  }
+}
