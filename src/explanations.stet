@@ -4,7 +4,7 @@ part proofs/explanations
 import ./accounts { Account }
 import ./requests { Terms, capped }
 import ./siblings { Grant }
-import ./units { Entitlement, Hours, Weight, billion }
+import ./units { Entitlement, Hours, Weight, billion, most_hours }
 import ./usage
 
 pub data Explanation {
@@ -25,6 +25,7 @@ pub type Side {
   claim @breakdown.total() == @steps[@steps.size - 1].grant.hours
   claim @breakdown.follows_the_rules(@steps)
   claim @breakdown.blames_only_what_happened(@steps)
+  claim every cause: Cause { -most_hours <= @breakdown.hours(cause) <= most_hours }
 
 pub type Steps = List<Step> where it.size > 0
 
@@ -80,8 +81,30 @@ pub fn Explanation.difference_from(self, cause: Cause) -> Int {
   @first.breakdown.hours(cause) - @second.breakdown.hours(cause)
 }
 
+pub proof fn causes_add_up_to_the_difference(explanation: Explanation) {
+  claim Cause.all.sum(cause => explanation.difference_from(cause)) == explanation.difference()
+}
+
 // Why the one with fewer hours has fewer, or none if they have the same.
 pub fn Explanation.main_cause(self) -> Cause? {
+  spec fewer = if @difference() < 0 { @first } else { @second }
+  spec more = if @difference() < 0 { @second } else { @first }
+  spec terms = fewer.member().terms
+  claim (result is none) == (@first.allowance() == @second.allowance())
+  claim if result is some(main) {
+    if fewer.allowance() == terms.demand {
+      main == :demand
+    } else if fewer.allowance() == terms.wanted {
+      main == :caps
+    } else {
+      // It favors the one with more hours, and no other cause favors it more.
+      lead = more.breakdown.hours(main) - fewer.breakdown.hours(main)
+      lead > 0 and every cause: Cause {
+        more.breakdown.hours(cause) - fewer.breakdown.hours(cause) <= lead
+      }
+    }
+  }
+
   if @difference() == 0 { return none }
 
   // No weight could have given more to a member that has all it can take.
@@ -235,6 +258,7 @@ fn break_down(steps: Steps) -> Breakdown {
 
   claim result.total() == steps[steps.size - 1].grant.hours
   claim result.follows_the_rules(steps) and result.blames_only_what_happened(steps)
+  claim every cause: Cause { -most_hours <= result.hours(cause) <= most_hours }
 
   var by_shares: Int = steps[0].pool, by_weight: Int = steps[0].pool
   for at, step in steps {
@@ -244,6 +268,7 @@ fn break_down(steps: Steps) -> Breakdown {
     by_weight = Int(i128(by_weight) * step.weight / step.all_weight)
   }
 
+  proof hours_stay_in_the_pool(steps, steps.size)
   proof only_a_cap_leaves_less(steps, steps.size - 1)
   proof only_odd_hours_add_without_a_loan(steps, steps.size - 1)
   proof usage_is_the_only_discount(steps, steps.size)

@@ -291,3 +291,22 @@ pub proof fn using_more_never_raises_a_weight(light: Run, heavy: Run, i: Int, p:
     u,
   )
 }
+
+spec fn has_a_full_cap(account: Account) -> Bool {
+  account.terms.cap == account.allowance()
+    or any member in account.members { has_a_full_cap(member) }
+}
+
+// An explanation blames caps when a member has all that it can use, but less than it asked for.
+// Then its own cap, or one inside it, really is full.
+pub proof fn only_a_full_cap_holds_back_demand(account: Account) {
+  claim if account.allowance() == account.terms.wanted < account.terms.demand {
+    has_a_full_cap(account)
+  }
+
+  prove every member in account.members {
+    if member.allowance() == member.terms.wanted < member.terms.demand { has_a_full_cap(member) }
+  } by {
+    only_a_full_cap_holds_back_demand(member)
+  }
+}

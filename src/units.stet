@@ -3,7 +3,8 @@
 
 // The limits keep every product within an i128. The largest supercomputers have a few billion core
 // hours in a week.
-pub type Hours = Int where 0 <= it <= 1_000_000_000_000
+pub const most_hours = 1_000_000_000_000
+pub type Hours = Int where 0 <= it <= most_hours
 pub type Shares = Int where 1 <= it <= 1_000_000
 
 pub const billion = 1_000_000_000
