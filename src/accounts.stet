@@ -78,6 +78,8 @@ UnknownMachine is Shown {
 
 // Works out next week's allowances on one kind of machine.
 pub fn allocate(plan: Plan, machine: Name) -> Account {
+  claim succeeds == (plan.is_valid() and plan.machines.has(machine))
+
   // guarantees.stet derives the spec's promises from this.
   claim if succeeds {
     any request: Request { is_allocation(result, request, plan, machine) }

@@ -71,6 +71,8 @@ Problem is Shown {
 // Reads a plan from JSON, and checks it. An unknown field is refused, since it may be a misspelled
 // cap.
 pub fn read(source: [u8]) -> Plan fails Problem {
+  claim if succeeds { result.is_valid() }
+
   plan = json.decode_strict<Plan>(source) catch e {
     line = e.offset.map(offset => 1 + source.first_items(offset).count(byte => byte == '\n'))
     fail :malformed(line, e.path, "{e.reason}")
@@ -83,37 +85,103 @@ pub fn read(source: [u8]) -> Plan fails Problem {
 // Fails if a path could mean two members, or if a cap, a demand or a usage would be ignored because
 // its machine is misspelled.
 pub fn Plan.check(self) fails Problem {
-  var paths = Set<Text>()
-  for institution in @institutions {
-    add_path(edit paths, institution.name)
-    @check_machines(institution.name, institution.machine_shares)
-    @check_machines(institution.name, institution.cap)
+  claim succeeds == @is_valid()
 
-    for project in institution.projects {
-      project_path = "{institution.name}/{project.name}"
-      add_path(edit paths, project_path)
-      @check_machines(project_path, project.machine_shares)
-      @check_machines(project_path, project.cap)
-
-      for user in project.users {
-        user_path = "{project_path}/{user.name}"
-        add_path(edit paths, user_path)
-        @check_machines(user_path, user.machine_shares)
-        @check_machines(user_path, user.cap)
-        @check_machines(user_path, user.demand)
-        @check_machines(user_path, user.usage)
-      }
+  var names = Set<Text>()
+  for at, institution in @institutions {
+    invariant every name: Text {
+      names.has(name) == @institutions[..at].any(each => each.name == name)
     }
+
+    add_name(edit names, institution.name, institution.name)
+    @check_institution(institution)
   }
 }
 
-fn add_path(edit paths: Set<Text>, path: Str) fails Problem {
-  if paths.has(path) { fail :repeated_name(path) }
-  paths.add(path)
+fn Plan.check_institution(self, institution: Institution) fails Problem {
+  claim succeeds == @is_valid_institution(institution)
+
+  @check_machines(institution.name, institution.machine_shares)
+  @check_machines(institution.name, institution.cap)
+
+  var names = Set<Text>()
+  for at, project in institution.projects {
+    invariant every name: Text {
+      names.has(name) == institution.projects[..at].any(each => each.name == name)
+    }
+
+    path = "{institution.name}/{project.name}"
+    add_name(edit names, project.name, path)
+    @check_project(project, path)
+  }
+}
+
+fn Plan.check_project(self, project: Project, project_path: Str) fails Problem {
+  claim succeeds == @is_valid_project(project)
+
+  @check_machines(project_path, project.machine_shares)
+  @check_machines(project_path, project.cap)
+
+  var names = Set<Text>()
+  for at, user in project.users {
+    invariant every name: Text {
+      names.has(name) == project.users[..at].any(each => each.name == name)
+    }
+
+    path = "{project_path}/{user.name}"
+    add_name(edit names, user.name, path)
+    @check_machines(path, user.machine_shares)
+    @check_machines(path, user.cap)
+    @check_machines(path, user.demand)
+    @check_machines(path, user.usage)
+  }
+}
+
+fn add_name(edit siblings: Set<Text>, name: Str, path: Str) fails Problem {
+  if siblings.has(name) { fail :repeated_name(path) }
+  siblings.add(name)
 }
 
 fn Plan.check_machines<T>(self, path: Str, by_machine: Map<Name, T>) fails Problem {
+  claim succeeds == @lists(by_machine.keys())
+
   for machine, _ in by_machine {
     if not @machines.has(machine) { fail :unlisted_machine(path, machine) }
   }
+}
+
+// Siblings have different names, and each machine that a member names is listed.
+pub spec fn Plan.is_valid(self) -> Bool {
+  every at, institution in @institutions {
+    @is_valid_institution(institution)
+      and every earlier in 0..at { @institutions[earlier].name != institution.name }
+  }
+}
+
+pub spec fn Plan.is_valid_institution(self, institution: Institution) -> Bool {
+  @lists(institution.machine_shares.keys())
+    and @lists(institution.cap.keys())
+    and every at, project in institution.projects {
+      @is_valid_project(project)
+        and every earlier in 0..at { institution.projects[earlier].name != project.name }
+    }
+}
+
+pub spec fn Plan.is_valid_project(self, project: Project) -> Bool {
+  @lists(project.machine_shares.keys())
+    and @lists(project.cap.keys())
+    and every at, user in project.users {
+      @is_valid_user(user) and every earlier in 0..at { project.users[earlier].name != user.name }
+    }
+}
+
+pub spec fn Plan.is_valid_user(self, user: User) -> Bool {
+  @lists(user.machine_shares.keys())
+    and @lists(user.cap.keys())
+    and @lists(user.demand.keys())
+    and @lists(user.usage.keys())
+}
+
+pub spec fn Plan.lists(self, machines: [Name]) -> Bool {
+  every machine in machines { @machines.has(machine) }
 }
