@@ -38,6 +38,8 @@ fn Rate.meets(self, bid: Bid) -> Bool { bid.wanted <= @hours_for(bid) }
 // Gives each bid hours in proportion to its weight, but no more than it wants. What one doesn't
 // want goes to the others, again by weight. Hours are left over only if every bid is met.
 pub fn divide(pool: Hours, bids: [Bid]) -> List<Grant> {
+  claim never panics
+  claim terminates
   claim result.size == bids.size
   claim result.sum(grant => grant.hours) == min(pool, bids.sum(bid => bid.wanted))
   claim every at, bid in bids { result[at].hours <= bid.wanted }
@@ -65,16 +67,21 @@ pub fn divide(pool: Hours, bids: [Bid]) -> List<Grant> {
 
   opening = Rate { hours: pool, weight: bids.sum(bid => i128(bid.weight)) }
   closing = rate_after_lending(opening, bids)
+
+  prove every bid in bids { opening.hours_for(bid) <= pool } by { floor_bounds(opening, bid) }
+  proof odd_hours_fit(pool, closing, bids)
+  prove every bid in bids { min(bid.wanted, closing.hours_for(bid)) <= pool }
+
   var grants = bids.map(bid => Grant {
     portion: Hours(opening.hours_for(bid)),
     hours: Hours(min(bid.wanted, closing.hours_for(bid))),
   })
 
+  prove grants.sum(grant => grant.hours) == rounded_down(closing, bids)
+
   odd_hours = pool - grants.sum(grant => grant.hours)
   rounded_up = rounding_order(closing, bids).first_items(odd_hours)
 
-  prove grants.sum(grant => grant.hours) == rounded_down(closing, bids)
-  proof odd_hours_fit(pool, closing, bids)
   prove every bid in bids {
     min(bid.wanted, opening.hours_for(bid)) <= closing.hours_for(bid)
   } by {
@@ -117,10 +124,21 @@ pub fn divide(pool: Hours, bids: [Bid]) -> List<Grant> {
 // that meets no more of them. Each round roughly halves either the weight that's still bidding or
 // the hours that are still to be lent, so there are few rounds however many bids there are.
 fn rate_after_lending(opening: Rate, bids: [Bid]) -> Rate {
+  proved require opening.weight == bids.sum(bid => bid.weight)
+
+  claim never panics
+  claim terminates
   claim is_settled(result, opening.hours, bids)
+
+  proof sums_at_rate(opening, bids)
 
   var rate = opening
   loop {
+    invariant is_affordable(rate, opening.hours, bids)
+    decreases rate.weight
+
+    prove met_hours(rate, bids) <= opening.hours
+
     hours =
       Hours(opening.hours - bids.sum(bid => if rate.meets(bid) { i128(bid.wanted) } else { 0 }))
     weight = bids.sum(bid => if rate.meets(bid) { 0 } else { i128(bid.weight) })
@@ -128,6 +146,8 @@ fn rate_after_lending(opening: Rate, bids: [Bid]) -> Rate {
 
     next = Rate { hours, weight }
     if next == rate { return rate }
+
+    proof raising_the_rate(rate, next, bids)
     rate = next
   }
 }

@@ -25,6 +25,31 @@ spec fn is_settled(rate: Rate, pool: Int, bids: [Bid]) -> Bool {
   }
 }
 
+// The pool can pay every bid at this rate, which spreads what some of the met bids leave.
+spec fn is_affordable(rate: Rate, pool: Int, bids: [Bid]) -> Bool {
+  newly_met_hours = met_hours(rate, bids) - (pool - rate.hours)
+  newly_met_weight = rate.weight - unmet_weight(rate, bids)
+  newly_met_hours >= 0
+    and newly_met_weight >= 0
+    and newly_met_hours * rate.weight <= rate.hours * newly_met_weight
+}
+
+// A higher rate meets the same bids and perhaps more, and none of those takes more than that rate.
+proof fn raising_the_rate(low: Rate, high: Rate, bids: [Bid]) {
+  require low.hours * high.weight <= high.hours * low.weight
+
+  spec newly_met_hours = met_hours(high, bids) - met_hours(low, bids)
+  spec newly_met_weight = unmet_weight(low, bids) - unmet_weight(high, bids)
+  claim newly_met_hours >= 0 and newly_met_weight >= 0
+  claim newly_met_hours * high.weight <= high.hours * newly_met_weight
+
+  if bids.last() is some(last) {
+    raising_the_rate(low, high, bids[..bids.size - 1])
+    higher_rate_gives_more(low, high, last)
+    floor_bounds(high, last)
+  }
+}
+
 proof fn floor_bounds(rate: Rate, bid: Bid) {
   claim rate.hours_for(bid) * rate.weight <= rate.hours * bid.weight
   claim rate.hours * bid.weight < (rate.hours_for(bid) + 1) * rate.weight
