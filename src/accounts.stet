@@ -2,7 +2,7 @@
 import ./plans { Name, Plan }
 import ./requests { Request, Terms }
 import ./siblings { Bid, Grant }
-import ./units { Entitlement, Hours, Weight, billion }
+import ./units { Entitlement, Hours, Shares, Weight, billion, most_users }
 import ./usage
 
 // What one member of the tree gets on one machine, and why. The root stands for the machine.
@@ -78,6 +78,11 @@ UnknownMachine is Shown {
 
 // Works out next week's allowances on one kind of machine.
 pub fn allocate(plan: Plan, machine: Name) -> Account {
+  require plan.user_count() <= most_users
+
+  // The only recursion is `settle`, which goes as deep as the tree's four levels.
+  claim never panics except ["deep recursion"]
+  claim terminates
   claim succeeds == (plan.is_valid() and plan.machines.has(machine))
 
   // guarantees.stet derives the spec's promises from this.
@@ -97,11 +102,13 @@ pub fn allocate(plan: Plan, machine: Name) -> Account {
 fn settle(request: Request, entitlement: Entitlement, weight: Weight, grant: Grant) -> Account {
   proved require min(request.terms.wanted, grant.portion) <= grant.hours <= request.terms.wanted
 
+  claim never panics except ["deep recursion"]
+  claim terminates
   claim result.entitlement == entitlement and result.weight == weight and result.grant == grant
   claim answers(result, request)
 
   pool = Hours(requests.within_cap(max(grant.portion, grant.hours), request.terms.cap))
-  all_shares = request.members.sum(member => Int(member.terms.shares))
+  all_shares = request.members.sum(member => i128(member.terms.shares))
   bids = request.members.map(member => Bid {
     weight: usage.weight(
       member.terms.shares,
@@ -131,7 +138,7 @@ fn settle(request: Request, entitlement: Entitlement, weight: Weight, grant: Gra
   Account { terms: request.terms, entitlement, weight, grant, pool, members }
 }
 
-fn part_of(entitlement: Entitlement, shares: Int, all_shares: Int) -> Entitlement {
+fn part_of(entitlement: Entitlement, shares: Shares, all_shares: i128) -> Entitlement {
   Entitlement(entitlement * shares / all_shares)
 }
 

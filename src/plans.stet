@@ -150,6 +150,10 @@ fn Plan.check_machines<T>(self, path: Str, by_machine: Map<Name, T>) fails Probl
   }
 }
 
+pub fn Plan.user_count(self) -> i128 { @institutions.sum(each => each.user_count()) }
+
+pub fn Institution.user_count(self) -> i128 { @projects.sum(each => i128(each.users.size)) }
+
 // Siblings have different names, and each machine that a member names is listed.
 pub spec fn Plan.is_valid(self) -> Bool {
   every at, institution in @institutions {

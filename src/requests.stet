@@ -1,7 +1,9 @@
 // Picks out what a plan says about one machine, and adds up demand and usage from the users to the
 // root.
 import ./plans { Institution, Name, Plan, Project, User }
-import ./units { FadePercent, FineHours, Hours, Shares, TotalHours }
+import ./units {
+  FadePercent, FineHours, Hours, Shares, TotalHours, billion, most_hours, most_users,
+}
 import ./usage
 
 pub type Level = machine | institution | project | user
@@ -37,34 +39,65 @@ pub fn within_cap(hours: TotalHours, cap: Hours?) -> TotalHours {
 }
 
 pub fn for_machine(plan: Plan, machine: Name) -> Request {
+  proved require plan.institutions.sum(each => each.user_count()) <= most_users
+
+  claim never panics
   claim describes_plan(result, plan, machine)
 
   fade = plan.weekly_fade_percent
   var members = List<Request>()
-  for institution in plan.institutions { members.push(for_institution(institution, machine, fade)) }
+  for at, institution in plan.institutions {
+    invariant members.size == at
+    invariant are_at_most_those_of(members, plan.institutions[..at].sum(each => each.user_count()))
+
+    members.push(for_institution(institution, machine, fade))
+  }
+
   for_branch(:machine, machine, 1, none, members)
 }
 
 fn for_institution(institution: Institution, machine: Name, fade: FadePercent) -> Request {
+  proved require institution.user_count() <= most_users
+
+  claim never panics
   claim describes_institution(result, institution, machine, fade)
+  claim is_at_most_that_of(result.terms, institution.user_count())
 
   shares = institution.machine_shares.get(machine) else institution.shares
   var members = List<Request>()
-  for project in institution.projects { members.push(for_project(project, machine, fade)) }
+  for at, project in institution.projects {
+    invariant members.size == at
+    invariant are_at_most_those_of(members, institution.projects[..at].sum(each => each.users.size))
+
+    members.push(for_project(project, machine, fade))
+  }
+
   for_branch(:institution, institution.name, shares, institution.cap.get(machine), members)
 }
 
 fn for_project(project: Project, machine: Name, fade: FadePercent) -> Request {
+  proved require project.users.size <= most_users
+
+  claim never panics
   claim describes_project(result, project, machine, fade)
+  claim is_at_most_that_of(result.terms, project.users.size)
 
   shares = project.machine_shares.get(machine) else project.shares
   var members = List<Request>()
-  for user in project.users { members.push(for_user(user, machine, fade)) }
+  for at, user in project.users {
+    invariant members.size == at
+    invariant are_at_most_those_of(members, at)
+
+    members.push(for_user(user, machine, fade))
+  }
+
   for_branch(:project, project.name, shares, project.cap.get(machine), members)
 }
 
 fn for_user(user: User, machine: Name, fade: FadePercent) -> Request {
+  claim never panics
   claim describes_user(result, user, machine, fade)
+  claim is_at_most_that_of(result.terms, 1)
 
   cap: Hours? = user.cap.get(machine)
   demand: TotalHours = user.demand.get(machine) else 0
@@ -89,6 +122,9 @@ fn for_branch(
   take members: List<Request>,
 ) -> Request {
   proved require level != :user
+  proved require are_at_most_those_of(members, most_users)
+
+  claim never panics
 
   terms = Terms {
     level,
@@ -101,6 +137,18 @@ fn for_branch(
   }
 
   Request { terms, members }
+}
+
+// The totals are no more than so many users could have.
+spec fn is_at_most_that_of(terms: Terms, user_count: Int) -> Bool {
+  max(terms.wanted, terms.demand) <= user_count * most_hours
+    and terms.usage <= user_count * most_hours * billion
+}
+
+spec fn are_at_most_those_of(members: [Request], user_count: Int) -> Bool {
+  members.sum(member => member.terms.wanted) <= user_count * most_hours
+    and members.sum(member => member.terms.demand) <= user_count * most_hours
+    and members.sum(member => member.terms.usage) <= user_count * most_hours * billion
 }
 
 // These say that a request has the plan's shape, and its names, shares, caps, demands and usage.

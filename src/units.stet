@@ -9,6 +9,9 @@ pub type Shares = Int where 1 <= it <= 1_000_000
 
 pub const billion = 1_000_000_000
 
+// As many users as the totals have room for. No computer could hold a plan with more.
+pub const most_users = 100_000_000_000_000
+
 // Hours added up over any number of users.
 pub type TotalHours = i128 where it >= 0
 
@@ -17,7 +20,7 @@ pub type TotalHours = i128 where it >= 0
 pub type Weight = Int where 1 <= it <= 1_000_000 * billion
 
 // Billionths of an hour, for entitlements and faded usage, which are seldom whole hours.
-pub type FineHours = i128 where it >= 0
+pub type FineHours = i128 where 0 <= it <= i128(most_users) * most_hours * billion
 pub type Entitlement = i128 where 0 <= it <= 1_000_000_000_000_000_000_000
 
 // How much of its past usage is forgotten each week.

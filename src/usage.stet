@@ -1,5 +1,5 @@
 // Fades past usage, and discounts shares for it.
-import ./units { Entitlement, FadePercent, FineHours, Hours, Shares, Weight, billion }
+import ./units { Entitlement, FadePercent, FineHours, Hours, Shares, Weight, billion, most_hours }
 
 // Returns a weekly average in which each week counts `fade` percent less than the one after it.
 // `weeks` starts with last week. At 50, last week counts for a half, the week before for a quarter,
@@ -8,17 +8,34 @@ import ./units { Entitlement, FadePercent, FineHours, Hours, Shares, Weight, bil
 // Only the factors are rounded, and never the hours, so usage fades to the same total however it's
 // spread over users.
 pub fn faded(weeks: [Hours], fade: FadePercent) -> FineHours {
+  claim never panics
   claim result == weekly_average(weeks, fade)
+  claim result <= most_hours * billion
 
   var total: FineHours = 0, factor = fade * (billion / 100)
   for age, hours in weeks {
     invariant factor == factor_at(age, fade)
+    invariant total <= most_hours * range_list(0, age).sum(each => factor_at(each, fade))
+
+    proof factors_add_up(age + 1, fade)
 
     total += i128(hours) * factor
     factor = factor * (100 - fade) / 100
   }
 
   total
+}
+
+// The factors add up to at most one, so an average is never more than the most hours in a week.
+proof fn factors_add_up(count: Int, fade: FadePercent) {
+  require count >= 0
+  decreases count
+
+  spec total = range_list(0, count).sum(age => factor_at(age, fade))
+  claim total * fade + factor_at(count, fade) * 100 <= billion * fade
+  claim total <= billion
+
+  if count > 0 { factors_add_up(count - 1, fade) }
 }
 
 pub spec fn weekly_average(weeks: [Hours], fade: FadePercent) -> Int {
@@ -58,6 +75,7 @@ pub proof fn more_hours_never_lower_usage(light: [Hours], heavy: [Hours], fade: 
 // Returns shares × entitlement ÷ (entitlement + usage). So using just the entitlement each week
 // halves a weight, and siblings who all do that keep the proportions of their shares.
 pub fn weight(shares: Shares, entitlement: Entitlement, usage: FineHours) -> Weight {
+  claim never panics
   claim result == discounted(shares, entitlement, usage)
   claim result <= shares * billion
   claim if usage == 0 { result == shares * billion }
