@@ -35,8 +35,8 @@ pub data Step {
   entitlement: Entitlement,
   weight: Weight,
   grant: Grant,
-  pool: Hours,      // The hours that the siblings were dividing.
-  all_shares: Int,  // The siblings' shares, with this member's.
+  pool: Hours,       // The hours that the siblings were dividing.
+  all_shares: i128,  // The siblings' shares, with this member's.
   all_weight: i128,
 }
 
@@ -90,6 +90,7 @@ pub fn Explanation.main_cause(self) -> Cause? {
   spec fewer = if @difference() < 0 { @first } else { @second }
   spec more = if @difference() < 0 { @second } else { @first }
   spec terms = fewer.member().terms
+  claim never panics
   claim (result is none) == (@first.allowance() == @second.allowance())
   claim if result is some(main) {
     if fewer.allowance() == terms.demand {
@@ -131,6 +132,9 @@ Problem is Shown {
 pub fn explain(root: Account, first: Str, second: Str) -> Explanation fails Problem {
   spec first_names = first.parts('/')
   spec second_names = second.parts('/')
+
+  claim never panics
+  claim terminates
 
   // It refuses only a path that leads to nobody, two levels, or the same member twice.
   claim succeeds
@@ -208,6 +212,7 @@ pub fn explain(root: Account, first: Str, second: Str) -> Explanation fails Prob
 
 fn steps_to(root: Account, path: Str) -> List<Step> fails Problem {
   spec names = path.parts('/')
+  claim never panics
   claim succeeds == (member_at(root, names) is not none)
   claim if succeeds { leads_down(root, names, 0, result) }
 
@@ -227,7 +232,7 @@ fn steps_to(root: Account, path: Str) -> List<Step> fails Problem {
       weight: member.weight,
       grant: member.grant,
       pool: parent.pool,
-      all_shares: parent.members.sum(each => Int(each.terms.shares)),
+      all_shares: parent.members.sum(each => i128(each.terms.shares)),
       all_weight: parent.members.sum(each => i128(each.weight)),
     })
 
@@ -256,6 +261,7 @@ fn side(lineage: [Step], shared: Int) -> Side {
 fn break_down(steps: Steps) -> Breakdown {
   proved require is_descent(steps)
 
+  claim never panics
   claim result.total() == steps[steps.size - 1].grant.hours
   claim result.follows_the_rules(steps) and result.blames_only_what_happened(steps)
   claim every cause: Cause { -most_hours <= result.hours(cause) <= most_hours }
@@ -263,6 +269,9 @@ fn break_down(steps: Steps) -> Breakdown {
   var by_shares: Int = steps[0].pool, by_weight: Int = steps[0].pool
   for at, step in steps {
     invariant by_shares == hours_by_shares(steps, at) and by_weight == hours_by_weight(steps, at)
+
+    proof hours_stay_in_the_pool(steps, at)
+    proof hours_stay_in_the_pool(steps, at + 1)
 
     by_shares = Int(i128(by_shares) * step.terms.shares / step.all_shares)
     by_weight = Int(i128(by_weight) * step.weight / step.all_weight)
