@@ -43,6 +43,11 @@ pub type Account {
     }
   }
 
+  // Nobody borrows unless a sibling has all that it can use from its own portion.
+  claim if every member in @members { member.terms.wanted > member.grant.portion } {
+    every member in @members { member.grant.borrowed() == 0 }
+  }
+
   // A branch offers its members its whole portion and all that it borrowed, up to its cap.
   claim @pool == requests.capped(max(@grant.portion, @grant.hours), @terms.cap)
 
@@ -133,6 +138,11 @@ fn settle(request: Request, entitlement: Entitlement, weight: Weight, grant: Gra
 
     own_entitlement = part_of(entitlement, member.terms.shares, all_shares)
     members.push(settle(member, own_entitlement, bids[at].weight, grants[at]))
+  }
+
+  // A pool that's large enough meets every member in full.
+  prove if bids.sum(bid => bid.wanted) <= pool {
+    every at in 0..bids.size { grants[at].hours == bids[at].wanted }
   }
 
   Account { terms: request.terms, entitlement, weight, grant, pool, members }

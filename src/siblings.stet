@@ -53,6 +53,11 @@ pub fn divide(pool: Hours, bids: [Bid]) -> List<Grant> {
   // An odd hour is on top of the portion, so it never hides an hour that was released.
   claim every grant in result { grant.adds_up() }
 
+  // Nobody borrows unless a sibling wants no more than its portion.
+  claim if every at, bid in bids { bid.wanted > result[at].portion } {
+    every grant in result { grant.borrowed() == 0 }
+  }
+
   // Whoever still wants more has as much for its weight as any sibling, apart from an odd hour.
   claim every short in 0..bids.size {
     every other in 0..bids.size {
@@ -129,12 +134,14 @@ fn rate_after_lending(opening: Rate, bids: [Bid]) -> Rate {
   claim never panics
   claim terminates
   claim is_settled(result, opening.hours, bids)
+  claim if every bid in bids { not opening.meets(bid) } { result == opening }
 
   proof sums_at_rate(opening, bids)
 
   var rate = opening
   loop {
     invariant is_affordable(rate, opening.hours, bids)
+    invariant if every bid in bids { not opening.meets(bid) } { rate == opening }
     decreases rate.weight
 
     prove met_hours(rate, bids) <= opening.hours

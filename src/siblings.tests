@@ -32,6 +32,12 @@ test "a grant says what was released, borrowed and rounded" {
   ) == [(10, 6, 0, false), (10, 0, 3, true), (10, 0, 3, false)]
 }
 
+test "the fractions that a portion rounds off can be lent, though nothing is released" {
+  grants = divide(3, [1, 99].map(wanted => Bid { weight: 1, wanted: TotalHours(wanted) }))
+  expect grants.map(grant => (grant.portion, grant.released(), grant.borrowed()))
+    == [(1, 0, 0), (1, 0, 1)]
+}
+
 test "the largest numbers fit" {
   pool = 1_000_000_000_000
   heavy = 1_000_000_000_000_000
