@@ -1,5 +1,7 @@
+import ./models
 import ./plans { User }
-import ./samples { Sketch, institution, plan, project, user }
+import ./samples { Sketch, institution, plan, project, user, wide_plan }
+import ./units
 
 // The users' allowances, in the plan's order.
 fn allowances(of: Plan) -> List<Int> {
@@ -78,7 +80,16 @@ fn project_figures(of: Plan) -> List<(i128, Int)> {
 }
 
 test "a project gains nothing by spreading its demand and usage over more users" (sketch: Sketch) {
-  var split = sketch.plan()
+  expect project_figures(spread_out(sketch.plan())) == project_figures(sketch.plan())
+}
+
+test "spreading gains a project nothing in a wide plan either" (seed: Int) {
+  expect project_figures(spread_out(wide_plan(seed))) == project_figures(wide_plan(seed))
+}
+
+// Gives half of each project's first user's demand and usage to a new user, unless they're capped.
+fn spread_out(take whole: Plan) -> Plan {
+  var split = whole
   for edit branch in split.institutions {
     for edit team in branch.projects {
       edit first = team.users.get(0) else continue
@@ -93,5 +104,33 @@ test "a project gains nothing by spreading its demand and usage over more users"
     }
   }
 
-  expect project_figures(split) == project_figures(sketch.plan())
+  split
+}
+
+// The weights and what's wanted are proved. This also checks who gets each odd hour.
+fn expect_division_of_model(branch: Account) {
+  bids = branch.members.map(member => (i128(member.weight), i128(member.terms.wanted)))
+  expect branch.members.map(member => Int(member.allowance())) == models.divided(branch.pool, bids)
+  for member in branch.members { expect_division_of_model(member) }
+}
+
+test "every branch of a wide plan is divided as the slow model divides it" (seed: Int) {
+  wide = wide_plan(seed)
+  for machine, _ in wide.machines { expect_division_of_model(allocate(wide, machine)) }
+}
+
+test "a plan with every number at its limit" {
+  most = units.most_hours
+  history = List.filled(2000, Hours(most))
+  users = [
+    user("ann", most, shares: 1_000_000, used: history),
+    user("bob", most, shares: 1_000_000),
+  ]
+  projects = [project("ice", users, shares: 1_000_000), project("air", users, cap: most)]
+  var largest = plan(most, [institution("north", projects, shares: 1_000_000)])
+  largest.weekly_fade_percent = units.FadePercent(each(1, 100))
+
+  root = allocate(largest, "cpu")
+  expect root.allowance() == most
+  expect_division_of_model(root)
 }

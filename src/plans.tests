@@ -1,3 +1,5 @@
+import ./samples
+
 // A plan with one project. Each argument is spliced into the JSON.
 fn plan_text(users: Str, project: Str = "", institution: Str = "") -> Text {
   `{"machines": {"cpu": 100}, "institutions": [{"name": "north", "shares": 1, `
@@ -60,4 +62,22 @@ test "a bad name, number or field is refused" {
 
 test "bytes that aren't UTF-8 are refused, though the error has no line" {
   expect read([0x80]) fails :malformed(none, "", _)
+}
+
+test "a plan reads back as it was written" (seed: Int) {
+  plan = samples.wide_plan(seed)
+  expect read(json.encode(plan)) == plan
+}
+
+test "each number is accepted up to its limit, and no further" {
+  for (before, lowest, highest, after) in [
+    (`"weekly_fade_percent": `, 1, 100, `, "machines": {"cpu": 1}, "institutions": []`),
+    (`"machines": {"cpu": `, 0, 1_000_000_000_000, `}, "institutions": []`),
+    (`"machines": {"cpu": 1}, "institutions": [{"name": "a", "shares": `, 1, 1_000_000, `}]`),
+  ] {
+    for number in [lowest, highest] { expect read("\{{before}{number}{after}}") succeeds }
+    for number in [lowest - 1, highest + 1] {
+      expect read("\{{before}{number}{after}}") fails :malformed(_, _, _)
+    }
+  }
 }

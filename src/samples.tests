@@ -1,6 +1,7 @@
-// Short ways to build plans with one machine, called cpu, for the other tests.
+// Short ways to build plans for the other tests. Most have one machine, called cpu.
+import random { Rng }
 import ./plans { Institution, Name, Plan, Project, User }
-import ./units { Hours, Shares }
+import ./units { FadePercent, Hours, Shares, most_hours }
 
 fn on_cpu(hours: Hours?) -> Map<Name, Hours> {
   var by_machine = Map<Name, Hours>()
@@ -67,4 +68,70 @@ pub fn Sketch.plan(self) -> Plan {
   })
 
   plan(@hours, institutions)
+}
+
+// A plan with three machines and any fade, whose numbers run up to their limits. The seed picks how
+// large its hours and shares are, so that in one plan they still get in each other's way.
+pub fn wide_plan(seed: Int) -> Plan {
+  var rng = random.new(seed)
+  largest = rng.choice([9, 1000, 1_000_000, most_hours]) else panic("there are choices")
+  largest_shares = rng.choice([1, 5, 1_000_000]) else panic("there are choices")
+  var dice = Dice { rng, largest, largest_shares }
+
+  Plan {
+    machines: Map.of(machines, name => (name, dice.hours())),
+    weekly_fade_percent: FadePercent(1 + dice.up_to(99)),
+    institutions: List.filled_by(dice.rng.below(4), at => dice.institution("i{at}")),
+  }
+}
+
+const machines: List<Name> = ["cpu", "gpu", "big memory"]
+
+type Dice { rng: Rng, largest: Int, largest_shares: Int }
+
+// Leans toward the ends of the range, and toward numbers that are small beside it.
+fn Dice.up_to(edit self, most: Int) -> Int {
+  match @rng.below(8) {
+    0 => 0
+    1 => most
+    2 => @rng.below(most.isqrt() + 1)
+    else => @rng.below(most + 1)
+  }
+}
+
+fn Dice.hours(edit self) -> Hours { Hours(@up_to(@largest)) }
+
+fn Dice.shares(edit self) -> Shares { Shares(1 + @up_to(@largest_shares - 1)) }
+
+fn Dice.some_machines(edit self, percent: Int) -> List<Name> {
+  machines.filter(_ => @rng.below(100) < percent)
+}
+
+fn Dice.caps(edit self) -> Map<Name, Hours> { Map.of(@some_machines(30), name => (name, @hours())) }
+
+fn Dice.machine_shares(edit self) -> Map<Name, Shares> {
+  Map.of(@some_machines(30), name => (name, @shares()))
+}
+
+fn Dice.weeks(edit self) -> List<Hours> { List.filled_by(@up_to(12), _ => @hours()) }
+
+fn Dice.institution(edit self, name: Name) -> Institution {
+  projects = List.filled_by(@rng.below(4), at => @project("p{at}"))
+  Institution { name, shares: @shares(), machine_shares: @machine_shares(), cap: @caps(), projects }
+}
+
+fn Dice.project(edit self, name: Name) -> Project {
+  users = List.filled_by(@rng.below(5), at => @user("u{at}"))
+  Project { name, shares: @shares(), machine_shares: @machine_shares(), cap: @caps(), users }
+}
+
+fn Dice.user(edit self, name: Name) -> User {
+  User {
+    name,
+    shares: @shares(),
+    machine_shares: @machine_shares(),
+    cap: @caps(),
+    demand: Map.of(@some_machines(80), machine => (machine, Hours(@hours() / (1 + @rng.below(9))))),
+    usage: Map.of(@some_machines(50), machine => (machine, @weeks())),
+  }
 }

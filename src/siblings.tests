@@ -1,3 +1,5 @@
+import ./models
+
 fn hours_of(pool: Hours, bids: [(Weight, TotalHours)]) -> List<Int> {
   divide(pool, bids.map(((weight, wanted)) => Bid { weight, wanted }))
     .map(grant => Int(grant.hours))
@@ -45,45 +47,13 @@ test "the largest numbers fit" {
   expect hours_of(pool, [(heavy, 1), (1, pool)]) == [1, pool - 1]
 }
 
-// A slow model, which looks for the lenders by trying every set of them. In the right set, each
-// lender wants no more than its exact share of what's left, and each of the others wants more.
-fn model(pool: Int, bids: [(Int, Int)]) -> List<Int> {
-  if bids.sum(bid => bid.1) <= pool { return bids.map(bid => bid.1) }
-
-  for set in 0..(1 << bids.size) {
-    is_met = List.filled_by(bids.size, at => ((set >> at) & 1) == 1)
-    var left = pool, weight = 0
-    for at, bid in bids {
-      if is_met[at] { left -= bid.1 } else { weight += bid.0 }
-    }
-
-    fits = List.filled_by(bids.size, at => bids[at].1 * weight <= left * bids[at].0)
-    if weight == 0 or fits != is_met { continue }
-
-    var hours = List.filled_by(bids.size, at => min(bids[at].1, left * bids[at].0 / weight))
-    while hours.sum() < pool {
-      owed = List.filled_by(bids.size, at => if is_met[at] {
-        0
-      } else {
-        left * bids[at].0 - hours[at] * weight
-      })
-
-      hours[owed.find(owed.max() else 0) else panic("someone is owed most")] += 1
-    }
-
-    return hours
-  }
-
-  panic("some set of lenders fits")
-}
-
 type SmallWeight = Int where 1 <= it <= 12
 type SmallHours = Int where 0 <= it <= 60
 type FewBids = List<(SmallWeight, SmallHours)> where it.size <= 7
 
 test "the division matches a slow model" (pool: u8, bids: FewBids) {
   expect hours_of(pool, bids.map(bid => (Weight(bid.0), TotalHours(bid.1))))
-    == model(pool, bids.map(bid => (Int(bid.0), Int(bid.1))))
+    == models.divided(pool, bids.map(bid => (i128(bid.0), i128(bid.1))))
 }
 
 test "any bids at all use up the pool or are all met" (pool: Hours, bids: List<Bid>) {

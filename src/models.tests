@@ -1,0 +1,34 @@
+// Slow, plain versions of the rules, which share no code with the library.
+
+// Divides a pool among pairs of a weight and the hours wanted. It looks for the lenders by trying
+// every set of them. In the right set, each lender wants no more than its exact share of what's
+// left, and each of the others wants more.
+pub fn divided(pool: i128, bids: [(i128, i128)]) -> List<Int> {
+  if bids.sum(bid => bid.1) <= pool { return bids.map(bid => Int(bid.1)) }
+
+  for set in 0..(1 << bids.size) {
+    is_met = List.filled_by(bids.size, at => ((set >> at) & 1) == 1)
+    var left = pool, weight: i128 = 0
+    for at, bid in bids {
+      if is_met[at] { left -= bid.1 } else { weight += bid.0 }
+    }
+
+    fits = List.filled_by(bids.size, at => bids[at].1 * weight <= left * bids[at].0)
+    if weight == 0 or fits != is_met { continue }
+
+    var hours = List.filled_by(bids.size, at => Int(min(bids[at].1, left * bids[at].0 / weight)))
+    while hours.sum() < pool {
+      owed = List.filled_by(bids.size, at => if is_met[at] {
+        0
+      } else {
+        left * bids[at].0 - hours[at] * weight
+      })
+
+      hours[owed.find(owed.max() else 0) else panic("someone is owed most")] += 1
+    }
+
+    return hours
+  }
+
+  panic("some set of lenders fits")
+}
