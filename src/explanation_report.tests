@@ -1,6 +1,6 @@
-import ./accounts
+import ./accounts { Account }
 import ./plans { User }
-import ./samples { institution, plan, project, user }
+import ./samples { institution, members_at, plan, project, user, wide_plan }
 import ./units { Hours }
 
 // The lines of the report on Ann and Bob, who are in the machine's only project.
@@ -59,4 +59,58 @@ test "each cause has its own words, in the verdict and in the sum" {
     expect lines[0] == "cpu: ann gets {verdict_on_ann}."
     expect lines.has(row_of_cause)
   }
+}
+
+test "what a report says of two members is true of their accounts" (seed: Int, pick: (u8, u8)) {
+  root = accounts.allocate(wide_plan(seed), "gpu")
+  members = members_at(root, each(1, 2, 3))
+  if members.size < 2 { return }
+
+  at = Int(pick.0) % members.size
+  (first_path, first) = members[at]
+  (second_path, second) = members[(at + 1 + Int(pick.1) % (members.size - 1)) % members.size]
+  report = as_text(explanations.explain(root, first_path, second_path)).replace(",", "")
+  [words, causes, _] = report.split_text("\n\n").list() else panic("a report has three parts")
+
+  lines = words.replace(" 1 hour ", " 1 hours ").lines().map(line => Text(line))
+  difference = first.allowance() - second.allowance()
+  comparison = match difference.sign() {
+    1 => "{difference} hours more than {second_path} mainly"
+    -1 => "{-difference} hours less than {second_path} mainly"
+    else => "the same as {second_path}."
+  }
+
+  expect lines[0].starts_with("gpu: {first_path} gets {comparison}")
+  expect lines[1] == true_standing(root, first_path, first)
+  expect lines[2] == true_standing(root, second_path, second)
+
+  // Each row has a figure for either member and their difference, and each column adds up.
+  rows = causes.lines()[1..].map(line => {
+    line.words().list().last_items(3).map(cell => cell.to_int() else panic("a cell is a number"))
+  })
+
+  totals = List.filled_by(3, column => rows[..rows.size - 1].sum(row => row[column]))
+  expect rows.all(row => row[2] == row[0] - row[1])
+  expect totals == [first.allowance(), second.allowance(), difference] and rows.last() == totals
+}
+
+// What a report should say of one member, without commas, and with "1 hours" for "1 hour".
+fn true_standing(root: Account, path: Str, member: Account) -> Text {
+  gets = "{path} gets {member.allowance()} hours"
+  if member.allowance() == member.terms.demand { return "{gets} which is all that was asked for." }
+
+  short = "{gets} of the {member.terms.demand} asked for"
+  for (above, account) in [3, 2, 1].flat_map(depth => members_at(root, depth)) {
+    if "{path}/".starts_with("{above}/") and account.terms.cap == account.allowance() {
+      return "{short} and {above} is at its cap."
+    }
+  }
+
+  if could_use_more(member) { "{short}." } else { "{short} and caps inside it hold back the rest." }
+}
+
+fn could_use_more(account: Account) -> Bool {
+  if account.terms.cap == account.allowance() { return false }
+  if account.terms.level == :user { return account.allowance() < account.terms.demand }
+  account.members.any(member => could_use_more(member))
 }

@@ -1,5 +1,5 @@
 import ./plans { Plan, User }
-import ./samples { Sketch, institution, plan, project, user }
+import ./samples { Sketch, institution, members_at, plan, project, user }
 
 // Ann and Bob share a project, Cy's is beside it, and Di is at another institution.
 fn family(ann: User, bob: User, ice_cap: Hours? = none) -> Account {
@@ -84,15 +84,6 @@ test "the paths have to name two different members at one level" {
   expect explain(root, "north/ice", "north/ice/ann") fails :different_levels
 }
 
-// Lists the paths and allowances of the members that are `depth` levels below.
-fn members_at(account: Account, depth: Int) -> List<(Text, Int)> {
-  account.members.flat_map(member => {
-    name = member.terms.name
-    if depth == 1 { return [(Text(name), Int(member.allowance()))] }
-    members_at(member, depth - 1).map(((path, hours)) => ("{name}/{path}", hours))
-  })
-}
-
 test "an explanation adds up, and blames nothing that isn't there" (
   sketch: Sketch,
   pick: (u8, u8),
@@ -105,7 +96,8 @@ test "an explanation adds up, and blames nothing that isn't there" (
   first = members[at]
   second = members[(at + 1 + Int(pick.1) % (members.size - 1)) % members.size]
   explanation = explain(root, first.0, second.0)
-  expect Cause.all.sum(cause => explanation.difference_from(cause)) == first.1 - second.1
+  expect Cause.all.sum(cause => explanation.difference_from(cause))
+    == first.1.allowance() - second.1.allowance()
 
   side = explanation.first
   terms = side.member().terms

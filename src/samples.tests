@@ -1,5 +1,6 @@
 // Short ways to build plans for the other tests. Most have one machine, called cpu.
 import random { Rng }
+import ./accounts { Account }
 import ./plans { Institution, Name, Plan, Project, User }
 import ./units { FadePercent, Hours, Shares, most_hours }
 
@@ -36,6 +37,15 @@ pub fn institution(
 
 pub fn plan(hours: Hours, institutions: List<Institution>) -> Plan {
   Plan { machines: on_cpu(hours), institutions }
+}
+
+// Lists the paths and accounts of the members that are `depth` levels below.
+pub fn members_at(account: Account, depth: Int) -> List<(Text, Account)> {
+  account.members.flat_map(member => {
+    name = member.terms.name
+    if depth == 1 { return [(Text(name), member)] }
+    members_at(member, depth - 1).map(((path, below)) => ("{name}/{path}", below))
+  })
 }
 
 // A generated plan. Its numbers are small and close together, so that caps, demands and the

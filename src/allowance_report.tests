@@ -1,0 +1,67 @@
+import ./samples { members_at, wide_plan }
+import ./units { billion }
+
+// The figure that ends where a heading does, or none if that cell is blank.
+fn figure_under(heading: Str, headings_line: Str, line: Str) -> Int? {
+  end = (headings_line.find_bytes(heading) else panic("every column has a heading")) + heading.size
+  if line[end - 1] == ' ' { return none }
+  line[..end].words().list().last()?.replace(",", "").to_int()
+}
+
+fn in_table_order(branch: Account) -> List<Account> {
+  branch.members.flat_map(member => [member] + in_table_order(member))
+}
+
+test "a table has each member's figures under the right headings, and they add up" (seed: Int) {
+  plan = wide_plan(seed)
+  for machine, hours in plan.machines {
+    root = accounts.allocate(plan, machine)
+    report = as_table(root)
+    lines = report.lines()
+    expect lines[0].replace(",", "")
+      == "{machine}: {root.allowance()} of {hours} hours given out {hours - root.allowance()} idle"
+
+    members = in_table_order(root)
+    expect lines.size == 2 + members.size
+    for at, member in members { expect_row_of(member, lines[1], lines[2 + at]) }
+  }
+}
+
+fn expect_row_of(member: Account, headings_line: Str, line: Str) {
+  row = Map.of(headings[1..], heading => (heading, figure_under(heading, headings_line, line)))
+  expect line.starts_with("  ".repeat(Int(member.terms.level) - 1) + "{member.terms.name} ")
+  expect row["demand"] == Int(member.terms.demand) and row["cap"] == member.terms.cap
+  expect row["portion"] == member.grant.portion and row["allowance"] == member.allowance()
+
+  for (heading, exact) in [
+    ("entitled", i128(member.entitlement)),
+    ("usage", i128(member.terms.usage)),
+  ] {
+    expect -billion / 2 < i128(row[heading] else -1) * billion - exact <= billion / 2
+  }
+
+  expect (row["rounding"] is not none) == member.grant.has_odd_hour
+  expect row["released"] is none or row["borrowed"] is none
+  expect member.grant.portion
+      - (row["released"] else 0)
+      + (row["borrowed"] else 0)
+      + (row["rounding"] else 0)
+    == member.allowance()
+}
+
+test "the JSON has every member's allowance on every machine" (seed: Int) {
+  plan = wide_plan(seed)
+  roots = plan.machines.keys().map(machine => accounts.allocate(plan, machine))
+  printed = json.decode_strict<Map<Text, Summary>>(as_json(roots))
+  expect printed.keys() == ["cpu", "gpu", "big memory"]
+
+  for root in roots {
+    hours = plan.machines[root.terms.name]
+    members = [1, 2, 3].flat_map(depth => members_at(root, depth))
+    expect printed[root.terms.name] == Summary {
+      hours,
+      idle: hours - root.allowance(),
+      allowances: Map.of(members, ((path, member)) => (path, Int(member.allowance()))),
+    }
+  }
+}
