@@ -4,6 +4,7 @@ import server/scenarios { CommandResult, run_command, start_command }
 const week: Str = embed "../examples/week.json"
 const week_allowances: Str = embed "../test/expected/allocate.txt"
 const ann_and_di: Str = embed "../test/expected/explain.txt"
+const cy_and_fay: Str = embed "../test/expected/explain_capped.txt"
 
 fn with_tool(scene: fn()) {
   scenarios.run(main, autostart: false, files: [("week.json", week)], scene)
@@ -38,6 +39,8 @@ test "explain prints the verdict, the sum and the working" with scenarios {
   with_tool(() => {
     expect run_command("explain week.json north/climate/ann south/genomes/di --machine cpu")
       == CommandResult { stdout: ann_and_di }
+    expect run_command("explain week.json north/quarks/cy south/stars/fay --machine gpu")
+      == CommandResult { stdout: cy_and_fay }
 
     on_each = run_command("explain week.json north/climate north/quarks").stdout
     expect on_each.starts_with("cpu: north/climate gets 16,667 hours more than north/quarks,")
@@ -82,6 +85,8 @@ test "a mistake is reported, and nothing is printed" with scenarios {
     expect run_command("explain week.json north north") == refusal(1, "the two paths are the same")
     expect run_command("explain - a b", input: `{"machines": {}, "institutions": []}`)
       == refusal(1, "machines: can't be empty (line 1)")
+    expect run_command("allocate -", input: "[]")
+      == refusal(1, "the plan must be an object (line 1)")
     expect run_command("allocate").exit_code == 2
   })
 }

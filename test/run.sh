@@ -29,3 +29,9 @@ expect_text err 'institutions: is needed'
 
 expect_exit 2 "$PROGRAM" allocate missing
 expect_text err 'no such file or folder'
+
+# A scheduler mustn't take part of the allowances for all of them.
+if [ -w /dev/full ]; then
+  expect_exit 3 sh -c '"$0" allocate "$1" --json > /dev/full' "$PROGRAM" "$project/examples/week.json"
+  expect_text err 'the output is incomplete'
+fi
