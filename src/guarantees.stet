@@ -212,12 +212,24 @@ pub proof fn projects_have_their_users_demand_and_usage(run: Run, i: Int, p: Int
   require is_real(run), has_project(run.plan, i, p)
 
   spec users = run.plan.institutions[i].projects[p].users
-  spec terms = run.root.members[i].members[p].terms
-  claim terms.demand == users.sum(user => demand_of(user, run))
-  claim terms.usage == users.sum(user => usage_of(user, run))
+  spec account = run.root.members[i].members[p]
+  claim account.terms.demand == users.sum(user => demand_of(user, run))
+  claim account.terms.usage == users.sum(user => usage_of(user, run))
 
-  prove accounts.answers(run.root.members[i], run.request.members[i])
-  prove accounts.answers(run.root.members[i].members[p], run.request.members[i].members[p])
+  // The project's account has one member for each user, and its totals are theirs.
+  follows_to_project(run, i, p)
+  prove every u in 0..users.size {
+    account.members[u].terms.demand == demand_of(users[u], run)
+      and account.members[u].terms.usage == usage_of(users[u], run)
+  } by {
+    users_have_their_own_demand_and_usage(run, i, p, u)
+  }
+
+  totals_are_sums(
+    account,
+    users.map(user => demand_of(user, run)),
+    users.map(user => usage_of(user, run)),
+  )
 }
 
 pub proof fn institutions_have_their_users_demand_and_usage(run: Run, i: Int) {
@@ -235,6 +247,13 @@ pub proof fn institutions_have_their_users_demand_and_usage(run: Run, i: Int) {
   } by {
     projects_have_their_users_demand_and_usage(run, i, p)
   }
+
+  // The institution's totals are those of its projects.
+  totals_are_sums(
+    account,
+    projects.map(each => each.users.sum(user => demand_of(user, run))),
+    projects.map(each => each.users.sum(user => usage_of(user, run))),
+  )
 }
 
 // The two runs have the same hours, fade, tree and shares, and no user in the first has used more

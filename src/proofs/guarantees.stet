@@ -102,3 +102,25 @@ proof fn follows_to_user(run: Run, i: Int, p: Int, u: Int) {
   prove accounts.answers(run.root.members[i], run.request.members[i])
   prove accounts.answers(run.root.members[i].members[p], run.request.members[i].members[p])
 }
+
+proof fn follows_to_project(run: Run, i: Int, p: Int) {
+  require is_real(run), has_project(run.plan, i, p)
+
+  claim i < run.root.members.size and p < run.root.members[i].members.size
+  claim run.root.members[i].members[p].terms.level == :project
+  claim run.root.members[i].members[p].members.size
+    == run.plan.institutions[i].projects[p].users.size
+
+  prove accounts.answers(run.root.members[i], run.request.members[i])
+  prove accounts.answers(run.root.members[i].members[p], run.request.members[i].members[p])
+}
+
+proof fn totals_are_sums(branch: Account, demands: [Int], usages: [Int]) {
+  require branch.terms.level != :user
+  require demands.size == branch.members.size, usages.size == branch.members.size
+  require every at, member in branch.members {
+    member.terms.demand == demands[at] and member.terms.usage == usages[at]
+  }
+
+  claim branch.terms.demand == demands.sum() and branch.terms.usage == usages.sum()
+}
