@@ -5,7 +5,6 @@ import ./accounts { Account }
 import ./requests { Terms, capped }
 import ./siblings { Grant }
 import ./units { Entitlement, Hours, Weight, billion, most_hours }
-import ./usage
 
 pub data Explanation {
   machine: Text,

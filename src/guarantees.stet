@@ -216,7 +216,7 @@ pub proof fn projects_have_their_users_demand_and_usage(run: Run, i: Int, p: Int
   claim account.terms.demand == users.sum(user => demand_of(user, run))
   claim account.terms.usage == users.sum(user => usage_of(user, run))
 
-  // The project's account has one member for each user, and its totals are theirs.
+  // The project's account has one member for each user.
   follows_to_project(run, i, p)
   prove every u in 0..users.size {
     account.members[u].terms.demand == demand_of(users[u], run)
@@ -225,6 +225,7 @@ pub proof fn projects_have_their_users_demand_and_usage(run: Run, i: Int, p: Int
     users_have_their_own_demand_and_usage(run, i, p, u)
   }
 
+  // Its totals are theirs.
   totals_are_sums(
     account,
     users.map(user => demand_of(user, run)),

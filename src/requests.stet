@@ -47,7 +47,6 @@ pub fn for_machine(plan: Plan, machine: Name) -> Request {
   fade = plan.weekly_fade_percent
   var members = List<Request>()
   for at, institution in plan.institutions {
-    invariant members.size == at
     invariant are_at_most_those_of(members, plan.institutions[..at].sum(each => each.user_count()))
 
     members.push(for_institution(institution, machine, fade))

@@ -18,7 +18,6 @@ proof fn path_reads_back(root: Account, path: Str, steps: [Step]) {
   claim steps.map(step => step.terms.name).join("/") == path
   claim names.join("/") == path
 
-  prove every at, step in steps { step.terms.name == names[at] }
   parts_rejoin(path, names, "/")
 }
 
@@ -83,18 +82,7 @@ proof fn weights_are_within_shares(branch: Account) {
   claim all_weight <= all_shares * billion
   claim if branch.terms.usage == 0 { all_weight == all_shares * billion }
 
-  prove every member in branch.members { member.weight <= member.terms.shares * billion } by {
-    usage.more_usage_never_raises_a_weight(
-      member.terms.shares,
-      member.entitlement,
-      0,
-      member.terms.usage,
-    )
-  }
-
-  prove if branch.terms.usage == 0 {
-    every member in branch.members { member.weight == member.terms.shares * billion }
-  }
+  prove every member in branch.members { member.weight <= member.terms.shares * billion }
 }
 
 proof fn step_is_settled(root: Account, names: [[u8]], at: Int, step: Step) {
@@ -149,11 +137,11 @@ proof fn hours_stay_in_the_pool(steps: Steps, count: Int) {
   if count > 0 {
     spec step = steps[count - 1]
     hours_stay_in_the_pool(steps, count - 1)
-    part_grows(0, hours_by_shares(steps, count - 1), step.terms.shares, step.all_shares)
     part_grows(0, hours_by_weight(steps, count - 1), step.weight, step.all_weight)
   }
 }
 
+// A member gets what it can use of its part by weight, unless a cap above it is full.
 proof fn only_a_cap_leaves_less(steps: Steps, at: Int) {
   require is_descent(steps), 0 <= at < steps.size
   decreases at
@@ -165,7 +153,6 @@ proof fn only_a_cap_leaves_less(steps: Steps, at: Int) {
   if at > 0 {
     only_a_cap_leaves_less(steps, at - 1)
     hours_stay_in_the_pool(steps, at)
-    prove is_above(steps[at - 1], step) and is_settled(steps[at - 1]) and is_settled(step)
     if hours_by_weight(steps, at) <= step.pool {
       part_grows(hours_by_weight(steps, at), step.pool, step.weight, step.all_weight)
     }
@@ -185,7 +172,6 @@ proof fn only_odd_hours_add_without_a_loan(steps: Steps, at: Int) {
   if at > 0 {
     only_odd_hours_add_without_a_loan(steps, at - 1)
     hours_stay_in_the_pool(steps, at)
-    prove is_above(steps[at - 1], step) and is_settled(step)
     spec by_weight = hours_by_weight(steps, at)
     part_grows(min(by_weight, step.pool), max(by_weight, step.pool), step.weight, step.all_weight)
   }
@@ -205,10 +191,9 @@ proof fn larger_part_of_more(
   claim less * small / small_whole <= more * large / large_whole
 
   prove less * small / small_whole * large_whole <= less * large
-
-  part_grows(less, more, large, large_whole)
 }
 
+// A side with no usage of its own can only gain from its relatives'.
 proof fn usage_is_the_only_discount(steps: Steps, count: Int) {
   require is_descent(steps), 0 <= count <= steps.size
   decreases count

@@ -32,8 +32,6 @@ proof fn user_usage_grows(light: Run, heavy: Run, i: Int, p: Int, u: Int) {
   claim light.root.members[i].members[p].members[u].terms.usage
     <= heavy.root.members[i].members[p].members[u].terms.usage
 
-  prove has_user(heavy.plan, i, p, u)
-
   users_have_their_own_demand_and_usage(light, i, p, u)
   users_have_their_own_demand_and_usage(heavy, i, p, u)
   usage.more_hours_never_lower_usage(
