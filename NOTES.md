@@ -24,6 +24,8 @@
 - A person in two projects is two users, each with their own demand, cap and usage.
 - A plan is refused if it has no machines, an unknown field, a machine that isn't listed, or a name that's empty or has a control character. Names are compared exactly, so Ann and ann differ.
 - Entitlements, usage and weights are kept in billionths, and shown rounded. Because of odd hours, a member can get an hour less when its parent gets an hour more.
+- Portions are rounded down, and the fractions can be lent too. So more hours can be shown as borrowed than as released.
 - An explanation compares two users, two projects or two institutions, and never a mix.
 - An explanation applies its causes in order: shares, past usage, demand, then caps or borrowing. It shows their net effect, so a cap that only limits borrowing shows as less borrowed, and odd hours count as borrowed if anything was.
+- If a member gets less than it asked for, an explanation names the lowest full cap on the way to it, even one above the fork. It never names a cap that isn't full.
 - The main cause is demand if the one with fewer hours got all it asked for, and a cap if it got all that its own cap or those inside it allow. Otherwise it's the cause that accounts for the most hours.

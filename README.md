@@ -81,7 +81,14 @@ writes anything. A plan of a million users on three machines takes about 6 secon
 
 ## What's proved
 
-For every plan that `allocate` returns an answer for:
+The proofs start from a `Plan` and end at the values that `allocate` and `explain` return. The claims
+are on those two functions, on the types `Account` and `Side`, and in src/guarantees.stet.
+
+**A valid plan gets an answer.** `allocate` refuses a plan only for a name that siblings share or a
+machine that isn't listed, and it always refuses those. Otherwise it finishes, with no overflow or
+other panic. It requires that there are at most 10¹⁴ users, which is checked as it runs.
+
+**The allowances,** for every plan:
 
 - Each branch's allowance is the sum of its members', and the total fits the machine.
 - No user gets more than their demand, and no user, project or institution more than its cap.
@@ -91,20 +98,39 @@ For every plan that `allocate` returns an answer for:
   projects, so adding users never changes it.
 - Everyone gets as much of their portion as they can use, and a branch releases hours only if it's at
   its cap or none of its members can use more.
+- Whoever could use more has as much for their weight as any sibling, loans included, to within an
+  hour on each side. Nobody borrows unless a sibling can use no more than its portion.
+- A user's usage is their history on that machine, faded at the plan's rate, and a branch's usage and
+  demand are the sums of its users'. Entitlements, weights, portions and pools are those of steps 1
+  to 4 above.
+- An older week never counts for more than a newer one. With the same hours, fade, tree and shares,
+  using more in any week never raises the weight of a user, their project or their institution.
 
-And of the parts:
+**An explanation,** for every pair of paths:
 
-- When a pool is divided, whoever still wants more has as much for their weight as any sibling, to
-  within an hour on each side.
-- An older week never counts for more than a newer one, and more usage never raises a weight.
-- In an explanation, the causes add up to exactly each allowance.
+- There always is one for two different members at one level, and any other pair is refused.
+- Its sides are the members asked for, with the hours and figures that `allocate` gave them, and its
+  fork is where their branches part.
+- The causes add up to each allowance and to the difference. Their hours and the main cause follow
+  the rules in NOTES.md.
+- The cap that it names is the lowest full one on the way to the member, and it names none only if
+  none of those is full.
+- Hours are put down to caps only if a cap on the way or inside the member is full, and to borrowing
+  only if someone on the way borrowed. Rounding accounts for no more than the odd hours given on the
+  way. Past usage is no cause if nobody below the fork has any, and never costs a side that has none
+  below the fork.
+
+The proofs take for granted that memory doesn't run out, that the stack holds the tree's four levels,
+and that Stet's standard library does what it claims.
 
 ## What's only tested
 
-- That a valid plan always gets an answer. Arithmetic is checked as it runs, so an overflow would stop
-  the program and not give wrong hours.
-- The exact weights, the adding up of usage, and who gets an odd hour. Every allowance in two plans of
-  20,000 users is compared with a separate model (test/national.py).
+- Who gets an odd hour, and which hours are marked as odd ones. The division at each branch of
+  generated plans is compared with a slow model. Those plans have three machines, any fade, and hours
+  and shares up to their limits. Every allowance in two plans of 20,000 users is also compared with a
+  separate model (test/national.py).
 - That a project gains no hours by spreading its demand and usage over more users.
-- Finding where two branches part, how an allowance is split among the causes, and the main cause.
-- Reading and checking a plan, and all that's printed.
+- Reading JSON into a `Plan`, which refuses bad names and numbers, and which message a refusal gives.
+- All that's printed, and the exit codes. For generated plans, the tables of allowances, the JSON and
+  an explanation's sentences and sum are read back and compared with the accounts. The figures for
+  each level are only checked on two examples.
