@@ -1,4 +1,4 @@
-import ./plans { Plan, User }
+import ./plans { Plan, Project, User }
 import ./samples { Sketch, institution, members_at, plan, project, user }
 
 // Ann and Bob share a project, Cy's is beside it, and Di is at another institution.
@@ -58,6 +58,41 @@ test "on an idle machine, larger shares aren't given the credit" {
     "cpu",
   )
   expect explain(root, "north/ice/ann", "north/ice/bob").main_cause() == :demand
+}
+
+// Why Ann gets fewer of 1,000 hours than Cy, whose project is beside hers and has 3 shares.
+fn why_ann_trails(ice: Project, cy_demand: Hours) -> Cause? {
+  north = institution("north", [ice, project("air", [user("cy", cy_demand)], shares: 3)])
+  root = accounts.allocate(plan(1000, [north]), "cpu")
+  explanation = explain(root, "north/ice/ann", "north/air/cy")
+  expect explanation.difference() < 0
+  explanation.main_cause()
+}
+
+test "a cap is the main cause for a user who has all that their project's cap allows" {
+  heavy = user("ann", 5000, used: [9000])
+  expect why_ann_trails(project("ice", [heavy], shares: 3, cap: each(0, 10)), 5000) == :caps
+}
+
+test "a project's cap is the main cause if it's what parts two users who asked for the same" {
+  users = [user("ann", 50), user("bob", each(50, 5000))]
+  expect why_ann_trails(project("ice", users, shares: each(1, 27), cap: 10), 50) == :caps
+}
+
+test "on an idle machine, shares aren't blamed when a project's cap stops it from borrowing" {
+  ice = project("ice", [user("ann", 200), user("bob", 200)], cap: 300)
+  expect why_ann_trails(ice, 200) == :caps
+}
+
+test "under a full cap, demand is the main cause only if it makes most of the difference" {
+  ice = project("ice", [user("ann", 50), user("bob", 50)], cap: 80)
+  expect why_ann_trails(ice, 60) == :caps
+  expect why_ann_trails(ice, each(61, 5000)) == :demand
+}
+
+test "a full cap isn't blamed for what shares would have done anyway" {
+  ice = project("ice", [user("ann", 5000), user("bob", 5000)], cap: 240)
+  expect why_ann_trails(ice, 5000) == :shares
 }
 
 // The cap that's named for Ann, who shares a project and 100 hours with Bob. Each asks for 80.
