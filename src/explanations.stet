@@ -21,6 +21,7 @@ pub type Side {
   // The path of the lowest member at its cap on the way here, even above the fork.
   pub readonly full_cap: Text?,
 }
+  claim is_descent(@steps)
   claim @breakdown.total() == @steps[@steps.size - 1].grant.hours
   claim @breakdown.follows_the_rules(@steps)
   claim @breakdown.blames_only_what_happened(@steps)
@@ -103,6 +104,21 @@ pub fn Explanation.main_cause(self) -> Cause? {
         more.breakdown.hours(cause) - fewer.breakdown.hours(cause) <= lead
       }
     }
+  }
+
+  // Demand is blamed only on one that asked for less than the other was given.
+  claim if result == :demand { terms.demand < more.allowance() }
+
+  // A cap is blamed only if one stands in its way.
+  claim if result == :caps {
+    fewer.allowance() < terms.demand and has_met_a_cap(fewer.steps)
+  }
+
+  // How the hours were divided is blamed only if it left this one short, with room under every cap.
+  claim if result is some(main) and main != :demand and main != :caps {
+    hours_by_weight(fewer.steps, fewer.steps.size) < terms.demand
+      and fewer.allowance() < terms.wanted
+      and every step in fewer.steps { step.terms.cap != fewer.allowance() }
   }
 
   if @difference() == 0 { return none }
@@ -326,16 +342,18 @@ pub spec fn Breakdown.follows_the_rules(self, steps: Steps) -> Bool {
 // The last causes take whatever is left, so this says that nothing else is hidden in them.
 pub spec fn Breakdown.blames_only_what_happened(self, steps: Steps) -> Bool {
   member = steps[steps.size - 1]
-
-  // A cap is blamed only if one on the way is full, or those inside the member allow no more.
-  has_met_a_cap = steps.any(step => step.terms.cap == step.grant.hours)
-    or member.grant.hours == member.terms.wanted < member.terms.demand
-
-  (@caps == 0 or has_met_a_cap)
-    and (@demand == 0 or has_met_a_cap or member.grant.hours == member.terms.demand)
+  (@caps == 0 or has_met_a_cap(steps))
+    and (@demand == 0 or has_met_a_cap(steps) or member.grant.hours == member.terms.demand)
     and (@demand == 0 or @borrowing + @rounding == 0)
     and (@usage >= 0 or steps[0].terms.usage > 0)
     and @rounding <= steps.count(step => step.grant.has_odd_hour)
+}
+
+// A cap on the way is full, or those inside the member allow no more.
+pub spec fn has_met_a_cap(steps: Steps) -> Bool {
+  member = steps[steps.size - 1]
+  steps.any(step => step.terms.cap == step.grant.hours)
+    or member.grant.hours == member.terms.wanted < member.terms.demand
 }
 
 // The account that a path's names lead to. With no names, that's the root.

@@ -151,3 +151,23 @@ test "an explanation adds up, and blames nothing that isn't there" (
     expect grant.portion - grant.released() + grant.borrowed() + grant.rounding() == grant.hours
   }
 }
+
+// Without caps, everyone here would get just what they asked for, whatever their shares and usage.
+test "with hours for all that's asked, institutions' members differ only by demand and caps" (
+  sketch: Sketch,
+) {
+  var quiet = sketch.plan()
+  quiet.machines["cpu"] = Hours(accounts.allocate(quiet, "cpu").terms.demand)
+  root = accounts.allocate(quiet, "cpu")
+  members = members_at(root, each(1, 2, 3))
+  for (lesser_path, lesser) in members {
+    for (greater_path, greater) in members {
+      if lesser.allowance() >= greater.allowance() { continue }
+      explanation = explain(root, lesser_path, greater_path)
+      if not explanation.fork.is_empty() { continue }
+
+      cause = explanation.main_cause()
+      expect cause == :caps or (cause == :demand and lesser.terms.demand < greater.terms.demand)
+    }
+  }
+}
