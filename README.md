@@ -113,6 +113,9 @@ other panic. It requires that there are at most 10¹⁴ users, which is checked 
   fork is where their branches part.
 - The causes add up to each allowance and to the difference. Their hours and the main cause follow
   the rules in NOTES.md.
+- The main cause is demand only if the one with fewer hours asked for less than the other got, and a
+  cap only if one in its way is full. It's always one of those two if that member has all that a cap
+  allows, if its part by weight covers its demand, or if the fork has hours for all that's asked.
 - The cap that it names is the lowest full one on the way to the member, and it names none only if
   none of those is full.
 - Hours are put down to caps only if a cap on the way or inside the member is full, and to borrowing

@@ -38,6 +38,7 @@ pub data Step {
   pool: Hours,       // The hours that the siblings were dividing.
   all_shares: i128,  // The siblings' shares, with this member's.
   all_weight: i128,
+  all_demand: i128,
 }
 
 pub type Cause = shares | usage | demand | caps | borrowing | rounding
@@ -73,6 +74,17 @@ pub fn Side.member(self) -> read Step { @steps[@steps.size - 1] }
 
 pub fn Side.allowance(self) -> Hours { @member().grant.hours }
 
+// Whether its own cap, those inside it or one above it would let it have no more, at any weight.
+pub fn Side.has_all_that_caps_allow(self) -> Bool {
+  @allowance() == @member().terms.wanted or @steps.any(step => step.terms.cap == @allowance())
+}
+
+// Whether its part by weight covers its demand, or the fork has hours for everyone's.
+pub fn Side.would_be_met_without_caps(self) -> Bool {
+  @breakdown.shares + @breakdown.usage >= @member().terms.demand
+    or @steps[0].pool >= @steps[0].all_demand
+}
+
 // How many more hours the first gets than the second, which may be negative.
 pub fn Explanation.difference(self) -> Int { @first.allowance() - @second.allowance() }
 
@@ -95,8 +107,16 @@ pub fn Explanation.main_cause(self) -> Cause? {
   claim if result is some(main) {
     if fewer.allowance() == terms.demand {
       main == :demand
-    } else if fewer.allowance() == terms.wanted {
+    } else if fewer.has_all_that_caps_allow() {
       main == :caps
+    } else if fewer.would_be_met_without_caps() {
+      // Of the difference, caps account for the hours up to its demand, and demand for the rest.
+      main
+        == if terms.demand - fewer.allowance() >= more.allowance() - terms.demand {
+          Cause.caps
+        } else {
+          Cause.demand
+        }
     } else {
       // It favors the one with more hours, and no other cause favors it more.
       lead = more.breakdown.hours(main) - fewer.breakdown.hours(main)
@@ -116,7 +136,8 @@ pub fn Explanation.main_cause(self) -> Cause? {
 
   // How the hours were divided is blamed only if it left this one short, with room under every cap.
   claim if result is some(main) and main != :demand and main != :caps {
-    hours_by_weight(fewer.steps, fewer.steps.size) < terms.demand
+    fewer.steps[0].pool < fewer.steps[0].all_demand
+      and hours_by_weight(fewer.steps, fewer.steps.size) < terms.demand
       and fewer.allowance() < terms.wanted
       and every step in fewer.steps { step.terms.cap != fewer.allowance() }
   }
@@ -124,9 +145,18 @@ pub fn Explanation.main_cause(self) -> Cause? {
   if @difference() == 0 { return none }
 
   // No weight could have given more to a member that has all it can take.
-  lesser = if @difference() < 0 { @first.member() } else { @second.member() }
-  if lesser.grant.hours == lesser.terms.demand { return :demand }
-  if lesser.grant.hours == lesser.terms.wanted { return :caps }
+  lesser = if @difference() < 0 { @first } else { @second }
+  shortfall = lesser.member().terms.demand - lesser.allowance()
+  if shortfall == 0 { return :demand }
+
+  proof branches_hold_their_members(lesser.steps, lesser.steps.size - 1)
+  if lesser.has_all_that_caps_allow() { return :caps }
+
+  // Then caps cost it the whole shortfall, and any more of the difference is hours it didn't want.
+  if lesser.would_be_met_without_caps() {
+    proof only_a_cap_limits_plenty(lesser.steps, lesser.steps.size - 1)
+    return if shortfall >= @difference().abs() - shortfall { :caps } else { :demand }
+  }
 
   Cause.all.max_by(cause => @difference_from(cause) * @difference().sign())
 }
@@ -249,6 +279,7 @@ fn steps_to(root: Account, path: Str) -> List<Step> fails Problem {
       pool: parent.pool,
       all_shares: parent.members.sum(each => i128(each.terms.shares)),
       all_weight: parent.members.sum(each => i128(each.weight)),
+      all_demand: parent.terms.demand,
     })
 
     parent = member
@@ -388,6 +419,7 @@ pub spec fn is_step_to(root: Account, names: [[u8]], at: Int, step: Step) -> Boo
     and step.pool == parent.pool
     and step.all_shares == parent.members.sum(each => each.terms.shares)
     and step.all_weight == parent.members.sum(each => each.weight)
+    and step.all_demand == parent.members.sum(each => each.terms.demand)
 }
 
 // `path` is that of the lowest member on the way down whose cap is full, or none if there isn't

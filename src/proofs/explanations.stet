@@ -52,12 +52,14 @@ spec fn is_settled(step: Step) -> Bool {
     and step.grant.adds_up()
     and min(step.terms.wanted, step.grant.portion) <= step.grant.hours <= step.terms.wanted
     and step.terms.wanted <= capped(step.terms.demand, step.terms.cap)
+    and (step.pool < step.all_demand or step.grant.hours == step.terms.wanted)
 }
 
 // What they say of the branch and that member together.
 spec fn is_above(branch: Step, member: Step) -> Bool {
   member.pool == capped(max(branch.grant.portion, branch.grant.hours), branch.terms.cap)
     and member.terms.usage <= branch.terms.usage
+    and member.grant.hours <= branch.grant.hours
     and (branch.grant.hours < branch.terms.wanted
       or branch.terms.cap == branch.grant.hours
       or member.grant.hours == member.terms.wanted)
@@ -74,6 +76,18 @@ proof fn wants_no_more_than_its_demand(account: Account) {
   prove every member in account.members { member.terms.wanted <= member.terms.demand } by {
     wants_no_more_than_its_demand(member)
   }
+}
+
+proof fn plenty_meets_every_member(branch: Account) {
+  require branch.members.sum(member => member.terms.demand) <= branch.pool
+
+  claim every member in branch.members { member.grant.hours == member.terms.wanted }
+
+  prove every member in branch.members { member.terms.wanted <= member.terms.demand } by {
+    wants_no_more_than_its_demand(member)
+  }
+
+  prove branch.members.sum(member => member.terms.wanted) <= branch.pool
 }
 
 proof fn weights_are_within_shares(branch: Account) {
@@ -95,6 +109,7 @@ proof fn step_is_settled(root: Account, names: [[u8]], at: Int, step: Step) {
     prove parent.members.has(member)
     wants_no_more_than_its_demand(member)
     weights_are_within_shares(parent)
+    if step.all_demand <= step.pool { plenty_meets_every_member(parent) }
   }
 }
 
@@ -118,6 +133,15 @@ proof fn lineage_is_a_descent(root: Account, names: [[u8]], steps: [Step], depth
   prove every at in 1..steps.size { is_above(steps[at - 1], steps[at]) } by {
     step_is_above(root, names, at, steps[at - 1], steps[at])
   }
+}
+
+proof fn branches_hold_their_members(steps: Steps, at: Int) {
+  require is_descent(steps), 0 <= at < steps.size
+  decreases at
+
+  claim every above in 0..at { steps[at].grant.hours <= steps[above].grant.hours }
+
+  if at > 0 { branches_hold_their_members(steps, at - 1) }
 }
 
 // A part of more hours is no less, and is more by no more than they are.
@@ -157,6 +181,18 @@ proof fn only_a_cap_leaves_less(steps: Steps, at: Int) {
       part_grows(hours_by_weight(steps, at), step.pool, step.weight, step.all_weight)
     }
   }
+}
+
+// If the fork has hours for all, a member gets all that it can use, unless a cap above it is full.
+proof fn only_a_cap_limits_plenty(steps: Steps, at: Int) {
+  require is_descent(steps), 0 <= at < steps.size
+  decreases at
+
+  claim steps[0].pool < steps[0].all_demand
+    or steps[at].grant.hours == steps[at].terms.wanted
+    or any above in 0..at { steps[above].terms.cap == steps[above].grant.hours }
+
+  if at > 0 { only_a_cap_limits_plenty(steps, at - 1) }
 }
 
 proof fn only_odd_hours_add_without_a_loan(steps: Steps, at: Int) {
