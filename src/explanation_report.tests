@@ -19,6 +19,16 @@ test "a cap is mentioned only if it's full" {
     == "ann gets 5 hours of the 50 asked for, and north/ice is at its cap."
 }
 
+test "a project that its users' caps hold back isn't sent to its institution's cap" {
+  projects = [project("ice", [user("ann", 500, cap: 10)]), project("air", [user("cy", 500)])]
+  root = accounts.allocate(plan(1000, [institution("north", projects, cap: 100)]), "cpu")
+  report = as_text(explanations.explain(root, "north/ice", "north/air"))
+  expect report.lines()[1]
+    == "north/ice gets 10 hours of the 500 asked for, and caps inside it hold back the rest."
+  expect report.lines()[2]
+    == "north/air gets 90 hours of the 500 asked for, and north is at its cap."
+}
+
 test "each cause has its own words, in the verdict and in the sum" {
   bob = user("bob", 99)
   cases: List<(List<User>, Text, Text)> = [
