@@ -1,7 +1,7 @@
 import ./accounts { Account }
 import ./plans { User }
-import ./samples { institution, members_at, plan, project, user, wide_plan }
-import ./units { Hours }
+import ./samples { Sketch, institution, members_at, plan, project, user, wide_plan }
+import ./units { Hours, most_hours }
 
 // The lines of the report on Ann and Bob, who are in the machine's only project.
 fn report_on(machine_hours: Hours, users: List<User>, ice_cap: Hours? = none) -> List<Text> {
@@ -123,4 +123,26 @@ fn could_use_more(account: Account) -> Bool {
   if account.terms.cap == account.allowance() { return false }
   if account.terms.level == :user { return account.allowance() < account.terms.demand }
   account.members.any(member => could_use_more(member))
+}
+
+test "a report sends staff to the caps whose lifting would give a project more" (sketch: Sketch) {
+  root = accounts.allocate(sketch.plan(), "cpu")
+  var unbounded = sketch.plan()
+  unbounded.machines["cpu"] = most_hours
+  for edit branch in unbounded.institutions { branch.cap = Map() }
+
+  projects = members_at(root, 2)
+  with_room_above = members_at(accounts.allocate(unbounded, "cpu"), 2)
+  if projects.size < 2 { return }
+
+  for at, (path, account) in projects {
+    other_path = projects[(at + 1) % projects.size].0
+    sentence = Text(as_text(explanations.explain(root, path, other_path)).lines()[1])
+    is_held_from_within = with_room_above[at].1.allowance() == account.allowance()
+    names_its_own_or_inner_caps =
+      sentence.ends_with("and {path} is at its cap.") or sentence.contains("caps inside it")
+    if account.allowance() < account.terms.demand {
+      expect names_its_own_or_inner_caps == is_held_from_within
+    }
+  }
 }
