@@ -27,5 +27,5 @@
 - Portions are rounded down, and the fractions can be lent too. So more hours can be shown as borrowed than as released.
 - An explanation compares two users, two projects or two institutions, and never a mix.
 - An explanation applies its causes in order: shares, past usage, demand, then caps or borrowing. It shows their net effect, so a cap that only limits borrowing shows as less borrowed, and odd hours count as borrowed if anything was.
-- If a member gets less than it asked for, an explanation names the lowest full cap on the way to it, even one above the fork. It never names a cap that isn't full.
+- If a member gets less than it asked for, an explanation names the lowest full cap on the way to it, even one above the fork. It never names a cap that isn't full. If the caps inside the member allow it no more, the report says that in place of naming a cap above it.
 - The main cause is demand if the one with fewer hours got all it asked for, and a cap if it got all that its own cap, those inside it or one above it allow. If only a cap keeps it short, because its part by weight covers its demand or the fork has hours for everyone's, it's a cap when the shortfall is at least half of the difference, and demand when it's less. Otherwise it's the cause that accounts for the most hours.

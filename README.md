@@ -116,8 +116,8 @@ other panic. It requires that there are at most 10¹⁴ users, which is checked 
 - The main cause is demand only if the one with fewer hours asked for less than the other got, and a
   cap only if one in its way is full. It's always one of those two if that member has all that a cap
   allows, if its part by weight covers its demand, or if the fork has hours for all that's asked.
-- The cap that it names is the lowest full one on the way to the member, and it names none only if
-  none of those is full.
+- A side's `full_cap` is the lowest full cap on the way to the member, or none if none of those is
+  full. Whether the report names that cap or those inside the member is only tested.
 - Hours are put down to caps only if a cap on the way or inside the member is full, and to borrowing
   only if someone on the way borrowed. Rounding accounts for no more than the odd hours given on the
   way. Past usage is no cause if nobody below the fork has any, and never costs a side that has none

@@ -55,8 +55,13 @@ fn standing(side: Side) -> Text {
   if side.allowance() == terms.demand { return "{gets}, which is all that was asked for." }
 
   short = "{gets} of the {whole(terms.demand)} asked for"
+
+  // A cap above it may be full too, but raising that one would give it nothing.
+  if side.allowance() == terms.wanted and terms.cap != side.allowance() {
+    return "{short}, and caps inside it hold back the rest."
+  }
+
   if side.full_cap is some(path) { return "{short}, and {path} is at its cap." }
-  if side.allowance() == terms.wanted { return "{short}, and caps inside it hold back the rest." }
   "{short}."
 }
 

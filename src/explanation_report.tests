@@ -110,13 +110,16 @@ fn true_standing(root: Account, path: Str, member: Account) -> Text {
   if member.allowance() == member.terms.demand { return "{gets} which is all that was asked for." }
 
   short = "{gets} of the {member.terms.demand} asked for"
-  for (above, account) in [3, 2, 1].flat_map(depth => members_at(root, depth)) {
+  if member.terms.cap == member.allowance() { return "{short} and {path} is at its cap." }
+  if not could_use_more(member) { return "{short} and caps inside it hold back the rest." }
+
+  for (above, account) in [2, 1].flat_map(depth => members_at(root, depth)) {
     if "{path}/".starts_with("{above}/") and account.terms.cap == account.allowance() {
       return "{short} and {above} is at its cap."
     }
   }
 
-  if could_use_more(member) { "{short}." } else { "{short} and caps inside it hold back the rest." }
+  "{short}."
 }
 
 fn could_use_more(account: Account) -> Bool {
