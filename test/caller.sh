@@ -1,0 +1,33 @@
+#!/bin/sh
+# Adds the library to a new project, as a user would, and checks that it gives that project the same
+# answers as the command. It runs in an empty folder.
+set -eu
+
+project=$(cd "$(dirname "$0")/.." && pwd)
+
+stet new caller tool empty
+cp "$project/examples/week.json" caller/src
+cat > caller/src/main.stet <<'END'
+import ops/fairshare
+
+const week: Str = embed "week.json"
+
+fn main() {
+  cpu = fairshare.allocate(fairshare.read(week), "cpu")
+  why = fairshare.explain(cpu, "north/climate/ann", "south/genomes/di")
+  Console.print(fairshare.allowances_as_table(cpu).trim_end())
+  Console.print(fairshare.allowances_as_json([cpu]).trim_end())
+  Console.print(fairshare.explanation_as_text(why).trim_end())
+}
+END
+
+{
+  "$PROGRAM" allocate caller/src/week.json --machine cpu
+  "$PROGRAM" allocate caller/src/week.json --machine cpu --json
+  "$PROGRAM" explain caller/src/week.json north/climate/ann south/genomes/di --machine cpu
+} > expected
+
+cd caller
+stet add "$project" ops/fairshare
+stet run src/main.stet > ../out
+diff ../expected ../out
