@@ -63,26 +63,29 @@ So portion − released + borrowed + rounding = **allowance**.
 
 ## The library
 
-```stet
-import ./accounts
-import ./explanations
-import ./plans
+Add it to your project with `stet add DIR ops/fairshare`, where DIR is this folder.
+[fairshare.stet](fairshare.stet) lists all that you can call.
 
-plan = plans.read(source)  // Or build a plans.Plan in code.
-cpu = accounts.allocate(plan, "cpu")
+```stet
+import ops/fairshare
+
+plan = fairshare.read(source)  // Or build a fairshare.Plan in code.
+cpu = fairshare.allocate(plan, "cpu")
 expect cpu.members[0].allowance() == 66_667
 
-why = explanations.explain(cpu, "north/climate/ann", "south/genomes/di")
+why = fairshare.explain(cpu, "north/climate/ann", "south/genomes/di")
 expect why.difference() == -666 and why.main_cause() == :usage
 ```
 
-`allowance_report` and `explanation_report` turn those results into text. Only src/main.stet reads or
-writes anything. A plan of a million users on three machines takes about 6 seconds and 2 GB.
+`allowances_as_table`, `allowances_as_json` and `explanation_as_text` turn those results into text.
+Only src/main.stet reads or writes anything. A plan of a million users on three machines takes about
+6 seconds and 2 GB.
 
 ## What's proved
 
 The proofs start from a `Plan` and end at the values that `allocate` and `explain` return. The claims
-are on those two functions, on the types `Account` and `Side`, and in src/guarantees.stet.
+are in src/: on those two functions, on the types `Account` and `Side`, and in guarantees.stet.
+fairshare.stet only passes calls on, which test/caller.sh tries from another project.
 
 **A valid plan gets an answer.** `allocate` refuses a plan only for a name that siblings share or a
 machine that isn't listed, and it always refuses those. Otherwise it finishes, with no overflow or

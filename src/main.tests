@@ -1,5 +1,6 @@
 // These tests run the real main on a simulated machine.
 import server/scenarios { CommandResult, run_command, start_command }
+import ../fairshare
 
 const week: Str = embed "../examples/week.json"
 const week_allowances: Str = embed "../test/expected/allocate.txt"
@@ -111,10 +112,10 @@ test "a reader that goes away ends the tool with 141" with scenarios {
 }
 
 test "the README's example of the library" {
-  plan = plans.read(week)
-  cpu = accounts.allocate(plan, "cpu")
+  plan = fairshare.read(week)
+  cpu = fairshare.allocate(plan, "cpu")
   expect cpu.members[0].allowance() == 66_667
 
-  why = explanations.explain(cpu, "north/climate/ann", "south/genomes/di")
+  why = fairshare.explain(cpu, "north/climate/ann", "south/genomes/di")
   expect why.difference() == -666 and why.main_cause() == :usage
 }
