@@ -6,6 +6,10 @@
 - **Is a user "uncapped" if their project is at its cap?** Here they aren't. A cap on a project or an institution binds everyone in it, even if hours then sit idle.
 - **Should borrowed hours count as usage later?** Here they do, like any other hours that were used.
 - **Does use of one kind of machine count against another?** Here it doesn't. Each kind is divided by itself.
+- **Should an explanation say why one member borrowed more?** Here it stops at "hours borrowed from relatives". Loans go by weight, so when most siblings want nothing, that's the main cause even for two users who differ only in past usage. It's also the cause when one borrowed what a cap kept from the other. The alternative is to count loans under the shares, usage or cap behind them.
+- **What's the main cause when a cap and something else both hold a member back?** Here it's a cap if the member has all that a cap allows, even if that costs it 1 hour of a difference of 900. But users who share a capped project on a busy machine can be told "shares", for what shares would have done without the cap. The alternative is to divide the hours again without each cause, and name the one that changes most.
+- **Should fractions and odd hours count as borrowed?** Here they can. If four equal users share 11 hours and three want only 2, the fourth has "borrowed" 3 that nobody "released". And a tie for an odd hour is put down to borrowing if anything was borrowed. The alternative is to call those hours rounding.
+- **Should a project's usage outlast its users?** Here it's only that of the users listed, so dropping a heavy user from the plan wipes out their usage at once, and can raise the project's allowance. The alternative is a field for the usage of those who have left.
 
 ## Rules that must always hold
 1. A branch's allowance is the sum of its members' allowances, in whole hours, and no more hours are given out than the machine has.

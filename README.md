@@ -135,7 +135,8 @@ and that Stet's standard library does what it claims.
   generated plans is compared with a slow model. Those plans have three machines, any fade, and hours
   and shares up to their limits. Every allowance in two plans of 20,000 users is also compared with a
   separate model (test/national.py).
-- That a project gains no hours by spreading its demand and usage over more users.
+- That a project gains no hours by spreading an uncapped user's demand and usage over more users.
+  A user's cap binds only that user, so a project can gain by passing their demand to another.
 - Reading JSON into a `Plan`, which refuses bad names and numbers, and which message a refusal gives.
 - All that's printed, and the exit codes. For generated plans, the tables of allowances, the JSON and
   an explanation's sentences and sum are read back and compared with the accounts. The figures for
