@@ -75,12 +75,12 @@ pub fn Side.member(self) -> read Step { @steps[@steps.size - 1] }
 pub fn Side.allowance(self) -> Hours { @member().grant.hours }
 
 // Whether its own cap, those inside it or one above it would let it have no more, at any weight.
-pub fn Side.has_all_that_caps_allow(self) -> Bool {
+fn Side.has_all_that_caps_allow(self) -> Bool {
   @allowance() == @member().terms.wanted or @steps.any(step => step.terms.cap == @allowance())
 }
 
 // Whether its part by weight covers its demand, or the fork has hours for everyone's.
-pub fn Side.would_be_met_without_caps(self) -> Bool {
+fn Side.would_be_met_without_caps(self) -> Bool {
   @breakdown.shares + @breakdown.usage >= @member().terms.demand
     or @steps[0].pool >= @steps[0].all_demand
 }
@@ -102,21 +102,21 @@ pub fn Explanation.main_cause(self) -> Cause? {
   spec fewer = if @difference() < 0 { @first } else { @second }
   spec more = if @difference() < 0 { @second } else { @first }
   spec terms = fewer.member().terms
+  spec has_room_under_caps = fewer.allowance() < terms.wanted
+    and every step in fewer.steps { step.terms.cap != fewer.allowance() }
+  spec is_outweighed = fewer.steps[0].pool < fewer.steps[0].all_demand
+    and hours_by_weight(fewer.steps, fewer.steps.size) < terms.demand
   claim never panics
   claim (result is none) == (@first.allowance() == @second.allowance())
   claim if result is some(main) {
     if fewer.allowance() == terms.demand {
       main == :demand
-    } else if fewer.has_all_that_caps_allow() {
+    } else if not has_room_under_caps {
       main == :caps
-    } else if fewer.would_be_met_without_caps() {
+    } else if not is_outweighed {
       // Of the difference, caps account for the hours up to its demand, and demand for the rest.
-      main
-        == if terms.demand - fewer.allowance() >= more.allowance() - terms.demand {
-          Cause.caps
-        } else {
-          Cause.demand
-        }
+      is_mostly_caps = terms.demand - fewer.allowance() >= more.allowance() - terms.demand
+      if is_mostly_caps { main == :caps } else { main == :demand }
     } else {
       // It favors the one with more hours, and no other cause favors it more.
       lead = more.breakdown.hours(main) - fewer.breakdown.hours(main)
@@ -136,10 +136,7 @@ pub fn Explanation.main_cause(self) -> Cause? {
 
   // How the hours were divided is blamed only if it left this one short, with room under every cap.
   claim if result is some(main) and main != :demand and main != :caps {
-    fewer.steps[0].pool < fewer.steps[0].all_demand
-      and hours_by_weight(fewer.steps, fewer.steps.size) < terms.demand
-      and fewer.allowance() < terms.wanted
-      and every step in fewer.steps { step.terms.cap != fewer.allowance() }
+    is_outweighed and has_room_under_caps
   }
 
   if @difference() == 0 { return none }
