@@ -1,11 +1,16 @@
 // These tests run the real main on a simulated machine.
+import json
 import server/scenarios { CommandResult, run_command, start_command }
 import ../fairshare
+import ./plans { Project }
+import ./samples { institution, project, user }
+import ./units { Hours }
 
 const week: Str = embed "../examples/week.json"
 const week_allowances: Str = embed "../test/expected/allocate.txt"
 const ann_and_di: Str = embed "../test/expected/explain.txt"
 const cy_and_fay: Str = embed "../test/expected/explain_capped.txt"
+const small_shortfall: Str = embed "../test/expected/explain_small_shortfall.txt"
 
 fn with_tool(scene: fn()) {
   scenarios.run(main, autostart: false, files: [("week.json", week)], scene)
@@ -63,6 +68,20 @@ test "explain says what stops each one from getting more" with scenarios {
     ] {
       expect run_command("explain week.json {paths} --machine gpu").stdout.contains(sentence)
     }
+  })
+}
+
+// Compares two members of a plan whose only institution is north.
+fn explain_in_north(hours: Hours, projects: List<Project>, paths: Str) -> CommandResult {
+  source = json.encode(samples.plan(hours, [institution("north", projects)]))
+  run_command("explain - {paths}", input: source)
+}
+
+test "a cap that costs 1 hour of 942 isn't the main cause" with scenarios {
+  with_tool(() => {
+    ice = project("ice", [user("ann", 59, cap: 58), user("bob", 1000)])
+    expect explain_in_north(2000, [ice], "north/ice/ann north/ice/bob")
+      == CommandResult { stdout: small_shortfall }
   })
 }
 
