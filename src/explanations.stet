@@ -134,6 +134,9 @@ pub fn Explanation.main_cause(self) -> Cause? {
     fewer.allowance() < terms.demand and has_met_a_cap(fewer.steps)
   }
 
+  // Lifting it has to be able to close at least half of the difference.
+  claim if result == :caps { more.allowance() - terms.demand <= terms.demand - fewer.allowance() }
+
   // How the hours were divided is blamed only if it left this one short, with room under every cap.
   claim if result is some(main) and main != :demand and main != :caps {
     is_outweighed and has_room_under_caps
