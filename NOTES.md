@@ -7,7 +7,6 @@
 - **Should borrowed hours count as usage later?** Here they do, like any other hours that were used.
 - **Does use of one kind of machine count against another?** Here it doesn't. Each kind is divided by itself.
 - **Should an explanation say why one member borrowed more?** Here it stops at "hours borrowed from relatives". Loans go by weight, so when most siblings want nothing, that's the main cause even for two users who differ only in past usage. It's also the cause when one borrowed what a cap kept from the other. The alternative is to count loans under the shares, usage or cap behind them.
-- **What's the main cause when a cap and something else both hold a member back?** Here it's a cap if the member has all that a cap allows, even if that costs it 1 hour of a difference of 900. But users who share a capped project on a busy machine can be told "shares", for what shares would have done without the cap. The alternative is to divide the hours again without each cause, and name the one that changes most.
 - **Should fractions and odd hours count as borrowed?** Here they can. If four equal users share 11 hours and three want only 2, the fourth has "borrowed" 3 that nobody "released". And a tie for an odd hour is put down to borrowing if anything was borrowed. The alternative is to call those hours rounding.
 - **Should a project's usage outlast its users?** Here it's only that of the users listed, so dropping a heavy user from the plan wipes out their usage at once, and can raise the project's allowance. The alternative is a field for the usage of those who have left.
 
@@ -19,6 +18,7 @@
 5. Hours that I don't want go to my siblings before they go to anyone else, and I never lose hours of my own portion that I do want.
 6. Having used more never raises my weight, and older usage never counts for more than newer.
 7. An explanation starts where the two branches part, and accounts for every hour of the difference.
+8. A cap is never the main cause if the shortfall of the one with fewer hours is less than half of the difference.
 
 ## Other rules that a user would notice
 - A project with no users or no demand keeps its entitlement, and lends all of its portion.
@@ -32,4 +32,9 @@
 - An explanation compares two users, two projects or two institutions, and never a mix.
 - An explanation applies its causes in order: shares, past usage, demand, then caps or borrowing. It shows their net effect, so a cap that only limits borrowing shows as less borrowed, and odd hours count as borrowed if anything was.
 - If a member gets less than it asked for, an explanation names the lowest full cap on the way to it, even one above the fork. It never names a cap that isn't full. If the caps inside the member allow it no more, the report says that in place of naming a cap above it.
-- The main cause is demand if the one with fewer hours got all it asked for, and a cap if it got all that its own cap, those inside it or one above it allow. If only a cap keeps it short, because its part by weight covers its demand or the fork has hours for everyone's, it's a cap when the shortfall is at least half of the difference, and demand when it's less. Otherwise it's the cause that accounts for the most hours.
+
+## The main cause
+The lesser is the member with fewer hours, and the greater is the other. A shortfall is the hours asked for and not given.
+- If no weight could have given the lesser more, the main cause is a cap or demand. That's so when it has all that it asked for, or all that its own cap, those inside it or one above it allow, or when its part by weight covers its demand, or the fork has hours for everyone's.
+- Otherwise it's the row that favors the greater most, and a tie goes to the earlier row.
+- Where either of those points to a cap, it's a cap if the lesser's shortfall is at least half of the difference, and demand if it's less.

@@ -97,32 +97,30 @@ pub proof fn causes_add_up_to_the_difference(explanation: Explanation) {
   claim Cause.all.sum(cause => explanation.difference_from(cause)) == explanation.difference()
 }
 
+// The side with fewer hours.
+fn Explanation.lesser(self) -> read Side {
+  if @difference() < 0 { @first } else { @second }
+}
+
+// Whether the hours that the lesser asked for and didn't get are half of the difference or more.
+fn Explanation.is_mostly_shortfall(self) -> Bool {
+  shortfall = @lesser().member().terms.demand - @lesser().allowance()
+  shortfall >= @difference().abs() - shortfall
+}
+
 // Why the one with fewer hours has fewer, or none if they have the same.
 pub fn Explanation.main_cause(self) -> Cause? {
   spec fewer = if @difference() < 0 { @first } else { @second }
   spec more = if @difference() < 0 { @second } else { @first }
   spec terms = fewer.member().terms
-  spec has_room_under_caps = fewer.allowance() < terms.wanted
-    and every step in fewer.steps { step.terms.cap != fewer.allowance() }
-  spec is_outweighed = fewer.steps[0].pool < fewer.steps[0].all_demand
-    and hours_by_weight(fewer.steps, fewer.steps.size) < terms.demand
   claim never panics
   claim (result is none) == (@first.allowance() == @second.allowance())
   claim if result is some(main) {
-    if fewer.allowance() == terms.demand {
-      main == :demand
-    } else if not has_room_under_caps {
-      main == :caps
-    } else if not is_outweighed {
-      // Of the difference, caps account for the hours up to its demand, and demand for the rest.
-      is_mostly_caps = terms.demand - fewer.allowance() >= more.allowance() - terms.demand
-      if is_mostly_caps { main == :caps } else { main == :demand }
+    if not is_outweighed(fewer) or is_largest_row(fewer, more, :caps) {
+      is_half_short = 2 * (terms.demand - fewer.allowance()) >= more.allowance() - fewer.allowance()
+      if is_half_short { main == :caps } else { main == :demand }
     } else {
-      // It favors the one with more hours, and no other cause favors it more.
-      lead = more.breakdown.hours(main) - fewer.breakdown.hours(main)
-      lead > 0 and every cause: Cause {
-        more.breakdown.hours(cause) - fewer.breakdown.hours(cause) <= lead
-      }
+      is_largest_row(fewer, more, main)
     }
   }
 
@@ -135,30 +133,47 @@ pub fn Explanation.main_cause(self) -> Cause? {
   }
 
   // Lifting it has to be able to close at least half of the difference.
-  claim if result == :caps { more.allowance() - terms.demand <= terms.demand - fewer.allowance() }
+  claim if result == :caps {
+    more.allowance() - terms.demand <= terms.demand - fewer.allowance()
+  }
 
   // How the hours were divided is blamed only if it left this one short, with room under every cap.
-  claim if result is some(main) and main != :demand and main != :caps {
-    is_outweighed and has_room_under_caps
-  }
+  claim if result is some(main) and main != :demand and main != :caps { is_outweighed(fewer) }
 
   if @difference() == 0 { return none }
 
-  // No weight could have given more to a member that has all it can take.
-  lesser = if @difference() < 0 { @first } else { @second }
-  shortfall = lesser.member().terms.demand - lesser.allowance()
-  if shortfall == 0 { return :demand }
+  // A cap can cost the lesser only its shortfall. The rest is hours that it didn't ask for.
+  lesser = @lesser()
+  cap_or_demand: Cause = if @is_mostly_shortfall() { :caps } else { :demand }
 
   proof branches_hold_their_members(lesser.steps, lesser.steps.size - 1)
-  if lesser.has_all_that_caps_allow() { return :caps }
+  proof only_a_cap_limits_plenty(lesser.steps, lesser.steps.size - 1)
 
-  // Then caps cost it the whole shortfall, and any more of the difference is hours it didn't want.
-  if lesser.would_be_met_without_caps() {
-    proof only_a_cap_limits_plenty(lesser.steps, lesser.steps.size - 1)
-    return if shortfall >= @difference().abs() - shortfall { :caps } else { :demand }
+  // No weight could have given it more.
+  if lesser.has_all_that_caps_allow() or lesser.would_be_met_without_caps() { return cap_or_demand }
+
+  largest = Cause.all.max_by(cause => @difference_from(cause) * @difference().sign())
+  if largest == :caps { cap_or_demand } else { largest }
+}
+
+// The division left the member short: its part by weight doesn't cover its demand, the fork hasn't
+// hours for everyone's, and no cap would stop it from having one more.
+pub spec fn is_outweighed(side: Side) -> Bool {
+  terms = side.member().terms
+  hours_by_weight(side.steps, side.steps.size) < terms.demand
+    and side.steps[0].pool < side.steps[0].all_demand
+    and side.allowance() < terms.wanted
+    and every step in side.steps { step.terms.cap != side.allowance() }
+}
+
+// The cause's row favors the one with more hours, and no row favors it more. A tie goes to the
+// earlier row.
+pub spec fn is_largest_row(fewer: Side, more: Side, cause: Cause) -> Bool {
+  lead = more.breakdown.hours(cause) - fewer.breakdown.hours(cause)
+  lead > 0 and every other: Cause {
+    other_lead = more.breakdown.hours(other) - fewer.breakdown.hours(other)
+    other_lead < lead or (other_lead == lead and Int(other) >= Int(cause))
   }
-
-  Cause.all.max_by(cause => @difference_from(cause) * @difference().sign())
 }
 
 pub type Problem = unknown_member(path: Text) | same_member | different_levels

@@ -90,6 +90,22 @@ test "under a full cap, demand is the main cause only if it makes most of the di
   expect why_ann_trails(ice, each(61, 5000)) == :demand
 }
 
+test "a member's own cap is the main cause only if it costs half of the difference" {
+  for (demand, cause) in [(120, Cause.caps), (119, :demand)] {
+    expect why_ann_trails(project("ice", [user("ann", demand, cap: 40)]), 200) == cause
+    expect why_ann_trails(project("ice", [user("ann", demand)], cap: 40), 200) == cause
+  }
+}
+
+test "so is a cap whose row is the largest" {
+  air = project("air", [user("cy", 400, shares: 2), user("di", 5000)])
+  for (demand, cause) in [(275, Cause.caps), (274, :demand)] {
+    ice = project("ice", [user("ann", demand), user("bob", 5000)], cap: 300)
+    root = accounts.allocate(plan(1000, [institution("north", [ice, air])]), "cpu")
+    expect ann_and_cy(root) == ([-83, 0, 0, -100, -67, 0], cause)
+  }
+}
+
 test "a full cap isn't blamed for what shares would have done anyway" {
   ice = project("ice", [user("ann", 5000), user("bob", 5000)], cap: 240)
   expect why_ann_trails(ice, 5000) == :shares
