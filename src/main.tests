@@ -11,6 +11,12 @@ const week_allowances: Str = embed "../test/expected/allocate.txt"
 const ann_and_di: Str = embed "../test/expected/explain.txt"
 const cy_and_fay: Str = embed "../test/expected/explain_capped.txt"
 const small_shortfall: Str = embed "../test/expected/explain_small_shortfall.txt"
+const borrowing_usage: Str = embed "../test/expected/borrowing/usage.txt"
+const borrowing_no_portions: Str = embed "../test/expected/borrowing/no_portions.txt"
+const borrowing_odd_hour: Str = embed "../test/expected/borrowing/odd_hour.txt"
+const borrowing_shares: Str = embed "../test/expected/borrowing/shares.txt"
+const borrowing_relatives: Str = embed "../test/expected/borrowing/relatives.txt"
+const borrowing_cap: Str = embed "../test/expected/borrowing/cap.txt"
 
 fn with_tool(scene: fn()) {
   scenarios.run(main, autostart: false, files: [("week.json", week)], scene)
@@ -82,6 +88,50 @@ test "a cap that costs 1 hour of 942 isn't the main cause" with scenarios {
     ice = project("ice", [user("ann", 59, cap: 58), user("bob", 1000)])
     expect explain_in_north(2000, [ice], "north/ice/ann north/ice/bob")
       == CommandResult { stdout: small_shortfall }
+  })
+}
+
+test "users who differ only in past usage are told so, though both borrowed" with scenarios {
+  with_tool(() => {
+    bob = user("bob", 5000)
+    ice = project("ice", [user("ann", 5000, used: [200]), bob, user("cy", 0, shares: 10)])
+    expect explain_in_north(1200, [ice], "north/ice/ann north/ice/bob")
+      == CommandResult { stdout: borrowing_usage }
+
+    // Their portions round down to nothing, so neither shares nor usage has any hours in its row.
+    tiny = project("ice", [user("ann", 5000, used: [1]), bob, user("cy", 0, shares: 1998)])
+    expect explain_in_north(1000, [tiny], "north/ice/bob north/ice/ann")
+      == CommandResult { stdout: borrowing_no_portions }
+  })
+}
+
+test "an odd hour is called rounding, though it came with a loan" with scenarios {
+  with_tool(() => {
+    ice = project("ice", [user("ann", 5000), user("bob", 5000), user("cy", 0)])
+    expect explain_in_north(1001, [ice], "north/ice/ann north/ice/bob")
+      == CommandResult { stdout: borrowing_odd_hour }
+  })
+}
+
+test "borrowing is named only if most of the difference is out of proportion" with scenarios {
+  with_tool(() => {
+    ice = project("ice", [user("ann", 5000), user("bob", 5000)])
+    sea = project("sea", [], shares: 3)
+    for (di_demand, stdout) in [(200, borrowing_shares), (199, borrowing_relatives)] {
+      air = project("air", [user("cy", 5000), user("di", di_demand)], shares: 2)
+      expect explain_in_north(1200, [ice, air, sea], "north/ice/ann north/air/cy")
+        == CommandResult { stdout }
+    }
+  })
+}
+
+test "a cap that stops a project from borrowing is the main cause" with scenarios {
+  with_tool(() => {
+    ice = project("ice", [user("ann", 5000), user("bob", 5000)], cap: 200)
+    air = project("air", [user("cy", 5000), user("di", 5000)])
+    sea = project("sea", [], shares: 4)
+    expect explain_in_north(1200, [ice, air, sea], "north/air/cy north/ice/ann")
+      == CommandResult { stdout: borrowing_cap }
   })
 }
 
