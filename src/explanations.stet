@@ -140,6 +140,9 @@ pub fn Explanation.main_cause(self) -> Cause? {
   // How the hours were divided is blamed only if it left this one short, with room under every cap.
   claim if result is some(main) and main != :demand and main != :caps { is_outweighed(fewer) }
 
+  // Siblings borrow from the same lenders by weight, so a loan is never what parts them.
+  claim if fewer.steps.size == 1 { result != :borrowing }
+
   if @difference() == 0 { return none }
 
   // A cap can cost the lesser only its shortfall. The rest is hours that it didn't ask for.

@@ -1,5 +1,5 @@
 import ./plans { Plan, Project, User }
-import ./samples { Sketch, institution, members_at, plan, project, user }
+import ./samples { FewShares, ProjectSketch, Sketch, institution, members_at, plan, project, user }
 
 // Ann and Bob share a project, Cy's is beside it, and Di is at another institution.
 fn family(ann: User, bob: User, ice_cap: Hours? = none) -> Account {
@@ -186,4 +186,30 @@ test "with hours for all that's asked, institutions' members differ only by dema
       expect cause == :caps or (cause == :demand and lesser.terms.demand < greater.terms.demand)
     }
   }
+}
+
+// Compares Ann and Bob, who join a generated project that also has an idle user with hours to lend.
+fn cause_among(others: Project, hours: Hours, ann: User, bob: User) -> Cause? {
+  var ice = others
+  ice.users.extend([ann, bob, user("idle", 0, shares: 20)])
+  root = accounts.allocate(plan(hours, [institution("north", [ice])]), "cpu")
+  explanation = explain(root, "north/ice/ann", "north/ice/bob")
+  if explanation.difference().abs() == 1 and explanation.main_cause() == :rounding { return none }
+  explanation.main_cause()
+}
+
+test "siblings who differ in one thing are told that thing, or that it's an odd hour" (
+  others: ProjectSketch,
+  hours: u8,
+  shares: FewShares,
+  used: u8,
+) {
+  var ice = others.project("ice")
+  bob = user("bob", 999)
+  expect cause_among(ice, hours, user("ann", 999), bob) is none
+  expect cause_among(ice, hours, user("ann", 999, used: [used]), bob) is none | some(:usage)
+
+  // A third user's usage would put hours in both of their rows for past usage.
+  for edit other in ice.users { other.usage = Map() }
+  expect cause_among(ice, hours, user("ann", 999, shares), bob) is none | some(:shares)
 }
