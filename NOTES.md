@@ -6,8 +6,6 @@
 - **Is a user "uncapped" if their project is at its cap?** Here they aren't. A cap on a project or an institution binds everyone in it, even if hours then sit idle.
 - **Should borrowed hours count as usage later?** Here they do, like any other hours that were used.
 - **Does use of one kind of machine count against another?** Here it doesn't. Each kind is divided by itself.
-- **Should an explanation say why one member borrowed more?** Here it stops at "hours borrowed from relatives". Loans go by weight, so when most siblings want nothing, that's the main cause even for two users who differ only in past usage. It's also the cause when one borrowed what a cap kept from the other. The alternative is to count loans under the shares, usage or cap behind them.
-- **Should fractions and odd hours count as borrowed?** Here they can. If four equal users share 11 hours and three want only 2, the fourth has "borrowed" 3 that nobody "released". And a tie for an odd hour is put down to borrowing if anything was borrowed. The alternative is to call those hours rounding.
 - **Should a project's usage outlast its users?** Here it's only that of the users listed, so dropping a heavy user from the plan wipes out their usage at once, and can raise the project's allowance. The alternative is a field for the usage of those who have left.
 
 ## Rules that must always hold
@@ -19,6 +17,7 @@
 6. Having used more never raises my weight, and older usage never counts for more than newer.
 7. An explanation starts where the two branches part, and accounts for every hour of the difference.
 8. A cap is never the main cause if the shortfall of the one with fewer hours is less than half of the difference.
+9. Borrowing is never the main cause between siblings.
 
 ## Other rules that a user would notice
 - A project with no users or no demand keeps its entitlement, and lends all of its portion.
@@ -30,7 +29,7 @@
 - Entitlements, usage and weights are kept in billionths, and shown rounded. Because of odd hours, a member can get an hour less when its parent gets an hour more.
 - Portions are rounded down, and the fractions can be lent too. So more hours can be shown as borrowed than as released.
 - An explanation compares two users, two projects or two institutions, and never a mix.
-- An explanation applies its causes in order: shares, past usage, demand, then caps or borrowing. It shows their net effect, so a cap that only limits borrowing shows as less borrowed, and odd hours count as borrowed if anything was.
+- An explanation applies its causes in order: shares, past usage, demand, then caps or borrowing. It shows their net effect, so a cap that only limits borrowing shows as less borrowed, and in the table odd hours count as borrowed if anything was.
 - If a member gets less than it asked for, an explanation names the lowest full cap on the way to it, even one above the fork. It never names a cap that isn't full. If the caps inside the member allow it no more, the report says that in place of naming a cap above it.
 
 ## The main cause
@@ -38,3 +37,9 @@ The lesser is the member with fewer hours, and the greater is the other. A short
 - If no weight could have given the lesser more, the main cause is a cap or demand. That's so when it has all that it asked for, or all that its own cap, those inside it or one above it allow, or when its part by weight covers its demand, or the fork has hours for everyone's.
 - Otherwise it's the row that favors the greater most, and a tie goes to the earlier row.
 - Where either of those points to a cap, it's a cap if the lesser's shortfall is at least half of the difference, and demand if it's less.
+- Where the largest row is the borrowed one, it's the first of these that applies. G and L are the greater's and the lesser's allowances, and g and l are their hours by weight: "by shares alone" plus "past usage".
+  1. Rounding, if the difference is one hour, g equals l, and the greater, or a branch on its way below the fork, got an odd hour.
+  2. A cap, if one on the lesser's way below the fork is full, and its shortfall is at least half of the difference.
+  3. Borrowing, if they aren't siblings, and either g ≤ l or l × (G + L) > 2 × g × L. That is, most of the difference would go if the greater had borrowed only in the lesser's proportion.
+  4. Shares or past usage, whichever row favors the greater more. A tie goes to shares, unless they're siblings and the greater has no more shares than the lesser.
+- Under 2 and 4, and only there, the sentence ends with "through the hours that each could borrow".

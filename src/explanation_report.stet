@@ -45,7 +45,13 @@ fn verdict(explanation: Explanation) -> Text {
   cause = explanation.main_cause() else return "{first} gets the same as {second}."
   amount = hours(explanation.difference().abs())
   direction = if explanation.difference() > 0 { "more" } else { "less" }
-  "{first} gets {amount} {direction} than {second}, mainly because of {cause_phrase(cause)}."
+  how = if explanation.is_through_borrowing() {
+    ", through the hours that each could borrow"
+  } else {
+    ""
+  }
+
+  "{first} gets {amount} {direction} than {second}, mainly because of {cause_phrase(cause)}{how}."
 }
 
 // Says what the member gets, and what stops it from getting more.

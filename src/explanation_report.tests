@@ -54,7 +54,7 @@ test "each cause has its own words, in the verdict and in the sum" {
     ),
     (
       [user("ann", 99, shares: 2), bob, user("cy", 0, shares: 9)],
-      "4 hours more than bob, mainly because of hours borrowed from relatives",
+      "4 hours more than bob, mainly because of shares, through the hours that each could borrow",
       "borrowed +6 +3 +3",
     ),
     (
@@ -79,7 +79,8 @@ test "what a report says of two members is true of their accounts" (seed: Int, p
   at = Int(pick.0) % members.size
   (first_path, first) = members[at]
   (second_path, second) = members[(at + 1 + Int(pick.1) % (members.size - 1)) % members.size]
-  report = as_text(explanations.explain(root, first_path, second_path)).replace(",", "")
+  explanation = explanations.explain(root, first_path, second_path)
+  report = as_text(explanation).replace(",", "")
   [words, causes, _] = report.split_text("\n\n").list() else panic("a report has three parts")
 
   lines = words.replace(" 1 hour ", " 1 hours ").lines().map(line => Text(line))
@@ -102,6 +103,21 @@ test "what a report says of two members is true of their accounts" (seed: Int, p
   totals = List.filled_by(3, column => rows[..rows.size - 1].sum(row => row[column]))
   expect rows.all(row => row[2] == row[0] - row[1])
   expect totals == [first.allowance(), second.allowance(), difference] and rows.last() == totals
+
+  // The verdict is the library's, and speaks of borrowing only if that row is the largest.
+  cause = explanation.main_cause() else return
+  how = if explanation.is_through_borrowing() {
+    " through the hours that each could borrow"
+  } else {
+    ""
+  }
+
+  expect lines[0].ends_with(" mainly because of {cause_phrase(cause)}{how}.")
+  if lines[0].contains("borrow") {
+    leads = rows[..rows.size - 1].map(row => row[2] * difference.sign())
+    expect causes.lines()[1..].find_where(line => line.starts_with("borrowed"))
+      == leads.find_max_by(lead => lead)
+  }
 }
 
 // What a report should say of one member, without commas, and with "1 hours" for "1 hour".

@@ -79,10 +79,11 @@ fn Side.has_all_that_caps_allow(self) -> Bool {
   @allowance() == @member().terms.wanted or @steps.any(step => step.terms.cap == @allowance())
 }
 
+fn Side.part_by_weight(self) -> Int { @breakdown.shares + @breakdown.usage }
+
 // Whether its part by weight covers its demand, or the fork has hours for everyone's.
 fn Side.would_be_met_without_caps(self) -> Bool {
-  @breakdown.shares + @breakdown.usage >= @member().terms.demand
-    or @steps[0].pool >= @steps[0].all_demand
+  @part_by_weight() >= @member().terms.demand or @steps[0].pool >= @steps[0].all_demand
 }
 
 // How many more hours the first gets than the second, which may be negative.
@@ -102,6 +103,15 @@ fn Explanation.lesser(self) -> read Side {
   if @difference() < 0 { @first } else { @second }
 }
 
+fn Explanation.greater(self) -> read Side {
+  if @difference() < 0 { @second } else { @first }
+}
+
+// How far one cause's row favors the greater.
+fn Explanation.lead_from(self, cause: Cause) -> Int {
+  @greater().breakdown.hours(cause) - @lesser().breakdown.hours(cause)
+}
+
 // Whether the hours that the lesser asked for and didn't get are half of the difference or more.
 fn Explanation.is_mostly_shortfall(self) -> Bool {
   shortfall = @lesser().member().terms.demand - @lesser().allowance()
@@ -117,8 +127,9 @@ pub fn Explanation.main_cause(self) -> Cause? {
   claim (result is none) == (@first.allowance() == @second.allowance())
   claim if result is some(main) {
     if not is_outweighed(fewer) or is_largest_row(fewer, more, :caps) {
-      is_half_short = 2 * (terms.demand - fewer.allowance()) >= more.allowance() - fewer.allowance()
-      if is_half_short { main == :caps } else { main == :demand }
+      if is_short_by_half(fewer, more) { main == :caps } else { main == :demand }
+    } else if is_largest_row(fewer, more, :borrowing) {
+      is_behind_the_borrowing(fewer, more, main)
     } else {
       is_largest_row(fewer, more, main)
     }
@@ -132,7 +143,7 @@ pub fn Explanation.main_cause(self) -> Cause? {
     fewer.allowance() < terms.demand and has_met_a_cap(fewer.steps)
   }
 
-  // Lifting it has to be able to close at least half of the difference.
+  // And only if all that it asked for would close at least half of the difference.
   claim if result == :caps {
     more.allowance() - terms.demand <= terms.demand - fewer.allowance()
   }
@@ -143,20 +154,90 @@ pub fn Explanation.main_cause(self) -> Cause? {
   // Siblings borrow from the same lenders by weight, so a loan is never what parts them.
   claim if fewer.steps.size == 1 { result != :borrowing }
 
+  // Rounding is blamed only if the other, or a branch on its way, got an odd hour.
+  claim if result == :rounding { more.steps.any(step => step.grant.has_odd_hour) }
+
+  proof branches_hold_their_members(fewer.steps, fewer.steps.size - 1)
+  proof only_a_cap_limits_plenty(fewer.steps, fewer.steps.size - 1)
+
+  cause = try @apparent_cause()
+  if cause == :borrowing { @cause_behind_borrowing() } else { cause }
+}
+
+// Whether the main cause is shares, usage or a cap that acts through the hours that each could
+// borrow. Then the largest row is the borrowed one, and not the main cause's own.
+pub fn Explanation.is_through_borrowing(self) -> Bool {
+  spec fewer = if @difference() < 0 { @first } else { @second }
+  spec more = if @difference() < 0 { @second } else { @first }
+  claim never panics
+  claim result
+    == (@main_cause() is some(:shares | :usage | :caps)
+      and is_outweighed(fewer)
+      and is_largest_row(fewer, more, :borrowing))
+
+  @apparent_cause() == :borrowing and @cause_behind_borrowing() is :shares | :usage | :caps
+}
+
+// The main cause, if borrowing is taken as a cause of its own.
+fn Explanation.apparent_cause(self) -> Cause? {
+  spec fewer = if @difference() < 0 { @first } else { @second }
+  spec more = if @difference() < 0 { @second } else { @first }
+  claim if result is some(cause) {
+    if not is_outweighed(fewer) or is_largest_row(fewer, more, :caps) {
+      if is_short_by_half(fewer, more) { cause == :caps } else { cause == :demand }
+    } else {
+      is_largest_row(fewer, more, cause)
+    }
+  }
+
   if @difference() == 0 { return none }
 
   // A cap can cost the lesser only its shortfall. The rest is hours that it didn't ask for.
   lesser = @lesser()
   cap_or_demand: Cause = if @is_mostly_shortfall() { :caps } else { :demand }
 
-  proof branches_hold_their_members(lesser.steps, lesser.steps.size - 1)
-  proof only_a_cap_limits_plenty(lesser.steps, lesser.steps.size - 1)
-
   // No weight could have given it more.
   if lesser.has_all_that_caps_allow() or lesser.would_be_met_without_caps() { return cap_or_demand }
 
-  largest = Cause.all.max_by(cause => @difference_from(cause) * @difference().sign())
+  largest = Cause.all.max_by(cause => @lead_from(cause))
   if largest == :caps { cap_or_demand } else { largest }
+}
+
+// Loans go by weight, so there's usually another reason why the greater borrowed more.
+fn Explanation.cause_behind_borrowing(self) -> Cause {
+  spec fewer = if @difference() < 0 { @first } else { @second }
+  spec more = if @difference() < 0 { @second } else { @first }
+  claim if @difference() != 0 { is_behind_the_borrowing(fewer, more, result) }
+
+  lesser = @lesser()
+  greater = @greater()
+  if @difference().abs() == 1
+      and greater.part_by_weight() == lesser.part_by_weight()
+      and greater.steps.any(step => step.grant.has_odd_hour) {
+    return :rounding
+  }
+
+  is_under_a_full_cap = lesser.steps.any(step => step.terms.cap == step.grant.hours)
+  if is_under_a_full_cap and @is_mostly_shortfall() { return :caps }
+
+  are_siblings = lesser.steps.size == 1
+  if not are_siblings and has_borrowed_out_of_proportion(greater, lesser) { return :borrowing }
+
+  if @lead_from(:shares) > @lead_from(:usage) { return :shares }
+  if @lead_from(:usage) > @lead_from(:shares) { return :usage }
+
+  // Small portions can round to the same hours, though the weights differ.
+  has_more_shares = greater.member().terms.shares > lesser.member().terms.shares
+  if are_siblings and not has_more_shares { :usage } else { :shares }
+}
+
+// Whether most of the difference would go if the greater had borrowed in the lesser's proportion.
+fn has_borrowed_out_of_proportion(greater: Side, lesser: Side) -> Bool {
+  claim result == is_mostly_a_larger_loan(lesser, greater)
+
+  greater.part_by_weight() <= lesser.part_by_weight()
+    or i128(lesser.part_by_weight()) * (greater.allowance() + lesser.allowance())
+      > 2 * i128(greater.part_by_weight()) * lesser.allowance()
 }
 
 // The division left the member short: its part by weight doesn't cover its demand, the fork hasn't
@@ -176,6 +257,40 @@ pub spec fn is_largest_row(fewer: Side, more: Side, cause: Cause) -> Bool {
   lead > 0 and every other: Cause {
     other_lead = more.breakdown.hours(other) - fewer.breakdown.hours(other)
     other_lead < lead or (other_lead == lead and Int(other) >= Int(cause))
+  }
+}
+
+pub spec fn is_short_by_half(fewer: Side, more: Side) -> Bool {
+  2 * (fewer.member().terms.demand - fewer.allowance()) >= more.allowance() - fewer.allowance()
+}
+
+// The letters are those of the rule in NOTES.md.
+pub spec fn is_mostly_a_larger_loan(fewer: Side, more: Side) -> Bool {
+  opaque
+  g = hours_by_weight(more.steps, more.steps.size)
+  l = hours_by_weight(fewer.steps, fewer.steps.size)
+  g <= l or l * (more.allowance() + fewer.allowance()) > 2 * g * fewer.allowance()
+}
+
+// The cause is the first of the four in NOTES.md that applies.
+pub spec fn is_behind_the_borrowing(fewer: Side, more: Side, cause: Cause) -> Bool {
+  shares_lead = more.breakdown.shares - fewer.breakdown.shares
+  usage_lead = more.breakdown.usage - fewer.breakdown.usage
+  if more.allowance() == fewer.allowance() + 1
+      and hours_by_weight(more.steps, more.steps.size)
+        == hours_by_weight(fewer.steps, fewer.steps.size)
+      and any step in more.steps { step.grant.has_odd_hour } {
+    cause == :rounding
+  } else if is_short_by_half(fewer, more)
+      and any step in fewer.steps { step.terms.cap == step.grant.hours } {
+    cause == :caps
+  } else if fewer.steps.size > 1 and is_mostly_a_larger_loan(fewer, more) {
+    cause == :borrowing
+  } else if shares_lead == usage_lead and fewer.steps.size == 1 {
+    cause
+      == if more.member().terms.shares <= fewer.member().terms.shares { :usage } else { :shares }
+  } else {
+    cause == if shares_lead >= usage_lead { :shares } else { :usage }
   }
 }
 

@@ -37,7 +37,7 @@ test "each cause is found" {
   expect ann_and_cy(family(user("ann", 30), bob)) == ([-100, 0, -70, 0, 0, 0], :demand)
   expect ann_and_cy(family(user("ann", 999, cap: 30), bob)) == ([-100, 0, 0, -70, 0, 0], :caps)
   expect ann_and_cy(family(user("ann", 999, shares: 3), bob, ice_cap: 40))
-    == ([-50, 0, 0, -120, -160, 0], :borrowing)
+    == ([-50, 0, 0, -120, -160, 0], :caps)
 
   // North now has 267 hours. Shares would give Ann 99 and Cy 133, and weights give them 29 and 200.
   expect ann_and_cy(family(user("ann", 999, shares: 3, used: [800]), bob))
@@ -109,6 +109,76 @@ test "so is a cap whose row is the largest" {
 test "a full cap isn't blamed for what shares would have done anyway" {
   ice = project("ice", [user("ann", 5000), user("bob", 5000)], cap: 240)
   expect why_ann_trails(ice, 5000) == :shares
+}
+
+// Why Ann trails Cy, when the borrowed row is the largest. A third project lends all its hours.
+fn why_ann_borrows_less(
+  hours: Hours,
+  ice: Project,
+  air: Project,
+  north_cap: Hours? = none,
+) -> Cause? {
+  north = institution("north", [ice, air, project("sea", [], shares: 8)], cap: north_cap)
+  explanation =
+    explain(accounts.allocate(plan(hours, [north]), "cpu"), "north/ice/ann", "north/air/cy")
+  expect explanation.difference() < 0
+  expect Cause.all.min_by(cause => explanation.difference_from(cause)) == :borrowing
+  expect explanation.is_through_borrowing()
+    == (explanation.main_cause() is some(:shares | :usage | :caps))
+  explanation.main_cause()
+}
+
+test "an odd hour that a project got with its loan is rounding for its user" {
+  air = project("air", [user("cy", 5000), user("di", 5000)])
+  ice = project("ice", [user("ann", 5000), user("bob", 5000)])
+  north = institution("north", [air, ice, project("sea", [], shares: 8)])
+  explanation =
+    explain(accounts.allocate(plan(1001, [north]), "cpu"), "north/air/cy", "north/ice/ann")
+  expect explanation.difference_from(:borrowing) == 1 and explanation.main_cause() == :rounding
+
+  // Here Cy's one hour is a real loan, from Di.
+  lending = project("air", [user("cy", 5000), user("di", 249)])
+  expect why_ann_borrows_less(1000, ice, lending) == :borrowing
+}
+
+test "a cap is behind the borrowing only if it's full, below the fork, and costs half" {
+  air = project("air", [user("cy", 5000), user("di", 0)])
+  bob = user("bob", 5000)
+  for (demand, cap, cause) in [
+    (450, 200, Cause.caps),
+    (449, 200, :borrowing),
+    (5000, 501, :borrowing),
+  ] {
+    ice = project("ice", [user("ann", demand), bob], cap: Hours(cap))
+    expect why_ann_borrows_less(1000, ice, air) == cause
+  }
+
+  uncapped = project("ice", [user("ann", 5000), bob])
+  expect why_ann_borrows_less(1000, uncapped, air, north_cap: 1000) == :borrowing
+}
+
+test "loans in proportion are put down to shares or usage, up to the largest hours" {
+  hours = each(Hours(1000), most_hours)
+  air = project("air", [user("cy", hours)])
+  crowded = project("ice", [user("ann", hours), user("bob", hours)])
+  expect why_ann_borrows_less(hours, crowded, air) == :shares
+  heavy = project("ice", [user("ann", hours, used: [hours])])
+  expect why_ann_borrows_less(hours, heavy, air) == :usage
+}
+
+test "a tie between the rows goes to shares, unless a sibling's shares are no larger" {
+  // Shares would give Ann 100 and Cy 200, and at the tie, weights give them 16 and 216.
+  air = project("air", [user("cy", 5000)], shares: 2)
+  for (used, cause) in [(1100, Cause.shares), (1200, :usage)] {
+    ice = project("ice", [user("ann", 5000, used: [used])])
+    expect why_ann_borrows_less(1100, ice, air) == cause
+  }
+
+  // The lender's shares leave both siblings with nothing in either row.
+  lender = project("ice", [user("cy", 0, shares: 1_000_000)])
+  expect cause_among(lender, 900, user("ann", 999), user("bob", 999, shares: 2)) == :shares
+  expect cause_among(lender, 900, user("ann", 999, shares: 2, used: [1]), user("bob", 999))
+    == :usage
 }
 
 // The cap that's named for Ann, who shares a project and 100 hours with Bob. Each asks for 80.
