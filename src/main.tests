@@ -161,6 +161,30 @@ test "a mistake is reported, and nothing is printed" with scenarios {
   })
 }
 
+test "a refusal gives its line once, at the end" with scenarios {
+  start =
+    `{"machines": {"cpu": 1},` + "\n" + `"institutions": [{"name": "north", "shares": 1,` + "\n"
+  with_tool(() => {
+    for (rest, message) in [
+      (
+        `"caps": {}, "projects": []}]}`,
+        "institutions[0].caps: caps isn't allowed here. Did you mean cap? (line 3)",
+      ),
+      (
+        `"motto":` + "\n\n" + `1}]}`,
+        "institutions[0].motto: the name at column 1 isn't allowed here (line 3)",
+      ),
+      (`"cap" {}}]}`, "the plan must be JSON, but has a syntax error at column 7 (line 3)"),
+      (
+        "// caps",
+        "the plan must be JSON, which doesn't allow comments, but has a '/' at column 1 (line 3)",
+      ),
+    ] {
+      expect run_command("allocate -", input: "{start}{rest}\n") == refusal(1, message)
+    }
+  })
+}
+
 test "a damaged plan is refused or allocated, and never panics" (position: u16, new_byte: u8?) {
   var input = copy week.bytes
   at = Int(position) % input.size
