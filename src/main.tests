@@ -185,6 +185,17 @@ test "a refusal gives its line once, at the end" with scenarios {
   })
 }
 
+test "wherever a plan is damaged, the refusal names no line but the one at its end" {
+  damage = each("x", "\n", "\r", `"`, "/", ",", "NaN", "[", "-", `"x":` + "\n1,")
+  for at in 0..=week.size {
+    _ = plans.read("{week[..at]}{damage}{week[at..]}") catch e {
+      ending = if e is :malformed(some(line), _, _) { " (line {line})" } else { "" }
+      expect "{e}".strip_suffix(ending) is some(words) and not words.contains("line ")
+      continue
+    }
+  }
+}
+
 test "a damaged plan is refused or allocated, and never panics" (position: u16, new_byte: u8?) {
   var input = copy week.bytes
   at = Int(position) % input.size
