@@ -26,6 +26,7 @@
 - A branch's usage is that of the users listed in it. Keep someone who has left in the plan, with no demand, until their usage has faded.
 - A person in two projects is two users, each with their own demand, cap and usage.
 - A plan is refused if it has no machines, an unknown field, a machine that isn't listed, or a name that's empty or has a control character. Names are compared exactly, so Ann and ann differ.
+- A refusal gives its line once at most, at the end. For an unknown field, that's the line of its name.
 - Entitlements, usage and weights are kept in billionths, and shown rounded. Because of odd hours, a member can get an hour less when its parent gets an hour more.
 - Portions are rounded down, and the fractions can be lent too. So more hours can be shown as borrowed than as released.
 - An explanation compares two users, two projects or two institutions, and never a mix.

@@ -73,13 +73,23 @@ Problem is Shown {
 pub fn read(source: [u8]) -> Plan fails Problem {
   claim if succeeds { result.is_valid() }
 
-  plan = json.decode_strict<Plan>(source) catch e {
-    line = e.offset.map(offset => 1 + source.first_items(offset).count(byte => byte == '\n'))
-    fail :malformed(line, e.path, "{e.reason}")
-  }
-
+  plan = json.decode_strict<Plan>(source) catch e { fail problem_of(e, source) }
   plan.check()
   plan
+}
+
+// Some of the JSON library's reasons name a line. That's taken out, so that it's only given once.
+fn problem_of(error: json.Error, source: [u8]) -> Problem {
+  reason: Text = "{error.reason}"
+
+  // An unknown field's reason starts with the line of its name. The offset is that of its value.
+  if reason.strip_prefix("line ")?.cut_text(": ") is some((number, some(rest))) {
+    return :malformed(number.to_int(), error.path, rest)
+  }
+
+  offset = error.offset else return :malformed(none, error.path, reason)
+  line = 1 + source.first_items(offset).count(byte => byte == '\n')
+  :malformed(line, error.path, reason.replace("at line {line}, column", "at column"))
 }
 
 // Fails if a path could mean two members, or if a cap, a demand or a usage would be ignored because
