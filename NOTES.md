@@ -1,12 +1,7 @@
 # Notes
 
 ## Open questions about the spec
-- **How far should past usage lower a weight?** The spec gives no formula. Here a member's weight is its shares × entitlement ÷ (entitlement + faded usage), so using just your entitlement every week halves it. Usage is measured against the member's own entitlement and not against its siblings' usage, or one hour used a year ago would count in full whenever the siblings had used none.
-- **Is an entitlement before or after usage?** Here it's before: the hours that shares alone would give. A project whose new users bring new demand can be *allowed* more hours, since it lends less or borrows more, but it's never *entitled* to more.
-- **Is a user "uncapped" if their project is at its cap?** Here they aren't. A cap on a project or an institution binds everyone in it, even if hours then sit idle.
-- **Should borrowed hours count as usage later?** Here they do, like any other hours that were used.
-- **Does use of one kind of machine count against another?** Here it doesn't. Each kind is divided by itself.
-- **Should a project's usage outlast its users?** Here it's only that of the users listed, so dropping a heavy user from the plan wipes out their usage at once, and can raise the project's allowance. The alternative is a field for the usage of those who have left.
+- **Should a third member's usage be named as the main cause?** Here it can be. Ann has 1 share and Bob 2, and neither has used any hours. Their idle colleague has 10 shares and used 9,000 hours last week. Of 1,300 hours, Ann gets 433 and Bob 867 because of "past usage, through the hours that each could borrow", though they'd get the same if nobody had used any. The colleague's usage adds to both their rows in proportion to their shares, and rule 4 of the main cause compares the rows. The alternative is to name shares when neither side has any usage.
 
 ## Rules that must always hold
 1. A branch's allowance is the sum of its members' allowances, in whole hours, and no more hours are given out than the machine has.
@@ -20,15 +15,20 @@
 9. Borrowing is never the main cause between siblings.
 
 ## Other rules that a user would notice
+- Usage is measured against a member's own entitlement, and not against its siblings' usage. So using just your entitlement every week halves your weight, and one hour used a year ago counts for next to nothing.
+- An entitlement comes before usage: it's the hours that shares alone would give. A project whose new users bring new demand can be allowed more hours, but is never entitled to more.
+- A cap on a project or an institution binds everyone in it, even if hours then sit idle.
+- Borrowed hours count as usage later, like any others that were used.
+- Use of one kind of machine never counts against another.
 - A project with no users or no demand keeps its entitlement, and lends all of its portion.
 - Shares can't be 0. To keep a member off a machine, give it a cap of 0 there.
 - A weight never falls to 0, so the heaviest user still gets hours that nobody else wants.
-- A branch's usage is that of the users listed in it. Keep someone who has left in the plan, with no demand, until their usage has faded.
+- A branch's usage is that of the users listed in it.
 - A person in two projects is two users, each with their own demand, cap and usage.
 - A plan is refused if it has no machines, an unknown field, a machine that isn't listed, or a name that's empty or has a control character. Names are compared exactly, so Ann and ann differ.
 - A refusal gives its line once at most, at the end. For an unknown field, that's the line of its name.
 - Entitlements, usage and weights are kept in billionths, and shown rounded. Because of odd hours, a member can get an hour less when its parent gets an hour more.
-- Portions are rounded down, and the fractions can be lent too. So more hours can be shown as borrowed than as released.
+- Portions are rounded down, and the fractions can be lent too. So the tables can show more hours as borrowed than as released.
 - An explanation compares two users, two projects or two institutions, and never a mix.
 - An explanation applies its causes in order: shares, past usage, demand, then caps or borrowing. It shows their net effect, so a cap that only limits borrowing shows as less borrowed, and in the table odd hours count as borrowed if anything was.
 - If a member gets less than it asked for, an explanation names the lowest full cap on the way to it, even one above the fork. It never names a cap that isn't full. If the caps inside the member allow it no more, the report says that in place of naming a cap above it.

@@ -61,6 +61,19 @@ Each machine is divided by itself, from the top down. The tables use the words i
 
 So portion − released + borrowed + rounding = **allowance**.
 
+Dropping a user from the plan drops their usage, from their project and institution too. So keep
+those who have left listed, with no demand, until their usage has faded.
+
+## The main cause
+
+An explanation's first line names one of shares, past usage, how much each asked for, a cap, borrowing
+or rounding. Loans go by weight, so when the borrowed row is the largest, it looks for what's behind
+that, as in "mainly because of past usage, through the hours that each could borrow".
+[NOTES.md](NOTES.md) has the rule.
+
+The main cause comes from a simple rule, and not from dividing the hours again. So where several
+things hold a member back, it may not be the one whose removal would help most.
+
 ## The library
 
 Add it to your project with `stet add DIR ops/fairshare`, where DIR is this folder.
@@ -77,6 +90,7 @@ why = fairshare.explain(cpu, "north/climate/ann", "south/genomes/di")
 expect why.difference() == -666 and why.main_cause() == :usage
 ```
 
+`why.is_through_borrowing()` says whether the main cause acts through the hours that each could borrow.
 `allowances_as_table`, `allowances_as_json` and `explanation_as_text` turn those results into text.
 Only src/main.stet reads or writes anything. A plan of a million users on three machines takes about
 6 seconds and 2 GB.
@@ -84,8 +98,8 @@ Only src/main.stet reads or writes anything. A plan of a million users on three 
 ## What's proved
 
 The proofs start from a `Plan` and end at the values that `allocate` and `explain` return. The claims
-are in src/: on those two functions, on the types `Account` and `Side`, and in guarantees.stet.
-fairshare.stet only passes calls on, which test/caller.sh tries from another project.
+are in src/: on those two functions and the main cause, on the types `Account` and `Side`, and in
+guarantees.stet. fairshare.stet only passes calls on, which test/caller.sh tries from another project.
 
 **A valid plan gets an answer.** `allocate` refuses a plan only for a name that siblings share or a
 machine that isn't listed, and it always refuses those. Otherwise it finishes, with no overflow or
@@ -119,6 +133,9 @@ other panic. It requires that there are at most 10¹⁴ users, which is checked 
 - The main cause is demand only if the one with fewer hours asked for less than the other got, and a
   cap only if one in its way is full. It's always one of those two if that member has all that a cap
   allows, if its part by weight covers its demand, or if the fork has hours for all that's asked.
+- It's never a cap if the hours which that member asked for and didn't get are less than half of the
+  difference. It's never borrowing between siblings. It's rounding only if the other member, or a
+  branch on its way below the fork, got an odd hour.
 - A side's `full_cap` is the lowest full cap on the way to the member, or none if none of those is
   full. Whether the report names that cap or those inside the member is only tested.
 - Hours are put down to caps only if a cap on the way or inside the member is full, and to borrowing
@@ -137,7 +154,10 @@ and that Stet's standard library does what it claims.
   separate model (test/national.py).
 - That a project gains no hours by spreading an uncapped user's demand and usage over more users.
   A user's cap binds only that user, so a project can gain by passing their demand to another.
-- Reading JSON into a `Plan`, which refuses bad names and numbers, and which message a refusal gives.
+- That two users in a project who differ only in past usage are told so, or that it's an odd hour. The
+  same goes for two who differ only in shares, in a project where nobody has any usage.
+- Reading JSON into a `Plan`, which refuses bad names and numbers, and which message a refusal gives,
+  with its line once at most.
 - All that's printed, and the exit codes. For generated plans, the tables of allowances, the JSON and
   an explanation's sentences and sum are read back and compared with the accounts. The figures for
-  each level are only checked on two examples.
+  each level are only checked on nine examples.
