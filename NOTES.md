@@ -1,7 +1,7 @@
 # Notes
 
 ## Open questions about the spec
-- **Should a third member's usage be named as the main cause?** Here it can be. Ann has 1 share and Bob 2, and neither has used any hours. Their idle colleague has 10 shares and used 9,000 hours last week. Of 1,300 hours, Ann gets 433 and Bob 867 because of "past usage, through the hours that each could borrow", though they'd get the same if nobody had used any. The colleague's usage adds to both their rows in proportion to their shares, and rule 4 of the main cause compares the rows. The alternative is to name shares when neither side has any usage.
+- **Should a third member's usage be named as the main cause?** Here it can be. Ann has 1 share and Bob 2, and neither has used any hours. Their idle colleague has 10 shares and used 5,000 hours last week. Of 1,300 hours, Ann gets 433 and Bob 867 because of "past usage, through the hours that each could borrow", though they'd get the same if nobody had used any. The colleague's usage adds to both their rows in proportion to their shares, and the main cause compares the rows, both to find the largest and under rule 4. The alternative is to name shares when neither side has any usage.
 
 ## Rules that must always hold
 1. A branch's allowance is the sum of its members' allowances, in whole hours, and no more hours are given out than the machine has.
