@@ -1,7 +1,7 @@
 # Notes
 
 ## Open questions about the spec
-- **Should a third member's usage be named as the main cause?** Here it can be. Ann has 1 share and Bob 2, and neither has used any hours. Their idle colleague has 10 shares and used 5,000 hours last week. Of 1,300 hours, Ann gets 433 and Bob 867 because of "past usage, through the hours that each could borrow", though they'd get the same if nobody had used any. The colleague's usage adds to both their rows in proportion to their shares, and the main cause compares the rows, both to find the largest and under rule 4. The alternative is to name shares when neither side has any usage.
+None.
 
 ## Rules that must always hold
 1. A branch's allowance is the sum of its members' allowances, in whole hours, and no more hours are given out than the machine has.
@@ -13,6 +13,10 @@
 7. An explanation starts where the two branches part, and accounts for every hour of the difference.
 8. A cap is never the main cause if the shortfall of the one with fewer hours is less than half of the difference.
 9. Borrowing is never the main cause between siblings.
+10. In any plan that's accepted, every member gets at least its guarantee, or all that it can use if that's less.
+11. If everyone would get their guaranteed hours without any guarantees, no allowance changes.
+12. Guarantees never leave an hour idle, take anyone past their demand or cap, or change an entitlement.
+13. Past usage is never the main cause if neither of the two branches that part at the fork has any.
 
 ## Other rules that a user would notice
 - Usage is measured against a member's own entitlement, and not against its siblings' usage. So using just your entitlement every week halves your weight, and one hour used a year ago counts for next to nothing.
@@ -30,17 +34,27 @@
 - Entitlements, usage and weights are kept in billionths, and shown rounded. Because of odd hours, a member can get an hour less when its parent gets an hour more.
 - Portions are rounded down, and the fractions can be lent too. So the tables can show more hours as borrowed than as released.
 - An explanation compares two users, two projects or two institutions, and never a mix.
-- An explanation applies its causes in order: shares, past usage, demand, then caps or borrowing. It shows their net effect, so a cap that only limits borrowing shows as less borrowed, and in the table odd hours count as borrowed if anything was.
+- An explanation applies its causes in order: shares, past usage, guarantees, demand, then caps or borrowing. It shows their net effect, so a cap that only limits borrowing shows as less borrowed, and in the table odd hours count as borrowed if anything was.
 - If a member gets less than it asked for, an explanation names the lowest full cap on the way to it, even one above the fork. It never names a cap that isn't full. If the caps inside the member allow it no more, the report says that in place of naming a cap above it.
 
+## Guarantees
+- A member's commitment is its guarantee or the sum of its members' commitments, whichever is more. A plan is refused if a commitment exceeds that member's cap, or the institutions' together exceed a machine's hours, whatever the demand and whichever machine is asked for.
+- That refusal gives the machine, both figures and the member's path. If there are several faults, it gives the first in the plan's order, with a member's before its branch's, and the machine's last.
+- A member's guaranteed hours are its guarantee or the sum of its members' guaranteed hours, whichever is more, but no more than it can use.
+- Whoever gets less than its guaranteed hours from a pool is lifted to just those hours, and the rest is divided again among the others, until nobody more is lifted. An odd hour counts toward a guarantee, and a lifted member stays lifted.
+- A machine's table has the column "guaranteed" only if somebody has guaranteed hours there.
+- An explanation says what's set aside for each lifted member below the fork that's on either way down, or is a sibling of one that is. They're in the plan's order, so a branch comes before its members, and they come before its next sibling.
+- The row "guarantees" is the change in the hours by weight if, at each level where the member or a sibling is lifted, it takes its portion ÷ its parent's pool in place of its weight's part, rounded down.
+
 ## The main cause
-The lesser is the member with fewer hours, and the greater is the other. A shortfall is the hours asked for and not given.
-- If no weight could have given the lesser more, the main cause is a cap or demand. That's so when it has all that it asked for, or all that its own cap, those inside it or one above it allow, or when its part by weight covers its demand, or the fork has hours for everyone's.
+The lesser is the member with fewer hours, and the greater is the other. A shortfall is the hours asked for and not given. A member's hours by weight are the sum of three rows: "by shares alone", "past usage" and "guarantees".
+- If no weight could have given the lesser more, the main cause is a cap or demand. That's so when it has all that it asked for, or all that its own cap, those inside it or one above it allow, or when its hours by weight cover its demand, or the fork has hours for everyone's.
 - Otherwise it's the row that favors the greater most, and a tie goes to the earlier row.
 - Where either of those points to a cap, it's a cap if the lesser's shortfall is at least half of the difference, and demand if it's less.
-- Where the largest row is the borrowed one, it's the first of these that applies. G and L are the greater's and the lesser's allowances, and g and l are their hours by weight: "by shares alone" plus "past usage".
+- Where the largest row is the borrowed one, it's the first of these that applies. G and L are the greater's and the lesser's allowances, and g and l are their hours by weight.
   1. Rounding, if the difference is one hour, g equals l, and the greater, or a branch on its way below the fork, got an odd hour.
   2. A cap, if one on the lesser's way below the fork is full, and its shortfall is at least half of the difference.
   3. Borrowing, if they aren't siblings, and either g ≤ l or l × (G + L) > 2 × g × L. That is, most of the difference would go if the greater had borrowed only in the lesser's proportion.
-  4. Shares or past usage, whichever row favors the greater more. A tie goes to shares, unless they're siblings and the greater has no more shares than the lesser.
+  4. Guarantees, if that row favors the greater, and by more than each of the rows for shares and past usage does. Otherwise shares or past usage, whichever row favors the greater more. A tie goes to shares, unless they're siblings and the greater has no more shares than the lesser.
+- Where neither of the two branches that part at the fork has any usage, it's shares wherever it would be past usage. Usage that's shown as 0 counts until it has faded to nothing.
 - Under 2 and 4, and only there, the sentence ends with "through the hours that each could borrow".
