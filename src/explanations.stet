@@ -126,13 +126,16 @@ pub fn Explanation.main_cause(self) -> Cause? {
   claim never panics
   claim (result is none) == (@first.allowance() == @second.allowance())
   claim if result is some(main) {
-    if not is_outweighed(fewer) or is_largest_row(fewer, more, :caps) {
-      if is_short_by_half(fewer, more) { main == :caps } else { main == :demand }
-    } else if is_largest_row(fewer, more, :borrowing) {
-      is_behind_the_borrowing(fewer, more, main)
+    if fewer.steps[0].terms.usage + more.steps[0].terms.usage == 0 and main == :shares {
+      is_pointed_to(fewer, more, :shares) or is_pointed_to(fewer, more, :usage)
     } else {
-      is_largest_row(fewer, more, main)
+      is_pointed_to(fewer, more, main)
     }
+  }
+
+  // A third member's usage is never blamed.
+  claim if result == :usage {
+    @first.steps[0].terms.usage > 0 or @second.steps[0].terms.usage > 0
   }
 
   // Demand is blamed only on one that asked for less than the other was given.
@@ -160,8 +163,12 @@ pub fn Explanation.main_cause(self) -> Cause? {
   proof branches_hold_their_members(fewer.steps, fewer.steps.size - 1)
   proof only_a_cap_limits_plenty(fewer.steps, fewer.steps.size - 1)
 
-  cause = try @apparent_cause()
-  if cause == :borrowing { @cause_behind_borrowing() } else { cause }
+  apparent = try @apparent_cause()
+  cause = if apparent == :borrowing { @cause_behind_borrowing() } else { apparent }
+
+  // A third member's usage adds to both of their rows, in proportion to their shares.
+  has_usage = @first.steps[0].terms.usage > 0 or @second.steps[0].terms.usage > 0
+  if cause == :usage and not has_usage { :shares } else { cause }
 }
 
 // Whether the main cause is shares, usage or a cap that acts through the hours that each could
@@ -238,6 +245,17 @@ fn has_borrowed_out_of_proportion(greater: Side, lesser: Side) -> Bool {
   greater.part_by_weight() <= lesser.part_by_weight()
     or i128(lesser.part_by_weight()) * (greater.allowance() + lesser.allowance())
       > 2 * i128(greater.part_by_weight()) * lesser.allowance()
+}
+
+// The rule in NOTES.md gives this cause, before it asks whose usage it would be blaming.
+pub spec fn is_pointed_to(fewer: Side, more: Side, cause: Cause) -> Bool {
+  if not is_outweighed(fewer) or is_largest_row(fewer, more, :caps) {
+    if is_short_by_half(fewer, more) { cause == :caps } else { cause == :demand }
+  } else if is_largest_row(fewer, more, :borrowing) {
+    is_behind_the_borrowing(fewer, more, cause)
+  } else {
+    is_largest_row(fewer, more, cause)
+  }
 }
 
 // The division left the member short: its part by weight doesn't cover its demand, the fork hasn't

@@ -181,6 +181,25 @@ test "a tie between the rows goes to shares, unless a sibling's shares are no la
     == :usage
 }
 
+test "a third member's usage isn't blamed, as the largest row or behind the borrowing" {
+  (cy_demand, is_through_borrowing) = each((Hours(0), true), (Hours(5000), false))
+  for (ann_used, cause) in [(0, Cause.shares), (1, :usage)] {
+    ann = user("ann", 5000, used: [ann_used])
+    cy = user("cy", cy_demand, shares: 10, used: [5000])
+    north = institution("north", [project("ice", [ann, user("bob", 5000, shares: 2), cy])])
+    root = accounts.allocate(plan(1300, [north]), "cpu")
+    explanation = explain(root, "north/ice/ann", "north/ice/bob")
+    expect explanation.difference_from(:usage) < explanation.difference_from(:shares)
+    expect explanation.main_cause() == cause
+    expect explanation.is_through_borrowing() == is_through_borrowing
+  }
+}
+
+test "usage anywhere in a branch that parts at the fork can still be the main cause" {
+  bob = user("bob", 999, used: [9000])
+  expect ann_and_cy(family(user("ann", 999, shares: 1000), bob)).1 == :usage
+}
+
 // The cap that's named for Ann, who shares a project and 100 hours with Bob. Each asks for 80.
 fn full_cap_of_ann(ann_cap: Hours?, ice_cap: Hours?, north_cap: Hours?) -> Text? {
   ice = project("ice", [user("ann", 80, cap: ann_cap), user("bob", 80)], cap: ice_cap)
@@ -274,12 +293,9 @@ test "siblings who differ in one thing are told that thing, or that it's an odd 
   shares: FewShares,
   used: u8,
 ) {
-  var ice = others.project("ice")
+  ice = others.project("ice")
   bob = user("bob", 999)
   expect cause_among(ice, hours, user("ann", 999), bob) is none
   expect cause_among(ice, hours, user("ann", 999, used: [used]), bob) is none | some(:usage)
-
-  // A third user's usage would put hours in both of their rows for past usage.
-  for edit other in ice.users { other.usage = Map() }
   expect cause_among(ice, hours, user("ann", 999, shares), bob) is none | some(:shares)
 }
