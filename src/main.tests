@@ -161,6 +161,32 @@ test "a mistake is reported, and nothing is printed" with scenarios {
   })
 }
 
+test "guarantees that can't be kept are refused, whichever machine is asked for" with scenarios {
+  with_tool(() => {
+    users = [user("ann", 900, guarantee: 300), user("bob", 0, guarantee: 201)]
+    over_cap = samples.plan(1000, [institution("lab", [project("wind", users, cap: 500)])])
+    expect run_command("allocate -", input: json.encode(over_cap))
+      == refusal(1, "the hours committed to lab/wind on cpu come to 501, but its cap is 500")
+
+    north = institution("north", [project("wind", [user("ann", 900)])])
+    south = institution("south", [project("rain", [user("bob", 900)])])
+    var over_gpu = samples.plan(1000, [north, south])
+    over_gpu.machines["gpu"] = 100
+    over_gpu.institutions[0].guarantee["gpu"] = 60
+    over_gpu.institutions[1].projects[0].users[0].guarantee["gpu"] = 41
+    for command in ["allocate - --machine cpu", "explain - north south --machine cpu"] {
+      expect run_command(command, input: json.encode(over_gpu))
+        == refusal(1, "the hours committed on gpu come to 101, but it has 100")
+    }
+
+    expect fairshare.allocate(over_gpu, "cpu") fails plans.Problem.machine_overcommitted(
+      "gpu",
+      101,
+      100,
+    )
+  })
+}
+
 test "a refusal gives its line once, at the end" with scenarios {
   start =
     `{"machines": {"cpu": 1},` + "\n" + `"institutions": [{"name": "north", "shares": 1,` + "\n"

@@ -1,6 +1,7 @@
 // What the operations staff supply: the machines, and the tree of those who share them.
 import json { Json }
-import ./units { FadePercent, Hours, Shares }
+import ./commitments
+import ./units { FadePercent, Hours, Shares, TotalHours }
 
 // A slash joins names into a path, as in north/climate/ann.
 pub type Name = Text where is_name(it), "can't be empty, or have a slash or a control character"
@@ -24,6 +25,7 @@ pub data Institution {
   shares: Shares,
   machine_shares: Map<Name, Shares> = Map(),  // These replace `shares` on the machines named.
   cap: Map<Name, Hours> = Map(),
+  guarantee: Map<Name, Hours> = Map(),
   projects: List<Project> = [],
 }
 
@@ -32,6 +34,7 @@ pub data Project {
   shares: Shares,
   machine_shares: Map<Name, Shares> = Map(),
   cap: Map<Name, Hours> = Map(),
+  guarantee: Map<Name, Hours> = Map(),
   users: List<User> = [],
 }
 
@@ -40,6 +43,7 @@ pub data User {
   shares: Shares = 1,
   machine_shares: Map<Name, Shares> = Map(),
   cap: Map<Name, Hours> = Map(),
+  guarantee: Map<Name, Hours> = Map(),
   demand: Map<Name, Hours> = Map(),       // No entry means that the user wants no hours there.
   usage: Map<Name, List<Hours>> = Map(),  // The hours used each week, starting with last week.
 }
@@ -50,6 +54,8 @@ pub type Problem =
   | malformed(line: Int?, field: Text, reason: Text)  // An empty field means the whole plan.
   | repeated_name(path: Text)
   | unlisted_machine(path: Text, machine: Text)
+  | cap_overcommitted(path: Text, machine: Text, committed: TotalHours, cap: Hours)
+  | machine_overcommitted(machine: Text, committed: TotalHours, hours: Hours)
 
 Problem is Shown {
   fn text(self) -> Text {
@@ -64,6 +70,10 @@ Problem is Shown {
       }
       :repeated_name(path) => "{path} is listed twice"
       :unlisted_machine(path, machine) => "{path} names the machine {machine}, which isn't listed"
+      :cap_overcommitted(path, machine, committed, cap) =>
+        "the hours committed to {path} on {machine} come to {committed}, but its cap is {cap}"
+      :machine_overcommitted(machine, committed, hours) =>
+        "the hours committed on {machine} come to {committed}, but it has {hours}"
     }
   }
 }
@@ -92,10 +102,17 @@ fn problem_of(error: json.Error, source: [u8]) -> Problem {
   :malformed(line, error.path, reason.replace("at line {line}, column", "at column"))
 }
 
-// Fails if a path could mean two members, or if a cap, a demand or a usage would be ignored because
-// its machine is misspelled.
 pub fn Plan.check(self) fails Problem {
   claim succeeds == @is_valid()
+
+  @check_names()
+  commitments.check(self)
+}
+
+// Fails if a path could mean two members, or if a cap, a guarantee, a demand or a usage would be
+// ignored because its machine is misspelled.
+fn Plan.check_names(self) fails Problem {
+  claim succeeds == @has_valid_names()
 
   var names = Set<Text>()
   for at, institution in @institutions {
@@ -113,6 +130,7 @@ fn Plan.check_institution(self, institution: Institution) fails Problem {
 
   @check_machines(institution.name, institution.machine_shares)
   @check_machines(institution.name, institution.cap)
+  @check_machines(institution.name, institution.guarantee)
 
   var names = Set<Text>()
   for at, project in institution.projects {
@@ -131,6 +149,7 @@ fn Plan.check_project(self, project: Project, project_path: Str) fails Problem {
 
   @check_machines(project_path, project.machine_shares)
   @check_machines(project_path, project.cap)
+  @check_machines(project_path, project.guarantee)
 
   var names = Set<Text>()
   for at, user in project.users {
@@ -142,6 +161,7 @@ fn Plan.check_project(self, project: Project, project_path: Str) fails Problem {
     add_name(edit names, user.name, path)
     @check_machines(path, user.machine_shares)
     @check_machines(path, user.cap)
+    @check_machines(path, user.guarantee)
     @check_machines(path, user.demand)
     @check_machines(path, user.usage)
   }
@@ -164,8 +184,12 @@ pub fn Plan.user_count(self) -> i128 { @institutions.sum(each => each.user_count
 
 pub fn Institution.user_count(self) -> i128 { @projects.sum(each => i128(each.users.size)) }
 
-// Siblings have different names, and each machine that a member names is listed.
 pub spec fn Plan.is_valid(self) -> Bool {
+  @has_valid_names() and every machine: Name { commitments.can_be_kept(self, machine) }
+}
+
+// Siblings have different names, and each machine that a member names is listed.
+pub spec fn Plan.has_valid_names(self) -> Bool {
   every at, institution in @institutions {
     @is_valid_institution(institution)
       and every earlier in 0..at { @institutions[earlier].name != institution.name }
@@ -175,6 +199,7 @@ pub spec fn Plan.is_valid(self) -> Bool {
 pub spec fn Plan.is_valid_institution(self, institution: Institution) -> Bool {
   @lists(institution.machine_shares.keys())
     and @lists(institution.cap.keys())
+    and @lists(institution.guarantee.keys())
     and every at, project in institution.projects {
       @is_valid_project(project)
         and every earlier in 0..at { institution.projects[earlier].name != project.name }
@@ -184,6 +209,7 @@ pub spec fn Plan.is_valid_institution(self, institution: Institution) -> Bool {
 pub spec fn Plan.is_valid_project(self, project: Project) -> Bool {
   @lists(project.machine_shares.keys())
     and @lists(project.cap.keys())
+    and @lists(project.guarantee.keys())
     and every at, user in project.users {
       @is_valid_user(user) and every earlier in 0..at { project.users[earlier].name != user.name }
     }
@@ -192,6 +218,7 @@ pub spec fn Plan.is_valid_project(self, project: Project) -> Bool {
 pub spec fn Plan.is_valid_user(self, user: User) -> Bool {
   @lists(user.machine_shares.keys())
     and @lists(user.cap.keys())
+    and @lists(user.guarantee.keys())
     and @lists(user.demand.keys())
     and @lists(user.usage.keys())
 }

@@ -34,7 +34,7 @@ test "siblings need different names, but a person can be in two projects" {
 }
 
 test "a misspelled machine is refused wherever it is" {
-  field = each(`"cap": {"cup": 1}`, `"machine_shares": {"cup": 1}`)
+  field = each(`"cap": {"cup": 1}`, `"guarantee": {"cup": 0}`, `"machine_shares": {"cup": 1}`)
   expect read(plan_text("", institution: "{field},")) fails Problem.unlisted_machine("north", "cup")
   expect read(plan_text("", project: "{field},")) fails Problem.unlisted_machine("north/ice", "cup")
 
@@ -56,6 +56,7 @@ test "a bad name, number or field is refused" {
     `{"name": "ann", "demand": {"cpu": 1000000000001}}`,
     `{"name": "ann", "cap": {"cpu": 1, "cpu": 2}}`,
     `{"name": "ann", "caps": {"cpu": 1}}`,
+    `{"name": "ann", "guarantee": {"cpu": -1}}`,
   )
   expect read(plan_text(user)) fails :malformed(some(1), _, _)
 }

@@ -16,14 +16,28 @@ pub fn user(
   shares: Shares = 1,
   cap: Hours? = none,
   used: List<Hours> = [],
+  guarantee: Hours? = none,
 ) -> User {
-  var made = User { name, shares, cap: on_cpu(cap), demand: on_cpu(demand) }
+  var made = User {
+    name,
+    shares,
+    cap: on_cpu(cap),
+    guarantee: on_cpu(guarantee),
+    demand: on_cpu(demand),
+  }
+
   made.usage["cpu"] = used
   made
 }
 
-pub fn project(name: Name, users: List<User>, shares: Shares = 1, cap: Hours? = none) -> Project {
-  Project { name, shares, cap: on_cpu(cap), users }
+pub fn project(
+  name: Name,
+  users: List<User>,
+  shares: Shares = 1,
+  cap: Hours? = none,
+  guarantee: Hours? = none,
+) -> Project {
+  Project { name, shares, cap: on_cpu(cap), guarantee: on_cpu(guarantee), users }
 }
 
 pub fn institution(
@@ -31,8 +45,9 @@ pub fn institution(
   projects: List<Project>,
   shares: Shares = 1,
   cap: Hours? = none,
+  guarantee: Hours? = none,
 ) -> Institution {
-  Institution { name, shares, cap: on_cpu(cap), projects }
+  Institution { name, shares, cap: on_cpu(cap), guarantee: on_cpu(guarantee), projects }
 }
 
 pub fn plan(hours: Hours, institutions: List<Institution>) -> Plan {
