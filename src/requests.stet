@@ -14,9 +14,10 @@ pub data Terms {
   name: Name,
   shares: Shares,
   cap: Hours?,
-  demand: TotalHours,  // What its users ask for.
-  wanted: TotalHours,  // As much of that as its own cap and the caps below it let through.
-  usage: FineHours,    // The faded usage of its users.
+  demand: TotalHours,          // What its users ask for.
+  wanted: TotalHours,          // As much of that as its own cap and the caps below it let through.
+  usage: FineHours,            // The faded usage of its users.
+  guaranteed: TotalHours = 0,  // As much of its guarantee, or of its members', as it can use.
 }
 
 pub type Request { pub readonly terms: Terms, pub readonly members: List<Request> }
@@ -27,6 +28,9 @@ pub type Request { pub readonly terms: Terms, pub readonly members: List<Request
       and @terms.demand == @members.sum(member => member.terms.demand)
       and @terms.usage == @members.sum(member => member.terms.usage)
   }
+
+  // Its guaranteed hours cover its members', and it can use them all.
+  claim @members.sum(member => member.terms.guaranteed) <= @terms.guaranteed <= @terms.wanted
 
 pub spec fn capped(hours: Int, cap: Hours?) -> Int {
   if cap is some(most) { min(hours, most) } else { hours }
@@ -52,7 +56,7 @@ pub fn for_machine(plan: Plan, machine: Name) -> Request {
     members.push(for_institution(institution, machine, fade))
   }
 
-  for_branch(:machine, machine, 1, none, members)
+  for_branch(:machine, machine, 1, none, 0, members)
 }
 
 fn for_institution(institution: Institution, machine: Name, fade: FadePercent) -> Request {
@@ -71,7 +75,15 @@ fn for_institution(institution: Institution, machine: Name, fade: FadePercent) -
     members.push(for_project(project, machine, fade))
   }
 
-  for_branch(:institution, institution.name, shares, institution.cap.get(machine), members)
+  guarantee = institution.guarantee.get(machine) else 0
+  for_branch(
+    :institution,
+    institution.name,
+    shares,
+    institution.cap.get(machine),
+    guarantee,
+    members,
+  )
 }
 
 fn for_project(project: Project, machine: Name, fade: FadePercent) -> Request {
@@ -90,7 +102,8 @@ fn for_project(project: Project, machine: Name, fade: FadePercent) -> Request {
     members.push(for_user(user, machine, fade))
   }
 
-  for_branch(:project, project.name, shares, project.cap.get(machine), members)
+  guarantee = project.guarantee.get(machine) else 0
+  for_branch(:project, project.name, shares, project.cap.get(machine), guarantee, members)
 }
 
 fn for_user(user: User, machine: Name, fade: FadePercent) -> Request {
@@ -100,14 +113,16 @@ fn for_user(user: User, machine: Name, fade: FadePercent) -> Request {
 
   cap: Hours? = user.cap.get(machine)
   demand: TotalHours = user.demand.get(machine) else 0
+  wanted = within_cap(demand, cap)
   terms = Terms {
     level: :user,
     name: user.name,
     shares: user.machine_shares.get(machine) else user.shares,
     cap,
     demand,
-    wanted: within_cap(demand, cap),
+    wanted,
     usage: if user.usage.get(machine) is some(weeks) { usage.faded(weeks, fade) } else { 0 },
+    guaranteed: min(user.guarantee.get(machine) else 0, wanted),
   }
 
   Request { terms, members: [] }
@@ -118,6 +133,7 @@ fn for_branch(
   name: Name,
   shares: Shares,
   cap: Hours?,
+  guarantee: Hours,
   take members: List<Request>,
 ) -> Request {
   proved require level != :user
@@ -125,14 +141,16 @@ fn for_branch(
 
   claim never panics
 
+  wanted = within_cap(members.sum(member => member.terms.wanted), cap)
   terms = Terms {
     level,
     name,
     shares,
     cap,
     demand: members.sum(member => member.terms.demand),
-    wanted: within_cap(members.sum(member => member.terms.wanted), cap),
+    wanted,
     usage: members.sum(member => member.terms.usage),
+    guaranteed: min(max(guarantee, members.sum(member => member.terms.guaranteed)), wanted),
   }
 
   Request { terms, members }
@@ -150,11 +168,18 @@ spec fn are_at_most_those_of(members: [Request], user_count: Int) -> Bool {
     and members.sum(member => member.terms.usage) <= user_count * most_hours * billion
 }
 
-// These say that a request has the plan's shape, and its names, shares, caps, demands and usage.
+pub spec fn is_guaranteed(request: Request, guarantee: Int) -> Bool {
+  inside = request.members.sum(member => member.terms.guaranteed)
+  request.terms.guaranteed == min(max(guarantee, inside), request.terms.wanted)
+}
+
+// These say that a request has the plan's shape, and its names, shares, caps, guarantees, demands
+// and usage.
 pub spec fn describes_plan(request: Request, plan: Plan, machine: Name) -> Bool {
   request.terms.level == :machine
     and request.terms.name == machine
     and request.terms.cap is none
+    and is_guaranteed(request, 0)
     and request.members.size == plan.institutions.size
     and every at, institution in plan.institutions {
       describes_institution(request.members[at], institution, machine, plan.weekly_fade_percent)
@@ -171,6 +196,7 @@ pub spec fn describes_institution(
     and request.terms.name == institution.name
     and request.terms.shares == (institution.machine_shares.get(machine) else institution.shares)
     and request.terms.cap == institution.cap.get(machine)
+    and is_guaranteed(request, institution.guarantee.get(machine) else 0)
     and request.members.size == institution.projects.size
     and every at, project in institution.projects {
       describes_project(request.members[at], project, machine, fade)
@@ -187,6 +213,7 @@ pub spec fn describes_project(
     and request.terms.name == project.name
     and request.terms.shares == (project.machine_shares.get(machine) else project.shares)
     and request.terms.cap == project.cap.get(machine)
+    and is_guaranteed(request, project.guarantee.get(machine) else 0)
     and request.members.size == project.users.size
     and every at, user in project.users { describes_user(request.members[at], user, machine, fade) }
 }
@@ -196,6 +223,7 @@ pub spec fn describes_user(request: Request, user: User, machine: Name, fade: Fa
     and request.terms.name == user.name
     and request.terms.shares == (user.machine_shares.get(machine) else user.shares)
     and request.terms.cap == user.cap.get(machine)
+    and is_guaranteed(request, user.guarantee.get(machine) else 0)
     and request.terms.demand == (user.demand.get(machine) else 0)
     and request.terms.usage == usage.weekly_average(user.usage.get(machine) else [], fade)
 }

@@ -1,3 +1,4 @@
+import ./samples { institution, plan, project, user }
 import ./units { billion }
 
 const two_machines = """
@@ -22,4 +23,17 @@ test "another machine has its own shares, caps, demand and usage" {
   north = for_machine(plans.read(two_machines), "gpu").members[0]
   expect (north.terms.shares, north.terms.wanted, north.terms.usage) == (7, 4, 0)
   expect north.members[0].terms.cap is none
+}
+
+test "guaranteed hours are a member's guarantee or its members', as far as it can use them" {
+  users = [user("ann", 50, guarantee: 20), user("bob", 5, guarantee: 30), user("cy", 900, cap: 10)]
+
+  for (own, guaranteed) in [(0, 25), (40, 40), (90, 65)] {
+    ice = project("ice", users, guarantee: Hours(own))
+    idle = project("idle", [], guarantee: 10)
+    north = for_machine(plan(100, [institution("north", [ice, idle])]), "cpu").members[0]
+    expect north.members[0].members.map(each => each.terms.guaranteed) == [20, 5, 0]
+    expect north.members.map(each => Int(each.terms.guaranteed)) == [guaranteed, 0]
+    expect north.terms.guaranteed == guaranteed
+  }
 }
