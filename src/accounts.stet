@@ -28,23 +28,36 @@ pub type Account {
 
   // Nobody gets more than they can use, or less than the part of their own portion that they can.
   claim min(@terms.wanted, @grant.portion) <= @grant.hours <= @terms.wanted
-  claim every member in @members {
-    member.grant.portion == @pool * member.weight / @members.sum(each => each.weight)
-  }
   claim every member in @members { member.grant.adds_up() }
 
-  // Hours are lent by weight. Whoever could use more has as much for its weight as any sibling,
-  // apart from an odd hour.
+  // Everyone gets their guaranteed hours, which cover their members'.
+  claim @members.sum(member => member.terms.guaranteed) <= @terms.guaranteed <= @grant.hours
+
+  // A lifted member gets just those, and the others' portions are their weights' parts of the rest.
+  claim every member in @members {
+    if member.grant.is_lifted {
+      member.grant.is_lifted_to(member.terms.guaranteed)
+    } else {
+      member.grant.portion
+        == (@pool - @members.sum(each => each.grant.set_aside())) * member.weight
+          / @members.sum(each => if each.grant.is_lifted { 0 } else { each.weight })
+    }
+  }
+
+  // Hours are lent by weight. Whoever could use more has as much for its weight as any sibling that
+  // wasn't lifted, apart from an odd hour.
   claim every short in @members {
     every other in @members {
-      if short.grant.hours < short.terms.wanted {
+      if short.grant.hours < short.terms.wanted and not other.grant.is_lifted {
         (other.grant.hours - 1) * short.weight < (short.grant.hours + 1) * other.weight
       }
     }
   }
 
   // Nobody borrows unless a sibling has all that it can use from its own portion.
-  claim if every member in @members { member.terms.wanted > member.grant.portion } {
+  claim if every member in @members {
+    member.grant.is_lifted or member.terms.wanted > member.grant.portion
+  } {
     every member in @members { member.grant.borrowed() == 0 }
   }
 
@@ -123,7 +136,8 @@ fn settle(request: Request, entitlement: Entitlement, weight: Weight, grant: Gra
     wanted: member.terms.wanted,
   })
 
-  grants = siblings.divide(pool, bids)
+  guaranteed = request.members.map(member => member.terms.guaranteed)
+  grants = siblings.divide_with_guarantees(pool, bids, guaranteed)
 
   var members = List<Account>()
   for at, member in request.members {

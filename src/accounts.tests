@@ -1,6 +1,6 @@
 import ./models
 import ./plans { User }
-import ./samples { Sketch, institution, plan, project, user, wide_plan }
+import ./samples { Sketch, institution, plan, project, user, wide_plan, with_guarantees }
 import ./units
 
 // The users' allowances, in the plan's order.
@@ -107,16 +107,61 @@ fn spread_out(take whole: Plan) -> Plan {
   split
 }
 
-// The weights and what's wanted are proved. This also checks who gets each odd hour.
+// The weights and what's wanted are proved. This also checks who's lifted, and who gets each odd
+// hour.
 fn expect_division_of_model(branch: Account) {
-  bids = branch.members.map(member => (i128(member.weight), i128(member.terms.wanted)))
-  expect branch.members.map(member => Int(member.allowance())) == models.divided(branch.pool, bids)
+  bids = branch.members.map(
+    member => (i128(member.weight), i128(member.terms.wanted), i128(member.terms.guaranteed))
+  )
+  grants = branch.members.map(member => member.grant)
+  expect grants.map(grant => (Int(grant.portion), Int(grant.hours), grant.is_lifted))
+    == models.lifted(branch.pool, bids)
   for member in branch.members { expect_division_of_model(member) }
 }
 
 test "every branch of a wide plan is divided as the slow model divides it" (seed: Int) {
-  wide = wide_plan(seed)
-  for machine, _ in wide.machines { expect_division_of_model(allocate(wide, machine)) }
+  for wide in [wide_plan(seed), with_guarantees(wide_plan(seed), seed)] {
+    for machine, _ in wide.machines { expect_division_of_model(allocate(wide, machine)) }
+  }
+}
+
+test "the nearest relatives pay first for a guarantee" {
+  for (guarantee, expected) in [
+    (100, [100, 100, 200, 400]),
+    (150, [150, 50, 200, 400]),
+    (300, [300, 0, 100, 400]),
+    (700, [700, 0, 0, 100]),
+  ] {
+    ann = user("ann", 999, guarantee: Hours(guarantee))
+    expect allowances(family(ann, user("bob", 999), user("cy", 999), user("di", 999))) == expected
+  }
+}
+
+fn everyone_in(branch: Account) -> List<Account> {
+  branch.members.flat_map(member => [member] + everyone_in(member))
+}
+
+test "guarantees change no entitlement, weight or total, and nothing if they're met anyway" (
+  sketch: Sketch,
+  seed: Int,
+) {
+  for plain in [sketch.plan(), wide_plan(seed)] {
+    before = allocate(plain, "cpu")
+    after = allocate(with_guarantees(plain, seed), "cpu")
+    expect after.allowance() == before.allowance()
+
+    var were_met = true, are_same = true
+    members = everyone_in(after)
+    for at, earlier in everyone_in(before) {
+      member = members[at]
+      expect (member.entitlement, member.weight) == (earlier.entitlement, earlier.weight)
+      expect member.terms.guaranteed <= member.allowance() <= earlier.terms.wanted
+      were_met = were_met and earlier.allowance() >= member.terms.guaranteed
+      are_same = are_same and earlier.grant == member.grant
+    }
+
+    expect were_met == are_same
+  }
 }
 
 test "a plan with every number at its limit" {

@@ -90,16 +90,19 @@ pub proof fn no_wanted_hours_sit_idle(run: Run, i: Int, p: Int, u: Int) {
   follows_to_user(run, i, p, u)
 }
 
-// No sibling has more hours for its weight than this member, apart from an odd hour on each side.
+// No sibling has more hours for its weight than this member, apart from an odd hour on each side,
+// unless that sibling was lifted.
 spec fn has_its_part(branch: Account, at: Int) -> Bool {
   0 <= at < branch.members.size and every other in branch.members {
-    (other.allowance() - 1) * branch.members[at].weight
-      < (branch.members[at].allowance() + 1) * other.weight
+    other.grant.is_lifted
+      or (other.allowance() - 1) * branch.members[at].weight
+        < (branch.members[at].allowance() + 1) * other.weight
   }
 }
 
 // If a user has less than they asked for, then up to the first full cap in their way, they, their
-// project and its institution each have as much for their weight as any sibling, loans included.
+// project and its institution each have as much for their weight as any sibling that wasn't lifted,
+// loans included.
 pub proof fn hours_are_lent_by_weight(run: Run, i: Int, p: Int, u: Int) {
   require is_real(run), has_user(run.plan, i, p, u)
 

@@ -32,3 +32,29 @@ pub fn divided(pool: i128, bids: [(i128, i128)]) -> List<Int> {
 
   panic("some set of lenders fits")
 }
+
+// The same, where each bid also has its guaranteed hours. It gives each member's portion and hours,
+// and whether it was lifted.
+pub fn lifted(pool: i128, bids: [(i128, i128, i128)]) -> List<(Int, Int, Bool)> {
+  var answers = bids.map(bid => (Int(bid.2), Int(bid.2), true))
+  var others = List.filled_by(bids.size, at => at), rest = pool
+  loop {
+    hours = divided(rest, others.map(at => (bids[at].0, bids[at].1)))
+    var short = List<Int>()
+    for place, at in others {
+      if hours[place] < bids[at].2 { short.push(at) }
+    }
+
+    if short.is_empty() {
+      weight = others.sum(at => bids[at].0)
+      for place, at in others {
+        answers[at] = (Int(rest * bids[at].0 / weight), hours[place], false)
+      }
+
+      return answers
+    }
+
+    rest -= short.sum(at => bids[at].2)
+    others.retain(at => not short.has(at))
+  }
+}

@@ -66,8 +66,9 @@ test "bytes that aren't UTF-8 are refused, though the error has no line" {
 }
 
 test "a plan reads back as it was written" (seed: Int) {
-  plan = samples.wide_plan(seed)
-  expect read(json.encode(plan)) == plan
+  for plan in [samples.wide_plan(seed), samples.with_guarantees(samples.wide_plan(seed), seed)] {
+    expect read(json.encode(plan)) == plan
+  }
 }
 
 test "each number is accepted up to its limit, and no further" {

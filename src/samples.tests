@@ -110,6 +110,40 @@ pub fn wide_plan(seed: Int) -> Plan {
   }
 }
 
+// Adds guarantees that the plan can keep, and that often take up all of a cap or a machine.
+pub fn with_guarantees(take plain: Plan, seed: Int) -> Plan {
+  var promised = plain, dice = Dice { rng: random.new(seed), largest: 0, largest_shares: 1 }
+  for machine, hours in copy promised.machines {
+    var on_machine: Hours = hours
+    for edit branch in promised.institutions {
+      var in_branch: Hours =
+        dice.promise(edit on_machine, machine, branch.cap, edit branch.guarantee)
+      for edit team in branch.projects {
+        var in_team: Hours = dice.promise(edit in_branch, machine, team.cap, edit team.guarantee)
+        for edit person in team.users {
+          _ = dice.promise(edit in_team, machine, person.cap, edit person.guarantee)
+        }
+      }
+    }
+  }
+
+  promised
+}
+
+// Takes some of the hours that are left for a member, and may make them its guarantee.
+fn Dice.promise(
+  edit self,
+  edit left: Hours,
+  machine: Name,
+  cap: Map<Name, Hours>,
+  edit guarantee: Map<Name, Hours>,
+) -> Hours {
+  hours = Hours(min(@up_to(left), cap.get(machine) else left))
+  left -= hours
+  if @rng.below(3) > 0 { guarantee[machine] = hours }
+  hours
+}
+
 const machines: List<Name> = ["cpu", "gpu", "big memory"]
 
 type Dice { rng: Rng, largest: Int, largest_shares: Int }

@@ -1,14 +1,18 @@
 // Divides a pool of hours among the members of one branch.
 part proofs/siblings
 
-import ./units { Hours, TotalHours, Weight }
+import ./units { Hours, TotalHours, billion }
 
-pub data Bid { weight: Weight, wanted: TotalHours }
+// A lifted member takes no more part in the division, so its bid has no weight and wants nothing.
+pub data Bid { weight: BidWeight, wanted: TotalHours } where weight > 0 or wanted == 0
+pub type BidWeight = Int where 0 <= it <= 1_000_000 * billion
 
 pub data Grant {
   portion: Hours,  // What its weight would give it if nobody lent anything, rounded down.
   hours: Hours,  // What it gets.
   has_odd_hour: Bool = false,  // Whether one of those hours came from rounding up.
+  // Whether its guaranteed hours were set aside, as its portion and hours.
+  is_lifted: Bool = false,
 }
 
 pub fn Grant.rounding(self) -> Int {
@@ -25,6 +29,14 @@ pub spec fn Grant.adds_up(self) -> Bool {
   @portion - @released() + @borrowed() + @rounding() == @hours
 }
 
+pub spec fn Grant.set_aside(self) -> Int {
+  if @is_lifted { @hours } else { 0 }
+}
+
+pub spec fn Grant.is_lifted_to(self, guaranteed: Int) -> Bool {
+  0 < guaranteed and @portion == guaranteed and @hours == guaranteed and not @has_odd_hour
+}
+
 // A rate of so many hours for so much weight, kept as an exact fraction.
 data Rate { hours: Hours, weight: i128 } where weight > 0
 
@@ -35,6 +47,45 @@ fn Rate.remainder_for(self, bid: Bid) -> i128 { i128(@hours) * bid.weight % @wei
 
 fn Rate.meets(self, bid: Bid) -> Bool { bid.wanted <= @hours_for(bid) }
 
+// Divides the pool, and lifts each member that gets less than its guaranteed hours to just those.
+// The rest of the pool is divided again among the others, until nobody more is lifted.
+pub fn divide_with_guarantees(pool: Hours, bids: [Bid], guaranteed: [TotalHours]) -> List<Grant> {
+  var grants = divide(pool, bids)
+  while is_anyone_short(grants, guaranteed) {
+    set_aside = List<Hours>.filled_by(bids.size, at => {
+      is_lifted = grants[at].is_lifted or grants[at].hours < guaranteed[at]
+      if is_lifted { Hours(guaranteed[at]) } else { 0 }
+    })
+
+    grants = divide_the_rest(pool, bids, set_aside)
+  }
+
+  grants
+}
+
+fn is_anyone_short(grants: [Grant], guaranteed: [TotalHours]) -> Bool {
+  for at, grant in grants {
+    if grant.hours < guaranteed[at] { return true }
+  }
+
+  false
+}
+
+// Lifts the members that have hours set aside, and divides the rest of the pool among the others.
+fn divide_the_rest(pool: Hours, bids: [Bid], set_aside: [Hours]) -> List<Grant> {
+  others = List.filled_by(bids.size, at => if set_aside[at] > 0 {
+    Bid { weight: 0, wanted: 0 }
+  } else {
+    bids[at]
+  })
+
+  grants = divide(Hours(pool - set_aside.sum()), others)
+  List.filled_by(bids.size, at => {
+    hours = set_aside[at]
+    if hours > 0 { Grant { portion: hours, hours, is_lifted: true } } else { grants[at] }
+  })
+}
+
 // Gives each bid hours in proportion to its weight, but no more than it wants. What one doesn't
 // want goes to the others, again by weight. Hours are left over only if every bid is met.
 pub fn divide(pool: Hours, bids: [Bid]) -> List<Grant> {
@@ -42,11 +93,11 @@ pub fn divide(pool: Hours, bids: [Bid]) -> List<Grant> {
   claim terminates
   claim result.size == bids.size
   claim result.sum(grant => grant.hours) == min(pool, bids.sum(bid => bid.wanted))
-  claim every at, bid in bids { result[at].hours <= bid.wanted }
+  claim every at, bid in bids { result[at].hours <= bid.wanted and not result[at].is_lifted }
 
   // Lending never costs a member hours that it wants from its own portion.
   claim every at, bid in bids {
-    result[at].portion == pool * bid.weight / bids.sum(each => each.weight)
+    result[at].portion == pool * bid.weight / max(bids.sum(each => each.weight), 1)
       and result[at].hours >= min(bid.wanted, result[at].portion)
   }
 
@@ -68,7 +119,7 @@ pub fn divide(pool: Hours, bids: [Bid]) -> List<Grant> {
     }
   }
 
-  if bids.is_empty() { return [] }
+  if bids.all(bid => bid.weight == 0) { return bids.map(_ => Grant { portion: 0, hours: 0 }) }
 
   opening = Rate { hours: pool, weight: bids.sum(bid => i128(bid.weight)) }
   closing = rate_after_lending(opening, bids)

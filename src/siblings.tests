@@ -1,4 +1,5 @@
 import ./models
+import ./units { Weight }
 
 fn hours_of(pool: Hours, bids: [(Weight, TotalHours)]) -> List<Int> {
   divide(pool, bids.map(((weight, wanted)) => Bid { weight, wanted }))
@@ -60,4 +61,46 @@ test "any bids at all use up the pool or are all met" (pool: Hours, bids: List<B
   grants = divide(pool, bids)
   wanted = bids.sum(bid => min(bid.wanted, pool))
   expect grants.sum(grant => grant.hours) == min(wanted, pool)
+}
+
+// Each bid is a weight, the hours wanted and the hours guaranteed.
+fn with_guarantees(pool: Hours, bids: [(Int, Int, Int)]) -> List<Grant> {
+  divide_with_guarantees(
+    pool,
+    bids.map(bid => Bid { weight: Weight(bid.0), wanted: TotalHours(bid.1) }),
+    bids.map(bid => TotalHours(bid.2)),
+  )
+}
+
+fn lifted(hours: Hours) -> Grant { Grant { portion: hours, hours, is_lifted: true } }
+
+test "a guarantee is a floor, and the others get new portions of the rest" {
+  expect with_guarantees(100, [(1, 99, 40), (1, 99, 0), (2, 10, 0)])
+    == with_guarantees(100, [(1, 99, 0), (1, 99, 0), (2, 10, 0)])
+  expect with_guarantees(100, [(1, 99, 70), (1, 99, 0), (2, 10, 0)])
+    == [lifted(70), Grant { portion: 10, hours: 20 }, Grant { portion: 20, hours: 10 }]
+  expect with_guarantees(100, [(1, 999, 100), (9, 999, 0)])
+    == [lifted(100), Grant { portion: 0, hours: 0 }]
+}
+
+test "lifting one member can leave another short, which is then lifted too" {
+  expect with_guarantees(90, [(1, 99, 50), (1, 99, 25), (1, 99, 0)])
+    == [lifted(50), lifted(25), Grant { portion: 15, hours: 15 }]
+}
+
+test "an odd hour counts toward a guarantee" {
+  odd = Grant { portion: 3, hours: 4, has_odd_hour: true }
+  even = Grant { portion: 3, hours: 3 }
+  expect with_guarantees(7, [(1, 9, 4), (1, 9, 0)]) == [odd, even]
+  expect with_guarantees(7, [(1, 9, 0), (1, 9, 4)]) == [even, lifted(4)]
+}
+
+type FewGuarantees = List<(SmallWeight, SmallHours, SmallHours)> where it.size <= 7
+
+test "lifting matches a slow model" (spare: SmallHours, drawn: FewGuarantees) {
+  bids = drawn.map(bid => (Int(bid.0), Int(max(bid.1, bid.2)), Int(min(bid.1, bid.2))))
+  pool = Hours(bids.sum(bid => bid.2) + spare)
+  expect with_guarantees(pool, bids)
+      .map(grant => (Int(grant.portion), Int(grant.hours), grant.is_lifted))
+    == models.lifted(pool, bids.map(bid => (i128(bid.0), i128(bid.1), i128(bid.2))))
 }
