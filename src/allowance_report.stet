@@ -5,14 +5,18 @@ import ./figures { rounded, unless_zero, whole }
 
 // The last five make a sum: portion - released + borrowed + rounding = allowance.
 const headings: List<Text> = [
-  "", "entitled", "usage", "demand", "cap", "portion", "released", "borrowed", "rounding",
-  "allowance",
+  "", "entitled", "usage", "demand", "cap", "guaranteed", "portion", "released", "borrowed",
+  "rounding", "allowance",
 ]
 
 // Writes one machine's tree, with a row for each institution, project and user.
 pub fn as_table(root: Account) -> Text {
   var rows: List<List<Text>> = [headings]
   add_rows(edit rows, root.members, "")
+  if root.terms.guaranteed == 0 {
+    column = headings.find("guaranteed") else panic("that's one of the headings")
+    for edit row in rows { _ = row.remove(column) }
+  }
 
   given = "{whole(root.allowance())} of {whole(root.pool)} hours given out"
   "{root.terms.name}: {given}, {whole(root.unused())} idle\n" + figures.as_columns(rows)
@@ -26,6 +30,7 @@ fn add_rows(edit rows: List<List<Text>>, members: [Account], indent: Str) {
       rounded(member.terms.usage),
       whole(member.terms.demand),
       figures.cap(member.terms.cap),
+      unless_zero(member.terms.guaranteed),
       whole(member.grant.portion),
       unless_zero(member.grant.released()),
       unless_zero(member.grant.borrowed()),

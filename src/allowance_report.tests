@@ -1,4 +1,4 @@
-import ./samples { members_at, wide_plan }
+import ./samples { members_at, wide_plan, with_guarantees }
 import ./units { billion }
 
 // The figure that ends where a heading does, or none if that cell is blank.
@@ -13,7 +13,7 @@ fn in_table_order(branch: Account) -> List<Account> {
 }
 
 test "a table has each member's figures under the right headings, and they add up" (seed: Int) {
-  plan = wide_plan(seed)
+  plan = each(wide_plan(seed), with_guarantees(wide_plan(seed), seed))
   for machine, hours in plan.machines {
     root = accounts.allocate(plan, machine)
     report = as_table(root)
@@ -23,12 +23,23 @@ test "a table has each member's figures under the right headings, and they add u
 
     members = in_table_order(root)
     expect lines.size == 2 + members.size
+    is_any_guaranteed = members.any(member => member.terms.guaranteed > 0)
+    expect lines[1].words().list().join(" ")
+      == "entitled usage demand cap {if is_any_guaranteed { "guaranteed " } else { "" }}"
+        + "portion released borrowed rounding allowance"
     for at, member in members { expect_row_of(member, lines[1], lines[2 + at]) }
   }
 }
 
 fn expect_row_of(member: Account, headings_line: Str, line: Str) {
-  row = Map.of(headings[1..], heading => (heading, figure_under(heading, headings_line, line)))
+  row = Map.of(
+    headings_line.words().list(),
+    heading => (Text(heading), figure_under(heading, headings_line, line)),
+  )
+  if row.get("guaranteed") is some(cell) {
+    expect cell != 0 and (cell else 0) == member.terms.guaranteed
+  }
+
   expect line.starts_with("  ".repeat(Int(member.terms.level) - 1) + "{member.terms.name} ")
   expect row["demand"] == Int(member.terms.demand) and row["cap"] == member.terms.cap
   expect row["portion"] == member.grant.portion and row["allowance"] == member.allowance()
@@ -50,7 +61,7 @@ fn expect_row_of(member: Account, headings_line: Str, line: Str) {
 }
 
 test "the JSON has every member's allowance on every machine" (seed: Int) {
-  plan = wide_plan(seed)
+  plan = each(wide_plan(seed), with_guarantees(wide_plan(seed), seed))
   roots = plan.machines.keys().map(machine => accounts.allocate(plan, machine))
   printed = json.decode_strict<Map<Text, Summary>>(as_json(roots))
   expect printed.keys() == ["cpu", "gpu", "big memory"]

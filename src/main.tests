@@ -17,6 +17,10 @@ const borrowing_odd_hour: Str = embed "../test/expected/borrowing/odd_hour.txt"
 const borrowing_shares: Str = embed "../test/expected/borrowing/shares.txt"
 const borrowing_relatives: Str = embed "../test/expected/borrowing/relatives.txt"
 const borrowing_cap: Str = embed "../test/expected/borrowing/cap.txt"
+const storms: Str = embed "../examples/guarantee.json"
+const guaranteed_project: Str = embed "../test/expected/guarantees/project.txt"
+const guaranteed_users: Str = embed "../test/expected/guarantees/users.txt"
+const guarantees_unneeded: Str = embed "../test/expected/guarantees/unneeded.txt"
 
 fn with_tool(scene: fn()) {
   scenarios.run(main, autostart: false, files: [("week.json", week)], scene)
@@ -132,6 +136,53 @@ test "a cap that stops a project from borrowing is the main cause" with scenario
     sea = project("sea", [], shares: 4)
     expect explain_in_north(1200, [ice, air, sea], "north/air/cy north/ice/ann")
       == CommandResult { stdout: borrowing_cap }
+  })
+}
+
+test "a project's guarantee is paid for by its siblings, despite its usage" with scenarios {
+  with_tool(() => {
+    expect run_command("allocate -", input: storms) == CommandResult { stdout: guaranteed_project }
+  })
+}
+
+test "users' guarantees lift their projects and their institution" with scenarios {
+  with_tool(() => {
+    north = institution("north", [
+      project("storms", [user("ann", 900, guarantee: 600), user("bob", 100)]),
+      project("quarks", [user("cy", 900, cap: 300, guarantee: 200)]),
+      project("stars", [user("di", 900)]),
+    ])
+    south = institution("south", [project("genes", [user("eve", 5000)])])
+    expect run_command("allocate -", input: json.encode(samples.plan(1000, [north, south])))
+      == CommandResult { stdout: guaranteed_users }
+  })
+}
+
+test "the JSON keeps its form when members are lifted in turn" with scenarios {
+  with_tool(() => {
+    lifted = [user("ann", 900, guarantee: 500), user("bob", 900, guarantee: 200)]
+    wind = project("wind", lifted + [user("cy", 900), user("di", 900)])
+    source = json.encode(samples.plan(1001, [institution("lab", [wind])]))
+    expect run_command("allocate - --json", input: source).stdout.words().list().join("")
+      == `{"cpu":{"hours":1001,"idle":0,"allowances":{"lab":1001,"lab/wind":1001,`
+        + `"lab/wind/ann":500,"lab/wind/bob":200,"lab/wind/cy":151,"lab/wind/di":150}}}`
+  })
+}
+
+test "a guarantee that's met by a loan, or isn't wanted, changes nothing" with scenarios {
+  with_tool(() => {
+    var users = [
+      user("ann", 900, guarantee: 450),
+      user("bob", 900),
+      user("cy", 100, guarantee: 700),
+    ]
+    users[0].demand["gpu"] = 90
+    users[1].demand["gpu"] = 90
+    users[2].guarantee["gpu"] = 80
+    var plan = samples.plan(1200, [institution("lab", [project("wind", users)])])
+    plan.machines["gpu"] = 90
+    expect run_command("allocate -", input: json.encode(plan))
+      == CommandResult { stdout: guarantees_unneeded }
   })
 }
 
