@@ -30,6 +30,7 @@ pub type Explanation = explanations.Explanation
 pub type Side = explanations.Side
 pub type Steps = explanations.Steps
 pub type Step = explanations.Step
+pub type SetAside = explanations.SetAside
 pub type Breakdown = explanations.Breakdown
 pub type Cause = explanations.Cause
 pub type PathProblem = explanations.Problem

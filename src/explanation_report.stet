@@ -30,13 +30,15 @@ fn hours(count: i128) -> Text {
 
 fn summary(explanation: Explanation) -> Text {
   fork = if explanation.fork.is_empty() { "the top of the tree" } else { explanation.fork[..] }
-  lines = [
+  lines: List<Text> = [
     "{explanation.machine}: {verdict(explanation)}",
     standing(explanation.first),
     standing(explanation.second),
     "Their branches part at {fork}, which has {hours(explanation.first.steps[0].pool)} to divide.",
   ]
-  lines.join("\n") + "\n"
+  set_asides =
+    explanation.set_asides().map(each => "Set aside for {each.path}: {hours(each.hours)}.")
+  (lines + set_asides).join("\n") + "\n"
 }
 
 fn verdict(explanation: Explanation) -> Text {
@@ -114,6 +116,7 @@ fn step_table(explanation: Explanation) -> Text {
     row("weight", steps, step => figures.percent(step.weight, step.all_weight)),
     row("demand", steps, step => whole(step.terms.demand)),
     row("cap", steps, step => figures.cap(step.terms.cap)),
+    row("guaranteed", steps, step => figures.unless_zero(step.terms.guaranteed)),
     row("portion", steps, step => whole(step.grant.portion)),
     row("released", steps, step => figures.unless_zero(step.grant.released())),
     row("borrowed", steps, step => figures.unless_zero(step.grant.borrowed())),

@@ -1,6 +1,8 @@
 import ./accounts { Account }
 import ./plans { User }
-import ./samples { Sketch, institution, members_at, plan, project, user, wide_plan }
+import ./samples {
+  Sketch, institution, members_at, plan, project, user, wide_plan, with_guarantees,
+}
 import ./units { Hours, most_hours }
 
 // The lines of the report on Ann and Bob, who are in the machine's only project.
@@ -27,6 +29,11 @@ test "a project that its users' caps hold back isn't sent to its institution's c
     == "north/ice gets 10 hours of the 500 asked for, and caps inside it hold back the rest."
   expect report.lines()[2]
     == "north/air gets 90 hours of the 500 asked for, and north is at its cap."
+}
+
+test "a set-aside has a line after the fork's, and a row among the figures" {
+  lines = report_on(10, [user("ann", 50, guarantee: 1), user("bob", 50, shares: 99)])
+  expect lines[4..6] == ["Set aside for ann: 1 hour.", ""] and lines.has("guaranteed 1")
 }
 
 test "each cause has its own words, in the verdict and in the sum" {
@@ -72,7 +79,7 @@ test "each cause has its own words, in the verdict and in the sum" {
 }
 
 test "what a report says of two members is true of their accounts" (seed: Int, pick: (u8, u8)) {
-  root = accounts.allocate(wide_plan(seed), "gpu")
+  root = accounts.allocate(each(wide_plan(seed), with_guarantees(wide_plan(seed), seed)), "gpu")
   members = members_at(root, each(1, 2, 3))
   if members.size < 2 { return }
 
@@ -94,6 +101,8 @@ test "what a report says of two members is true of their accounts" (seed: Int, p
   expect lines[0].starts_with("gpu: {first_path} gets {comparison}")
   expect lines[1] == true_standing(root, first_path, first)
   expect lines[2] == true_standing(root, second_path, second)
+  expect lines[4..].map(line => line.replace(" 1 hour.", " 1 hours."))
+    == true_set_asides(root, "", first_path, second_path)
 
   // Each row has a figure for either member and their difference, and each column adds up.
   rows = causes.lines()[1..].map(line => {
@@ -136,6 +145,27 @@ fn true_standing(root: Account, path: Str, member: Account) -> Text {
   }
 
   "{short}."
+}
+
+// Walks the tree in the plan's order, into each branch that holds either of the two paths.
+fn true_set_asides(branch: Account, prefix: Str, first: Str, second: Str) -> List<Text> {
+  is_above_the_fork = branch.members.any(member => {
+    [first, second].all(path => path.starts_with("{prefix}{member.terms.name}/"))
+  })
+
+  var lines = List<Text>()
+  for member in branch.members {
+    path = "{prefix}{member.terms.name}"
+    if member.grant.is_lifted and not is_above_the_fork {
+      lines.push("Set aside for {path}: {member.terms.guaranteed} hours.")
+    }
+
+    if first.starts_with("{path}/") or second.starts_with("{path}/") {
+      lines.append(true_set_asides(member, "{path}/", first, second))
+    }
+  }
+
+  lines
 }
 
 fn could_use_more(account: Account) -> Bool {

@@ -39,6 +39,15 @@ pub data Step {
   all_shares: i128,  // The siblings' shares, with this member's.
   all_weight: i128,
   all_demand: i128,
+  set_asides: List<SetAside> = [],  // For each of the siblings that was lifted, with this member.
+}
+
+// The guaranteed hours of a member that was lifted.
+pub data SetAside {
+  path: Text,
+  // Where the plan lists it, as in [0, 2] for the first institution's third project.
+  place: List<Int>,
+  hours: Hours,
 }
 
 pub type Cause = shares | usage | demand | caps | borrowing | rounding
@@ -88,6 +97,14 @@ fn Side.would_be_met_without_caps(self) -> Bool {
 
 // How many more hours the first gets than the second, which may be negative.
 pub fn Explanation.difference(self) -> Int { @first.allowance() - @second.allowance() }
+
+// What was set aside below the fork for the members on either way down, and for their siblings.
+// It's in the plan's order.
+pub fn Explanation.set_asides(self) -> List<SetAside> {
+  // The two first steps have the same siblings.
+  steps = @first.steps + @second.steps[1..]
+  steps.flat_map(step => step.set_asides).sorted_by(set_aside => set_aside.place[..])
+}
 
 // The part of the difference that one cause accounts for.
 pub fn Explanation.difference_from(self, cause: Cause) -> Int {
@@ -412,7 +429,7 @@ fn steps_to(root: Account, path: Str) -> List<Step> fails Problem {
   claim succeeds == (member_at(root, names) is not none)
   claim if succeeds { leads_down(root, names, 0, result) }
 
-  var steps = List<Step>()
+  var steps = List<Step>(), place = List<Int>()
   var parent: read Account = root
   for name in path.split('/') {
     invariant steps.size <= names.size and _rest.remaining() == names[steps.size..]
@@ -420,8 +437,9 @@ fn steps_to(root: Account, path: Str) -> List<Step> fails Problem {
     invariant every at, step in steps { is_step_to(root, names, at, step) }
 
     proof nobody_is_below_nobody(root, names, steps.size + 1)
-    member =
-      parent.members.first_where(each => each.terms.name == name) else fail :unknown_member(path)
+    position =
+      parent.members.find_where(each => each.terms.name == name) else fail :unknown_member(path)
+    member = parent.members[position]
     steps.push(Step {
       terms: member.terms,
       entitlement: member.entitlement,
@@ -431,12 +449,31 @@ fn steps_to(root: Account, path: Str) -> List<Step> fails Problem {
       all_shares: parent.members.sum(each => i128(each.terms.shares)),
       all_weight: parent.members.sum(each => i128(each.weight)),
       all_demand: parent.terms.demand,
+      set_asides: set_asides_in(parent, path_of(steps), place),
     })
 
+    place.push(position)
     parent = member
   }
 
   steps
+}
+
+fn set_asides_in(branch: Account, path: Str, place: List<Int>) -> List<SetAside> {
+  claim result.is_empty() == not branch.members.any(member => member.grant.is_lifted)
+
+  var set_asides = List<SetAside>()
+  for at, member in branch.members {
+    if not member.grant.is_lifted { continue }
+
+    set_asides.push(SetAside {
+      path: if path.is_empty() { member.terms.name } else { "{path}/{member.terms.name}" },
+      place: place + [at],
+      hours: member.allowance(),
+    })
+  }
+
+  set_asides
 }
 
 fn path_of(steps: [Step]) -> Text { steps.map(step => step.terms.name).join("/") }
@@ -571,6 +608,7 @@ pub spec fn is_step_to(root: Account, names: [[u8]], at: Int, step: Step) -> Boo
     and step.all_shares == parent.members.sum(each => each.terms.shares)
     and step.all_weight == parent.members.sum(each => each.weight)
     and step.all_demand == parent.members.sum(each => each.terms.demand)
+    and step.set_asides.is_empty() == not parent.members.any(each => each.grant.is_lifted)
 }
 
 // `path` is that of the lowest member on the way down whose cap is full, or none if there isn't

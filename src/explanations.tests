@@ -1,4 +1,4 @@
-import ./plans { Plan, Project, User }
+import ./plans { Name, Plan, Project, User }
 import ./samples { FewShares, ProjectSketch, Sketch, institution, members_at, plan, project, user }
 
 // Ann and Bob share a project, Cy's is beside it, and Di is at another institution.
@@ -214,6 +214,35 @@ test "the cap that's named is the lowest one that's full" {
   expect full_cap_of_ann(51, 60, 70) == "north/ice"
   expect full_cap_of_ann(51, 60, 60) == "north/ice"
   expect full_cap_of_ann(30, 60, 60) == "north/ice/ann"
+}
+
+// A project whose users are lifted to 1 and 2 hours, beside one with nearly all the shares.
+fn lifted_project(name: Name) -> Project {
+  users = [user("zoe", 9, guarantee: 1), user("big", 9, shares: 1000), user("ann", 9, guarantee: 2)]
+
+  project(name, users)
+}
+
+test "set-asides are those on or beside either way below the fork, in the plan's order" {
+  heavy = project("big", [user("cy", 999)], shares: 1000)
+  projects = [lifted_project("sea"), lifted_project("ice"), heavy, lifted_project("air")]
+  south = institution("south", [heavy], shares: 1000)
+  root = accounts.allocate(plan(100, [south, institution("north", projects)]), "cpu")
+  for (first, second, expected) in [
+    ("north/ice/big", "north/ice/ann", "north/ice/zoe 1, north/ice/ann 2"),
+    ("north/big", "north/ice", "north/sea 3, north/ice 3, north/air 3"),
+    ("north", "south", "north 9"),
+    (
+      "north/air/big",
+      "north/sea/big",
+      "north/sea 3, north/sea/zoe 1, north/sea/ann 2, north/ice 3, "
+        + "north/air 3, north/air/zoe 1, north/air/ann 2",
+    ),
+  ] {
+    for explanation in [explain(root, first, second), explain(root, second, first)] {
+      expect explanation.set_asides().map(each => "{each.path} {each.hours}").join(", ") == expected
+    }
+  }
 }
 
 test "the paths have to name two different members at one level" {
