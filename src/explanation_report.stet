@@ -3,21 +3,23 @@ import ./explanations { Cause, Explanation, Side, Step }
 import ./figures { as_columns, rounded, whole }
 
 table cause_label(cause: Cause) -> Str {
-  :shares    => "by shares alone"
-  :usage     => "past usage"
-  :demand    => "not asked for"
-  :caps      => "held back by caps"
-  :borrowing => "borrowed"
-  :rounding  => "rounding"
+  :shares     => "by shares alone"
+  :usage      => "past usage"
+  :guarantees => "guarantees"
+  :demand     => "not asked for"
+  :caps       => "held back by caps"
+  :borrowing  => "borrowed"
+  :rounding   => "rounding"
 }
 
 table cause_phrase(cause: Cause) -> Str {
-  :shares    => "shares"
-  :usage     => "past usage"
-  :demand    => "how much each asked for"
-  :caps      => "a cap"
-  :borrowing => "hours borrowed from relatives"
-  :rounding  => "rounding to whole hours"
+  :shares     => "shares"
+  :usage      => "past usage"
+  :guarantees => "guarantees"
+  :demand     => "how much each asked for"
+  :caps       => "a cap"
+  :borrowing  => "hours borrowed from relatives"
+  :rounding   => "rounding to whole hours"
 }
 
 pub fn as_text(explanation: Explanation) -> Text {

@@ -50,7 +50,7 @@ pub data SetAside {
   hours: Hours,
 }
 
-pub type Cause = shares | usage | demand | caps | borrowing | rounding
+pub type Cause = shares | usage | guarantees | demand | caps | borrowing | rounding
 
 // An allowance as a sum. It starts with what shares alone would give the member from the fork's
 // pool, and each later field is the change that one more rule makes.
@@ -58,16 +58,18 @@ pub data Breakdown {
   shares: Int,
   // This is a gain if its relatives have used more, for their entitlements, than it has.
   usage: Int,
-  demand: Int,     // The hours that it didn't ask for, as a loss.
-  caps: Int,       // The hours that it asked for and a cap kept from it, as a loss.
-  borrowing: Int,  // The net gain from loans, with any odd hours that came with them.
-  rounding: Int,   // The gain from odd hours, if nothing was borrowed.
+  guarantees: Int = 0,  // The change from lifting it or its relatives to their guaranteed hours.
+  demand: Int,          // The hours that it didn't ask for, as a loss.
+  caps: Int,            // The hours that it asked for and a cap kept from it, as a loss.
+  borrowing: Int,       // The net gain from loans, with any odd hours that came with them.
+  rounding: Int,        // The gain from odd hours, if nothing was borrowed.
 }
 
 pub fn Breakdown.hours(self, cause: Cause) -> Int {
   match cause {
     :shares => @shares
     :usage => @usage
+    :guarantees => @guarantees
     :demand => @demand
     :caps => @caps
     :borrowing => @borrowing
@@ -76,7 +78,7 @@ pub fn Breakdown.hours(self, cause: Cause) -> Int {
 }
 
 pub spec fn Breakdown.total(self) -> Int {
-  @shares + @usage + @demand + @caps + @borrowing + @rounding
+  @shares + @usage + @guarantees + @demand + @caps + @borrowing + @rounding
 }
 
 pub fn Side.member(self) -> read Step { @steps[@steps.size - 1] }
@@ -88,7 +90,7 @@ fn Side.has_all_that_caps_allow(self) -> Bool {
   @allowance() == @member().terms.wanted or @steps.any(step => step.terms.cap == @allowance())
 }
 
-fn Side.part_by_weight(self) -> Int { @breakdown.shares + @breakdown.usage }
+fn Side.part_by_weight(self) -> Int { @breakdown.shares + @breakdown.usage + @breakdown.guarantees }
 
 // Whether its part by weight covers its demand, or the fork has hours for everyone's.
 fn Side.would_be_met_without_caps(self) -> Bool {
@@ -174,6 +176,12 @@ pub fn Explanation.main_cause(self) -> Cause? {
   // Siblings borrow from the same lenders by weight, so a loan is never what parts them.
   claim if fewer.steps.size == 1 { result != :borrowing }
 
+  // Guarantees are blamed only if somebody on or beside either way down was lifted.
+  claim if result == :guarantees {
+    @first.steps.any(step => not step.set_asides.is_empty())
+      or @second.steps.any(step => not step.set_asides.is_empty())
+  }
+
   // Rounding is blamed only if the other, or a branch on its way, got an odd hour.
   claim if result == :rounding { more.steps.any(step => step.grant.has_odd_hour) }
 
@@ -188,18 +196,19 @@ pub fn Explanation.main_cause(self) -> Cause? {
   if cause == :usage and not has_usage { :shares } else { cause }
 }
 
-// Whether the main cause is shares, usage or a cap that acts through the hours that each could
-// borrow. Then the largest row is the borrowed one, and not the main cause's own.
+// Whether the main cause is shares, usage, guarantees or a cap that acts through the hours that
+// each could borrow. Then the largest row is the borrowed one, and not the main cause's own.
 pub fn Explanation.is_through_borrowing(self) -> Bool {
   spec fewer = if @difference() < 0 { @first } else { @second }
   spec more = if @difference() < 0 { @second } else { @first }
   claim never panics
   claim result
-    == (@main_cause() is some(:shares | :usage | :caps)
+    == (@main_cause() is some(:shares | :usage | :guarantees | :caps)
       and is_outweighed(fewer)
       and is_largest_row(fewer, more, :borrowing))
 
-  @apparent_cause() == :borrowing and @cause_behind_borrowing() is :shares | :usage | :caps
+  @apparent_cause() == :borrowing
+    and @cause_behind_borrowing() is :shares | :usage | :guarantees | :caps
 }
 
 // The main cause, if borrowing is taken as a cause of its own.
@@ -247,6 +256,10 @@ fn Explanation.cause_behind_borrowing(self) -> Cause {
   are_siblings = lesser.steps.size == 1
   if not are_siblings and has_borrowed_out_of_proportion(greater, lesser) { return :borrowing }
 
+  if @lead_from(:guarantees) > max(0, max(@lead_from(:shares), @lead_from(:usage))) {
+    return :guarantees
+  }
+
   if @lead_from(:shares) > @lead_from(:usage) { return :shares }
   if @lead_from(:usage) > @lead_from(:shares) { return :usage }
 
@@ -279,7 +292,7 @@ pub spec fn is_pointed_to(fewer: Side, more: Side, cause: Cause) -> Bool {
 // hours for everyone's, and no cap would stop it from having one more.
 pub spec fn is_outweighed(side: Side) -> Bool {
   terms = side.member().terms
-  hours_by_weight(side.steps, side.steps.size) < terms.demand
+  hours_after_lifting(side.steps, side.steps.size) < terms.demand
     and side.steps[0].pool < side.steps[0].all_demand
     and side.allowance() < terms.wanted
     and every step in side.steps { step.terms.cap != side.allowance() }
@@ -302,8 +315,8 @@ pub spec fn is_short_by_half(fewer: Side, more: Side) -> Bool {
 // The letters are those of the rule in NOTES.md.
 pub spec fn is_mostly_a_larger_loan(fewer: Side, more: Side) -> Bool {
   opaque
-  g = hours_by_weight(more.steps, more.steps.size)
-  l = hours_by_weight(fewer.steps, fewer.steps.size)
+  g = hours_after_lifting(more.steps, more.steps.size)
+  l = hours_after_lifting(fewer.steps, fewer.steps.size)
   g <= l or l * (more.allowance() + fewer.allowance()) > 2 * g * fewer.allowance()
 }
 
@@ -311,9 +324,10 @@ pub spec fn is_mostly_a_larger_loan(fewer: Side, more: Side) -> Bool {
 pub spec fn is_behind_the_borrowing(fewer: Side, more: Side, cause: Cause) -> Bool {
   shares_lead = more.breakdown.shares - fewer.breakdown.shares
   usage_lead = more.breakdown.usage - fewer.breakdown.usage
+  guarantees_lead = more.breakdown.guarantees - fewer.breakdown.guarantees
   if more.allowance() == fewer.allowance() + 1
-      and hours_by_weight(more.steps, more.steps.size)
-        == hours_by_weight(fewer.steps, fewer.steps.size)
+      and hours_after_lifting(more.steps, more.steps.size)
+        == hours_after_lifting(fewer.steps, fewer.steps.size)
       and any step in more.steps { step.grant.has_odd_hour } {
     cause == :rounding
   } else if is_short_by_half(fewer, more)
@@ -321,6 +335,8 @@ pub spec fn is_behind_the_borrowing(fewer: Side, more: Side, cause: Cause) -> Bo
     cause == :caps
   } else if fewer.steps.size > 1 and is_mostly_a_larger_loan(fewer, more) {
     cause == :borrowing
+  } else if guarantees_lead > 0 and guarantees_lead > shares_lead and guarantees_lead > usage_lead {
+    cause == :guarantees
   } else if shares_lead == usage_lead and fewer.steps.size == 1 {
     cause
       == if more.member().terms.shares <= fewer.member().terms.shares { :usage } else { :shares }
@@ -501,14 +517,21 @@ fn break_down(steps: Steps) -> Breakdown {
   claim every cause: Cause { -most_hours <= result.hours(cause) <= most_hours }
 
   var by_shares: Int = steps[0].pool, by_weight: Int = steps[0].pool
+  var after_lifting: Int = steps[0].pool
   for at, step in steps {
     invariant by_shares == hours_by_shares(steps, at) and by_weight == hours_by_weight(steps, at)
+    invariant after_lifting == hours_after_lifting(steps, at)
 
     proof hours_stay_in_the_pool(steps, at)
     proof hours_stay_in_the_pool(steps, at + 1)
 
     by_shares = Int(i128(by_shares) * step.terms.shares / step.all_shares)
     by_weight = Int(i128(by_weight) * step.weight / step.all_weight)
+    after_lifting = if step.set_asides.is_empty() {
+      Int(i128(after_lifting) * step.weight / step.all_weight)
+    } else {
+      Int(i128(after_lifting) * step.grant.portion / step.pool)
+    }
   }
 
   proof hours_stay_in_the_pool(steps, steps.size)
@@ -518,13 +541,14 @@ fn break_down(steps: Steps) -> Breakdown {
 
   // Lending never costs a member hours that it wants, so only a cap can leave it with less.
   member = steps[steps.size - 1]
-  asked_for = Int(min(member.terms.demand, by_weight))
+  asked_for = Int(min(member.terms.demand, after_lifting))
   gain = member.grant.hours - asked_for
   has_borrowed = steps.any(step => step.grant.borrowed() > 0)
   Breakdown {
     shares: by_shares,
     usage: by_weight - by_shares,
-    demand: asked_for - by_weight,
+    guarantees: after_lifting - by_weight,
+    demand: asked_for - after_lifting,
     caps: min(gain, 0),
     borrowing: if has_borrowed { max(gain, 0) } else { 0 },
     rounding: if has_borrowed { 0 } else { max(gain, 0) },
@@ -545,14 +569,27 @@ pub spec fn hours_by_weight(steps: Steps, count: Int) -> Int {
   hours_by_weight(steps, count - 1) * step.weight / max(step.all_weight, 1)
 }
 
-// The causes are applied in order: shares, past usage, demand, and then caps, loans or odd hours.
+// The same, but taking its portion's part of the pool at each level where anyone was lifted.
+pub spec fn hours_after_lifting(steps: Steps, count: Int) -> Int {
+  if not 0 < count <= steps.size { return steps[0].pool }
+  step = steps[count - 1]
+  if step.set_asides.is_empty() {
+    hours_after_lifting(steps, count - 1) * step.weight / max(step.all_weight, 1)
+  } else {
+    hours_after_lifting(steps, count - 1) * step.grant.portion / max(step.pool, 1)
+  }
+}
+
+// The causes are applied in order: shares, past usage, guarantees, demand, and then caps, loans or
+// odd hours.
 pub spec fn Breakdown.follows_the_rules(self, steps: Steps) -> Bool {
   member = steps[steps.size - 1]
-  asked_for = min(hours_by_weight(steps, steps.size), member.terms.demand)
+  asked_for = min(hours_after_lifting(steps, steps.size), member.terms.demand)
   gain = max(member.grant.hours - asked_for, 0)
   @shares == hours_by_shares(steps, steps.size)
     and @shares + @usage == hours_by_weight(steps, steps.size)
-    and @shares + @usage + @demand == asked_for
+    and @shares + @usage + @guarantees == hours_after_lifting(steps, steps.size)
+    and @shares + @usage + @guarantees + @demand == asked_for
     and @caps == min(member.grant.hours - asked_for, 0)
     and @borrowing == (if steps.any(step => step.grant.borrowed() > 0) { gain } else { 0 })
     and @rounding == gain - @borrowing
@@ -565,6 +602,7 @@ pub spec fn Breakdown.blames_only_what_happened(self, steps: Steps) -> Bool {
     and (@demand == 0 or has_met_a_cap(steps) or member.grant.hours == member.terms.demand)
     and (@demand == 0 or @borrowing + @rounding == 0)
     and (@usage >= 0 or steps[0].terms.usage > 0)
+    and (@guarantees == 0 or steps.any(step => not step.set_asides.is_empty()))
     and @rounding <= steps.count(step => step.grant.has_odd_hour)
 }
 

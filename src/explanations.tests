@@ -1,5 +1,7 @@
 import ./plans { Name, Plan, Project, User }
-import ./samples { FewShares, ProjectSketch, Sketch, institution, members_at, plan, project, user }
+import ./samples {
+  FewShares, ProjectSketch, Sketch, institution, members_at, plan, project, user, with_guarantees,
+}
 
 // Ann and Bob share a project, Cy's is beside it, and Di is at another institution.
 fn family(ann: User, bob: User, ice_cap: Hours? = none) -> Account {
@@ -33,15 +35,54 @@ test "an explanation starts where the branches part" {
 
 test "each cause is found" {
   bob = user("bob", 999)
-  expect ann_and_cy(family(user("ann", 999), bob)) == ([-100, 0, 0, 0, 0, 0], :shares)
-  expect ann_and_cy(family(user("ann", 30), bob)) == ([-100, 0, -70, 0, 0, 0], :demand)
-  expect ann_and_cy(family(user("ann", 999, cap: 30), bob)) == ([-100, 0, 0, -70, 0, 0], :caps)
+  expect ann_and_cy(family(user("ann", 999), bob)) == ([-100, 0, 0, 0, 0, 0, 0], :shares)
+  expect ann_and_cy(family(user("ann", 30), bob)) == ([-100, 0, 0, -70, 0, 0, 0], :demand)
+  expect ann_and_cy(family(user("ann", 999, cap: 30), bob)) == ([-100, 0, 0, 0, -70, 0, 0], :caps)
   expect ann_and_cy(family(user("ann", 999, shares: 3), bob, ice_cap: 40))
-    == ([-50, 0, 0, -120, -160, 0], :caps)
+    == ([-50, 0, 0, 0, -120, -160, 0], :caps)
 
   // North now has 267 hours. Shares would give Ann 99 and Cy 133, and weights give them 29 and 200.
   expect ann_and_cy(family(user("ann", 999, shares: 3, used: [800]), bob))
-    == ([-34, -137, 0, 0, 0, 1], :usage)
+    == ([-34, -137, 0, 0, 0, 0, 1], :usage)
+}
+
+test "guarantees are a cause for a lifted member, and for those who pay" {
+  bob = user("bob", 999)
+  expect ann_and_cy(family(user("ann", 999, guarantee: 300), bob))
+    == ([-100, 0, 300, 0, 0, 0, 0], :guarantees)
+  expect ann_and_cy(family(user("ann", 999), user("bob", 999, guarantee: 200)))
+    == ([-100, 0, -100, 0, 0, 0, 0], :shares)
+  expect ann_and_cy(family(user("ann", 999, shares: 3), user("bob", 999, guarantee: 200)))
+    == ([-50, 0, -150, 0, 0, 0, 0], :guarantees)
+}
+
+test "later rows go on from the hours that guarantees leave" {
+  // Ann's part by weight would cover her demand, but Bob's guarantee leaves her only 20 of 200.
+  ann = user("ann", 90)
+  root = family(ann, user("bob", 999, guarantee: 180))
+  expect explain(root, "north/ice/ann", "north/ice/bob").first.breakdown == Breakdown {
+    shares: 100,
+    usage: 0,
+    guarantees: -80,
+    demand: 0,
+    caps: 0,
+    borrowing: 0,
+    rounding: 0,
+  }
+
+  expect explain(root, "north/ice/ann", "north/ice/bob").main_cause() == :guarantees
+
+  // Under a cap of 100 he has four fifths of the pool, and so of its 200 hours by weight.
+  capped_root = family(ann, user("bob", 999, guarantee: 80), ice_cap: 100)
+  expect explain(capped_root, "north/ice/bob", "north/air/cy").first.breakdown == Breakdown {
+    shares: 100,
+    usage: 0,
+    guarantees: 60,
+    demand: 0,
+    caps: -80,
+    borrowing: 0,
+    rounding: 0,
+  }
 }
 
 test "an odd hour is called rounding" {
@@ -102,7 +143,7 @@ test "so is a cap whose row is the largest" {
   for (demand, cause) in [(275, Cause.caps), (274, :demand)] {
     ice = project("ice", [user("ann", demand), user("bob", 5000)], cap: 300)
     root = accounts.allocate(plan(1000, [institution("north", [ice, air])]), "cpu")
-    expect ann_and_cy(root) == ([-83, 0, 0, -100, -67, 0], cause)
+    expect ann_and_cy(root) == ([-83, 0, 0, 0, -100, -67, 0], cause)
   }
 }
 
@@ -124,7 +165,7 @@ fn why_ann_borrows_less(
   expect explanation.difference() < 0
   expect Cause.all.min_by(cause => explanation.difference_from(cause)) == :borrowing
   expect explanation.is_through_borrowing()
-    == (explanation.main_cause() is some(:shares | :usage | :caps))
+    == (explanation.main_cause() is some(:shares | :usage | :guarantees | :caps))
   explanation.main_cause()
 }
 
@@ -179,6 +220,20 @@ test "a tie between the rows goes to shares, unless a sibling's shares are no la
   expect cause_among(lender, 900, user("ann", 999), user("bob", 999, shares: 2)) == :shares
   expect cause_among(lender, 900, user("ann", 999, shares: 2, used: [1]), user("bob", 999))
     == :usage
+}
+
+test "guarantees are behind the borrowing if their row favors the greater most" {
+  // Ice and air each have a portion of 100, and borrow 400. Bob's guarantee comes out of Ann's.
+  air = project("air", [user("cy", 5000), user("di", 5000)])
+  ice = project("ice", [user("ann", 5000), user("bob", 5000, guarantee: 400)])
+  expect why_ann_borrows_less(1000, ice, air) == :guarantees
+
+  // Shares now favor Cy by 25 hours. Guarantees do by 25 and then by 26.
+  ahead = project("air", [user("cy", 5000, shares: 3), user("di", 5000)])
+  for (guarantee, cause) in [(375, Cause.shares), (376, :guarantees)] {
+    paying = project("ice", [user("ann", 5000), user("bob", 5000, guarantee: Hours(guarantee))])
+    expect why_ann_borrows_less(1000, paying, ahead) == cause
+  }
 }
 
 test "a third member's usage isn't blamed, as the largest row or behind the borrowing" {
@@ -256,8 +311,9 @@ test "the paths have to name two different members at one level" {
 test "an explanation adds up, and blames nothing that isn't there" (
   sketch: Sketch,
   pick: (u8, u8),
+  seed: Int,
 ) {
-  root = accounts.allocate(sketch.plan(), "cpu")
+  root = accounts.allocate(each(sketch.plan(), with_guarantees(sketch.plan(), seed)), "cpu")
   members = members_at(root, each(1, 2, 3))
   if members.size < 2 { return }
 

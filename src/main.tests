@@ -21,6 +21,8 @@ const storms: Str = embed "../examples/guarantee.json"
 const guaranteed_project: Str = embed "../test/expected/guarantees/project.txt"
 const guaranteed_users: Str = embed "../test/expected/guarantees/users.txt"
 const guarantees_unneeded: Str = embed "../test/expected/guarantees/unneeded.txt"
+const quarks_and_storms: Str = embed "../test/expected/guarantees/explain_projects.txt"
+const bob_and_cy: Str = embed "../test/expected/guarantees/explain_users.txt"
 
 fn with_tool(scene: fn()) {
   scenarios.run(main, autostart: false, files: [("week.json", week)], scene)
@@ -183,6 +185,22 @@ test "a guarantee that's met by a loan, or isn't wanted, changes nothing" with s
     plan.machines["gpu"] = 90
     expect run_command("allocate -", input: json.encode(plan))
       == CommandResult { stdout: guarantees_unneeded }
+  })
+}
+
+test "explain names guarantees, whether they lift one of the two or a sibling" with scenarios {
+  with_tool(() => {
+    expect run_command("explain - north/quarks north/storms", input: storms)
+      == CommandResult { stdout: quarks_and_storms }
+
+    lab = institution("lab", [
+      project("wind", [user("ann", 900, guarantee: 480), user("bob", 900)]),
+      project("rain", [user("cy", 900), user("di", 900)]),
+      project("snow", []),
+    ])
+    source = json.encode(samples.plan(1200, [lab]))
+    expect run_command("explain - lab/wind/bob lab/rain/cy", input: source)
+      == CommandResult { stdout: bob_and_cy }
   })
 }
 
