@@ -21,10 +21,13 @@ def add_up(node, machine, factors):
     members = [add_up(member, machine, factors) for member in members_of(node)]
     weeks = node.get("usage", {}).get(machine, [])
     wanted = node.get("demand", {}).get(machine, 0) + sum(each["wanted"] for each in members)
+    wanted = min(wanted, node.get("cap", {}).get(machine, wanted))
+    inside = sum(each["guaranteed"] for each in members)
     return {
         "name": node.get("name"),
         "shares": node.get("machine_shares", {}).get(machine, node.get("shares")),
-        "wanted": min(wanted, node.get("cap", {}).get(machine, wanted)),
+        "wanted": wanted,
+        "guaranteed": min(max(node.get("guarantee", {}).get(machine, 0), inside), wanted),
         "usage": sum(map(int.__mul__, weeks, factors)) + sum(each["usage"] for each in members),
         "members": members,
     }
@@ -46,6 +49,20 @@ def divide(hours, weights, wants):
     return whole
 
 
+def divide_and_lift(hours, weights, members):
+    granted = [each["guaranteed"] for each in members]
+    others = range(len(members))
+    while True:
+        wants = [members[at]["wanted"] for at in others]
+        given = dict(zip(others, divide(hours, [weights[at] for at in others], wants)))
+        short = {at for at in others if given[at] < granted[at]}
+        if not short:
+            return [given.get(at, guaranteed) for at, guaranteed in enumerate(granted)]
+
+        hours -= sum(granted[at] for at in short)
+        others = [at for at in others if at not in short]
+
+
 def hand_down(node, hours, entitlement, prefix, allowances):
     members = node["members"]
     all_shares = sum(each["shares"] for each in members)
@@ -56,7 +73,7 @@ def hand_down(node, hours, entitlement, prefix, allowances):
         else each["shares"] * BILLION
         for each, entitled in zip(members, entitlements)
     ]
-    granted = divide(hours, weights, [each["wanted"] for each in members])
+    granted = divide_and_lift(hours, weights, members)
     for member, given, entitled in zip(members, granted, entitlements):
         allowances[prefix + member["name"]] = given
         hand_down(member, given, entitled, prefix + member["name"] + "/", allowances)
@@ -109,6 +126,18 @@ def make_plan(machines, sizes, weeks, most_hours, most_shares):
     return {"machines": machines, "weekly_fade_percent": 15, "institutions": institutions}
 
 
+def add_guarantees(node, machine, hours):
+    """Splits the hours among the members within their caps, and guarantees half of the parts."""
+    members = members_of(node)
+    parts = [random.random() ** 3 for _ in members]
+    total = sum(parts) + 0.001
+    for member, part in zip(members, parts):
+        own = min(int(hours * part / total), member["cap"].get(machine, hours))
+        if random.random() < 0.5:
+            member.setdefault("guarantee", {})[machine] = own
+        add_guarantees(member, machine, own)
+
+
 def run(*arguments):
     command = [os.environ["PROGRAM"], *arguments]
     return subprocess.run(command, check=True, stdout=subprocess.PIPE, text=True).stdout
@@ -131,12 +160,24 @@ def check(plan, first, second):
     assert run("allocate", "plan.json").count("\n") == len(printed) * (rows + 3) - 1
 
 
+def check_with_and_without_guarantees(plan, first, second):
+    check(plan, first, second)
+    for machine, hours in plan["machines"].items():
+        add_guarantees(plan, machine, hours)
+
+    check(plan, first, second)
+    assert "\nSet aside for " in run("explain", "plan.json", first, second)
+
+
 random.seed(1)
 
 # 20,000 users with a year of usage, on a crowded machine, a busy one and a quiet one.
 machines = {"crowded": 1_000_000, "busy": 200_000_000, "quiet": 2_000_000_000}
-check(make_plan(machines, (50, 20, 20), 52, 100_000, 100), "i0/p0/u0", "i49/p19/u19")
+national = make_plan(machines, (50, 20, 20), 52, 100_000, 100)
 
 # 20,000 users in one project, with the largest hours and shares.
 machines = {"largest": MOST_HOURS, "smallest": 1}
-check(make_plan(machines, (1, 1, 20_000), 2, MOST_HOURS, MOST_SHARES), "i0/p0/u0", "i0/p0/u19999")
+largest = make_plan(machines, (1, 1, 20_000), 2, MOST_HOURS, MOST_SHARES)
+
+check_with_and_without_guarantees(national, "i0/p0/u0", "i49/p19/u19")
+check_with_and_without_guarantees(largest, "i0/p0/u0", "i0/p0/u19999")
