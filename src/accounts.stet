@@ -1,4 +1,5 @@
 // Divides a machine's hours down the tree, and keeps the working for each member.
+import ./commitments
 import ./plans { Name, Plan }
 import ./requests { Request, Terms }
 import ./siblings { Bid, Grant }
@@ -32,17 +33,8 @@ pub type Account {
 
   // Everyone gets their guaranteed hours, which cover their members'.
   claim @members.sum(member => member.terms.guaranteed) <= @terms.guaranteed <= @grant.hours
-
-  // A lifted member gets just those, and the others' portions are their weights' parts of the rest.
-  claim every member in @members {
-    if member.grant.is_lifted {
-      member.grant.is_lifted_to(member.terms.guaranteed)
-    } else {
-      member.grant.portion
-        == (@pool - @members.sum(each => each.grant.set_aside())) * member.weight
-          / @members.sum(each => if each.grant.is_lifted { 0 } else { each.weight })
-    }
-  }
+  claim have_their_portions(@members, @pool)
+  claim ignore_needless_guarantees(@members, @pool)
 
   // Hours are lent by weight. Whoever could use more has as much for its weight as any sibling that
   // wasn't lifted, apart from an odd hour.
@@ -83,6 +75,33 @@ pub type Account {
     member.weight == usage.discounted(member.terms.shares, member.entitlement, member.terms.usage)
   }
 
+// A lifted member gets just its guaranteed hours, and the others' portions are their weights' parts
+// of the rest.
+pub spec fn have_their_portions(members: [Account], pool: Hours) -> Bool {
+  opaque
+  rest = pool - members.sum(each => each.grant.set_aside())
+  weight = members.sum(each => if each.grant.is_lifted { 0 } else { each.weight })
+  every member in members {
+    if member.grant.is_lifted {
+      member.grant.is_lifted_to(member.terms.guaranteed)
+    } else {
+      member.grant.portion == rest * member.weight / max(weight, 1)
+    }
+  }
+}
+
+// Guarantees that would be met anyway change nothing.
+pub spec fn ignore_needless_guarantees(members: [Account], pool: Hours) -> Bool {
+  opaque
+  plain = siblings.divide(pool, bids_of(members))
+  members.map(member => member.grant) == plain
+    or any at, grant in plain { grant.hours < members[at].terms.guaranteed }
+}
+
+pub spec fn bids_of(members: [Account]) -> [Bid] {
+  members.map(member => Bid { weight: member.weight, wanted: member.terms.wanted })
+}
+
 pub fn Account.allowance(self) -> Hours { @grant.hours }
 
 // The hours of its pool that none of its members could use. At the root, these are idle.
@@ -96,7 +115,7 @@ UnknownMachine is Shown {
 
 // Works out next week's allowances on one kind of machine.
 pub fn allocate(plan: Plan, machine: Name) -> Account {
-  require plan.user_count() <= most_users
+  require plan.user_count() <= most_users, plan.project_count() <= most_users
 
   // The only recursion is `settle`, which goes as deep as the tree's four levels.
   claim never panics except ["deep recursion"]
@@ -108,7 +127,8 @@ pub fn allocate(plan: Plan, machine: Name) -> Account {
     any request: Request { is_allocation(result, request, plan, machine) }
   }
 
-  plan.check()
+  plan.check_names()
+  commitments.check(plan)
   hours = plan.machines.get(machine) else fail UnknownMachine { name: machine }
   request = requests.for_machine(plan, machine)
   grant = Grant { portion: hours, hours: Hours(min(request.terms.wanted, hours)) }
@@ -119,6 +139,7 @@ pub fn allocate(plan: Plan, machine: Name) -> Account {
 // own members are still offered its whole portion, which gives them the first call on those hours.
 fn settle(request: Request, entitlement: Entitlement, weight: Weight, grant: Grant) -> Account {
   proved require min(request.terms.wanted, grant.portion) <= grant.hours <= request.terms.wanted
+  proved require request.terms.guaranteed <= grant.hours
 
   claim never panics except ["deep recursion"]
   claim terminates
@@ -154,6 +175,13 @@ fn settle(request: Request, entitlement: Entitlement, weight: Weight, grant: Gra
     members.push(settle(member, own_entitlement, bids[at].weight, grants[at]))
   }
 
+  prove bids_of(members) == bids
+  prove members.sum(each => each.grant.set_aside()) == grants.sum(each => each.set_aside())
+  prove members.sum(each => if each.grant.is_lifted { 0 } else { each.weight })
+    == siblings.weight_of_the_others(bids, grants)
+  prove have_their_portions(members, pool)
+  prove ignore_needless_guarantees(members, pool)
+
   // A pool that's large enough meets every member in full.
   prove if bids.sum(bid => bid.wanted) <= pool {
     every at in 0..bids.size { grants[at].hours == bids[at].wanted }
@@ -178,6 +206,8 @@ pub spec fn is_allocation(root: Account, request: Request, plan: Plan, machine: 
   requests.describes_plan(request, plan, machine)
     and answers(root, request)
     and plan.machines.get(machine) == root.grant.portion
-    and root.grant.hours <= root.grant.portion
+    and root.grant.hours == min(root.grant.portion, root.terms.wanted)
+    and not root.grant.has_odd_hour
+    and not root.grant.is_lifted
     and root.entitlement == root.grant.portion * billion
 }

@@ -538,6 +538,7 @@ fn break_down(steps: Steps) -> Breakdown {
   proof only_a_cap_leaves_less(steps, steps.size - 1)
   proof only_odd_hours_add_without_a_loan(steps, steps.size - 1)
   proof usage_is_the_only_discount(steps, steps.size)
+  proof only_lifting_changes_the_part(steps, steps.size)
 
   // Lending never costs a member hours that it wants, so only a cap can leave it with less.
   member = steps[steps.size - 1]

@@ -1,7 +1,7 @@
 // What the operations staff supply: the machines, and the tree of those who share them.
 import json { Json }
 import ./commitments
-import ./units { FadePercent, Hours, Shares, TotalHours }
+import ./units { FadePercent, Hours, Shares, TotalHours, most_users }
 
 // A slash joins names into a path, as in north/climate/ann.
 pub type Name = Text where is_name(it), "can't be empty, or have a slash or a control character"
@@ -103,6 +103,8 @@ fn problem_of(error: json.Error, source: [u8]) -> Problem {
 }
 
 pub fn Plan.check(self) fails Problem {
+  require @user_count() <= most_users, @project_count() <= most_users
+
   claim succeeds == @is_valid()
 
   @check_names()
@@ -111,7 +113,7 @@ pub fn Plan.check(self) fails Problem {
 
 // Fails if a path could mean two members, or if a cap, a guarantee, a demand or a usage would be
 // ignored because its machine is misspelled.
-fn Plan.check_names(self) fails Problem {
+pub fn Plan.check_names(self) fails Problem {
   claim succeeds == @has_valid_names()
 
   var names = Set<Text>()
@@ -181,6 +183,8 @@ fn Plan.check_machines<T>(self, path: Str, by_machine: Map<Name, T>) fails Probl
 }
 
 pub fn Plan.user_count(self) -> i128 { @institutions.sum(each => each.user_count()) }
+
+pub fn Plan.project_count(self) -> i128 { @institutions.sum(each => i128(each.projects.size)) }
 
 pub fn Institution.user_count(self) -> i128 { @projects.sum(each => i128(each.users.size)) }
 

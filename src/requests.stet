@@ -1,5 +1,6 @@
 // Picks out what a plan says about one machine, and adds up demand and usage from the users to the
 // root.
+import ./commitments { fits }
 import ./plans { Institution, Name, Plan, Project, User }
 import ./units {
   FadePercent, FineHours, Hours, Shares, TotalHours, billion, most_hours, most_users,
@@ -30,7 +31,7 @@ pub type Request { pub readonly terms: Terms, pub readonly members: List<Request
   }
 
   // Its guaranteed hours cover its members', and it can use them all.
-  claim @members.sum(member => member.terms.guaranteed) <= @terms.guaranteed <= @terms.wanted
+  claim all_guaranteed(@members) <= @terms.guaranteed <= @terms.wanted
 
 pub spec fn capped(hours: Int, cap: Hours?) -> Int {
   if cap is some(most) { min(hours, most) } else { hours }
@@ -44,14 +45,18 @@ pub fn within_cap(hours: TotalHours, cap: Hours?) -> TotalHours {
 
 pub fn for_machine(plan: Plan, machine: Name) -> Request {
   proved require plan.institutions.sum(each => each.user_count()) <= most_users
+  proved require commitments.can_be_kept(plan, machine)
 
   claim never panics
   claim describes_plan(result, plan, machine)
+  claim fits(result.terms.guaranteed, plan.machines.get(machine))
 
   fade = plan.weekly_fade_percent
   var members = List<Request>()
   for at, institution in plan.institutions {
     invariant are_at_most_those_of(members, plan.institutions[..at].sum(each => each.user_count()))
+    invariant all_guaranteed(members)
+      <= plan.institutions[..at].sum(each => commitments.institution_commitment(each, machine))
 
     members.push(for_institution(institution, machine, fade))
   }
@@ -61,16 +66,20 @@ pub fn for_machine(plan: Plan, machine: Name) -> Request {
 
 fn for_institution(institution: Institution, machine: Name, fade: FadePercent) -> Request {
   proved require institution.user_count() <= most_users
+  proved require commitments.institution_fits(institution, machine)
 
   claim never panics
   claim describes_institution(result, institution, machine, fade)
   claim is_at_most_that_of(result.terms, institution.user_count())
+  claim result.terms.guaranteed <= commitments.institution_commitment(institution, machine)
 
   shares = institution.machine_shares.get(machine) else institution.shares
   var members = List<Request>()
   for at, project in institution.projects {
     invariant members.size == at
     invariant are_at_most_those_of(members, institution.projects[..at].sum(each => each.users.size))
+    invariant all_guaranteed(members)
+      <= institution.projects[..at].sum(each => commitments.project_commitment(each, machine))
 
     members.push(for_project(project, machine, fade))
   }
@@ -88,16 +97,20 @@ fn for_institution(institution: Institution, machine: Name, fade: FadePercent) -
 
 fn for_project(project: Project, machine: Name, fade: FadePercent) -> Request {
   proved require project.users.size <= most_users
+  proved require commitments.project_fits(project, machine)
 
   claim never panics
   claim describes_project(result, project, machine, fade)
   claim is_at_most_that_of(result.terms, project.users.size)
+  claim result.terms.guaranteed <= commitments.project_commitment(project, machine)
 
   shares = project.machine_shares.get(machine) else project.shares
   var members = List<Request>()
   for at, user in project.users {
     invariant members.size == at
     invariant are_at_most_those_of(members, at)
+    invariant all_guaranteed(members)
+      <= project.users[..at].sum(each => each.guarantee.get(machine) else 0)
 
     members.push(for_user(user, machine, fade))
   }
@@ -138,8 +151,11 @@ fn for_branch(
 ) -> Request {
   proved require level != :user
   proved require are_at_most_those_of(members, most_users)
+  proved require fits(all_guaranteed(members), cap)
 
   claim never panics
+
+  prove members.sum(member => member.terms.guaranteed) <= members.sum(member => member.terms.wanted)
 
   wanted = within_cap(members.sum(member => member.terms.wanted), cap)
   terms = Terms {
@@ -168,9 +184,13 @@ spec fn are_at_most_those_of(members: [Request], user_count: Int) -> Bool {
     and members.sum(member => member.terms.usage) <= user_count * most_hours * billion
 }
 
+pub spec fn all_guaranteed(members: [Request]) -> Int {
+  members.sum(member => member.terms.guaranteed)
+}
+
 pub spec fn is_guaranteed(request: Request, guarantee: Int) -> Bool {
-  inside = request.members.sum(member => member.terms.guaranteed)
-  request.terms.guaranteed == min(max(guarantee, inside), request.terms.wanted)
+  request.terms.guaranteed
+    == min(max(guarantee, all_guaranteed(request.members)), request.terms.wanted)
 }
 
 // These say that a request has the plan's shape, and its names, shares, caps, guarantees, demands

@@ -1,5 +1,5 @@
 // Divides a pool of hours among the members of one branch.
-part proofs/siblings
+part proofs/siblings, proofs/lifting
 
 import ./units { Hours, TotalHours, billion }
 
@@ -50,20 +50,68 @@ fn Rate.meets(self, bid: Bid) -> Bool { bid.wanted <= @hours_for(bid) }
 // Divides the pool, and lifts each member that gets less than its guaranteed hours to just those.
 // The rest of the pool is divided again among the others, until nobody more is lifted.
 pub fn divide_with_guarantees(pool: Hours, bids: [Bid], guaranteed: [TotalHours]) -> List<Grant> {
+  proved require guaranteed.size == bids.size and guaranteed.sum() <= pool
+  proved require every at, bid in bids { bid.weight > 0 and guaranteed[at] <= bid.wanted }
+
+  claim never panics
+  claim terminates
+  claim is_division(result, pool, bids)
+  claim every at, grant in result {
+    grant.hours >= guaranteed[at] and (not grant.is_lifted or grant.is_lifted_to(guaranteed[at]))
+  }
+
+  // Guarantees that would be met anyway change nothing.
+  claim if every at, grant in divide(pool, bids) { grant.hours >= guaranteed[at] } {
+    result == divide(pool, bids)
+  }
+
+  // Whoever still wants more has as much for its weight as any sibling that wasn't lifted, apart
+  // from an odd hour. So being lifted is no loss.
+  claim every short in 0..bids.size {
+    every other in 0..bids.size {
+      if result[short].hours < bids[short].wanted and not result[other].is_lifted {
+        (result[other].hours - 1) * bids[short].weight
+          < (result[short].hours + 1) * bids[other].weight
+      }
+    }
+  }
+
+  var set_aside = List<Hours>.filled(bids.size, 0)
   var grants = divide(pool, bids)
+  spec plain = grants
+
+  proof first_round_has_a_rate(pool, bids, set_aside, grants)
+
   while is_anyone_short(grants, guaranteed) {
-    set_aside = List<Hours>.filled_by(bids.size, at => {
-      is_lifted = grants[at].is_lifted or grants[at].hours < guaranteed[at]
-      if is_lifted { Hours(guaranteed[at]) } else { 0 }
+    invariant is_division(grants, pool, bids) and lifts(grants, set_aside)
+    invariant every at, hours in set_aside { hours == 0 or hours == guaranteed[at] }
+    invariant if every at, grant in plain { grant.hours >= guaranteed[at] } { grants == plain }
+    invariant if pool < bids.sum(bid => bid.wanted) { has_a_rate(pool, bids, set_aside, grants) }
+    decreases pool - set_aside.sum()
+
+    prove every hours in guaranteed { hours <= pool }
+
+    raised = List<Hours>.filled_by(bids.size, at => {
+      if grants[at].hours < guaranteed[at] { Hours(guaranteed[at]) } else { set_aside[at] }
     })
 
+    proof lifting_leaves_enough(pool, bids, guaranteed, grants, set_aside, raised)
+    proof lifting_keeps_a_ceiling(pool, bids, grants, set_aside, raised)
+
+    set_aside = raised
     grants = divide_the_rest(pool, bids, set_aside)
   }
+
+  proof one_rate_is_fair(pool, bids, set_aside, grants)
 
   grants
 }
 
 fn is_anyone_short(grants: [Grant], guaranteed: [TotalHours]) -> Bool {
+  proved require guaranteed.size == grants.size
+
+  claim result == any at, grant in grants { grant.hours < guaranteed[at] }
+
   for at, grant in grants {
     if grant.hours < guaranteed[at] { return true }
   }
@@ -73,17 +121,56 @@ fn is_anyone_short(grants: [Grant], guaranteed: [TotalHours]) -> Bool {
 
 // Lifts the members that have hours set aside, and divides the rest of the pool among the others.
 fn divide_the_rest(pool: Hours, bids: [Bid], set_aside: [Hours]) -> List<Grant> {
-  others = List.filled_by(bids.size, at => if set_aside[at] > 0 {
-    Bid { weight: 0, wanted: 0 }
-  } else {
-    bids[at]
+  proved require set_aside.size == bids.size
+  proved require every at, bid in bids { bid.weight > 0 and set_aside[at] <= bid.wanted }
+  proved require set_aside.sum() <= pool < usable_hours(bids, set_aside)
+  proved require any rate: Rate { is_ceiling(rate, pool, bids, set_aside) }
+
+  claim never panics
+  claim terminates
+  claim is_division(result, pool, bids) and lifts(result, set_aside)
+  claim has_a_rate(pool, bids, set_aside, result)
+
+  rest = Hours(pool - set_aside.sum())
+  others = List.filled_by(bids.size, at => {
+    if set_aside[at] > 0 { Bid { weight: 0, wanted: 0 } } else { bids[at] }
   })
 
-  grants = divide(Hours(pool - set_aside.sum()), others)
-  List.filled_by(bids.size, at => {
+  divided = divide(rest, others)
+  grants = List.filled_by(bids.size, at => {
     hours = set_aside[at]
-    if hours > 0 { Grant { portion: hours, hours, is_lifted: true } } else { grants[at] }
+    if hours > 0 { Grant { portion: hours, hours, is_lifted: true } } else { divided[at] }
   })
+
+  proof totals_of_the_rest(bids, set_aside, others, divided, grants)
+  proof the_rest_has_a_rate(pool, bids, set_aside, others, divided, grants)
+
+  grants
+}
+
+// What `divide` claims, where some members may have been lifted out of the division.
+pub spec fn is_division(grants: [Grant], pool: Int, bids: [Bid]) -> Bool {
+  grants.size == bids.size
+    and grants.sum(grant => grant.hours) == min(pool, bids.sum(bid => bid.wanted))
+    and (every at, grant in grants {
+      min(bids[at].wanted, grant.portion) <= grant.hours <= bids[at].wanted and grant.adds_up()
+    })
+    and (every at, grant in grants {
+      grant.is_lifted
+        or grant.portion
+          == (pool - grants.sum(each => each.set_aside())) * bids[at].weight
+            / max(weight_of_the_others(bids, grants), 1)
+    })
+    and if every at, grant in grants { grant.is_lifted or bids[at].wanted > grant.portion } {
+      every grant in grants { grant.borrowed() == 0 }
+    } else {
+      true
+    }
+}
+
+pub spec fn weight_of_the_others(bids: [Bid], grants: [Grant]) -> Int {
+  range_list(0, min(bids.size, grants.size))
+    .sum(at => if grants[at].is_lifted { 0 } else { bids[at].weight })
 }
 
 // Gives each bid hours in proportion to its weight, but no more than it wants. What one doesn't
@@ -105,7 +192,7 @@ pub fn divide(pool: Hours, bids: [Bid]) -> List<Grant> {
   claim every grant in result { grant.adds_up() }
 
   // Nobody borrows unless a sibling wants no more than its portion.
-  claim if every at, bid in bids { bid.wanted > result[at].portion } {
+  claim if every at, bid in bids { bid.weight == 0 or bid.wanted > result[at].portion } {
     every grant in result { grant.borrowed() == 0 }
   }
 
@@ -116,6 +203,13 @@ pub fn divide(pool: Hours, bids: [Bid]) -> List<Grant> {
         (result[other].hours - 1) * bids[short].weight
           < (result[short].hours + 1) * bids[other].weight
       }
+    }
+  }
+
+  // If the pool doesn't meet every bid, one rate pays them all.
+  claim if pool < bids.sum(bid => bid.wanted) {
+    any rate: Rate {
+      is_closing(rate, pool, bids) and is_paid_at(rate, bids, result)
     }
   }
 
@@ -151,6 +245,7 @@ pub fn divide(pool: Hours, bids: [Bid]) -> List<Grant> {
     invariant every i in done..rounded_up.size { not grants[rounded_up[i]].has_odd_hour }
     invariant every i, grant in grants {
       grant.portion == before[i].portion
+        and not grant.is_lifted
         and if grant.has_odd_hour {
           grant.hours == before[i].hours + 1 and not closing.meets(bids[i])
         } else {
@@ -173,6 +268,10 @@ pub fn divide(pool: Hours, bids: [Bid]) -> List<Grant> {
     same_rate_is_fair(closing, bids[short], bids[other], grants[short].hours, grants[other].hours)
   }
 
+  prove if pool < bids.sum(bid => bid.wanted) {
+    is_closing(closing, pool, bids) and is_paid_at(closing, bids, grants)
+  }
+
   grants
 }
 
@@ -185,14 +284,14 @@ fn rate_after_lending(opening: Rate, bids: [Bid]) -> Rate {
   claim never panics
   claim terminates
   claim is_settled(result, opening.hours, bids)
-  claim if every bid in bids { not opening.meets(bid) } { result == opening }
+  claim if every bid in bids { bid.weight == 0 or not opening.meets(bid) } { result == opening }
 
   proof sums_at_rate(opening, bids)
 
   var rate = opening
   loop {
     invariant is_affordable(rate, opening.hours, bids)
-    invariant if every bid in bids { not opening.meets(bid) } { rate == opening }
+    invariant if every bid in bids { bid.weight == 0 or not opening.meets(bid) } { rate == opening }
     decreases rate.weight
 
     prove met_hours(rate, bids) <= opening.hours

@@ -48,7 +48,11 @@ spec fn is_settled(step: Step) -> Bool {
   step.terms.shares <= step.all_shares
     and step.weight <= step.all_weight <= step.all_shares * billion
     and (step.terms.usage > 0 or step.weight == step.terms.shares * billion)
-    and step.grant.portion == step.pool * step.weight / step.all_weight
+    and if step.set_asides.is_empty() {
+      step.grant.portion == step.pool * step.weight / step.all_weight
+    } else {
+      0 < step.pool and step.grant.portion <= step.pool
+    }
     and step.grant.adds_up()
     and min(step.terms.wanted, step.grant.portion) <= step.grant.hours <= step.terms.wanted
     and step.terms.wanted <= capped(step.terms.demand, step.terms.cap)
@@ -90,6 +94,12 @@ proof fn plenty_meets_every_member(branch: Account) {
   prove branch.members.sum(member => member.terms.wanted) <= branch.pool
 }
 
+proof fn members_have_part_of_the_usage(branch: Account, member: Account) {
+  require branch.members.has(member)
+
+  claim member.terms.usage <= branch.terms.usage
+}
+
 proof fn weights_are_within_shares(branch: Account) {
   spec all_shares = branch.members.sum(member => member.terms.shares)
   spec all_weight = branch.members.sum(member => member.weight)
@@ -97,6 +107,27 @@ proof fn weights_are_within_shares(branch: Account) {
   claim if branch.terms.usage == 0 { all_weight == all_shares * billion }
 
   prove every member in branch.members { member.weight <= member.terms.shares * billion }
+}
+
+proof fn portions_are_parts_of_the_pool(branch: Account, member: Account) {
+  require branch.members.has(member)
+
+  claim if branch.members.any(each => each.grant.is_lifted) {
+    0 < branch.pool and member.grant.portion <= branch.pool
+  } else {
+    member.grant.portion == branch.pool * member.weight / branch.members.sum(each => each.weight)
+  }
+
+  spec set_aside = branch.members.sum(each => each.grant.set_aside())
+  spec weight = branch.members.sum(each => if each.grant.is_lifted { 0 } else { each.weight })
+  prove set_aside <= branch.allowance() <= branch.pool
+  if not member.grant.is_lifted {
+    part_grows(0, branch.pool - set_aside, member.weight, weight)
+  }
+
+  if not branch.members.any(each => each.grant.is_lifted) {
+    prove set_aside == 0 and weight == branch.members.sum(each => each.weight)
+  }
 }
 
 proof fn step_is_settled(root: Account, names: [[u8]], at: Int, step: Step) {
@@ -109,6 +140,7 @@ proof fn step_is_settled(root: Account, names: [[u8]], at: Int, step: Step) {
     prove parent.members.has(member)
     wants_no_more_than_its_demand(member)
     weights_are_within_shares(parent)
+    portions_are_parts_of_the_pool(parent, member)
     if step.all_demand <= step.pool { plenty_meets_every_member(parent) }
   }
 }
@@ -146,9 +178,46 @@ proof fn branches_hold_their_members(steps: Steps, at: Int) {
 
 // A part of more hours is no less, and is more by no more than they are.
 proof fn part_grows(less: Int, more: Int, part: Int, whole: Int) {
-  require 0 <= less <= more, 0 < part <= whole
+  require 0 <= less <= more, 0 <= part <= whole, 0 < whole
 
   claim 0 <= less * part / whole <= more * part / whole <= less * part / whole + (more - less)
+}
+
+// What a step leaves of so many hours, after any lifting.
+spec fn part_after_lifting(hours: Int, step: Step) -> Int {
+  if step.set_asides.is_empty() {
+    hours * step.weight / max(step.all_weight, 1)
+  } else {
+    hours * step.grant.portion / max(step.pool, 1)
+  }
+}
+
+proof fn part_after_lifting_grows(less: Int, more: Int, step: Step) {
+  require 0 <= less <= more, is_settled(step)
+
+  claim 0
+    <= part_after_lifting(less, step)
+    <= part_after_lifting(more, step)
+    <= part_after_lifting(less, step) + (more - less)
+  claim part_after_lifting(0, step) == 0
+    and part_after_lifting(step.pool, step) == step.grant.portion
+
+  if step.set_asides.is_empty() {
+    part_grows(less, more, step.weight, step.all_weight)
+  } else {
+    part_grows(less, more, step.grant.portion, step.pool)
+  }
+}
+
+proof fn only_lifting_changes_the_part(steps: Steps, count: Int) {
+  require 0 <= count <= steps.size
+  decreases count
+
+  claim if every step in steps { step.set_asides.is_empty() } {
+    hours_after_lifting(steps, count) == hours_by_weight(steps, count)
+  }
+
+  if count > 0 { only_lifting_changes_the_part(steps, count - 1) }
 }
 
 proof fn hours_stay_in_the_pool(steps: Steps, count: Int) {
@@ -157,11 +226,13 @@ proof fn hours_stay_in_the_pool(steps: Steps, count: Int) {
 
   claim 0 <= hours_by_shares(steps, count) <= steps[0].pool
   claim 0 <= hours_by_weight(steps, count) <= steps[0].pool
+  claim 0 <= hours_after_lifting(steps, count) <= steps[0].pool
 
   if count > 0 {
     spec step = steps[count - 1]
     hours_stay_in_the_pool(steps, count - 1)
     part_grows(0, hours_by_weight(steps, count - 1), step.weight, step.all_weight)
+    part_after_lifting_grows(0, hours_after_lifting(steps, count - 1), step)
   }
 }
 
@@ -171,15 +242,13 @@ proof fn only_a_cap_leaves_less(steps: Steps, at: Int) {
   decreases at
 
   spec step = steps[at]
-  claim step.grant.hours >= min(step.terms.wanted, hours_by_weight(steps, at + 1))
+  claim step.grant.hours >= min(step.terms.wanted, hours_after_lifting(steps, at + 1))
     or any above in 0..at { steps[above].terms.cap == steps[above].grant.hours }
 
-  if at > 0 {
-    only_a_cap_leaves_less(steps, at - 1)
-    hours_stay_in_the_pool(steps, at)
-    if hours_by_weight(steps, at) <= step.pool {
-      part_grows(hours_by_weight(steps, at), step.pool, step.weight, step.all_weight)
-    }
+  if at > 0 { only_a_cap_leaves_less(steps, at - 1) }
+  hours_stay_in_the_pool(steps, at)
+  if hours_after_lifting(steps, at) <= step.pool {
+    part_after_lifting_grows(hours_after_lifting(steps, at), step.pool, step)
   }
 }
 
@@ -202,15 +271,13 @@ proof fn only_odd_hours_add_without_a_loan(steps: Steps, at: Int) {
   spec step = steps[at]
   claim if every each in steps { each.grant.borrowed() == 0 } {
     max(step.grant.portion, step.grant.hours)
-      <= hours_by_weight(steps, at + 1) + steps[..at + 1].count(each => each.grant.has_odd_hour)
+      <= hours_after_lifting(steps, at + 1) + steps[..at + 1].count(each => each.grant.has_odd_hour)
   }
 
-  if at > 0 {
-    only_odd_hours_add_without_a_loan(steps, at - 1)
-    hours_stay_in_the_pool(steps, at)
-    spec by_weight = hours_by_weight(steps, at)
-    part_grows(min(by_weight, step.pool), max(by_weight, step.pool), step.weight, step.all_weight)
-  }
+  if at > 0 { only_odd_hours_add_without_a_loan(steps, at - 1) }
+  hours_stay_in_the_pool(steps, at)
+  spec hours = hours_after_lifting(steps, at)
+  part_after_lifting_grows(min(hours, step.pool), max(hours, step.pool), step)
 }
 
 proof fn larger_part_of_more(
@@ -284,6 +351,10 @@ proof fn weights_follow_shares(root: Account, names: [[u8]], depth: Int, steps: 
     prove is_step_to(root, names, depth + count - 1, step) and is_settled(step)
     if member_at(root, names[..depth + count - 1]) is some(parent) {
       weights_are_within_shares(parent)
+      if member_at(root, names[..depth + count]) is some(member) {
+        prove parent.members.has(member)
+        members_have_part_of_the_usage(parent, member)
+      }
     }
 
     prove step.terms.usage == 0

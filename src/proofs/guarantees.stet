@@ -122,3 +122,74 @@ proof fn totals_are_sums(branch: Account, demands: [Int], usages: [Int]) {
 
   claim branch.terms.demand == demands.sum() and branch.terms.usage == usages.sum()
 }
+
+proof fn project_wants_what_it_can_use(run: Run, project: Project, request: Request) {
+  require requests.describes_project(request, project, run.machine, run.plan.weekly_fade_percent)
+
+  claim request.terms.wanted == usable_by_project(project, run)
+
+  prove every u, user in project.users {
+    request.members[u].terms.wanted == usable_by_user(user, run)
+  }
+
+  prove request.members.sum(each => each.terms.wanted)
+    == project.users.sum(each => usable_by_user(each, run))
+}
+
+proof fn institution_wants_what_it_can_use(run: Run, institution: Institution, request: Request) {
+  require requests.describes_institution(
+    request, institution, run.machine, run.plan.weekly_fade_percent,
+  )
+
+  claim request.terms.wanted == usable_by_institution(institution, run)
+
+  prove every p, project in institution.projects {
+    request.members[p].terms.wanted == usable_by_project(project, run)
+  } by {
+    project_wants_what_it_can_use(run, project, request.members[p])
+  }
+
+  prove request.members.sum(each => each.terms.wanted)
+    == institution.projects.sum(each => usable_by_project(each, run))
+}
+
+proof fn same_grant_is_divided_alike(plain: Account, promised: Account) {
+  require meets_guarantees_anyway(plain, promised)
+  require plain.grant == promised.grant, plain.entitlement == promised.entitlement
+
+  claim have_the_same_grants(plain, promised)
+
+  members_get_the_same(plain, promised)
+  prove every at in 0..plain.members.size {
+    have_the_same_grants(plain.members[at], promised.members[at])
+  } by {
+    same_grant_is_divided_alike(plain.members[at], promised.members[at])
+  }
+}
+
+proof fn members_get_the_same(plain: Account, promised: Account) {
+  require meets_guarantees_anyway(plain, promised)
+  require plain.grant == promised.grant, plain.entitlement == promised.entitlement
+
+  claim every at, member in plain.members {
+    member.grant == promised.members[at].grant
+      and member.entitlement == promised.members[at].entitlement
+  }
+
+  prove every at, member in plain.members {
+    meets_guarantees_anyway(member, promised.members[at])
+      and member.terms == requests.Terms { ..promised.members[at].terms, guaranteed: 0 }
+      and member.allowance() >= promised.members[at].terms.guaranteed
+  }
+
+  prove plain.members.sum(each => each.terms.shares)
+    == promised.members.sum(each => each.terms.shares)
+  prove every at, member in plain.members {
+    member.entitlement == promised.members[at].entitlement
+      and member.weight == promised.members[at].weight
+  }
+
+  prove plain.pool == promised.pool
+    and accounts.bids_of(plain.members) == accounts.bids_of(promised.members)
+  prove plain.members.map(member => member.grant) == promised.members.map(member => member.grant)
+}

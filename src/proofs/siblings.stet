@@ -102,6 +102,8 @@ proof fn higher_rate_gives_more(low: Rate, high: Rate, bid: Bid) {
 }
 
 proof fn same_rate_is_fair(rate: Rate, short: Bid, other: Bid, short_hours: Int, other_hours: Int) {
+  require short.weight > 0, other.weight > 0 or other_hours == 0
+
   claim if short_hours >= rate.hours_for(short) and other_hours <= rate.hours_for(other) + 1 {
     (other_hours - 1) * short.weight < (short_hours + 1) * other.weight
   }
