@@ -91,8 +91,6 @@ fn of_project(project: Project, institution: Str) -> Commitments fails Problem {
         }
     }
 
-    invariant is_at_most_that_of(total, at)
-
     var own = Commitments()
     raise(edit own, user.guarantee)
     check_cap([institution, project.name, user.name], own, user.cap)

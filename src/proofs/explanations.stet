@@ -201,12 +201,6 @@ proof fn part_after_lifting_grows(less: Int, more: Int, step: Step) {
     <= part_after_lifting(less, step) + (more - less)
   claim part_after_lifting(0, step) == 0
     and part_after_lifting(step.pool, step) == step.grant.portion
-
-  if step.set_asides.is_empty() {
-    part_grows(less, more, step.weight, step.all_weight)
-  } else {
-    part_grows(less, more, step.grant.portion, step.pool)
-  }
 }
 
 proof fn only_lifting_changes_the_part(steps: Steps, count: Int) {
@@ -247,9 +241,6 @@ proof fn only_a_cap_leaves_less(steps: Steps, at: Int) {
 
   if at > 0 { only_a_cap_leaves_less(steps, at - 1) }
   hours_stay_in_the_pool(steps, at)
-  if hours_after_lifting(steps, at) <= step.pool {
-    part_after_lifting_grows(hours_after_lifting(steps, at), step.pool, step)
-  }
 }
 
 // If the fork has hours for all, a member gets all that it can use, unless a cap above it is full.
@@ -311,14 +302,6 @@ proof fn usage_is_the_only_discount(steps: Steps, count: Int) {
     usage_is_the_only_discount(steps, count - 1)
     hours_stay_in_the_pool(steps, count - 1)
     prove step.terms.usage == 0 and is_settled(step)
-    larger_part_of_more(
-      hours_by_shares(steps, count - 1),
-      hours_by_weight(steps, count - 1),
-      step.terms.shares,
-      step.all_shares,
-      step.weight,
-      step.all_weight,
-    )
   }
 }
 
@@ -348,16 +331,13 @@ proof fn weights_follow_shares(root: Account, names: [[u8]], depth: Int, steps: 
     spec hours = hours_by_shares(steps, count - 1)
     weights_follow_shares(root, names, depth, steps, count - 1)
     hours_stay_in_the_pool(steps, count - 1)
-    prove is_step_to(root, names, depth + count - 1, step) and is_settled(step)
     if member_at(root, names[..depth + count - 1]) is some(parent) {
       weights_are_within_shares(parent)
       if member_at(root, names[..depth + count]) is some(member) {
-        prove parent.members.has(member)
         members_have_part_of_the_usage(parent, member)
       }
     }
 
-    prove step.terms.usage == 0
     larger_part_of_more(
       hours, hours, step.terms.shares, step.all_shares, step.weight, step.all_weight,
     )

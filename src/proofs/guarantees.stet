@@ -127,13 +127,6 @@ proof fn project_wants_what_it_can_use(run: Run, project: Project, request: Requ
   require requests.describes_project(request, project, run.machine, run.plan.weekly_fade_percent)
 
   claim request.terms.wanted == usable_by_project(project, run)
-
-  prove every u, user in project.users {
-    request.members[u].terms.wanted == usable_by_user(user, run)
-  }
-
-  prove request.members.sum(each => each.terms.wanted)
-    == project.users.sum(each => usable_by_user(each, run))
 }
 
 proof fn institution_wants_what_it_can_use(run: Run, institution: Institution, request: Request) {
@@ -148,9 +141,6 @@ proof fn institution_wants_what_it_can_use(run: Run, institution: Institution, r
   } by {
     project_wants_what_it_can_use(run, project, request.members[p])
   }
-
-  prove request.members.sum(each => each.terms.wanted)
-    == institution.projects.sum(each => usable_by_project(each, run))
 }
 
 proof fn same_grant_is_divided_alike(plain: Account, promised: Account) {

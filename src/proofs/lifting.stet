@@ -127,10 +127,7 @@ proof fn lifting_leaves_enough(
   claim before.sum() < after.sum() <= pool
   claim pool < usable_hours(bids, after) and pool < bids.sum(bid => bid.wanted)
 
-  prove before.sum() < after.sum()
-  prove after.sum() <= guaranteed.sum()
   prove grants.sum(grant => grant.hours) < usable_hours(bids, after)
-  prove usable_hours(bids, after) <= bids.sum(bid => bid.wanted)
 }
 
 proof fn lifting_costs_more(rate: Rate, bids: [Bid], before: [Hours], after: [Hours], count: Int) {
@@ -143,10 +140,7 @@ proof fn lifting_costs_more(rate: Rate, bids: [Bid], before: [Hours], after: [Ho
 
   claim total_cost(rate, bids, before, count) <= total_cost(rate, bids, after, count)
 
-  if count > 0 {
-    lifting_costs_more(rate, bids, before, after, count - 1)
-    floor_bounds(rate, bids[count - 1])
-  }
+  if count > 0 { lifting_costs_more(rate, bids, before, after, count - 1) }
 }
 
 proof fn lifting_keeps_a_ceiling(
@@ -209,6 +203,8 @@ proof fn closing_rate_is_a_ceiling(
 
   cost_is_the_least(high, low, bids, set_aside, others, bids.size)
   cost_is_the_least(low, low, bids, set_aside, others, bids.size)
+
+  // The new rate is no higher, so whoever was ahead of the old one is still ahead.
   prove low.hours * high.weight <= high.hours * low.weight
   prove every bid in bids { low.hours_for(bid) <= high.hours_for(bid) } by {
     higher_rate_gives_more(low, high, bid)
@@ -261,7 +257,6 @@ proof fn one_rate_is_fair(pool: Int, bids: [Bid], set_aside: [Hours], grants: [G
       }
     }
   } by {
-    prove pool < bids.sum(bid => bid.wanted)
     prove every rate: Rate {
       if is_ceiling(rate, pool, bids, set_aside) and is_paid_at(rate, bids, grants) {
         (grants[other].hours - 1) * bids[short].weight
