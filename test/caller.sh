@@ -6,11 +6,12 @@ set -eu
 project=$(cd "$(dirname "$0")/.." && pwd)
 
 stet new caller tool empty
-cp "$project/examples/week.json" caller/src
+cp "$project/examples/week.json" "$project/examples/guarantee.json" caller/src
 cat > caller/src/main.stet <<'END'
 import ops/fairshare
 
 const week: Str = embed "week.json"
+const guarantee: Str = embed "guarantee.json"
 
 fn main() {
   cpu = fairshare.allocate(fairshare.read(week), "cpu")
@@ -18,6 +19,15 @@ fn main() {
   Console.print(fairshare.allowances_as_table(cpu).trim_end())
   Console.print(fairshare.allowances_as_json([cpu]).trim_end())
   Console.print(fairshare.explanation_as_text(why).trim_end())
+
+  storms = fairshare.allocate(fairshare.read(guarantee), "cpu")
+  for project in storms.members[0].members {
+    if project.grant.is_lifted { Console.print("{project.terms.name} is lifted") }
+  }
+
+  for each in fairshare.explain(storms, "north/quarks", "north/storms").set_asides() {
+    Console.print("Set aside for {each.path}: {each.hours} hours.")
+  }
 }
 END
 
@@ -25,6 +35,8 @@ END
   "$PROGRAM" allocate caller/src/week.json --machine cpu
   "$PROGRAM" allocate caller/src/week.json --machine cpu --json
   "$PROGRAM" explain caller/src/week.json north/climate/ann south/genomes/di --machine cpu
+  echo 'storms is lifted'
+  "$PROGRAM" explain caller/src/guarantee.json north/quarks north/storms | grep 'Set aside'
 } > expected
 
 cd caller
