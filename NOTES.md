@@ -1,7 +1,7 @@
 # Notes
 
 ## Open questions about the spec
-None.
+- **Should guarantees be the main cause where both members are lifted?** Here they needn't be. Of 1,000 hours, Ann has 1 share and is guaranteed 300, Bob has 5 and is guaranteed 400, and Cy has 14. All want more. Ann and Bob get just their guarantees, but are told that the difference is "mainly because of shares", since that row favors Bob by 200 hours and the row for guarantees favors Ann. The alternative is to name guarantees whenever both are lifted.
 
 ## Rules that must always hold
 1. A branch's allowance is the sum of its members' allowances, in whole hours, and no more hours are given out than the machine has.

@@ -9,6 +9,7 @@ users, and explains why one got more than another. A small command drives it.
 
     tmp/main allocate examples/week.json
     tmp/main allocate examples/week.json --machine gpu --json
+    tmp/main explain examples/guarantee.json north/quarks north/storms
     tmp/main explain examples/week.json north/climate north/quarks
     tmp/main explain examples/week.json north/climate/ann south/genomes/di --machine cpu
 
@@ -42,8 +43,13 @@ shares run from 1 to 1,000,000.
 | `shares` | any member | Its part, beside its siblings'. A user's default is 1 |
 | `machine_shares` | any member | Other shares for some machines, as in `{"gpu": 4}` |
 | `cap` | any member | The most that it may get, by machine |
+| `guarantee` | any member | The hours that it gets at least, if it can use them, by machine. The default is 0 |
 | `demand` | a user | The hours wanted next week, by machine. The default is 0 |
 | `usage` | a user | The hours used each week, by machine, starting with last week |
+
+A member's commitment is its guarantee or the sum of its members' commitments, whichever is more. A
+plan is refused if a commitment exceeds that member's cap, or the institutions' together exceed a
+machine's hours.
 
 ## How the hours are divided
 
@@ -58,21 +64,28 @@ Each machine is divided by itself, from the top down. The tables use the words i
 5. Hours that it doesn't want, or that a cap keeps from it, are **released**. They're **borrowed** by
    the siblings that can use them, by weight. Only what no sibling can use is released by the parent.
 6. **Rounding** gives the odd hours to the largest fractions, and a tie to the member listed first.
+7. A member's **guaranteed** hours are its guarantee or the sum of its members' guaranteed hours,
+   whichever is more, but no more than it can use. If it now has less, it's lifted: those hours are
+   set aside as its portion and its allowance. Steps 4 to 7 are repeated for the other siblings with
+   the rest of the pool, until nobody more is lifted.
 
-So portion − released + borrowed + rounding = **allowance**.
+So portion − released + borrowed + rounding = **allowance**. A guarantee is a floor and not an extra,
+and the nearest relatives pay for it first, even down to 0 hours.
 
 Dropping a user from the plan drops their usage, from their project and institution too. So keep
 those who have left listed, with no demand, until their usage has faded.
 
 ## The main cause
 
-An explanation's first line names one of shares, past usage, how much each asked for, a cap, borrowing
-or rounding. Loans go by weight, so when the borrowed row is the largest, it looks for what's behind
-that, as in "mainly because of past usage, through the hours that each could borrow".
+An explanation's first line names one of shares, past usage, guarantees, how much each asked for, a
+cap, borrowing or rounding. Loans go by weight, so when the borrowed row is the largest, it looks for
+what's behind that, as in "mainly because of past usage, through the hours that each could borrow".
 [NOTES.md](NOTES.md) has the rule.
 
 The main cause comes from a simple rule, and not from dividing the hours again. So where several
-things hold a member back, it may not be the one whose removal would help most.
+things hold a member back, it may not be the one whose removal would help most. And a lifted
+member might have borrowed some of those hours anyway, so the row "guarantees" can overstate what
+dropping a guarantee would change.
 
 ## The library
 
@@ -91,9 +104,15 @@ expect why.difference() == -666 and why.main_cause() == :usage
 ```
 
 `why.is_through_borrowing()` says whether the main cause acts through the hours that each could borrow.
+An account's `grant.is_lifted` says whether it was lifted, and `why.set_asides()` lists the lifted
+members that an explanation names.
 `allowances_as_table`, `allowances_as_json` and `explanation_as_text` turn those results into text.
 Only src/main.stet reads or writes anything. A plan of a million users on three machines takes about
-6 seconds and 2 GB.
+6 seconds and 2 GB, or 7 to 9 seconds if they all have guarantees.
+
+Lifting usually takes a few rounds. It can take one for each sibling, if nearly all of them are
+guaranteed just their part rounded up, so that each takes the odd hour of the next. Then 2,000
+siblings take 0.1 seconds and 20,000 take 10, and the time grows with the square of their number.
 
 ## What's proved
 
@@ -101,9 +120,10 @@ The proofs start from a `Plan` and end at the values that `allocate` and `explai
 are in src/: on those two functions and the main cause, on the types `Account` and `Side`, and in
 guarantees.stet. fairshare.stet only passes calls on, which test/caller.sh tries from another project.
 
-**A valid plan gets an answer.** `allocate` refuses a plan only for a name that siblings share or a
-machine that isn't listed, and it always refuses those. Otherwise it finishes, with no overflow or
-other panic. It requires that there are at most 10¹⁴ users, which is checked as it runs.
+**A valid plan gets an answer.** `allocate` refuses a plan only for a name that siblings share, a
+machine that isn't listed, or a commitment over a cap or over any machine's hours, and it always
+refuses those. Otherwise it finishes, with no overflow or other panic. It requires that there are at
+most 10¹⁴ users and as many projects, which is checked as it runs.
 
 **The allowances,** for every plan:
 
@@ -111,15 +131,19 @@ other panic. It requires that there are at most 10¹⁴ users, which is checked 
 - No user gets more than their demand, and no user, project or institution more than its cap.
 - If hours are idle, each user has all they asked for, or they, their project or their institution
   is at its cap.
+- Every member gets at least its guarantee, or all that it can use if that's less. A lifted member
+  gets just its guaranteed hours.
+- If everyone would get their guaranteed hours without any guarantees, no allowance changes.
 - A project's entitlement depends only on the machine's hours and the shares of institutions and
-  projects, so adding users never changes it.
+  projects, so adding users or guarantees never changes it.
 - Everyone gets as much of their portion as they can use, and a branch releases hours only if it's at
   its cap or none of its members can use more.
-- Whoever could use more has as much for their weight as any sibling, loans included, to within an
-  hour on each side. Nobody borrows unless a sibling can use no more than its portion.
+- Whoever could use more has as much for their weight as any sibling that wasn't lifted, loans
+  included, to within an hour on each side. Nobody borrows unless a sibling that wasn't lifted can use
+  no more than its portion.
 - A user's usage is their history on that machine, faded at the plan's rate, and a branch's usage and
-  demand are the sums of its users'. Entitlements, weights, portions and pools are those of steps 1
-  to 4 above.
+  demand are the sums of its users'. Entitlements, weights, pools and guaranteed hours are those of
+  the steps above, and so are portions, given who was lifted.
 - An older week never counts for more than a newer one. With the same hours, fade, tree and shares,
   using more in any week never raises the weight of a user, their project or their institution.
 
@@ -132,10 +156,12 @@ other panic. It requires that there are at most 10¹⁴ users, which is checked 
   the rules in NOTES.md.
 - The main cause is demand only if the one with fewer hours asked for less than the other got, and a
   cap only if one in its way is full. It's always one of those two if that member has all that a cap
-  allows, if its part by weight covers its demand, or if the fork has hours for all that's asked.
+  allows, if its hours by weight cover its demand, or if the fork has hours for all that's asked.
 - It's never a cap if the hours which that member asked for and didn't get are less than half of the
   difference. It's never borrowing between siblings. It's rounding only if the other member, or a
   branch on its way below the fork, got an odd hour.
+- It's never past usage if neither of the two branches that part at the fork has any. It's guarantees,
+  and that row has hours, only if somebody on or beside a way down was lifted.
 - A side's `full_cap` is the lowest full cap on the way to the member, or none if none of those is
   full. Whether the report names that cap or those inside the member is only tested.
 - Hours are put down to caps only if a cap on the way or inside the member is full, and to borrowing
@@ -148,16 +174,18 @@ and that Stet's standard library does what it claims.
 
 ## What's only tested
 
-- Who gets an odd hour, and which hours are marked as odd ones. The division at each branch of
-  generated plans is compared with a slow model. Those plans have three machines, any fade, and hours
-  and shares up to their limits. Every allowance in two plans of 20,000 users is also compared with a
-  separate model (test/national.py).
-- That a project gains no hours by spreading an uncapped user's demand and usage over more users.
-  A user's cap binds only that user, so a project can gain by passing their demand to another.
-- That two users in a project who differ only in past usage are told so, or that it's an odd hour. The
-  same goes for two who differ only in shares, in a project where nobody has any usage.
+- Just who is lifted, who gets an odd hour, and which hours are marked as odd ones. The division at
+  each branch of generated plans is compared with a slow model. Those plans have three machines, any
+  fade, and hours and shares up to their limits. Every allowance in two plans of 20,000 users, with and
+  without guarantees, is also compared with a separate model (test/national.py).
+- Which set-asides an explanation lists, with their hours and their order.
+- That without guarantees, a project gains no hours by spreading an uncapped user's demand and usage
+  over more users. A user's cap binds only that user, so a project can gain by passing their demand
+  to another.
+- That in a plan without guarantees, two users in a project who differ only in past usage are told so,
+  or that it's an odd hour. The same goes for two who differ only in shares, and have no usage.
 - Reading JSON into a `Plan`, which refuses bad names and numbers, and which message a refusal gives,
   with its line once at most.
 - All that's printed, and the exit codes. For generated plans, the tables of allowances, the JSON and
   an explanation's sentences and sum are read back and compared with the accounts. The figures for
-  each level are only checked on nine examples.
+  each level are only checked on eleven examples.
