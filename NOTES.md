@@ -1,7 +1,8 @@
 # Notes
 
 ## Open questions about the spec
-- **Should guarantees be the main cause where both members are lifted?** Here they needn't be. Of 1,000 hours, Ann has 1 share and is guaranteed 300, Bob has 5 and is guaranteed 400, and Cy has 14. All want more. Ann and Bob get just their guarantees, but are told that the difference is "mainly because of shares", since that row favors Bob by 200 hours and the row for guarantees favors Ann. The alternative is to name guarantees whenever both are lifted.
+- **Should a member with 0 shares get hours that its siblings can't use?** Here it does. The ticket says that loans go by weight, which would give it none. But then hours would sit idle while it wants them, or pass over it to another branch, against rules 3 and 5. Of 1,000 hours, if quarks has 1 share and wants 200, and fossils has 0 and wants 500, fossils gets 500, even if another institution wants more. A cap of 0 keeps it from getting any.
+- **How should several siblings with 0 shares divide those hours?** Here it's equally, whatever their usage, since their weights are all the same. The alternatives are to go by demand, or to favor whoever has used least.
 
 ## Rules that must always hold
 1. A branch's allowance is the sum of its members' allowances, in whole hours, and no more hours are given out than the machine has.
@@ -17,6 +18,7 @@
 11. If everyone would get their guaranteed hours without any guarantees, no allowance changes.
 12. Guarantees never leave an hour idle, take anyone past their demand or cap, or change an entitlement.
 13. Past usage is never the main cause if neither of the two branches that part at the fork has any.
+14. Adding a member with 0 shares never changes anyone else's entitlement.
 
 ## Other rules that a user would notice
 - Usage is measured against a member's own entitlement, and not against its siblings' usage. So using just your entitlement every week halves your weight, and one hour used a year ago counts for next to nothing.
@@ -25,8 +27,7 @@
 - Borrowed hours count as usage later, like any others that were used.
 - Use of one kind of machine never counts against another.
 - A project with no users or no demand keeps its entitlement, and lends all of its portion.
-- Shares can't be 0. To keep a member off a machine, give it a cap of 0 there.
-- A weight never falls to 0, so the heaviest user still gets hours that nobody else wants.
+- Usage never brings a weight down to 0, so the heaviest user with shares still comes before a sibling with none.
 - A branch's usage is that of the users listed in it.
 - A person in two projects is two users, each with their own demand, cap and usage.
 - A plan is refused if it has no machines, an unknown field, a machine that isn't listed, or a name that's empty or has a control character. Names are compared exactly, so Ann and ann differ.
@@ -36,6 +37,15 @@
 - An explanation compares two users, two projects or two institutions, and never a mix.
 - An explanation applies its causes in order: shares, past usage, guarantees, demand, then caps or borrowing. It shows their net effect, so a cap that only limits borrowing shows as less borrowed, and in the table odd hours count as borrowed if anything was.
 - If a member gets less than it asked for, an explanation names the lowest full cap on the way to it, even one above the fork. It never names a cap that isn't full. If the caps inside the member allow it no more, the report says that in place of naming a cap above it.
+
+## Shares of 0
+- On a machine where a member has 0 shares, its entitlement and its weight are 0, and everyone inside it is entitled to 0. Its usage and demand still count in the branches above it.
+- Siblings may all have 0 shares, and their parent keeps its entitlement.
+- Unless it's lifted, its portion is 0, and it gets hours only once every sibling with shares has all that it can use. Those hours show as borrowed, even if no sibling had a portion to release.
+- Siblings with 0 shares divide those hours equally. What one can't use goes to the others, and odd hours go to those listed first.
+- Its guarantee, and those inside it, are kept like any others.
+- The members inside it have weights by the usual rule. As they're entitled to 0, any usage gives one the least weight, whatever its shares. So those with no usage come first, and the rest are equal.
+- If siblings have no shares or weight between them, each one's part is 0, and is shown as "0 of 0" and "0.00%".
 
 ## Guarantees
 - A member's commitment is its guarantee or the sum of its members' commitments, whichever is more. A plan is refused if a commitment exceeds that member's cap, or the institutions' together exceed a machine's hours, whatever the demand and whichever machine is asked for.
@@ -49,12 +59,14 @@
 ## The main cause
 The lesser is the member with fewer hours, and the greater is the other. A shortfall is the hours asked for and not given. A member's hours by weight are the sum of three rows: "by shares alone", "past usage" and "guarantees".
 - If no weight could have given the lesser more, the main cause is a cap or demand. That's so when it has all that it asked for, or all that its own cap, those inside it or one above it allow, or when its hours by weight cover its demand, or the fork has hours for everyone's.
+- Otherwise, if both of the members compared are lifted, it's guarantees, whichever row is largest, and the sentence doesn't mention borrowing. It isn't enough that branches above them are.
 - Otherwise it's the row that favors the greater most, and a tie goes to the earlier row.
-- Where either of those points to a cap, it's a cap if the lesser's shortfall is at least half of the difference, and demand if it's less.
+- Where any of those points to a cap, it's a cap if the lesser's shortfall is at least half of the difference, and demand if it's less.
 - Where the largest row is the borrowed one, it's the first of these that applies. G and L are the greater's and the lesser's allowances, and g and l are their hours by weight.
   1. Rounding, if the difference is one hour, g equals l, and the greater, or a branch on its way below the fork, got an odd hour.
   2. A cap, if one on the lesser's way below the fork is full, and its shortfall is at least half of the difference.
   3. Borrowing, if they aren't siblings, and either g ≤ l or l × (G + L) > 2 × g × L. That is, most of the difference would go if the greater had borrowed only in the lesser's proportion.
   4. Guarantees, if that row favors the greater, and by more than each of the rows for shares and past usage does. Otherwise shares or past usage, whichever row favors the greater more. A tie goes to shares, unless they're siblings and the greater has no more shares than the lesser.
 - Where neither of the two branches that part at the fork has any usage, it's shares wherever it would be past usage. Usage that's shown as 0 counts until it has faded to nothing.
+- It's also shares wherever it would be past usage if, from just below the fork to the members themselves, only the lesser's way has a member with 0 shares.
 - Under 2 and 4, and only there, the sentence ends with "through the hours that each could borrow".
