@@ -182,6 +182,11 @@ pub fn Explanation.main_cause(self) -> Cause? {
       or @second.steps.any(step => not step.set_asides.is_empty())
   }
 
+  // Two lifted members get just their guaranteed hours, so no way of dividing the rest is blamed.
+  claim if @first.member().grant.is_lifted and @second.member().grant.is_lifted {
+    result is none | some(:guarantees | :demand | :caps)
+  }
+
   // Rounding is blamed only if the other, or a branch on its way, got an odd hour.
   claim if result == :rounding { more.steps.any(step => step.grant.has_odd_hour) }
 
@@ -205,6 +210,7 @@ pub fn Explanation.is_through_borrowing(self) -> Bool {
   claim result
     == (@main_cause() is some(:shares | :usage | :guarantees | :caps)
       and is_outweighed(fewer)
+      and not are_both_lifted(fewer, more)
       and is_largest_row(fewer, more, :borrowing))
 
   @apparent_cause() == :borrowing
@@ -216,7 +222,9 @@ fn Explanation.apparent_cause(self) -> Cause? {
   spec fewer = if @difference() < 0 { @first } else { @second }
   spec more = if @difference() < 0 { @second } else { @first }
   claim if result is some(cause) {
-    if not is_outweighed(fewer) or is_largest_row(fewer, more, :caps) {
+    if is_outweighed(fewer) and are_both_lifted(fewer, more) {
+      cause == :guarantees
+    } else if not is_outweighed(fewer) or is_largest_row(fewer, more, :caps) {
       if is_short_by_half(fewer, more) { cause == :caps } else { cause == :demand }
     } else {
       is_largest_row(fewer, more, cause)
@@ -231,6 +239,8 @@ fn Explanation.apparent_cause(self) -> Cause? {
 
   // No weight could have given it more.
   if lesser.has_all_that_caps_allow() or lesser.would_be_met_without_caps() { return cap_or_demand }
+
+  if @first.member().grant.is_lifted and @second.member().grant.is_lifted { return :guarantees }
 
   largest = Cause.all.max_by(cause => @lead_from(cause))
   if largest == :caps { cap_or_demand } else { largest }
@@ -279,7 +289,9 @@ fn has_borrowed_out_of_proportion(greater: Side, lesser: Side) -> Bool {
 
 // The rule in NOTES.md gives this cause, before it asks whose usage it would be blaming.
 pub spec fn is_pointed_to(fewer: Side, more: Side, cause: Cause) -> Bool {
-  if not is_outweighed(fewer) or is_largest_row(fewer, more, :caps) {
+  if is_outweighed(fewer) and are_both_lifted(fewer, more) {
+    cause == :guarantees
+  } else if not is_outweighed(fewer) or is_largest_row(fewer, more, :caps) {
     if is_short_by_half(fewer, more) { cause == :caps } else { cause == :demand }
   } else if is_largest_row(fewer, more, :borrowing) {
     is_behind_the_borrowing(fewer, more, cause)
@@ -296,6 +308,10 @@ pub spec fn is_outweighed(side: Side) -> Bool {
     and side.steps[0].pool < side.steps[0].all_demand
     and side.allowance() < terms.wanted
     and every step in side.steps { step.terms.cap != side.allowance() }
+}
+
+pub spec fn are_both_lifted(fewer: Side, more: Side) -> Bool {
+  fewer.member().grant.is_lifted and more.member().grant.is_lifted
 }
 
 // The cause's row favors the one with more hours, and no row favors it more. A tie goes to the

@@ -236,6 +236,33 @@ test "guarantees are behind the borrowing if their row favors the greater most" 
   }
 }
 
+// Why Ann trails Cy, who is lifted to 450 of 1,000 hours, and the row that favors Cy most.
+fn why_ann_trails_lifted_cy(ice: Project, sea: Project) -> (Cause?, Cause?) {
+  air = project("air", [user("cy", 5000, guarantee: 450), user("di", 5000)], shares: 8)
+  root = accounts.allocate(plan(1000, [institution("north", [ice, air, sea])]), "cpu")
+  explanation = explain(root, "north/ice/ann", "north/air/cy")
+  expect explanation.difference() < 0 and explanation.second.member().grant.is_lifted
+  expect not explanation.is_through_borrowing()
+  (explanation.main_cause(), Cause.all.min_by(cause => explanation.difference_from(cause)))
+}
+
+test "guarantees are the main cause between two lifted members, whichever row is largest" {
+  bob = user("bob", 5000, shares: 99)
+  lifted = [user("ann", 5000, guarantee: 20), bob]
+  expect why_ann_trails_lifted_cy(project("ice", lifted), project("sea", []))
+    == (:guarantees, :shares)
+  expect why_ann_trails_lifted_cy(project("ice", lifted), project("sea", [], shares: 99))
+    == (:guarantees, :borrowing)
+
+  // It isn't enough that Ann's project is lifted.
+  inside = project("ice", [user("ann", 5000), bob], guarantee: 200)
+  expect why_ann_trails_lifted_cy(inside, project("sea", [])) == (:shares, :shares)
+
+  // No weight could take her past her cap.
+  at_her_cap = project("ice", [user("ann", 5000, cap: 20, guarantee: 20), bob])
+  expect why_ann_trails_lifted_cy(at_her_cap, project("sea", [])) == (:caps, :shares)
+}
+
 test "a third member's usage isn't blamed, as the largest row or behind the borrowing" {
   (cy_demand, is_through_borrowing) = each((Hours(0), true), (Hours(5000), false))
   for (ann_used, cause) in [(0, Cause.shares), (1, :usage)] {

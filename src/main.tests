@@ -23,6 +23,8 @@ const guaranteed_users: Str = embed "../test/expected/guarantees/users.txt"
 const guarantees_unneeded: Str = embed "../test/expected/guarantees/unneeded.txt"
 const quarks_and_storms: Str = embed "../test/expected/guarantees/explain_projects.txt"
 const bob_and_cy: Str = embed "../test/expected/guarantees/explain_users.txt"
+const both_lifted: Str = embed "../test/expected/guarantees/both_lifted.txt"
+const both_lifted_demand: Str = embed "../test/expected/guarantees/both_lifted_demand.txt"
 
 fn with_tool(scene: fn()) {
   scenarios.run(main, autostart: false, files: [("week.json", week)], scene)
@@ -201,6 +203,22 @@ test "explain names guarantees, whether they lift one of the two or a sibling" w
     source = json.encode(samples.plan(1200, [lab]))
     expect run_command("explain - lab/wind/bob lab/rain/cy", input: source)
       == CommandResult { stdout: bob_and_cy }
+  })
+}
+
+test "two lifted members are told guarantees, unless the lesser has all it asked for"
+    with scenarios {
+  with_tool(() => {
+    for (ann_demand, stdout) in [(1000, both_lifted), (250, both_lifted_demand)] {
+      storms_users = [
+        user("ann", Hours(ann_demand), guarantee: 300),
+        user("bob", 1000, shares: 5, guarantee: 400),
+        user("cy", 1000, shares: 14),
+      ]
+      paths = "north/storms/ann north/storms/bob"
+      expect explain_in_north(1000, [project("storms", storms_users)], paths)
+        == CommandResult { stdout }
+    }
   })
 }
 

@@ -1,0 +1,22 @@
+cpu: north/storms/ann gets 100 hours less than north/storms/bob, mainly because of guarantees.
+north/storms/ann gets 300 hours of the 1,000 asked for.
+north/storms/bob gets 400 hours of the 1,000 asked for.
+Their branches part at north/storms, which has 1,000 hours to divide.
+Set aside for north/storms/ann: 300 hours.
+Set aside for north/storms/bob: 400 hours.
+
+                 north/storms/ann  north/storms/bob  difference
+by shares alone                50               250        -200
+guarantees                   +250              +150        +100
+allowance                     300               400        -100
+
+                   ann      bob
+parent's pool    1,000    1,000
+shares         1 of 20  5 of 20
+entitled            50      250
+usage                0        0
+weight           5.00%   25.00%
+demand           1,000    1,000
+guaranteed         300      400
+portion            300      400
+allowance          300      400
