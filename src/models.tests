@@ -1,9 +1,23 @@
 // Slow, plain versions of the rules, which share no code with the library.
 
-// Divides a pool among pairs of a weight and the hours wanted. It looks for the lenders by trying
-// every set of them. In the right set, each lender wants no more than its exact share of what's
-// left, and each of the others wants more.
+// Divides a pool among pairs of a weight and the hours wanted. Those with no weight are dealt what
+// the others leave, round after round, with no more in a round than each can take.
 pub fn divided(pool: i128, bids: [(i128, i128)]) -> List<Int> {
+  var hours = by_weight(pool, bids.map(bid => (bid.0, if bid.0 == 0 { 0 } else { bid.1 })))
+  loop {
+    waiting = List.filled_by(bids.size, at => at).filter(at => hours[at] < bids[at].1)
+    left = pool - hours.sum()
+    least_room = waiting.map(at => bids[at].1 - hours[at]).min() else return hours
+    if left == 0 { return hours }
+
+    helping = max(min(left / waiting.size, least_room), 1)
+    for at in waiting.first_items(Int(left)) { hours[at] += Int(helping) }
+  }
+}
+
+// Looks for the lenders by trying every set of them. In the right set, each lender wants no more
+// than its exact share of what's left, and each of the others wants more.
+fn by_weight(pool: i128, bids: [(i128, i128)]) -> List<Int> {
   if bids.sum(bid => bid.1) <= pool { return bids.map(bid => Int(bid.1)) }
 
   for set in 0..(1 << bids.size) {
@@ -48,7 +62,8 @@ pub fn lifted(pool: i128, bids: [(i128, i128, i128)]) -> List<(Int, Int, Bool)> 
     if short.is_empty() {
       weight = others.sum(at => bids[at].0)
       for place, at in others {
-        answers[at] = (Int(rest * bids[at].0 / weight), hours[place], false)
+        portion = if bids[at].0 == 0 { 0 } else { Int(rest * bids[at].0 / weight) }
+        answers[at] = (portion, hours[place], false)
       }
 
       return answers

@@ -3,8 +3,7 @@ part proofs/siblings, proofs/lifting
 
 import ./units { Hours, TotalHours, billion }
 
-// A lifted member takes no more part in the division, so its bid has no weight and wants nothing.
-pub data Bid { weight: BidWeight, wanted: TotalHours } where weight > 0 or wanted == 0
+pub data Bid { weight: BidWeight, wanted: TotalHours }
 pub type BidWeight = Int where 0 <= it <= 1_000_000 * billion
 
 pub data Grant {
@@ -47,11 +46,14 @@ fn Rate.remainder_for(self, bid: Bid) -> i128 { i128(@hours) * bid.weight % @wei
 
 fn Rate.meets(self, bid: Bid) -> Bool { bid.wanted <= @hours_for(bid) }
 
+// Whether a higher rate would give the bid more of what it wants.
+fn Rate.falls_short_of(self, bid: Bid) -> Bool { bid.weight > 0 and not @meets(bid) }
+
 // Divides the pool, and lifts each member that gets less than its guaranteed hours to just those.
 // The rest of the pool is divided again among the others, until nobody more is lifted.
 pub fn divide_with_guarantees(pool: Hours, bids: [Bid], guaranteed: [TotalHours]) -> List<Grant> {
   proved require guaranteed.size == bids.size and guaranteed.sum() <= pool
-  proved require every at, bid in bids { bid.weight > 0 and guaranteed[at] <= bid.wanted }
+  proved require every at, bid in bids { guaranteed[at] <= bid.wanted }
 
   claim never panics
   claim terminates
@@ -70,8 +72,7 @@ pub fn divide_with_guarantees(pool: Hours, bids: [Bid], guaranteed: [TotalHours]
   claim every short in 0..bids.size {
     every other in 0..bids.size {
       if result[short].hours < bids[short].wanted and not result[other].is_lifted {
-        (result[other].hours - 1) * bids[short].weight
-          < (result[short].hours + 1) * bids[other].weight
+        is_fair(bids[short].weight, result[short].hours, bids[other].weight, result[other].hours)
       }
     }
   }
@@ -122,7 +123,7 @@ fn is_anyone_short(grants: [Grant], guaranteed: [TotalHours]) -> Bool {
 // Lifts the members that have hours set aside, and divides the rest of the pool among the others.
 fn divide_the_rest(pool: Hours, bids: [Bid], set_aside: [Hours]) -> List<Grant> {
   proved require set_aside.size == bids.size
-  proved require every at, bid in bids { bid.weight > 0 and set_aside[at] <= bid.wanted }
+  proved require every at, bid in bids { set_aside[at] <= bid.wanted }
   proved require set_aside.sum() <= pool < usable_hours(bids, set_aside)
   proved require any rate: Rate { is_ceiling(rate, pool, bids, set_aside) }
 
@@ -131,6 +132,7 @@ fn divide_the_rest(pool: Hours, bids: [Bid], set_aside: [Hours]) -> List<Grant> 
   claim is_division(result, pool, bids) and lifts(result, set_aside)
   claim has_a_rate(pool, bids, set_aside, result)
 
+  // A lifted member takes no more part in the division, so its bid has no weight and wants nothing.
   rest = Hours(pool - set_aside.sum())
   others = List.filled_by(bids.size, at => {
     if set_aside[at] > 0 { Bid { weight: 0, wanted: 0 } } else { bids[at] }
@@ -161,7 +163,9 @@ pub spec fn is_division(grants: [Grant], pool: Int, bids: [Bid]) -> Bool {
           == (pool - grants.sum(each => each.set_aside())) * bids[at].weight
             / max(weight_of_the_others(bids, grants), 1)
     })
-    and if every at, grant in grants { grant.is_lifted or bids[at].wanted > grant.portion } {
+    and if weight_of_the_others(bids, grants) > 0 and every at, grant in grants {
+      grant.is_lifted or bids[at].weight == 0 or bids[at].wanted > grant.portion
+    } {
       every grant in grants { grant.borrowed() == 0 }
     } else {
       true
@@ -173,23 +177,78 @@ pub spec fn weight_of_the_others(bids: [Bid], grants: [Grant]) -> Int {
     .sum(at => if grants[at].is_lifted { 0 } else { bids[at].weight })
 }
 
-// Gives each bid hours in proportion to its weight, but no more than it wants. What one doesn't
-// want goes to the others, again by weight. Hours are left over only if every bid is met.
+// A member that could use more has as much for its weight as another, apart from an odd hour. So
+// if only it has weight, the other has no hours. Two that have no weight count as equals.
+pub spec fn is_fair(weight: Int, hours: Int, other_weight: Int, other_hours: Int) -> Bool {
+  if weight == 0 and other_weight == 0 { return other_hours <= hours + 1 }
+  (other_hours - 1) * weight < (hours + 1) * other_weight
+}
+
+// Divides the pool by weight. What's left once every bid with weight is met would sit idle, so the
+// bids with no weight borrow it, in equal parts. Hours are left over only if every bid is met.
 pub fn divide(pool: Hours, bids: [Bid]) -> List<Grant> {
   claim never panics
   claim terminates
   claim result.size == bids.size
   claim result.sum(grant => grant.hours) == min(pool, bids.sum(bid => bid.wanted))
-  claim every at, bid in bids { result[at].hours <= bid.wanted and not result[at].is_lifted }
+  claim are_within_their_bids(result, pool, bids)
 
-  // Lending never costs a member hours that it wants from its own portion.
-  claim every at, bid in bids {
-    result[at].portion == pool * bid.weight / max(bids.sum(each => each.weight), 1)
-      and result[at].hours >= min(bid.wanted, result[at].portion)
+  // Nobody borrows unless a sibling with weight wants no more than its portion, or none has weight.
+  claim if bids.sum(bid => bid.weight) > 0
+      and every at, bid in bids { bid.weight == 0 or bid.wanted > result[at].portion } {
+    every grant in result { grant.borrowed() == 0 }
   }
 
-  // An odd hour is on top of the portion, so it never hides an hour that was released.
-  claim every grant in result { grant.adds_up() }
+  claim every short in 0..bids.size {
+    every other in 0..bids.size {
+      if result[short].hours < bids[short].wanted {
+        is_fair(bids[short].weight, result[short].hours, bids[other].weight, result[other].hours)
+      }
+    }
+  }
+
+  // If the pool doesn't meet every bid with weight, one rate pays them all.
+  claim if pool < wanted_with_weight(bids) {
+    any rate: Rate {
+      is_closing(rate, pool, bids) and is_paid_at(rate, bids, result)
+    }
+  }
+
+  by_weight = divide_by_weight(pool, bids)
+  if bids.all(bid => bid.weight > 0 or bid.wanted == 0) { return by_weight }
+
+  spare = Hours(pool - by_weight.sum(grant => grant.hours))
+  equals = bids.map(bid => Bid { weight: if bid.weight == 0 { 1 } else { 0 }, wanted: bid.wanted })
+  loans = divide_by_weight(spare, equals)
+  List.filled_by(bids.size, at => {
+    if bids[at].weight == 0 { Grant { ..loans[at], portion: 0 } } else { by_weight[at] }
+  })
+}
+
+// Lending never costs a member hours that it wants from its own portion. An odd hour is on top of
+// the portion, so it never hides an hour that was released.
+pub spec fn are_within_their_bids(grants: [Grant], pool: Int, bids: [Bid]) -> Bool {
+  grants.size == bids.size and every at, grant in grants {
+    grant.portion == pool * bids[at].weight / max(bids.sum(each => each.weight), 1)
+      and min(bids[at].wanted, grant.portion) <= grant.hours <= bids[at].wanted
+      and grant.adds_up()
+      and not grant.is_lifted
+  }
+}
+
+spec fn wanted_with_weight(bids: [Bid]) -> Int {
+  bids.sum(bid => if bid.weight > 0 { bid.wanted } else { 0 })
+}
+
+// Gives each bid hours in proportion to its weight, but no more than it wants. What one doesn't
+// want goes to the others, again by weight. A bid with no weight gets nothing.
+fn divide_by_weight(pool: Hours, bids: [Bid]) -> List<Grant> {
+  claim never panics
+  claim terminates
+  claim result.size == bids.size
+  claim result.sum(grant => grant.hours) == min(pool, wanted_with_weight(bids))
+  claim are_within_their_bids(result, pool, bids)
+  claim every at, bid in bids { bid.weight > 0 or result[at].hours == 0 }
 
   // Nobody borrows unless a sibling wants no more than its portion.
   claim if every at, bid in bids { bid.weight == 0 or bid.wanted > result[at].portion } {
@@ -199,15 +258,14 @@ pub fn divide(pool: Hours, bids: [Bid]) -> List<Grant> {
   // Whoever still wants more has as much for its weight as any sibling, apart from an odd hour.
   claim every short in 0..bids.size {
     every other in 0..bids.size {
-      if result[short].hours < bids[short].wanted {
+      if bids[short].weight > 0 and result[short].hours < bids[short].wanted {
         (result[other].hours - 1) * bids[short].weight
           < (result[short].hours + 1) * bids[other].weight
       }
     }
   }
 
-  // If the pool doesn't meet every bid, one rate pays them all.
-  claim if pool < bids.sum(bid => bid.wanted) {
+  claim if pool < wanted_with_weight(bids) {
     any rate: Rate {
       is_closing(rate, pool, bids) and is_paid_at(rate, bids, result)
     }
@@ -247,7 +305,7 @@ pub fn divide(pool: Hours, bids: [Bid]) -> List<Grant> {
       grant.portion == before[i].portion
         and not grant.is_lifted
         and if grant.has_odd_hour {
-          grant.hours == before[i].hours + 1 and not closing.meets(bids[i])
+          grant.hours == before[i].hours + 1 and closing.falls_short_of(bids[i])
         } else {
           grant.hours == before[i].hours
         }
@@ -259,7 +317,7 @@ pub fn divide(pool: Hours, bids: [Bid]) -> List<Grant> {
 
   prove every short in 0..bids.size {
     every other in 0..bids.size {
-      if grants[short].hours < bids[short].wanted {
+      if bids[short].weight > 0 and grants[short].hours < bids[short].wanted {
         (grants[other].hours - 1) * bids[short].weight
           < (grants[short].hours + 1) * bids[other].weight
       }
@@ -268,7 +326,7 @@ pub fn divide(pool: Hours, bids: [Bid]) -> List<Grant> {
     same_rate_is_fair(closing, bids[short], bids[other], grants[short].hours, grants[other].hours)
   }
 
-  prove if pool < bids.sum(bid => bid.wanted) {
+  prove if pool < wanted_with_weight(bids) {
     is_closing(closing, pool, bids) and is_paid_at(closing, bids, grants)
   }
 
@@ -312,15 +370,15 @@ fn rate_after_lending(opening: Rate, bids: [Bid]) -> Rate {
 // The positions of the bids that want more, starting with the one that lost most by rounding down.
 // The sort is stable, so a tie goes to the one that's listed first.
 fn rounding_order(rate: Rate, bids: [Bid]) -> List<Int> {
-  claim result.size == bids.count(bid => not rate.meets(bid))
-  claim every at in result { 0 <= at < bids.size and not rate.meets(bids[at]) }
+  claim result.size == bids.count(bid => rate.falls_short_of(bid))
+  claim every at in result { 0 <= at < bids.size and rate.falls_short_of(bids[at]) }
   claim every i in 0..result.size {
     every j in 0..i { result[i] != result[j] }
   }
 
   var order = List<Int>()
   for at, bid in bids {
-    if not rate.meets(bid) { order.push(at) }
+    if rate.falls_short_of(bid) { order.push(at) }
   }
 
   order.sort_by(at => -rate.remainder_for(bids[at]))

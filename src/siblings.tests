@@ -1,7 +1,6 @@
 import ./models
-import ./units { Weight }
 
-fn hours_of(pool: Hours, bids: [(Weight, TotalHours)]) -> List<Int> {
+fn hours_of(pool: Hours, bids: [(BidWeight, TotalHours)]) -> List<Int> {
   divide(pool, bids.map(((weight, wanted)) => Bid { weight, wanted }))
     .map(grant => Int(grant.hours))
 }
@@ -41,6 +40,20 @@ test "the fractions that a portion rounds off can be lent, though nothing is rel
     == [(1, 0, 0), (1, 0, 1)]
 }
 
+test "a bid with no weight gets only what the others can't use, and never their odd hour" {
+  expect hours_of(11, [(0, 99), (1, 99), (1, 99)]) == [0, 6, 5]
+  expect hours_of(11, [(0, 99), (1, 1), (1, 10)]) == [0, 1, 10]
+  expect hours_of(11, [(0, 99), (1, 1), (1, 7)]) == [3, 1, 7]
+  expect hours_of(11, [(0, 2), (1, 1), (1, 7)]) == [2, 1, 7]
+}
+
+test "bids with no weight borrow equal parts, and have no portions" {
+  grants = divide(31, [4, 99, 50].map(wanted => Bid { weight: 0, wanted: TotalHours(wanted) }))
+  expect grants.map(
+    grant => (grant.portion, grant.released(), grant.borrowed(), grant.has_odd_hour)
+  ) == [(0, 0, 4, false), (0, 0, 13, true), (0, 0, 13, false)]
+}
+
 test "the largest numbers fit" {
   pool = 1_000_000_000_000
   heavy = 1_000_000_000_000_000
@@ -48,12 +61,12 @@ test "the largest numbers fit" {
   expect hours_of(pool, [(heavy, 1), (1, pool)]) == [1, pool - 1]
 }
 
-type SmallWeight = Int where 1 <= it <= 12
+type SmallWeight = Int where 0 <= it <= 12
 type SmallHours = Int where 0 <= it <= 60
 type FewBids = List<(SmallWeight, SmallHours)> where it.size <= 7
 
 test "the division matches a slow model" (pool: u8, bids: FewBids) {
-  expect hours_of(pool, bids.map(bid => (Weight(bid.0), TotalHours(bid.1))))
+  expect hours_of(pool, bids.map(bid => (BidWeight(bid.0), TotalHours(bid.1))))
     == models.divided(pool, bids.map(bid => (i128(bid.0), i128(bid.1))))
 }
 
@@ -67,7 +80,7 @@ test "any bids at all use up the pool or are all met" (pool: Hours, bids: List<B
 fn with_guarantees(pool: Hours, bids: [(Int, Int, Int)]) -> List<Grant> {
   divide_with_guarantees(
     pool,
-    bids.map(bid => Bid { weight: Weight(bid.0), wanted: TotalHours(bid.1) }),
+    bids.map(bid => Bid { weight: BidWeight(bid.0), wanted: TotalHours(bid.1) }),
     bids.map(bid => TotalHours(bid.2)),
   )
 }
@@ -93,6 +106,15 @@ test "an odd hour counts toward a guarantee" {
   even = Grant { portion: 3, hours: 3 }
   expect with_guarantees(7, [(1, 9, 4), (1, 9, 0)]) == [odd, even]
   expect with_guarantees(7, [(1, 9, 0), (1, 9, 4)]) == [even, lifted(4)]
+}
+
+test "a bid with no weight is lifted, unless it borrows its guaranteed hours anyway" {
+  expect with_guarantees(100, [(0, 99, 30), (1, 999, 0), (0, 99, 0)])
+    == [lifted(30), Grant { portion: 70, hours: 70 }, Grant { portion: 0, hours: 0 }]
+  expect with_guarantees(100, [(0, 99, 30), (1, 60, 0), (0, 99, 0)])
+    == [lifted(30), Grant { portion: 70, hours: 60 }, Grant { portion: 0, hours: 10 }]
+  expect with_guarantees(100, [(0, 99, 30), (1, 20, 0), (0, 99, 0)])
+    == with_guarantees(100, [(0, 99, 0), (1, 20, 0), (0, 99, 0)])
 }
 
 type FewGuarantees = List<(SmallWeight, SmallHours, SmallHours)> where it.size <= 7

@@ -1,4 +1,4 @@
-// The arithmetic behind the claims of `divide`.
+// The arithmetic behind the claims of `divide` and `divide_by_weight`.
 part of siblings
 
 spec fn met_hours(rate: Rate, bids: [Bid]) -> Int {
@@ -9,7 +9,7 @@ spec fn unmet_weight(rate: Rate, bids: [Bid]) -> Int {
   bids.sum(bid => if rate.meets(bid) { 0 } else { bid.weight })
 }
 
-spec fn unmet_count(rate: Rate, bids: [Bid]) -> Int { bids.count(bid => not rate.meets(bid)) }
+spec fn unmet_count(rate: Rate, bids: [Bid]) -> Int { bids.count(bid => rate.falls_short_of(bid)) }
 
 // The hours that are given out before any are rounded up.
 spec fn rounded_down(rate: Rate, bids: [Bid]) -> Int {
@@ -76,7 +76,7 @@ proof fn odd_hours_fit(pool: Int, rate: Rate, bids: [Bid]) {
 
   claim rounded_down(rate, bids) <= pool
   claim min(pool, rounded_down(rate, bids) + unmet_count(rate, bids))
-    == min(pool, bids.sum(bid => bid.wanted))
+    == min(pool, wanted_with_weight(bids))
 
   if unmet_weight(rate, bids) != 0 { sums_at_rate(rate, bids) }
 }
