@@ -41,17 +41,19 @@ pub type Account {
   claim every short in @members {
     every other in @members {
       if short.grant.hours < short.terms.wanted and not other.grant.is_lifted {
-        (other.grant.hours - 1) * short.weight < (short.grant.hours + 1) * other.weight
+        siblings.is_fair(short.weight, short.grant.hours, other.weight, other.grant.hours)
       }
     }
   }
 
-  // Nobody borrows unless a sibling has all that it can use from its own portion.
-  claim if every member in @members {
-    member.grant.is_lifted or member.terms.wanted > member.grant.portion
-  } {
-    every member in @members { member.grant.borrowed() == 0 }
-  }
+  // Nobody borrows unless a sibling with weight has all that it can use from its own portion, or
+  // none of those that weren't lifted has any weight.
+  claim if @members.any(member => not member.grant.is_lifted and member.weight > 0)
+      and every member in @members {
+        member.grant.is_lifted or member.weight == 0 or member.terms.wanted > member.grant.portion
+      } {
+        every member in @members { member.grant.borrowed() == 0 }
+      }
 
   // A branch offers its members its whole portion and all that it borrowed, up to its cap.
   claim @pool == requests.capped(max(@grant.portion, @grant.hours), @terms.cap)
@@ -67,7 +69,7 @@ pub type Account {
   // An entitlement is divided by shares, and nothing else has a part in it.
   claim every member in @members {
     member.entitlement
-      == @entitlement * member.terms.shares / @members.sum(each => each.terms.shares)
+      == @entitlement * member.terms.shares / max(@members.sum(each => each.terms.shares), 1)
   }
 
   // A weight is the member's shares, discounted for its own usage beside its own entitlement.
@@ -168,7 +170,8 @@ fn settle(request: Request, entitlement: Entitlement, weight: Weight, grant: Gra
         and members[i].terms == request.members[i].terms
         and members[i].grant == grants[i]
         and members[i].weight == bids[i].weight
-        and members[i].entitlement == entitlement * request.members[i].terms.shares / all_shares
+        and members[i].entitlement
+          == entitlement * request.members[i].terms.shares / max(all_shares, 1)
     }
 
     own_entitlement = part_of(entitlement, member.terms.shares, all_shares)
@@ -191,7 +194,7 @@ fn settle(request: Request, entitlement: Entitlement, weight: Weight, grant: Gra
 }
 
 fn part_of(entitlement: Entitlement, shares: Shares, all_shares: i128) -> Entitlement {
-  Entitlement(entitlement * shares / all_shares)
+  if shares == 0 { 0 } else { Entitlement(entitlement * shares / all_shares) }
 }
 
 // The account has the request's shape, and the same terms for each member.

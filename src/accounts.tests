@@ -1,7 +1,7 @@
 import ./models
 import ./plans { User }
 import ./samples { Sketch, institution, plan, project, user, wide_plan, with_guarantees }
-import ./units
+import ./units { most_hours }
 
 // The users' allowances, in the plan's order.
 fn allowances(of: Plan) -> List<Int> {
@@ -32,6 +32,32 @@ test "a project's cap binds its users, even when hours are idle" {
   expect asking(999, 999, 999, 999, ice_cap: 50) == [25, 25, 350, 400]
   expect asking(999, 999, 0, 0, ice_cap: 50) == [25, 25, 0, 0]
   expect asking(999, 999, 0, 999, ice_cap: 0) == [0, 0, 0, 800]
+}
+
+test "a user with 0 shares gets what no sibling can use, before any other relative does" {
+  ann = user("ann", 999, shares: 0)
+  cy = user("cy", 999)
+  di = user("di", 999)
+  expect allowances(family(ann, user("bob", 999, used: [most_hours]), cy, di))[0] == 0
+  expect allowances(family(ann, user("bob", 999), cy, di)) == [0, 200, 200, 400]
+  expect allowances(family(ann, user("bob", 150), cy, di)) == [50, 150, 200, 400]
+  expect allowances(family(ann, user("bob", 999, shares: 0), cy, di)) == [100, 100, 200, 400]
+  expect allowances(family(ann, user("bob", 1), user("cy", 2), user("di", 3))) == [794, 1, 2, 3]
+
+  kept_off = user("ann", 999, shares: 0, cap: 0)
+  expect allowances(family(kept_off, user("bob", 150), cy, di)) == [0, 150, 250, 400]
+}
+
+test "a project with 0 shares keeps its guarantee, and users with no usage come first in it" {
+  for (cy_demand, expected) in [(999, [0, 0, 60, 40]), (20, [20, 20, 20, 40])] {
+    users = [
+      user("ann", 999, shares: 9, used: [1]),
+      user("bob", 999, used: [500]),
+      user("cy", Hours(cy_demand)),
+    ]
+    projects = [project("ice", users, shares: 0, guarantee: 60), project("air", [user("di", 999)])]
+    expect allowances(plan(100, [institution("north", projects)])) == expected
+  }
 }
 
 test "usage lowers the weight of the user and of each branch above" {
@@ -165,7 +191,7 @@ test "guarantees change no entitlement, weight or total, and nothing if they're 
 }
 
 test "a plan with every number at its limit" {
-  most = units.most_hours
+  most = most_hours
   history = List.filled(2000, Hours(most))
   users = [
     user("ann", most, shares: 1_000_000, used: history),

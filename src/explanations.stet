@@ -541,12 +541,12 @@ fn break_down(steps: Steps) -> Breakdown {
     proof hours_stay_in_the_pool(steps, at)
     proof hours_stay_in_the_pool(steps, at + 1)
 
-    by_shares = Int(i128(by_shares) * step.terms.shares / step.all_shares)
-    by_weight = Int(i128(by_weight) * step.weight / step.all_weight)
+    by_shares = part_of(by_shares, step.terms.shares, step.all_shares)
+    by_weight = part_of(by_weight, step.weight, step.all_weight)
     after_lifting = if step.set_asides.is_empty() {
-      Int(i128(after_lifting) * step.weight / step.all_weight)
+      part_of(after_lifting, step.weight, step.all_weight)
     } else {
-      Int(i128(after_lifting) * step.grant.portion / step.pool)
+      part_of(after_lifting, step.grant.portion, step.pool)
     }
   }
 
@@ -570,6 +570,11 @@ fn break_down(steps: Steps) -> Breakdown {
     borrowing: if has_borrowed { max(gain, 0) } else { 0 },
     rounding: if has_borrowed { 0 } else { max(gain, 0) },
   }
+}
+
+// The whole may be 0 too, where no sibling has shares.
+fn part_of(hours: Int, part: Int, whole: i128) -> Int {
+  if part == 0 { 0 } else { Int(i128(hours) * part / whole) }
 }
 
 // What's left of the fork's pool after the first `count` steps, if each takes its part by shares.

@@ -20,9 +20,9 @@ pub fn cap(hours: Hours?) -> Text {
   if hours is some(most) { whole(most) } else { "" }
 }
 
-// Rounds to two places.
+// Rounds to two places. Siblings with no shares each have 0% of a total of 0.
 pub fn percent(part: i128, total: i128) -> Text {
-  hundredths = Int((part * 10_000 + total / 2) / total)
+  hundredths = if part == 0 { 0 } else { Int((part * 10_000 + total / 2) / total) }
   "{hundredths / 100}.{(hundredths % 100).zero_pad(2)}%"
 }
 
@@ -36,4 +36,4 @@ pub fn as_columns(rows: [List<Text>]) -> Text {
 expect whole(-1234567) == "-1,234,567" and unless_zero(0) == ""
 expect rounded(1_499_999_999) == "1" and rounded(1_500_000_000) == "2"
 expect [signed(1000), signed(0), signed(-5)] == ["+1,000", "0", "-5"]
-expect percent(2, 3) == "66.67%" and percent(1, 2000) == "0.05%"
+expect percent(2, 3) == "66.67%" and percent(1, 2000) == "0.05%" and percent(0, 0) == "0.00%"

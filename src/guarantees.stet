@@ -5,6 +5,7 @@ part proofs/guarantees
 import ./accounts { Account }
 import ./plans { Institution, Name, Plan, Project, User }
 import ./requests { Request }
+import ./siblings
 import ./units { Hours, Shares, billion }
 import ./usage
 
@@ -173,8 +174,12 @@ pub proof fn needless_guarantees_change_nothing(plain: Run, promised: Run) {
 spec fn has_its_part(branch: Account, at: Int) -> Bool {
   0 <= at < branch.members.size and every other in branch.members {
     other.grant.is_lifted
-      or (other.allowance() - 1) * branch.members[at].weight
-        < (branch.members[at].allowance() + 1) * other.weight
+      or siblings.is_fair(
+        branch.members[at].weight,
+        branch.members[at].allowance(),
+        other.weight,
+        other.allowance(),
+      )
   }
 }
 
@@ -223,7 +228,7 @@ spec fn user_shares(run: Run, project: Project) -> [Shares] {
 spec fn is_shared_as(branch: Account, shares: [Shares]) -> Bool {
   branch.members.size == shares.size and every at, member in branch.members {
     member.terms.shares == shares[at]
-      and member.entitlement == branch.entitlement * shares[at] / shares.sum()
+      and member.entitlement == branch.entitlement * shares[at] / max(shares.sum(), 1)
   }
 }
 
@@ -265,8 +270,8 @@ pub proof fn users_never_change_an_entitlement(run: Run, i: Int, p: Int) {
   spec institutions = institution_shares(run)
   spec projects = project_shares(run, run.plan.institutions[i])
   claim run.root.members[i].members[p].entitlement
-    == machine_hours(run) * billion * institutions[i] / institutions.sum() * projects[p]
-      / projects.sum()
+    == machine_hours(run) * billion * institutions[i] / max(institutions.sum(), 1) * projects[p]
+      / max(projects.sum(), 1)
 
   machines_are_shared_as_planned(run)
   institutions_are_shared_as_planned(run, i)

@@ -25,6 +25,10 @@ const quarks_and_storms: Str = embed "../test/expected/guarantees/explain_projec
 const bob_and_cy: Str = embed "../test/expected/guarantees/explain_users.txt"
 const both_lifted: Str = embed "../test/expected/guarantees/both_lifted.txt"
 const both_lifted_demand: Str = embed "../test/expected/guarantees/both_lifted_demand.txt"
+const no_shares_project: Str = embed "../test/expected/no_shares/project.txt"
+const no_shares_by_machine: Str = embed "../test/expected/no_shares/by_machine.txt"
+const no_shares_all_siblings: Str = embed "../test/expected/no_shares/all_siblings.txt"
+const fossils_and_ferns: Str = embed "../test/expected/no_shares/explain_siblings.txt"
 
 fn with_tool(scene: fn()) {
   scenarios.run(main, autostart: false, files: [("week.json", week)], scene)
@@ -219,6 +223,62 @@ test "two lifted members are told guarantees, unless the lesser has all it asked
       expect explain_in_north(1000, [project("storms", storms_users)], paths)
         == CommandResult { stdout }
     }
+  })
+}
+
+// North has these projects. South has as many shares, and wants more than the machine has.
+fn north_and_south(hours: Hours, projects: List<Project>) -> Text {
+  south = institution("south", [project("genes", [user("di", 5000)])])
+  json.encode(samples.plan(hours, [institution("north", projects), south]))
+}
+
+test "a project with 0 shares takes nothing from its siblings, but its usage counts"
+    with scenarios {
+  with_tool(() => {
+    source = north_and_south(3000, [
+      project("fossils", [user("ann", 500, used: [3000])], shares: 0),
+      project("quarks", [user("bob", 3000)]),
+      project("stars", [user("cy", 300)], shares: 3),
+    ])
+    expect run_command("allocate -", input: source) == CommandResult { stdout: no_shares_project }
+  })
+}
+
+test "shares can be 0 on one machine and not on another" with scenarios {
+  with_tool(() => {
+    source = `{"machines": {"cpu": 900, "gpu": 100}, "institutions": [`
+      + `{"name": "north", "shares": 1, "machine_shares": {"gpu": 0}, "projects": [`
+      + `{"name": "climate", "shares": 1, "users": [`
+      + `{"name": "ann", "demand": {"cpu": 1000, "gpu": 80}}]}]},`
+      + `{"name": "south", "shares": 2, "projects": [{"name": "genes", "shares": 1, "users": [`
+      + `{"name": "di", "demand": {"cpu": 1000, "gpu": 200}},`
+      + `{"name": "eve", "shares": 0, "machine_shares": {"gpu": 3},`
+      + `"demand": {"cpu": 400, "gpu": 200}}]}]}]}`
+    expect run_command("allocate -", input: source)
+      == CommandResult { stdout: no_shares_by_machine }
+  })
+}
+
+test "siblings may all have 0 shares" with scenarios {
+  with_tool(() => {
+    source = north_and_south(1200, [
+      project("fossils", [user("ann", 0, used: [1200])], shares: 0),
+      project("ferns", [user("bob", 0)], shares: 0),
+    ])
+    expect run_command("allocate -", input: source)
+      == CommandResult { stdout: no_shares_all_siblings }
+    expect run_command("explain - north/fossils north/ferns", input: source)
+      == CommandResult { stdout: fossils_and_ferns }
+  })
+}
+
+test "negative shares are refused" with scenarios {
+  with_tool(() => {
+    source = `{"machines": {"cpu": 1000}, "institutions": [{"name": "north", "shares": 1, `
+      + `"projects": [{"name": "fossils", "shares": -1, "users": [`
+      + `{"name": "ann", "demand": {"cpu": 500}}]}]}]}`
+    expect run_command("allocate -", input: source)
+      == refusal(1, "institutions[0].projects[0].shares: must be 0 to 1000000 (line 1)")
   })
 }
 

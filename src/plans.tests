@@ -50,7 +50,8 @@ test "a bad name, number or field is refused" {
     `{"name": ""}`,
     `{"name": "a/b"}`,
     `{"name": "a\nb"}`,
-    `{"name": "ann", "shares": 0}`,
+    `{"name": "ann", "shares": -1}`,
+    `{"name": "ann", "machine_shares": {"cpu": -1}}`,
     `{"name": "ann", "demand": {"cpu": -1}}`,
     `{"name": "ann", "demand": {"cpu": 1.5}}`,
     `{"name": "ann", "demand": {"cpu": 1000000000001}}`,
@@ -75,7 +76,7 @@ test "each number is accepted up to its limit, and no further" {
   for (before, lowest, highest, after) in [
     (`"weekly_fade_percent": `, 1, 100, `, "machines": {"cpu": 1}, "institutions": []`),
     (`"machines": {"cpu": `, 0, 1_000_000_000_000, `}, "institutions": []`),
-    (`"machines": {"cpu": 1}, "institutions": [{"name": "a", "shares": `, 1, 1_000_000, `}]`),
+    (`"machines": {"cpu": 1}, "institutions": [{"name": "a", "shares": `, 0, 1_000_000, `}]`),
   ] {
     for number in [lowest, highest] { expect read("\{{before}{number}{after}}") succeeds }
     for number in [lowest - 1, highest + 1] {

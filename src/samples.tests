@@ -69,7 +69,7 @@ pub data Sketch { hours: u8, institutions: Few<InstitutionSketch> }
 pub data InstitutionSketch { shares: FewShares, cap: u8?, projects: Few<ProjectSketch> }
 pub data ProjectSketch { shares: FewShares, cap: u8?, users: Few<UserSketch> }
 pub data UserSketch { shares: FewShares, cap: u8?, demand: u8, used: Few<u8> }
-pub type FewShares = Int where 1 <= it <= 5
+pub type FewShares = Int where 0 <= it <= 5
 pub type Few<T> = List<T> where it.size <= 3
 
 fn widened(cap: u8?) -> Hours? { cap.map(hours => Hours(hours)) }
@@ -96,12 +96,14 @@ pub fn Sketch.plan(self) -> Plan {
 }
 
 // A plan with three machines and any fade, whose numbers run up to their limits. The seed picks how
-// large its hours and shares are, so that in one plan they still get in each other's way.
+// large its hours and shares are, so that in one plan they still get in each other's way, and
+// whether shares can be 0.
 pub fn wide_plan(seed: Int) -> Plan {
   var rng = random.new(seed)
   largest = rng.choice([9, 1000, 1_000_000, most_hours]) else panic("there are choices")
   largest_shares = rng.choice([1, 5, 1_000_000]) else panic("there are choices")
-  var dice = Dice { rng, largest, largest_shares }
+  least_shares = rng.below(2)
+  var dice = Dice { rng, largest, least_shares, largest_shares }
 
   Plan {
     machines: Map.of(machines, name => (name, dice.hours())),
@@ -146,7 +148,7 @@ fn Dice.promise(
 
 const machines: List<Name> = ["cpu", "gpu", "big memory"]
 
-type Dice { rng: Rng, largest: Int, largest_shares: Int }
+type Dice { rng: Rng, largest: Int, least_shares: Int = 1, largest_shares: Int }
 
 // Leans toward the ends of the range, and toward numbers that are small beside it.
 fn Dice.up_to(edit self, most: Int) -> Int {
@@ -160,7 +162,9 @@ fn Dice.up_to(edit self, most: Int) -> Int {
 
 fn Dice.hours(edit self) -> Hours { Hours(@up_to(@largest)) }
 
-fn Dice.shares(edit self) -> Shares { Shares(1 + @up_to(@largest_shares - 1)) }
+fn Dice.shares(edit self) -> Shares {
+  Shares(@least_shares + @up_to(@largest_shares - @least_shares))
+}
 
 fn Dice.some_machines(edit self, percent: Int) -> List<Name> {
   machines.filter(_ => @rng.below(100) < percent)

@@ -1,10 +1,9 @@
 // Divides a pool of hours among the members of one branch.
 part proofs/siblings, proofs/lifting
 
-import ./units { Hours, TotalHours, billion }
+import ./units { Hours, TotalHours, Weight }
 
-pub data Bid { weight: BidWeight, wanted: TotalHours }
-pub type BidWeight = Int where 0 <= it <= 1_000_000 * billion
+pub data Bid { weight: Weight, wanted: TotalHours }
 
 pub data Grant {
   portion: Hours,  // What its weight would give it if nobody lent anything, rounded down.

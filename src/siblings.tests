@@ -1,6 +1,6 @@
 import ./models
 
-fn hours_of(pool: Hours, bids: [(BidWeight, TotalHours)]) -> List<Int> {
+fn hours_of(pool: Hours, bids: [(Weight, TotalHours)]) -> List<Int> {
   divide(pool, bids.map(((weight, wanted)) => Bid { weight, wanted }))
     .map(grant => Int(grant.hours))
 }
@@ -66,7 +66,7 @@ type SmallHours = Int where 0 <= it <= 60
 type FewBids = List<(SmallWeight, SmallHours)> where it.size <= 7
 
 test "the division matches a slow model" (pool: u8, bids: FewBids) {
-  expect hours_of(pool, bids.map(bid => (BidWeight(bid.0), TotalHours(bid.1))))
+  expect hours_of(pool, bids.map(bid => (Weight(bid.0), TotalHours(bid.1))))
     == models.divided(pool, bids.map(bid => (i128(bid.0), i128(bid.1))))
 }
 
@@ -80,7 +80,7 @@ test "any bids at all use up the pool or are all met" (pool: Hours, bids: List<B
 fn with_guarantees(pool: Hours, bids: [(Int, Int, Int)]) -> List<Grant> {
   divide_with_guarantees(
     pool,
-    bids.map(bid => Bid { weight: BidWeight(bid.0), wanted: TotalHours(bid.1) }),
+    bids.map(bid => Bid { weight: Weight(bid.0), wanted: TotalHours(bid.1) }),
     bids.map(bid => TotalHours(bid.2)),
   )
 }

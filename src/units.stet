@@ -5,7 +5,7 @@
 // hours in a week.
 pub const most_hours = 1_000_000_000_000
 pub type Hours = Int where 0 <= it <= most_hours
-pub type Shares = Int where 1 <= it <= 1_000_000
+pub type Shares = Int where 0 <= it <= 1_000_000
 
 pub const billion = 1_000_000_000
 
@@ -15,9 +15,9 @@ pub const most_users = 100_000_000_000_000
 // Hours added up over any number of users.
 pub type TotalHours = i128 where it >= 0
 
-// Shares after the discount for past usage, in billionths of a share. A weight is never zero, so
-// even the heaviest user can have hours that nobody else wants.
-pub type Weight = Int where 1 <= it <= 1_000_000 * billion
+// Shares after the discount for past usage, in billionths of a share. It's zero only for a member
+// with no shares.
+pub type Weight = Int where 0 <= it <= 1_000_000 * billion
 
 // Billionths of an hour, for entitlements and faded usage, which are seldom whole hours.
 pub type FineHours = i128 where 0 <= it <= i128(most_users) * most_hours * billion

@@ -78,15 +78,17 @@ pub fn weight(shares: Shares, entitlement: Entitlement, usage: FineHours) -> Wei
   claim never panics
   claim result == discounted(shares, entitlement, usage)
   claim result <= shares * billion
+  claim (result == 0) == (shares == 0)
   claim if usage == 0 { result == shares * billion }
 
   full = shares * billion
-  if usage == 0 { return full }
+  if usage == 0 or shares == 0 { return full }
   Weight(max(full * entitlement / (entitlement + usage), 1))
 }
 
-// In billionths of a share, rounded down, but never to zero.
+// In billionths of a share, rounded down, but to zero only if there are no shares.
 pub spec fn discounted(shares: Shares, entitlement: Entitlement, usage: Int) -> Int {
+  if shares == 0 { return 0 }
   if usage <= 0 { return shares * billion }
   max(shares * billion * entitlement / (entitlement + usage), 1)
 }

@@ -28,10 +28,12 @@ test "a weight falls as usage grows beside the entitlement" {
   expect weight(8, 100, 300) == 2 * billion
 }
 
-test "a weight is never zero, even with no entitlement" {
+test "usage never brings a weight to zero, even with no entitlement" {
   most = i128(1_000_000_000_000) * billion
   expect weight(1, 1, most) == 1
   expect weight(3, 0, 5) == 1
   expect weight(3, 0, 0) == 3 * billion
   expect weight(1_000_000, most, most) == 500_000 * billion
 }
+
+test "no shares give no weight" { expect weight(0, 0, 0) == 0 and weight(0, 0, 5) == 0 }
