@@ -90,6 +90,9 @@ fn Side.has_all_that_caps_allow(self) -> Bool {
   @allowance() == @member().terms.wanted or @steps.any(step => step.terms.cap == @allowance())
 }
 
+// Whether the member, or a branch on its way below the fork, has 0 shares.
+fn Side.passes_zero_shares(self) -> Bool { @steps.any(step => step.terms.shares == 0) }
+
 fn Side.part_by_weight(self) -> Int { @breakdown.shares + @breakdown.usage + @breakdown.guarantees }
 
 // Whether its part by weight covers its demand, or the fork has hours for everyone's.
@@ -142,10 +145,13 @@ pub fn Explanation.main_cause(self) -> Cause? {
   spec fewer = if @difference() < 0 { @first } else { @second }
   spec more = if @difference() < 0 { @second } else { @first }
   spec terms = fewer.member().terms
+  spec only_fewer_has_no_shares = (any step in fewer.steps { step.terms.shares == 0 })
+    and every step in more.steps { step.terms.shares > 0 }
+  spec neither_has_usage = fewer.steps[0].terms.usage + more.steps[0].terms.usage == 0
   claim never panics
   claim (result is none) == (@first.allowance() == @second.allowance())
   claim if result is some(main) {
-    if fewer.steps[0].terms.usage + more.steps[0].terms.usage == 0 and main == :shares {
+    if (neither_has_usage or only_fewer_has_no_shares) and main == :shares {
       is_pointed_to(fewer, more, :shares) or is_pointed_to(fewer, more, :usage)
     } else {
       is_pointed_to(fewer, more, main)
@@ -156,6 +162,9 @@ pub fn Explanation.main_cause(self) -> Cause? {
   claim if result == :usage {
     @first.steps[0].terms.usage > 0 or @second.steps[0].terms.usage > 0
   }
+
+  // Nor is anyone's, where 0 shares would leave just this one behind whatever had been used.
+  claim if only_fewer_has_no_shares { result != :usage }
 
   // Demand is blamed only on one that asked for less than the other was given.
   claim if result == :demand { terms.demand < more.allowance() }
@@ -198,7 +207,8 @@ pub fn Explanation.main_cause(self) -> Cause? {
 
   // A third member's usage adds to both of their rows, in proportion to their shares.
   has_usage = @first.steps[0].terms.usage > 0 or @second.steps[0].terms.usage > 0
-  if cause == :usage and not has_usage { :shares } else { cause }
+  lacks_shares = @lesser().passes_zero_shares() and not @greater().passes_zero_shares()
+  if cause == :usage and (not has_usage or lacks_shares) { :shares } else { cause }
 }
 
 // Whether the main cause is shares, usage, guarantees or a cap that acts through the hours that
@@ -287,7 +297,7 @@ fn has_borrowed_out_of_proportion(greater: Side, lesser: Side) -> Bool {
       > 2 * i128(greater.part_by_weight()) * lesser.allowance()
 }
 
-// The rule in NOTES.md gives this cause, before it asks whose usage it would be blaming.
+// The rule in NOTES.md gives this cause, before it asks whether usage can be blamed.
 pub spec fn is_pointed_to(fewer: Side, more: Side, cause: Cause) -> Bool {
   if is_outweighed(fewer) and are_both_lifted(fewer, more) {
     cause == :guarantees

@@ -2,6 +2,7 @@ import ./plans { Name, Plan, Project, User }
 import ./samples {
   FewShares, ProjectSketch, Sketch, institution, members_at, plan, project, user, with_guarantees,
 }
+import ./units { Shares }
 
 // Ann and Bob share a project, Cy's is beside it, and Di is at another institution.
 fn family(ann: User, bob: User, ice_cap: Hours? = none) -> Account {
@@ -280,6 +281,61 @@ test "a third member's usage isn't blamed, as the largest row or behind the borr
 test "usage anywhere in a branch that parts at the fork can still be the main cause" {
   bob = user("bob", 999, used: [9000])
   expect ann_and_cy(family(user("ann", 999, shares: 1000), bob)).1 == :usage
+}
+
+// Compares Ann with Cy, who gains from the usage of a third project. Ann has used a little too.
+fn beside_a_heavy_project(
+  north_shares: Shares,
+  ice_shares: Shares,
+  ann_shares: Shares,
+  sea_demand: Hours,
+) -> Explanation {
+  ann = user("ann", 5000, shares: ann_shares, used: [900])
+  projects = [
+    project("ice", [ann, user("bob", 5000)], shares: ice_shares),
+    project("air", [user("cy", 5000)]),
+    project("sea", [user("di", sea_demand, used: [9000])], shares: 20),
+  ]
+  north = institution("north", projects, shares: north_shares, guarantee: 1000)
+  south = institution("south", [project("sun", [user("eve", 5000)])])
+  explain(accounts.allocate(plan(2000, [north, south]), "cpu"), "north/ice/ann", "north/air/cy")
+}
+
+test "0 shares anywhere on the lesser's way are named in place of past usage" {
+  (sea_demand, is_through_borrowing) = each((Hours(5000), false), (Hours(0), true))
+  for (ice_shares, ann_shares, cause) in [(1, 1, Cause.usage), (0, 1, :shares), (1, 0, :shares)] {
+    explanation = beside_a_heavy_project(1, Shares(ice_shares), Shares(ann_shares), sea_demand)
+    expect explanation.difference_from(:usage) < explanation.difference_from(:shares)
+    expect explanation.main_cause() == cause
+    expect explanation.is_through_borrowing() == is_through_borrowing
+  }
+}
+
+test "0 shares at the fork, or only on the greater's way, leave past usage as the main cause" {
+  expect beside_a_heavy_project(0, 1, 1, 5000).main_cause() == :usage
+
+  // Bob is lifted to 300 hours. Shares would give Ann 500, but her usage leaves her next to none.
+  bob = user("bob", 999, shares: 0, guarantee: 300)
+  ice = project("ice", [user("ann", 999, used: [90_000]), bob, user("cy", 999)])
+  root = accounts.allocate(plan(1000, [institution("north", [ice])]), "cpu")
+  expect explain(root, "north/ice/ann", "north/ice/bob").main_cause() == :usage
+}
+
+test "a member that's behind, with 0 shares on its way, is never told past usage" (
+  sketch: Sketch,
+  seed: Int,
+) {
+  root = accounts.allocate(each(sketch.plan(), with_guarantees(sketch.plan(), seed)), "cpu")
+  members = members_at(root, each(1, 2, 3))
+  for (lesser_path, lesser) in members {
+    for (greater_path, greater) in members {
+      if lesser.allowance() >= greater.allowance() { continue }
+      explanation = explain(root, lesser_path, greater_path)
+      if explanation.first.steps.any(step => step.terms.shares == 0) {
+        expect explanation.main_cause() != :usage
+      }
+    }
+  }
 }
 
 // The cap that's named for Ann, who shares a project and 100 hours with Bob. Each asks for 80.

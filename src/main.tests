@@ -29,6 +29,7 @@ const no_shares_project: Str = embed "../test/expected/no_shares/project.txt"
 const no_shares_by_machine: Str = embed "../test/expected/no_shares/by_machine.txt"
 const no_shares_all_siblings: Str = embed "../test/expected/no_shares/all_siblings.txt"
 const fossils_and_ferns: Str = embed "../test/expected/no_shares/explain_siblings.txt"
+const fossils_and_quarks: Str = embed "../test/expected/no_shares/explain_usage.txt"
 
 fn with_tool(scene: fn()) {
   scenarios.run(main, autostart: false, files: [("week.json", week)], scene)
@@ -269,6 +270,18 @@ test "siblings may all have 0 shares" with scenarios {
       == CommandResult { stdout: no_shares_all_siblings }
     expect run_command("explain - north/fossils north/ferns", input: source)
       == CommandResult { stdout: fossils_and_ferns }
+  })
+}
+
+test "a project with 0 shares is told shares, though the usage row is larger" with scenarios {
+  with_tool(() => {
+    projects = [
+      project("fossils", [user("ann", 500, used: [200])], shares: 0),
+      project("quarks", [user("bob", 2000)]),
+      project("stars", [user("cy", 2000, used: [14400])], shares: 9),
+    ]
+    expect explain_in_north(1000, projects, "north/fossils north/quarks")
+      == CommandResult { stdout: fossils_and_quarks }
   })
 }
 
