@@ -34,6 +34,20 @@ def add_up(node, machine, factors):
 
 
 def divide(hours, weights, wants):
+    """Serves the members that have weight, and then the others as equals."""
+    given = {}
+    for group in (
+        {at: weight for at, weight in enumerate(weights) if weight > 0},
+        {at: 1 for at, weight in enumerate(weights) if weight == 0},
+    ):
+        asked = [wants[at] for at in group]
+        taken = min(hours, sum(asked))
+        given.update(zip(group, divide_by_weight(taken, list(group.values()), asked)))
+        hours -= taken
+    return [given[at] for at in range(len(wants))]
+
+
+def divide_by_weight(hours, weights, wants):
     """Serves the members that want least for their weight first, and then rounds the rest."""
     exact = [0] * len(wants)
     left, weight = Fraction(hours), sum(weights)
@@ -66,10 +80,10 @@ def divide_and_lift(hours, weights, members):
 def hand_down(node, hours, entitlement, prefix, allowances):
     members = node["members"]
     all_shares = sum(each["shares"] for each in members)
-    entitlements = [entitlement * each["shares"] // all_shares for each in members]
+    entitlements = [each["shares"] and entitlement * each["shares"] // all_shares for each in members]
     weights = [
         max(1, each["shares"] * BILLION * entitled // (entitled + each["usage"]))
-        if each["usage"]
+        if each["usage"] and each["shares"]
         else each["shares"] * BILLION
         for each, entitled in zip(members, entitlements)
     ]
@@ -138,6 +152,15 @@ def add_guarantees(node, machine, hours):
         add_guarantees(member, machine, own)
 
 
+def end_awards(node):
+    """Gives 0 shares to none, some or all of each branch's members."""
+    chance = random.choice([0, 0.3, 1]) if "name" in node else 0.3
+    for member in members_of(node):
+        if random.random() < chance:
+            member["shares"] = 0
+        end_awards(member)
+
+
 def run(*arguments):
     command = [os.environ["PROGRAM"], *arguments]
     return subprocess.run(command, check=True, stdout=subprocess.PIPE, text=True).stdout
@@ -181,3 +204,13 @@ largest = make_plan(machines, (1, 1, 20_000), 2, MOST_HOURS, MOST_SHARES)
 
 check_with_and_without_guarantees(national, "i0/p0/u0", "i49/p19/u19")
 check_with_and_without_guarantees(largest, "i0/p0/u0", "i0/p0/u19999")
+
+# The same plans with shares of 0. In the second, only the last user has any, and wants little.
+end_awards(national)
+check(national, "i0/p0/u0", "i49/p19/u19")
+
+users = largest["institutions"][0]["projects"][0]["users"]
+for each in users[:-1]:
+    each.update(shares=0, machine_shares={})
+users[-1]["demand"] = {"largest": 1}
+check(largest, "i0/p0/u0", "i0/p0/u19999")
