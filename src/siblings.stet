@@ -81,12 +81,14 @@ pub fn divide_with_guarantees(pool: Hours, bids: [Bid], guaranteed: [TotalHours]
   spec plain = grants
 
   proof first_round_has_a_rate(pool, bids, set_aside, grants)
+  proof nobody_starts_lifted(pool, bids, grants)
 
   while is_anyone_short(grants, guaranteed) {
     invariant is_division(grants, pool, bids) and lifts(grants, set_aside)
     invariant every at, hours in set_aside { hours == 0 or hours == guaranteed[at] }
     invariant if every at, grant in plain { grant.hours >= guaranteed[at] } { grants == plain }
-    invariant if pool < bids.sum(bid => bid.wanted) { has_a_rate(pool, bids, set_aside, grants) }
+    invariant pays_weight_first(pool, bids, set_aside, grants)
+    invariant keeps_equals_even(bids, grants)
     decreases pool - set_aside.sum()
 
     prove every hours in guaranteed { hours <= pool }
@@ -97,9 +99,12 @@ pub fn divide_with_guarantees(pool: Hours, bids: [Bid], guaranteed: [TotalHours]
 
     proof lifting_leaves_enough(pool, bids, guaranteed, grants, set_aside, raised)
     proof lifting_keeps_a_ceiling(pool, bids, grants, set_aside, raised)
+    spec earlier = grants
 
     set_aside = raised
     grants = divide_the_rest(pool, bids, set_aside)
+
+    proof lifting_keeps_equals_even(pool, bids, set_aside, earlier, grants)
   }
 
   proof one_rate_is_fair(pool, bids, set_aside, grants)
@@ -124,12 +129,13 @@ fn divide_the_rest(pool: Hours, bids: [Bid], set_aside: [Hours]) -> List<Grant> 
   proved require set_aside.size == bids.size
   proved require every at, bid in bids { set_aside[at] <= bid.wanted }
   proved require set_aside.sum() <= pool < usable_hours(bids, set_aside)
-  proved require any rate: Rate { is_ceiling(rate, pool, bids, set_aside) }
+  proved require has_a_ceiling(pool, bids, set_aside)
 
   claim never panics
   claim terminates
   claim is_division(result, pool, bids) and lifts(result, set_aside)
-  claim has_a_rate(pool, bids, set_aside, result)
+  claim pays_weight_first(pool, bids, set_aside, result)
+  claim keeps_the_others_even(bids, result)
 
   // A lifted member takes no more part in the division, so its bid has no weight and wants nothing.
   rest = Hours(pool - set_aside.sum())
@@ -206,22 +212,24 @@ pub fn divide(pool: Hours, bids: [Bid]) -> List<Grant> {
     }
   }
 
-  // If the pool doesn't meet every bid with weight, one rate pays them all.
-  claim if pool < wanted_with_weight(bids) {
-    any rate: Rate {
-      is_closing(rate, pool, bids) and is_paid_at(rate, bids, result)
-    }
-  }
+  claim serves_weight_first(pool, bids, result)
 
   by_weight = divide_by_weight(pool, bids)
+
+  proof spare_hours_are_unwanted(pool, bids, by_weight)
+
   if bids.all(bid => bid.weight > 0 or bid.wanted == 0) { return by_weight }
 
   spare = Hours(pool - by_weight.sum(grant => grant.hours))
   equals = bids.map(bid => Bid { weight: if bid.weight == 0 { 1 } else { 0 }, wanted: bid.wanted })
   loans = divide_by_weight(spare, equals)
-  List.filled_by(bids.size, at => {
+  grants = List.filled_by(bids.size, at => {
     if bids[at].weight == 0 { Grant { ..loans[at], portion: 0 } } else { by_weight[at] }
   })
+
+  proof totals_with_loans(bids, equals, by_weight, loans, grants)
+
+  grants
 }
 
 // Lending never costs a member hours that it wants from its own portion. An odd hour is on top of
@@ -233,6 +241,18 @@ pub spec fn are_within_their_bids(grants: [Grant], pool: Int, bids: [Bid]) -> Bo
       and grant.adds_up()
       and not grant.is_lifted
   }
+}
+
+// Either one rate pays out the whole pool to the bids with weight, or they're all met.
+spec fn serves_weight_first(pool: Int, bids: [Bid], grants: [Grant]) -> Bool {
+  grants.size == bids.size
+    and if pool < wanted_with_weight(bids) {
+      (any rate: Rate {
+        is_closing(rate, pool, bids) and is_paid_at(rate, bids, grants)
+      }) and every at, bid in bids { bid.weight > 0 or grants[at].hours == 0 }
+    } else {
+      every at, bid in bids { bid.weight == 0 or grants[at].hours == bid.wanted }
+    }
 }
 
 spec fn wanted_with_weight(bids: [Bid]) -> Int {

@@ -47,9 +47,11 @@ proof fn full_cap_is_found(root: Account, names: [[u8]], steps: [Step], path: Te
 spec fn is_settled(step: Step) -> Bool {
   step.terms.shares <= step.all_shares
     and step.weight <= step.all_weight <= step.all_shares * billion
+    and (step.weight == 0) == (step.terms.shares == 0)
+    and (not step.grant.is_lifted or not step.set_asides.is_empty())
     and (step.terms.usage > 0 or step.weight == step.terms.shares * billion)
     and if step.set_asides.is_empty() {
-      step.grant.portion == step.pool * step.weight / step.all_weight
+      step.grant.portion == step.pool * step.weight / max(step.all_weight, 1)
     } else {
       0 < step.pool and step.grant.portion <= step.pool
     }
@@ -115,14 +117,15 @@ proof fn portions_are_parts_of_the_pool(branch: Account, member: Account) {
   claim if branch.members.any(each => each.grant.is_lifted) {
     0 < branch.pool and member.grant.portion <= branch.pool
   } else {
-    member.grant.portion == branch.pool * member.weight / branch.members.sum(each => each.weight)
+    member.grant.portion
+      == branch.pool * member.weight / max(branch.members.sum(each => each.weight), 1)
   }
 
   spec set_aside = branch.members.sum(each => each.grant.set_aside())
   spec weight = branch.members.sum(each => if each.grant.is_lifted { 0 } else { each.weight })
   prove set_aside <= branch.allowance() <= branch.pool
   if not member.grant.is_lifted {
-    part_grows(0, branch.pool - set_aside, member.weight, weight)
+    part_grows(0, branch.pool - set_aside, member.weight, max(weight, 1))
   }
 
   if not branch.members.any(each => each.grant.is_lifted) {
@@ -225,7 +228,7 @@ proof fn hours_stay_in_the_pool(steps: Steps, count: Int) {
   if count > 0 {
     spec step = steps[count - 1]
     hours_stay_in_the_pool(steps, count - 1)
-    part_grows(0, hours_by_weight(steps, count - 1), step.weight, step.all_weight)
+    part_grows(0, hours_by_weight(steps, count - 1), step.weight, max(step.all_weight, 1))
     part_after_lifting_grows(0, hours_after_lifting(steps, count - 1), step)
   }
 }
@@ -338,11 +341,13 @@ proof fn weights_follow_shares(root: Account, names: [[u8]], depth: Int, steps: 
       }
     }
 
-    larger_part_of_more(
-      hours, hours, step.terms.shares, step.all_shares, step.weight, step.all_weight,
-    )
-    larger_part_of_more(
-      hours, hours, step.weight, step.all_weight, step.terms.shares, step.all_shares,
-    )
+    if step.terms.shares > 0 {
+      larger_part_of_more(
+        hours, hours, step.terms.shares, step.all_shares, step.weight, step.all_weight,
+      )
+      larger_part_of_more(
+        hours, hours, step.weight, step.all_weight, step.terms.shares, step.all_shares,
+      )
+    }
   }
 }

@@ -1,5 +1,6 @@
 // The steps behind the claims of `divide_with_guarantees`. Each round pays the members that aren't
-// lifted at one rate, which never rises. So a lifted member stays ahead of that rate.
+// lifted at one rate, which never rises. So a lifted member stays ahead of that rate. Members
+// with no weight have hours only while there's no such rate, because all the others are met.
 part of siblings
 
 // Just the members with hours set aside are lifted, and to those hours.
@@ -14,6 +15,17 @@ spec fn lifts(grants: [Grant], set_aside: [Hours]) -> Bool {
 spec fn usable_hours(bids: [Bid], set_aside: [Hours]) -> Int {
   range_list(0, min(bids.size, set_aside.size))
     .sum(at => if set_aside[at] > 0 { set_aside[at] } else { bids[at].wanted })
+}
+
+// The same, leaving out those others that have no weight.
+spec fn usable_with_weight(bids: [Bid], set_aside: [Hours]) -> Int {
+  range_list(0, min(bids.size, set_aside.size)).sum(at => if set_aside[at] > 0 {
+    set_aside[at]
+  } else if bids[at].weight > 0 {
+    bids[at].wanted
+  } else {
+    0
+  })
 }
 
 spec fn is_closing(rate: Rate, pool: Int, bids: [Bid]) -> Bool {
@@ -56,6 +68,55 @@ spec fn has_a_rate(pool: Int, bids: [Bid], set_aside: [Hours], grants: [Grant]) 
   }
 }
 
+spec fn lifts_nobody_with_weight(bids: [Bid], set_aside: [Hours]) -> Bool {
+  set_aside.size == bids.size and every at, bid in bids { bid.weight == 0 or set_aside[at] == 0 }
+}
+
+// A ceiling is needed only once a member with weight has been lifted.
+spec fn has_a_ceiling(pool: Int, bids: [Bid], set_aside: [Hours]) -> Bool {
+  lifts_nobody_with_weight(bids, set_aside)
+    or (pool < usable_with_weight(bids, set_aside)
+      and any rate: Rate { is_ceiling(rate, pool, bids, set_aside) })
+}
+
+// What `serves_weight_first` says, where some members may have been lifted.
+spec fn pays_weight_first(pool: Int, bids: [Bid], set_aside: [Hours], grants: [Grant]) -> Bool {
+  grants.size == bids.size
+    and if pool < usable_with_weight(bids, set_aside) {
+      has_a_rate(pool, bids, set_aside, grants) and every at, bid in bids {
+        bid.weight > 0 or grants[at].is_lifted or grants[at].hours == 0
+      }
+    } else {
+      lifts_nobody_with_weight(bids, set_aside)
+        and every at, bid in bids { bid.weight == 0 or grants[at].hours == bid.wanted }
+    }
+}
+
+// If neither has weight, and the first wants more, the second is at most an hour ahead or lifted.
+spec fn is_even(short: Bid, short_grant: Grant, other: Bid, other_grant: Grant) -> Bool {
+  short.weight > 0
+    or other.weight > 0
+    or short_grant.hours >= short.wanted
+    or other_grant.is_lifted
+    or other_grant.hours <= short_grant.hours + 1
+}
+
+spec fn keeps_equals_even(bids: [Bid], grants: [Grant]) -> Bool {
+  grants.size == bids.size and every short in 0..bids.size {
+    every other in 0..bids.size {
+      is_even(bids[short], grants[short], bids[other], grants[other])
+    }
+  }
+}
+
+spec fn keeps_the_others_even(bids: [Bid], grants: [Grant]) -> Bool {
+  grants.size == bids.size and every short in 0..bids.size {
+    every other in 0..bids.size {
+      grants[short].is_lifted or is_even(bids[short], grants[short], bids[other], grants[other])
+    }
+  }
+}
+
 spec fn are_the_others(others: [Bid], bids: [Bid], set_aside: [Hours]) -> Bool {
   others.size == bids.size and set_aside.size == bids.size and every at, other in others {
     if set_aside[at] > 0 { other.weight == 0 and other.wanted == 0 } else { other == bids[at] }
@@ -85,15 +146,20 @@ proof fn cost_is_the_least(
   }
 }
 
+proof fn nobody_starts_lifted(pool: Int, bids: [Bid], grants: [Grant]) {
+  require are_within_their_bids(grants, pool, bids)
+
+  claim grants.sum(grant => grant.set_aside()) == 0
+  claim weight_of_the_others(bids, grants) == bids.sum(bid => bid.weight)
+}
+
 proof fn first_round_has_a_rate(pool: Int, bids: [Bid], set_aside: [Hours], grants: [Grant]) {
   require set_aside.size == bids.size, every hours in set_aside { hours == 0 }
+  require serves_weight_first(pool, bids, grants)
 
-  claim if any rate: Rate {
-    is_closing(rate, pool, bids) and is_paid_at(rate, bids, grants)
-  } {
-    has_a_rate(pool, bids, set_aside, grants)
-  }
+  claim pays_weight_first(pool, bids, set_aside, grants)
 
+  prove usable_with_weight(bids, set_aside) == wanted_with_weight(bids)
   prove every rate: Rate {
     if is_closing(rate, pool, bids) { is_ceiling(rate, pool, bids, set_aside) }
   } by {
@@ -150,12 +216,21 @@ proof fn lifting_keeps_a_ceiling(
   before: [Hours],
   after: [Hours],
 ) {
-  require has_a_rate(pool, bids, before, grants), lifts(grants, before), after.size == bids.size
+  require pays_weight_first(pool, bids, before, grants),
+    lifts(grants, before),
+    after.size == bids.size
+  require grants.sum(grant => grant.hours) == pool
+  require every at, grant in grants { grant.hours <= bids[at].wanted }
+  require any at, hours in after { hours != before[at] }
   require every at, hours in after {
     hours == before[at] or (before[at] == 0 and grants[at].hours < hours <= bids[at].wanted)
   }
 
-  claim any rate: Rate { is_ceiling(rate, pool, bids, after) }
+  claim has_a_ceiling(pool, bids, after)
+
+  prove if pool < usable_with_weight(bids, before) {
+    grants.sum(grant => grant.hours) < usable_with_weight(bids, after)
+  }
 
   prove every rate: Rate {
     if is_ceiling(rate, pool, bids, before) and is_paid_at(rate, bids, grants) {
@@ -185,6 +260,7 @@ proof fn totals_of_the_rest(
   claim grants.sum(grant => grant.set_aside()) == set_aside.sum()
   claim weight_of_the_others(bids, grants) == others.sum(bid => bid.weight)
   claim usable_hours(bids, set_aside) == set_aside.sum() + others.sum(bid => bid.wanted)
+  claim usable_with_weight(bids, set_aside) == set_aside.sum() + wanted_with_weight(others)
   claim usable_hours(bids, set_aside) <= bids.sum(bid => bid.wanted)
 }
 
@@ -223,18 +299,18 @@ proof fn the_rest_has_a_rate(
     lifts(grants, set_aside),
     divided.size == bids.size
   require every at, grant in grants { grant.is_lifted or grant == divided[at] }
-  require any rate: Rate { is_ceiling(rate, pool, bids, set_aside) }
-  require any rate: Rate {
-    is_closing(rate, pool - set_aside.sum(), others) and is_paid_at(rate, others, divided)
-  }
+  require has_a_ceiling(pool, bids, set_aside)
+  require usable_with_weight(bids, set_aside) == set_aside.sum() + wanted_with_weight(others)
+  require serves_weight_first(pool - set_aside.sum(), others, divided)
 
-  claim has_a_rate(pool, bids, set_aside, grants)
+  claim pays_weight_first(pool, bids, set_aside, grants)
 
   prove every low: Rate {
     if is_closing(low, pool - set_aside.sum(), others) and is_paid_at(low, others, divided) {
       is_ceiling(low, pool, bids, set_aside) and is_paid_at(low, bids, grants)
     }
   } by {
+    cost_is_the_least(low, low, bids, set_aside, others, bids.size)
     prove every high: Rate {
       if is_ceiling(high, pool, bids, set_aside) { is_ceiling(low, pool, bids, set_aside) }
     } by {
@@ -243,22 +319,54 @@ proof fn the_rest_has_a_rate(
   }
 }
 
+// Both rounds give out the same total. If a member with no weight now had more than any such member
+// had before, nobody would have less than before, so the total would have grown.
+proof fn lifting_keeps_equals_even(
+  pool: Int,
+  bids: [Bid],
+  set_aside: [Hours],
+  before: [Grant],
+  after: [Grant],
+) {
+  require keeps_equals_even(bids, before), keeps_the_others_even(bids, after)
+  require pays_weight_first(pool, bids, set_aside, after)
+  require before.sum(grant => grant.hours) == after.sum(grant => grant.hours)
+  require every at, grant in before {
+    grant.hours <= bids[at].wanted
+      and if after[at].is_lifted { grant.hours <= after[at].hours } else { not grant.is_lifted }
+  }
+
+  claim keeps_equals_even(bids, after)
+
+  prove every short in 0..bids.size {
+    every other in 0..bids.size {
+      is_even(bids[short], after[short], bids[other], after[other])
+    }
+  } by {
+    if not is_even(bids[short], after[short], bids[other], after[other]) {
+      prove every at, grant in before { grant.hours <= after[at].hours }
+      prove before[other].hours < after[other].hours
+      prove before.sum(grant => grant.hours) < after.sum(grant => grant.hours)
+    }
+  }
+}
+
 proof fn one_rate_is_fair(pool: Int, bids: [Bid], set_aside: [Hours], grants: [Grant]) {
   require lifts(grants, set_aside), grants.size == bids.size
-  require grants.sum(grant => grant.hours) == min(pool, bids.sum(bid => bid.wanted))
-  require every at, bid in bids { bid.weight > 0 and grants[at].hours <= bid.wanted }
-  require pool >= bids.sum(bid => bid.wanted) or has_a_rate(pool, bids, set_aside, grants)
+  require pays_weight_first(pool, bids, set_aside, grants), keeps_equals_even(bids, grants)
 
   claim every short in 0..bids.size {
     every other in 0..bids.size {
       if grants[short].hours < bids[short].wanted and not grants[other].is_lifted {
-        (grants[other].hours - 1) * bids[short].weight
-          < (grants[short].hours + 1) * bids[other].weight
+        is_fair(bids[short].weight, grants[short].hours, bids[other].weight, grants[other].hours)
       }
     }
   } by {
     prove every rate: Rate {
-      if is_ceiling(rate, pool, bids, set_aside) and is_paid_at(rate, bids, grants) {
+      if bids[short].weight > 0
+          and bids[other].weight > 0
+          and is_ceiling(rate, pool, bids, set_aside)
+          and is_paid_at(rate, bids, grants) {
         (grants[other].hours - 1) * bids[short].weight
           < (grants[short].hours + 1) * bids[other].weight
       }

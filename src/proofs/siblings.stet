@@ -111,3 +111,55 @@ proof fn same_rate_is_fair(rate: Rate, short: Bid, other: Bid, short_hours: Int,
   floor_bounds(rate, short)
   floor_bounds(rate, other)
 }
+
+// Hours are left over only if every bid with weight is met, and then one of them is a lender.
+proof fn spare_hours_are_unwanted(pool: Int, bids: [Bid], grants: [Grant]) {
+  require pool >= 0, are_within_their_bids(grants, pool, bids)
+  require grants.sum(grant => grant.hours) == min(pool, wanted_with_weight(bids))
+  require every at, bid in bids { bid.weight > 0 or grants[at].hours == 0 }
+
+  claim if wanted_with_weight(bids) <= pool {
+    every at, bid in bids { bid.weight == 0 or grants[at].hours == bid.wanted }
+  }
+
+  spec weight = bids.sum(bid => bid.weight)
+  claim if weight > 0
+      and every at, bid in bids { bid.weight == 0 or bid.wanted > grants[at].portion } {
+    pool <= wanted_with_weight(bids)
+  }
+
+  if weight > 0 and every at, bid in bids { bid.weight == 0 or bid.wanted > grants[at].portion } {
+    unmet_bids_want_the_pool(pool, weight, bids)
+  }
+}
+
+proof fn unmet_bids_want_the_pool(pool: Int, weight: Int, bids: [Bid]) {
+  require pool >= 0, weight > 0
+  require every bid in bids { bid.weight == 0 or bid.wanted > pool * bid.weight / weight }
+
+  claim pool * bids.sum(bid => bid.weight) <= wanted_with_weight(bids) * weight
+
+  if bids.size > 0 {
+    unmet_bids_want_the_pool(pool, weight, bids[..bids.size - 1])
+  }
+}
+
+proof fn totals_with_loans(
+  bids: [Bid],
+  equals: [Bid],
+  by_weight: [Grant],
+  loans: [Grant],
+  grants: [Grant],
+) {
+  require equals.size == bids.size, by_weight.size == bids.size
+  require loans.size == bids.size, grants.size == bids.size
+  require every at, bid in bids {
+    equals[at].wanted == bid.wanted
+      and (equals[at].weight > 0) == (bid.weight == 0)
+      and grants[at].hours == by_weight[at].hours + loans[at].hours
+  }
+
+  claim wanted_with_weight(bids) + wanted_with_weight(equals) == bids.sum(bid => bid.wanted)
+  claim grants.sum(grant => grant.hours)
+    == by_weight.sum(grant => grant.hours) + loans.sum(grant => grant.hours)
+}
