@@ -1,5 +1,5 @@
 import ./models
-import ./plans { User }
+import ./plans { Project, User }
 import ./samples { Sketch, institution, plan, project, user, wide_plan, with_guarantees }
 import ./units { most_hours }
 
@@ -188,6 +188,23 @@ test "guarantees change no entitlement, weight or total, and nothing if they're 
 
     expect were_met == are_same
   }
+}
+
+test "adding members with 0 shares changes nobody else's entitlement" (sketch: Sketch, seed: Int) {
+  plain = each(sketch.plan(), wide_plan(seed))
+  former = user("former", 200, shares: 0, used: [200])
+  ended = project("former", [user("former", 200, used: [200])], shares: 0)
+  var grown = copy plain
+  for edit branch in grown.institutions {
+    for edit team in branch.projects { team.users.insert(0, former) }
+    branch.projects.insert(branch.projects.size / 2, ended)
+  }
+
+  grown.institutions.push(institution("former", [Project { ..ended, shares: 1 }], shares: 0))
+  members = everyone_in(allocate(grown, "cpu"))
+  expect members.all(member => member.terms.name != "former" or member.entitlement == 0)
+  expect members.filter(member => member.terms.name != "former").map(member => member.entitlement)
+    == everyone_in(allocate(plain, "cpu")).map(member => member.entitlement)
 }
 
 test "a plan with every number at its limit" {

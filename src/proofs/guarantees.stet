@@ -7,6 +7,39 @@ proof fn shares_give_entitlements(branch: Account, shares: [Shares]) {
   claim is_shared_as(branch, shares)
 }
 
+proof fn zeros_take_no_part(
+  one: Account,
+  before: [Shares],
+  at: Int,
+  other: Account,
+  after: [Shares],
+  moved: Int,
+) {
+  require is_shared_as(one, before),
+    is_shared_as(other, after),
+    one.entitlement == other.entitlement
+  require differ_only_by_zeros(before, at, after, moved)
+
+  claim one.members[at].entitlement == other.members[moved].entitlement
+
+  zeros_add_nothing(before)
+  zeros_add_nothing(after)
+}
+
+proof fn zeros_add_nothing(all: [Shares]) {
+  claim all.filter(shares => shares > 0).sum() == all.sum()
+}
+
+proof fn nothing_is_handed_down(account: Account) {
+  require account.entitlement == 0
+
+  claim is_entitled_to_nothing(account)
+
+  prove every member in account.members { is_entitled_to_nothing(member) } by {
+    nothing_is_handed_down(member)
+  }
+}
+
 proof fn weight_falls(light: Account, heavy: Account, shares: [Shares], at: Int) {
   require is_shared_as(light, shares), is_shared_as(heavy, shares), 0 <= at < shares.size
   require light.entitlement == heavy.entitlement
