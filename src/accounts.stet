@@ -178,12 +178,19 @@ fn settle(request: Request, entitlement: Entitlement, weight: Weight, grant: Gra
     members.push(settle(member, own_entitlement, bids[at].weight, grants[at]))
   }
 
+  // The members have the hours that the division gave them.
+  prove members.sum(each => each.grant.hours) == grants.sum(each => each.hours)
   prove bids_of(members) == bids
   prove members.sum(each => each.grant.set_aside()) == grants.sum(each => each.set_aside())
   prove members.sum(each => if each.grant.is_lifted { 0 } else { each.weight })
     == siblings.weight_of_the_others(bids, grants)
   prove have_their_portions(members, pool)
   prove ignore_needless_guarantees(members, pool)
+
+  // If a member with weight wasn't lifted, the rest of the pool was divided by weight.
+  prove if members.any(member => not member.grant.is_lifted and member.weight > 0) {
+    members.sum(each => if each.grant.is_lifted { 0 } else { each.weight }) > 0
+  }
 
   // A pool that's large enough meets every member in full.
   prove if bids.sum(bid => bid.wanted) <= pool {

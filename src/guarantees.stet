@@ -89,6 +89,9 @@ pub proof fn no_wanted_hours_sit_idle(run: Run, i: Int, p: Int, u: Int) {
     or institution.cap.get(run.machine) == run.root.members[i].allowance()
 
   follows_to_user(run, i, p, u)
+
+  // The machine has hours left, so the institution has all that it can use.
+  prove run.root.members[i].allowance() == run.root.members[i].terms.wanted
 }
 
 // All that a member's demand, and the caps on and inside it, let it use.
@@ -324,6 +327,8 @@ pub proof fn zero_shares_never_change_an_entitlement(
 
   machines_are_shared_as_planned(before)
   machines_are_shared_as_planned(after)
+
+  // At each level, the same entitlement is divided by the same total of shares.
   zeros_take_no_part(
     before.root,
     institution_shares(before),
@@ -334,7 +339,7 @@ pub proof fn zero_shares_never_change_an_entitlement(
   )
   if is_same_project {
     institutions_are_shared_as_planned(before, i)
-    institutions_are_shared_as_planned(after, j)
+    institutions_are_shared_as_planned(after, j)  // Both plans divide by their own shares.
     zeros_take_no_part(
       before.root.members[i],
       project_shares(before, was),
@@ -348,6 +353,8 @@ pub proof fn zero_shares_never_change_an_entitlement(
   if is_same_user {
     projects_are_shared_as_planned(before, i, p)
     projects_are_shared_as_planned(after, j, q)
+
+    // And likewise for the users.
     zeros_take_no_part(
       before.root.members[i].members[p],
       user_shares(before, was.projects[p]),

@@ -86,9 +86,12 @@ pub fn divide_with_guarantees(pool: Hours, bids: [Bid], guaranteed: [TotalHours]
   while is_anyone_short(grants, guaranteed) {
     invariant is_division(grants, pool, bids) and lifts(grants, set_aside)
     invariant every at, hours in set_aside { hours == 0 or hours == guaranteed[at] }
+
+    // The first division stands unless it leaves someone short.
     invariant if every at, grant in plain { grant.hours >= guaranteed[at] } { grants == plain }
-    invariant pays_weight_first(pool, bids, set_aside, grants)
-    invariant keeps_equals_even(bids, grants)
+
+    // Each round is fair to those already lifted, whether they have weight or not.
+    invariant pays_weight_first(pool, bids, set_aside, grants) and keeps_equals_even(bids, grants)
     decreases pool - set_aside.sum()
 
     prove every hours in guaranteed { hours <= pool }

@@ -228,7 +228,6 @@ proof fn hours_stay_in_the_pool(steps: Steps, count: Int) {
   if count > 0 {
     spec step = steps[count - 1]
     hours_stay_in_the_pool(steps, count - 1)
-    part_grows(0, hours_by_weight(steps, count - 1), step.weight, max(step.all_weight, 1))
     part_after_lifting_grows(0, hours_after_lifting(steps, count - 1), step)
   }
 }
@@ -243,7 +242,7 @@ proof fn only_a_cap_leaves_less(steps: Steps, at: Int) {
     or any above in 0..at { steps[above].terms.cap == steps[above].grant.hours }
 
   if at > 0 { only_a_cap_leaves_less(steps, at - 1) }
-  hours_stay_in_the_pool(steps, at)
+  hours_stay_in_the_pool(steps, at)  // The part that reaches this step isn't negative.
 }
 
 // If the fork has hours for all, a member gets all that it can use, unless a cap above it is full.

@@ -23,7 +23,7 @@ proof fn zeros_take_no_part(
   claim one.members[at].entitlement == other.members[moved].entitlement
 
   zeros_add_nothing(before)
-  zeros_add_nothing(after)
+  zeros_add_nothing(after)  // So the two totals are the same.
 }
 
 proof fn zeros_add_nothing(all: [Shares]) {

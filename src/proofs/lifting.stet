@@ -159,7 +159,6 @@ proof fn first_round_has_a_rate(pool: Int, bids: [Bid], set_aside: [Hours], gran
 
   claim pays_weight_first(pool, bids, set_aside, grants)
 
-  prove usable_with_weight(bids, set_aside) == wanted_with_weight(bids)
   prove every rate: Rate {
     if is_closing(rate, pool, bids) { is_ceiling(rate, pool, bids, set_aside) }
   } by {
@@ -192,8 +191,6 @@ proof fn lifting_leaves_enough(
 
   claim before.sum() < after.sum() <= pool
   claim pool < usable_hours(bids, after) and pool < bids.sum(bid => bid.wanted)
-
-  prove grants.sum(grant => grant.hours) < usable_hours(bids, after)
 }
 
 proof fn lifting_costs_more(rate: Rate, bids: [Bid], before: [Hours], after: [Hours], count: Int) {
@@ -337,18 +334,6 @@ proof fn lifting_keeps_equals_even(
   }
 
   claim keeps_equals_even(bids, after)
-
-  prove every short in 0..bids.size {
-    every other in 0..bids.size {
-      is_even(bids[short], after[short], bids[other], after[other])
-    }
-  } by {
-    if not is_even(bids[short], after[short], bids[other], after[other]) {
-      prove every at, grant in before { grant.hours <= after[at].hours }
-      prove before[other].hours < after[other].hours
-      prove before.sum(grant => grant.hours) < after.sum(grant => grant.hours)
-    }
-  }
 }
 
 proof fn one_rate_is_fair(pool: Int, bids: [Bid], set_aside: [Hours], grants: [Grant]) {
