@@ -44,7 +44,7 @@
 - Unless it's lifted, its portion is 0, and it gets hours only once every sibling with shares has all that it can use. Those hours show as borrowed, even if no sibling had a portion to release.
 - Siblings with 0 shares divide those hours equally. What one can't use goes to the others, and odd hours go to those listed first.
 - Its guarantee, and those inside it, are kept like any others.
-- The members inside it have weights by the usual rule. As they're entitled to 0, any usage gives one the least weight, whatever its shares. So those with no usage come first, and the rest are equal.
+- The members inside it have weights by the usual rule. As they're entitled to 0, any usage gives one the least weight, whatever its shares. So those with no usage get nearly all that they can use first, and the rest are equal.
 - If siblings have no shares or weight between them, each one's part is 0, and is shown as "0 of 0" and "0.00%".
 
 ## Guarantees

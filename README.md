@@ -32,7 +32,7 @@ path or machine, 2 for a wrong option or a file that can't be read, and 3 if out
 ## The plan
 
 A plan is JSON, like [examples/week.json](examples/week.json). Hours are whole numbers up to 10¹², and
-shares run from 1 to 1,000,000.
+shares run from 0 to 1,000,000.
 
 | Field | Of | Meaning |
 |-|-|-|
@@ -72,6 +72,12 @@ Each machine is divided by itself, from the top down. The tables use the words i
 So portion − released + borrowed + rounding = **allowance**. A guarantee is a floor and not an extra,
 and the nearest relatives pay for it first, even down to 0 hours.
 
+Give a member 0 shares to keep it listed after its award ends. It has no weight, and neither it nor
+anyone inside it is entitled to anything, but its usage and demand still count in the branches above.
+It gets its guarantee, if it has one, and otherwise only hours that no sibling with shares can use.
+Siblings with 0 shares borrow those in equal parts. To keep a member off a machine altogether, give it
+a cap of 0 there.
+
 Dropping a user from the plan drops their usage, from their project and institution too. So keep
 those who have left listed, with no demand, until their usage has faded.
 
@@ -80,6 +86,7 @@ those who have left listed, with no demand, until their usage has faded.
 An explanation's first line names one of shares, past usage, guarantees, how much each asked for, a
 cap, borrowing or rounding. Loans go by weight, so when the borrowed row is the largest, it looks for
 what's behind that, as in "mainly because of past usage, through the hours that each could borrow".
+Between two lifted members it's guarantees, unless a cap or demand holds the one with fewer hours back.
 [NOTES.md](NOTES.md) has the rule.
 
 The main cause comes from a simple rule, and not from dividing the hours again. So where several
@@ -136,11 +143,15 @@ most 10¹⁴ users and as many projects, which is checked as it runs.
 - If everyone would get their guaranteed hours without any guarantees, no allowance changes.
 - A project's entitlement depends only on the machine's hours and the shares of institutions and
   projects, so adding users or guarantees never changes it.
+- Adding members with 0 shares never changes anyone else's entitlement. Such a member has no weight,
+  and it and everyone inside it are entitled to 0. Unless it's lifted, it has hours only if each
+  sibling with shares has all that it can use.
 - Everyone gets as much of their portion as they can use, and a branch releases hours only if it's at
   its cap or none of its members can use more.
 - Whoever could use more has as much for their weight as any sibling that wasn't lifted, loans
-  included, to within an hour on each side. Nobody borrows unless a sibling that wasn't lifted can use
-  no more than its portion.
+  included, to within an hour on each side. If both have 0 shares, that sibling is at most an hour
+  ahead. Nobody borrows unless a sibling with shares that wasn't lifted can use no more than its
+  portion, or all that weren't lifted have 0 shares.
 - A user's usage is their history on that machine, faded at the plan's rate, and a branch's usage and
   demand are the sums of its users'. Entitlements, weights, pools and guaranteed hours are those of
   the steps above, and so are portions, given who was lifted.
@@ -160,8 +171,10 @@ most 10¹⁴ users and as many projects, which is checked as it runs.
 - It's never a cap if the hours which that member asked for and didn't get are less than half of the
   difference. It's never borrowing between siblings. It's rounding only if the other member, or a
   branch on its way below the fork, got an odd hour.
-- It's never past usage if neither of the two branches that part at the fork has any. It's guarantees,
-  and that row has hours, only if somebody on or beside a way down was lifted.
+- It's never past usage if neither of the two branches that part at the fork has any, or if only the
+  way to the one with fewer hours has a member with 0 shares. It's guarantees, and that row has hours,
+  only if somebody on or beside a way down was lifted. Between two lifted members, it's always
+  guarantees, demand or a cap.
 - A side's `full_cap` is the lowest full cap on the way to the member, or none if none of those is
   full. Whether the report names that cap or those inside the member is only tested.
 - Hours are put down to caps only if a cap on the way or inside the member is full, and to borrowing
@@ -176,16 +189,18 @@ and that Stet's standard library does what it claims.
 
 - Just who is lifted, who gets an odd hour, and which hours are marked as odd ones. The division at
   each branch of generated plans is compared with a slow model. Those plans have three machines, any
-  fade, and hours and shares up to their limits. Every allowance in two plans of 20,000 users, with and
-  without guarantees, is also compared with a separate model (test/national.py).
+  fade, and hours and shares from 0 to their limits. Every allowance in two plans of 20,000 users, with
+  and without guarantees and shares of 0, is also compared with a separate model (test/national.py).
 - Which set-asides an explanation lists, with their hours and their order.
 - That without guarantees, a project gains no hours by spreading an uncapped user's demand and usage
   over more users. A user's cap binds only that user, so a project can gain by passing their demand
   to another.
-- That in a plan without guarantees, two users in a project who differ only in past usage are told so,
-  or that it's an odd hour. The same goes for two who differ only in shares, and have no usage.
+- That in a plan without guarantees, two users in a project who have shares, and differ only in past
+  usage, are told so, or that it's an odd hour. The same goes for two who differ only in shares, and
+  have no usage.
+- That the main cause isn't past usage where both ways down have a member with 0 shares.
 - Reading JSON into a `Plan`, which refuses bad names and numbers, and which message a refusal gives,
   with its line once at most.
 - All that's printed, and the exit codes. For generated plans, the tables of allowances, the JSON and
   an explanation's sentences and sum are read back and compared with the accounts. The figures for
-  each level are only checked on eleven examples.
+  each level are only checked on fifteen examples.
