@@ -142,45 +142,59 @@ most 10¹⁴ users and as many projects, which is checked as it runs.
   gets just its guaranteed hours.
 - If everyone would get their guaranteed hours without any guarantees, no allowance changes.
 - A project's entitlement depends only on the machine's hours and the shares of institutions and
-  projects, so adding users or guarantees never changes it.
-- Adding members with 0 shares never changes anyone else's entitlement. Such a member has no weight,
-  and it and everyone inside it are entitled to 0. Unless it's lifted, it has hours only if each
-  sibling with shares has all that it can use.
+  projects, so adding users or guarantees never changes it. Adding members with 0 shares never changes
+  anyone else's entitlement. Those additions can still change allowances, up or down.
+- A member with 0 shares has no weight, and it and everyone inside it are entitled to 0. Unless it's
+  lifted, it has hours only if each sibling with shares has all that it can use. It can have hours
+  while members of other branches go short.
 - Everyone gets as much of their portion as they can use, and a branch releases hours only if it's at
   its cap or none of its members can use more.
-- Whoever could use more has as much for their weight as any sibling that wasn't lifted, loans
-  included, to within an hour on each side. If both have 0 shares, that sibling is at most an hour
-  ahead. Nobody borrows unless a sibling with shares that wasn't lifted can use no more than its
-  portion, or all that weren't lifted have 0 shares.
+- Hours go by weight, loans included. Whoever could use more has as much for their weight as any
+  sibling that wasn't lifted, to within an hour on each side. If both have 0 shares, that sibling is
+  at most an hour ahead.
+- Nobody borrows without a lender: a sibling with shares that wasn't lifted, and can use no more than
+  its portion. The exception is where all the siblings that weren't lifted have 0 shares.
 - A user's usage is their history on that machine, faded at the plan's rate, and a branch's usage and
   demand are the sums of its users'. Entitlements, weights, pools and guaranteed hours are those of
   the steps above, and so are portions, given who was lifted.
+- Step 3 has two exceptions. Even if it's entitled to 0, a member with no usage has its shares as its
+  weight. And usage never takes a weight below a billionth of a share. Inside a member with 0 shares,
+  any usage at all takes it down to that, so one old hour can cost a user their whole allowance.
 - An older week never counts for more than a newer one. With the same hours, fade, tree and shares,
   using more in any week never raises the weight of a user, their project or their institution.
 
 **An explanation,** for every pair of paths:
 
 - There always is one for two different members at one level, and any other pair is refused.
-- Its sides are the members asked for, with the hours and figures that `allocate` gave them, and its
-  fork is where their branches part.
+- It compares the members asked for, with the hours and figures that `allocate` gave them. It starts
+  at the fork, where their branches part. A member's way is the path from there down to it.
 - The causes add up to each allowance and to the difference. Their hours and the main cause follow
   the rules in NOTES.md.
-- The main cause is demand only if the one with fewer hours asked for less than the other got, and a
-  cap only if one in its way is full. It's always one of those two if that member has all that a cap
-  allows, if its hours by weight cover its demand, or if the fork has hours for all that's asked.
-- It's never a cap if the hours which that member asked for and didn't get are less than half of the
-  difference. It's never borrowing between siblings. It's rounding only if the other member, or a
-  branch on its way below the fork, got an odd hour.
+- Past usage has no hours in the sum if nobody below the fork has any usage. It's a loss for a member
+  only if its own branch below the fork has some, which may all be other users'.
+- Guarantees have hours in the sum only if someone on the way, or a sibling of theirs, was lifted.
+  Caps have hours only if one on the way or inside the member is full, and borrowing only if someone
+  on the way borrowed. Rounding has no more than the odd hours given on the way.
+- `full_cap` is the lowest full cap on the member or any branch above it, if there is one. Whether
+  the report names that cap or those inside the member is only tested.
+
+**The main cause,** where the lesser is the member with fewer hours:
+
+- It's demand only if the lesser asked for less than the other got.
+- It's a cap only if one on the lesser's way or inside it is full, and the hours that the lesser asked
+  for and didn't get are at least half of the difference.
+- It's always demand or a cap if the lesser has all that a cap allows, if the rows for shares, past
+  usage and guarantees together cover its demand, or if the fork has hours for all that's asked.
 - It's never past usage if neither of the two branches that part at the fork has any, or if only the
-  way to the one with fewer hours has a member with 0 shares. It's guarantees, and that row has hours,
-  only if somebody on or beside a way down was lifted. Between two lifted members, it's always
-  guarantees, demand or a cap.
-- A side's `full_cap` is the lowest full cap on the way to the member, or none if none of those is
-  full. Whether the report names that cap or those inside the member is only tested.
-- Hours are put down to caps only if a cap on the way or inside the member is full, and to borrowing
-  only if someone on the way borrowed. Rounding accounts for no more than the odd hours given on the
-  way. Past usage is no cause if nobody below the fork has any, and never costs a side that has none
-  below the fork.
+  lesser's way has a member with 0 shares.
+- It's guarantees only if someone on either way, or a sibling of theirs, was lifted. Between two
+  lifted members, it's always guarantees, demand or a cap.
+- It's never borrowing between siblings.
+- It's rounding only if the other member, or a branch on its way, got an odd hour.
+
+It isn't proved that the cause which is named is the one that made the difference. A lifted user's
+guaranteed hours can show as borrowed, if their project borrowed. And past usage can be named where
+nearly all of it is a third member's. [REVIEWS.md](REVIEWS.md) has examples.
 
 The proofs take for granted that memory doesn't run out, that the stack holds the tree's four levels,
 and that Stet's standard library does what it claims.
