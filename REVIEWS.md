@@ -50,3 +50,47 @@ member has 1 share and no usage, and each user asks for 1,000.
    guaranteed 10 each, on 500,009 hours, take 55 s. README.md names that growth. It doesn't say that
    time also grows with the square of the number of machines. If every user has figures for each, 50
    machines and 10,000 users take 3 s, but 1,000 machines and 300 users take 28 s.
+
+## 2027-01-07, a second review of the same code (d4164f8)
+
+**No bug found.** I looked where the review above didn't. Its seven cases still stand.
+
+### What I tried
+- Every line of 54,000 explanations, with the caps named, the set-asides and the figures for each
+  level, against a model of my own. The plans had three machines and `machine_shares`. All matched.
+- The last two tickets' promises that old plans print the same: 30,000 commands, against builds from
+  before each ticket. Only the main causes that those tickets asked for had changed.
+- One change at a time, in the model, on 30,000 plans. No member lost over 3 hours by more shares,
+  demand or guarantee of its own, by dropping its cap or usage, or by the plan's order (but see case 8).
+- Two years of weeks, with each week's allowances fed back as usage, at four fades (case 10).
+- 2,145 plans with a mistake on a known line, and 3,949 with too much guaranteed. Every line, member
+  and figure that a refusal gave was right. If several machines are overcommitted at once, it may not
+  name the one listed first.
+- Names that look like JSON, options or paths, or that differ only invisibly. A plan through a link,
+  through a slow pipe and twice over, and a closed input or output.
+- From another project: the README's sample, a plan written to JSON and read back, and an account
+  other than the root (case 11).
+- 100,000 siblings with rising demands, or with rising or random guarantees, take 0.3 s or less.
+
+### For the owner to decide
+These are worst first, with the same defaults as above. None breaks a rule in NOTES.md.
+
+8. **Members who want nothing and have used nothing move hours between the others.** Ann and bob
+   share a project, and bob used 1,000 hours last week. They get 667 and 333. List eight more users
+   with no demand or usage, and they get 857 and 143. An empty project with 8 shares does the same to
+   two projects. Usage is measured against an entitlement, which the idle members shrink. README.md
+   tells staff to keep those who have left listed, and doesn't mention this. With 0 shares, the empty
+   project changes nothing. Should README.md say to give 0 shares to those who have left?
+9. **Borrowing is blamed where 0 shares made the whole difference.** Project fossils has 0 shares, a
+   guarantee of 100 and the user ann. Quarks has the user bob, and a third project has 9 shares and no
+   users. Ann gets 100 and bob 900, "mainly because of hours borrowed from relatives". Give fossils 1
+   share, and each gets 500. Comparing the two projects, for the same 800 hours, does name shares.
+   Should the rule that names shares in place of past usage cover borrowing too?
+10. **At a fade of 100%, users in a project that borrows most of its hours swing from week to week.**
+    Ann and bob's project is beside an empty one with 99 shares, and ann used 1,000 hours last week.
+    If each uses what they're given, ann gets 5, 990, 15, 980 and so on, and still 799 and then 204 a
+    year later. At a fade of 50%, she has 500 by the fifth week.
+11. **The library's reports take any account, and mislead if it isn't one machine's root.** With
+    examples/week.json on cpu, `allowances_as_table` of south/stars's account says "21,666 idle", though
+    genomes borrowed those hours and none is idle. And `allowances_as_json` of two accounts with one
+    name, such as cpu under two plans, keeps only the last, with no warning. The command does neither.
