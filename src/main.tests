@@ -30,6 +30,9 @@ const no_shares_by_machine: Str = embed "../test/expected/no_shares/by_machine.t
 const no_shares_all_siblings: Str = embed "../test/expected/no_shares/all_siblings.txt"
 const fossils_and_ferns: Str = embed "../test/expected/no_shares/explain_siblings.txt"
 const fossils_and_quarks: Str = embed "../test/expected/no_shares/explain_usage.txt"
+const no_shares_old_hour: Str = embed "../test/expected/no_shares/old_hour.txt"
+const no_shares_bob_and_ann: Str = embed "../test/expected/no_shares/explain_inside.txt"
+const no_shares_institution: Str = embed "../test/expected/no_shares/inside_institution.txt"
 
 fn with_tool(scene: fn()) {
   scenarios.run(main, autostart: false, files: [("week.json", week)], scene)
@@ -282,6 +285,46 @@ test "a project with 0 shares is told shares, though the usage row is larger" wi
     ]
     expect explain_in_north(1000, projects, "north/fossils north/quarks")
       == CommandResult { stdout: fossils_and_quarks }
+  })
+}
+
+test "in a project with 0 shares, one old hour costs a user nothing" with scenarios {
+  with_tool(() => {
+    ann = user("ann", 1000, shares: 9, used: List.filled(51, Hours(0)) + [Hours(1)])
+    ended = project("old", [ann, user("bob", 1000)], shares: 0, guarantee: 600)
+    north = institution("north", [ended, project("quarks", [user("cy", 1000)])])
+    var plan = samples.plan(1000, [north])
+    plan.weekly_fade_percent = 10
+    expect run_command("allocate -", input: json.encode(plan))
+      == CommandResult { stdout: no_shares_old_hour }
+  })
+}
+
+test "in a project with 0 shares, users who both have usage are told shares" with scenarios {
+  with_tool(() => {
+    users = [user("bob", 1000, used: [900]), user("ann", 1000, shares: 9, used: [1])]
+    ended = project("old", users, shares: 0, guarantee: 601)
+    quarks = project("quarks", [user("cy", 1000)])
+    expect explain_in_north(1000, [ended, quarks], "north/old/bob north/old/ann")
+      == CommandResult { stdout: no_shares_bob_and_ann }
+  })
+}
+
+test "usage changes weights in an institution only on a machine where it has shares"
+    with scenarios {
+  with_tool(() => {
+    source = `{"machines": {"cpu": 1000, "gpu": 1000}, "institutions": [`
+      + `{"name": "north", "shares": 1, "machine_shares": {"gpu": 0}, "projects": [`
+      + `{"name": "climate", "shares": 3, "users": [`
+      + `{"name": "ann", "demand": {"cpu": 1000, "gpu": 1000},`
+      + `"usage": {"cpu": [750], "gpu": [750]}},`
+      + `{"name": "bob", "demand": {"cpu": 1000, "gpu": 1000}}]},`
+      + `{"name": "quarks", "shares": 1, "users": [`
+      + `{"name": "cy", "demand": {"cpu": 1000, "gpu": 1000}}]}]},`
+      + `{"name": "south", "shares": 1, "projects": [{"name": "genes", "shares": 1, "users": [`
+      + `{"name": "di", "demand": {"cpu": 200, "gpu": 200}}]}]}]}`
+    expect run_command("allocate -", input: source)
+      == CommandResult { stdout: no_shares_institution }
   })
 }
 
