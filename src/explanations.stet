@@ -431,6 +431,14 @@ pub fn explain(root: Account, first: Str, second: Str) -> Explanation fails Prob
     result.first.breakdown.usage == 0 and result.second.breakdown.usage == 0
   }
 
+  // Nor is it if both are inside one member with 0 shares, whatever they've used.
+  claim if succeeds
+      and meets_zero_shares(root, first_names, first_names.size - result.first.steps.size) {
+    result.first.breakdown.usage == 0
+      and result.second.breakdown.usage == 0
+      and result.main_cause() != :usage
+  }
+
   first_steps = steps_to(root, first)
   second_steps = steps_to(root, second)
   if first_steps.size != second_steps.size { fail :different_levels }
@@ -650,6 +658,13 @@ pub spec fn member_at(root: Account, names: [[u8]]) -> Account? {
   name = names.last() else return root
   parent = try member_at(root, names[..names.size - 1])
   parent.members.first_where(member => member.terms.name == name)
+}
+
+// One of the path's first `depth` names stands for a member with 0 shares.
+pub spec fn meets_zero_shares(root: Account, names: [[u8]], depth: Int) -> Bool {
+  0 < depth <= names.size
+    and ((member_at(root, names[..depth]) is some(member) and member.terms.shares == 0)
+      or meets_zero_shares(root, names, depth - 1))
 }
 
 // The two paths have their first `depth` names in common, and no more.

@@ -338,6 +338,33 @@ test "a member that's behind, with 0 shares on its way, is never told past usage
   }
 }
 
+test "inside a member with 0 shares, usage changes no allowance and no cause" (
+  sketch: ProjectSketch,
+  hours: u8,
+  seed: Int,
+) {
+  (north_shares, ice_shares) = each((0, 1), (1, 0), (0, 0))
+  ice = Project { ..sketch.project("ice"), shares: Shares(ice_shares) }
+  plain = plan(hours, [institution("north", [ice], shares: Shares(north_shares))])
+  used = each(plain, with_guarantees(plain, seed))
+  var unused = copy used
+  for edit person in unused.institutions[0].projects[0].users { person.usage = Map() }
+
+  root = accounts.allocate(used, "cpu")
+  unused_root = accounts.allocate(unused, "cpu")
+  users = members_at(root, 3)
+  for at, (first, _) in users {
+    for (second, _) in users[..at] {
+      explanation = explain(root, first, second)
+      without_usage = explain(unused_root, first, second)
+      expect explanation.first.breakdown == without_usage.first.breakdown
+      expect explanation.second.breakdown == without_usage.second.breakdown
+      expect explanation.main_cause() == without_usage.main_cause()
+      expect explanation.main_cause() != :usage
+    }
+  }
+}
+
 // The cap that's named for Ann, who shares a project and 100 hours with Bob. Each asks for 80.
 fn full_cap_of_ann(ann_cap: Hours?, ice_cap: Hours?, north_cap: Hours?) -> Text? {
   ice = project("ice", [user("ann", 80, cap: ann_cap), user("bob", 80)], cap: ice_cap)

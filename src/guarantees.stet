@@ -383,6 +383,19 @@ pub proof fn zero_shares_take_nothing_from_siblings(branch: Account, member: Acc
   nothing_is_handed_down(member)
 }
 
+spec fn is_weighted_by_shares_alone(branch: Account) -> Bool {
+  every member in branch.members {
+    member.weight == member.terms.shares * billion and is_weighted_by_shares_alone(member)
+  }
+}
+
+// Everyone inside a member with 0 shares, at any depth, has their shares as their weight.
+pub proof fn usage_changes_no_weight_inside_zero_shares(branch: Account) {
+  require branch.terms.shares == 0
+
+  claim is_weighted_by_shares_alone(branch)
+}
+
 spec fn demand_of(user: User, run: Run) -> Int { user.demand.get(run.machine) else 0 }
 
 spec fn usage_of(user: User, run: Run) -> Int {
