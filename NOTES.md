@@ -19,6 +19,7 @@
 12. Guarantees never leave an hour idle, take anyone past their demand or cap, or change an entitlement.
 13. Past usage is never the main cause if neither of the two branches that part at the fork has any.
 14. Adding a member with 0 shares never changes anyone else's entitlement.
+15. Inside a member with 0 shares, usage never changes anyone's weight, and past usage is never the main cause between two members who are both inside it.
 
 ## Other rules that a user would notice
 - Usage is measured against a member's own entitlement, and not against its siblings' usage. So using just your entitlement every week halves your weight, and one hour used a year ago counts for next to nothing.
@@ -44,7 +45,7 @@
 - Unless it's lifted, its portion is 0, and it gets hours only once every sibling with shares has all that it can use. Those hours show as borrowed, even if no sibling had a portion to release.
 - Siblings with 0 shares divide those hours equally. What one can't use goes to the others, and odd hours go to those listed first.
 - Its guarantee, and those inside it, are kept like any others.
-- The members inside it have weights by the usual rule. As they're entitled to 0, any usage gives one the least weight, whatever its shares. So those with no usage get nearly all that they can use first, and the rest are equal.
+- Everyone inside it, at any depth, has their shares as their weight on that machine, whatever they've used. Their usage is still shown. That doesn't go for a member whose entitlement is only rounded down to 0.
 - If siblings have no shares or weight between them, each one's part is 0, and is shown as "0 of 0" and "0.00%".
 
 ## Guarantees
@@ -68,5 +69,5 @@ The lesser is the member with fewer hours, and the greater is the other. A short
   3. Borrowing, if they aren't siblings, and either g ≤ l or l × (G + L) > 2 × g × L. That is, most of the difference would go if the greater had borrowed only in the lesser's proportion.
   4. Guarantees, if that row favors the greater, and by more than each of the rows for shares and past usage does. Otherwise shares or past usage, whichever row favors the greater more. A tie goes to shares, unless they're siblings and the greater has no more shares than the lesser.
 - Where neither of the two branches that part at the fork has any usage, it's shares wherever it would be past usage. Usage that's shown as 0 counts until it has faded to nothing.
-- It's also shares wherever it would be past usage if, from just below the fork to the members themselves, only the lesser's way has a member with 0 shares.
+- It's also shares wherever it would be past usage if, from just below the fork to the members themselves, only the lesser's way has a member with 0 shares, or if the fork or a branch above it has 0 shares.
 - Under 2 and 4, and only there, the sentence ends with "through the hours that each could borrow".

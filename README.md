@@ -58,7 +58,8 @@ Each machine is divided by itself, from the top down. The tables use the words i
 1. A member is **entitled** to its shares' part of its parent's entitlement.
 2. Its **usage** is a fading weekly average of its users' hours. At 50%, last week counts for a half,
    the week before for a quarter, and so on.
-3. Its **weight** is shares × entitled ÷ (entitled + usage).
+3. Its **weight** is shares × entitled ÷ (entitled + usage), or just its shares if a branch above it
+   has 0 shares.
 4. Its **portion** is its weight's part of its parent's **pool**, rounded down. The top pool is the
    whole machine. A branch's pool is its portion or its allowance, whichever is more, up to its cap.
 5. Hours that it doesn't want, or that a cap keeps from it, are **released**. They're **borrowed** by
@@ -75,8 +76,8 @@ and the nearest relatives pay for it first, even down to 0 hours.
 Give a member 0 shares to keep it listed after its award ends. It has no weight, and neither it nor
 anyone inside it is entitled to anything, but its usage and demand still count in the branches above.
 It gets its guarantee, if it has one, and otherwise only hours that no sibling with shares can use.
-Siblings with 0 shares borrow those in equal parts. To keep a member off a machine altogether, give it
-a cap of 0 there.
+Siblings with 0 shares borrow those in equal parts. Inside it, weights go by shares alone, whatever
+anyone has used. To keep a member off a machine altogether, give it a cap of 0 there.
 
 Dropping a user from the plan drops their usage, from their project and institution too. So keep
 those who have left listed, with no demand, until their usage has faded.
@@ -157,9 +158,10 @@ most 10¹⁴ users and as many projects, which is checked as it runs.
 - A user's usage is their history on that machine, faded at the plan's rate, and a branch's usage and
   demand are the sums of its users'. Entitlements, weights, pools and guaranteed hours are those of
   the steps above, and so are portions, given who was lifted.
-- Step 3 has two exceptions. Even if it's entitled to 0, a member with no usage has its shares as its
-  weight. And usage never takes a weight below a billionth of a share. Inside a member with 0 shares,
-  any usage at all takes it down to that, so one old hour can cost a user their whole allowance.
+- Everyone inside a member with 0 shares, at any depth, has their shares as their weight. Everyone
+  else has the weight that step 3's formula gives, with two exceptions. Even if it's entitled to 0, a
+  member with no usage has its shares as its weight. And usage never takes a weight below a billionth
+  of a share.
 - An older week never counts for more than a newer one. With the same hours, fade, tree and shares,
   using more in any week never raises the weight of a user, their project or their institution.
 
@@ -170,8 +172,9 @@ most 10¹⁴ users and as many projects, which is checked as it runs.
   at the fork, where their branches part. A member's way is the path from there down to it.
 - The causes add up to each allowance and to the difference. Their hours and the main cause follow
   the rules in NOTES.md.
-- Past usage has no hours in the sum if nobody below the fork has any usage. It's a loss for a member
-  only if its own branch below the fork has some, which may all be other users'.
+- Past usage has no hours in the sum if nobody below the fork has any usage, or if both members are
+  inside one with 0 shares. It's a loss for a member only if its own branch below the fork has some,
+  which may all be other users'.
 - Guarantees have hours in the sum only if someone on the way, or a sibling of theirs, was lifted.
   Caps have hours only if one on the way or inside the member is full, and borrowing only if someone
   on the way borrowed. Rounding has no more than the odd hours given on the way.
@@ -185,8 +188,8 @@ most 10¹⁴ users and as many projects, which is checked as it runs.
   for and didn't get are at least half of the difference.
 - It's always demand or a cap if the lesser has all that a cap allows, if the rows for shares, past
   usage and guarantees together cover its demand, or if the fork has hours for all that's asked.
-- It's never past usage if neither of the two branches that part at the fork has any, or if only the
-  lesser's way has a member with 0 shares.
+- It's never past usage if neither of the two branches that part at the fork has any, if only the
+  lesser's way has a member with 0 shares, or if both members are inside one with 0 shares.
 - It's guarantees only if someone on either way, or a sibling of theirs, was lifted. Between two
   lifted members, it's always guarantees, demand or a cap.
 - It's never borrowing between siblings.

@@ -9,7 +9,8 @@ import ./usage
 // What one member of the tree gets on one machine, and why. The root stands for the machine.
 pub type Account {
   pub readonly terms: Terms,
-  pub readonly entitlement: Entitlement,  // What shares alone would give it.
+  pub readonly entitlement: Entitlement,     // What shares alone would give it.
+  pub readonly is_inside_zero_shares: Bool,  // Whether a branch above it has 0 shares.
   pub readonly weight: Weight,
   pub readonly grant: Grant,  // What it got from its parent's pool.
   pub readonly pool: Hours,  // What it offered its members. What they left went to its siblings.
@@ -72,9 +73,20 @@ pub type Account {
       == @entitlement * member.terms.shares / max(@members.sum(each => each.terms.shares), 1)
   }
 
-  // A weight is the member's shares, discounted for its own usage beside its own entitlement.
+  // Being inside a member with 0 shares is passed all the way down.
   claim every member in @members {
-    member.weight == usage.discounted(member.terms.shares, member.entitlement, member.terms.usage)
+    member.is_inside_zero_shares == (@is_inside_zero_shares or @terms.shares == 0)
+  }
+
+  // There, a weight is just the member's shares. Elsewhere they're discounted for its own usage
+  // beside its own entitlement.
+  claim every member in @members {
+    member.weight
+      == if member.is_inside_zero_shares {
+        member.terms.shares * billion
+      } else {
+        usage.discounted(member.terms.shares, member.entitlement, member.terms.usage)
+      }
   }
 
 // A lifted member gets just its guaranteed hours, and the others' portions are their weights' parts
@@ -134,27 +146,37 @@ pub fn allocate(plan: Plan, machine: Name) -> Account {
   hours = plan.machines.get(machine) else fail UnknownMachine { name: machine }
   request = requests.for_machine(plan, machine)
   grant = Grant { portion: hours, hours: Hours(min(request.terms.wanted, hours)) }
-  settle(request, i128(hours) * billion, billion, grant)
+  settle(request, i128(hours) * billion, billion, grant, is_inside_zero_shares: false)
 }
 
 // Each branch has already said how much it can use, so its siblings have been lent the rest. Its
 // own members are still offered its whole portion, which gives them the first call on those hours.
-fn settle(request: Request, entitlement: Entitlement, weight: Weight, grant: Grant) -> Account {
+fn settle(
+  request: Request,
+  entitlement: Entitlement,
+  weight: Weight,
+  grant: Grant,
+  is_inside_zero_shares: Bool,
+) -> Account {
   proved require min(request.terms.wanted, grant.portion) <= grant.hours <= request.terms.wanted
   proved require request.terms.guaranteed <= grant.hours
 
   claim never panics except ["deep recursion"]
   claim terminates
   claim result.entitlement == entitlement and result.weight == weight and result.grant == grant
+  claim result.is_inside_zero_shares == is_inside_zero_shares
   claim answers(result, request)
 
   pool = Hours(requests.within_cap(max(grant.portion, grant.hours), request.terms.cap))
   all_shares = request.members.sum(member => i128(member.terms.shares))
+
+  // Under 0 shares nobody has an entitlement to measure usage against.
+  ignores_usage = is_inside_zero_shares or request.terms.shares == 0
   bids = request.members.map(member => Bid {
     weight: usage.weight(
       member.terms.shares,
       part_of(entitlement, member.terms.shares, all_shares),
-      member.terms.usage,
+      if ignores_usage { 0 } else { member.terms.usage },
     ),
     wanted: member.terms.wanted,
   })
@@ -170,12 +192,13 @@ fn settle(request: Request, entitlement: Entitlement, weight: Weight, grant: Gra
         and members[i].terms == request.members[i].terms
         and members[i].grant == grants[i]
         and members[i].weight == bids[i].weight
+        and members[i].is_inside_zero_shares == ignores_usage
         and members[i].entitlement
           == entitlement * request.members[i].terms.shares / max(all_shares, 1)
     }
 
     own_entitlement = part_of(entitlement, member.terms.shares, all_shares)
-    members.push(settle(member, own_entitlement, bids[at].weight, grants[at]))
+    members.push(settle(member, own_entitlement, bids[at].weight, grants[at], ignores_usage))
   }
 
   // The members have the hours that the division gave them.
@@ -197,7 +220,7 @@ fn settle(request: Request, entitlement: Entitlement, weight: Weight, grant: Gra
     every at in 0..bids.size { grants[at].hours == bids[at].wanted }
   }
 
-  Account { terms: request.terms, entitlement, weight, grant, pool, members }
+  Account { terms: request.terms, entitlement, is_inside_zero_shares, weight, grant, pool, members }
 }
 
 fn part_of(entitlement: Entitlement, shares: Shares, all_shares: i128) -> Entitlement {
@@ -219,5 +242,6 @@ pub spec fn is_allocation(root: Account, request: Request, plan: Plan, machine: 
     and root.grant.hours == min(root.grant.portion, root.terms.wanted)
     and not root.grant.has_odd_hour
     and not root.grant.is_lifted
+    and not root.is_inside_zero_shares
     and root.entitlement == root.grant.portion * billion
 }

@@ -48,8 +48,8 @@ test "a user with 0 shares gets what no sibling can use, before any other relati
   expect allowances(family(kept_off, user("bob", 150), cy, di)) == [0, 150, 250, 400]
 }
 
-test "a project with 0 shares keeps its guarantee, and users with no usage come first in it" {
-  for (cy_demand, expected) in [(999, [0, 0, 60, 40]), (20, [20, 20, 20, 40])] {
+test "a project with 0 shares keeps its guarantee, and its users divide it by shares alone" {
+  for (cy_demand, expected) in [(999, [49, 6, 5, 40]), (20, [49, 6, 5, 40]), (0, [54, 6, 0, 40])] {
     users = [
       user("ann", 999, shares: 9, used: [1]),
       user("bob", 999, used: [500]),
@@ -58,6 +58,14 @@ test "a project with 0 shares keeps its guarantee, and users with no usage come 
     projects = [project("ice", users, shares: 0, guarantee: 60), project("air", [user("di", 999)])]
     expect allowances(plan(100, [institution("north", projects)])) == expected
   }
+}
+
+test "usage still counts where an entitlement is 0 only because it's rounded down" {
+  ice = project("ice", [user("ann", 999, shares: 9, used: [1]), user("bob", 999)])
+  north = institution("north", [ice, project("air", [], shares: 1_000_000)])
+  tiny = plan(100, [north, institution("south", [], shares: 1_000_000)])
+  expect allocate(tiny, "cpu").members[0].members[0].entitlement == 0
+  expect allowances(tiny) == [0, 100]
 }
 
 test "usage lowers the weight of the user and of each branch above" {

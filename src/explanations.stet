@@ -33,6 +33,7 @@ pub type Steps = List<Step> where it.size > 0
 pub data Step {
   terms: Terms,
   entitlement: Entitlement,
+  is_inside_zero_shares: Bool = false,
   weight: Weight,
   grant: Grant,
   pool: Hours,       // The hours that the siblings were dividing.
@@ -148,10 +149,12 @@ pub fn Explanation.main_cause(self) -> Cause? {
   spec only_fewer_has_no_shares = (any step in fewer.steps { step.terms.shares == 0 })
     and every step in more.steps { step.terms.shares > 0 }
   spec neither_has_usage = fewer.steps[0].terms.usage + more.steps[0].terms.usage == 0
+  spec are_inside_zero_shares = @first.steps[0].is_inside_zero_shares
   claim never panics
   claim (result is none) == (@first.allowance() == @second.allowance())
   claim if result is some(main) {
-    if (neither_has_usage or only_fewer_has_no_shares) and main == :shares {
+    if (neither_has_usage or are_inside_zero_shares or only_fewer_has_no_shares)
+        and main == :shares {
       is_pointed_to(fewer, more, :shares) or is_pointed_to(fewer, more, :usage)
     } else {
       is_pointed_to(fewer, more, main)
@@ -165,6 +168,9 @@ pub fn Explanation.main_cause(self) -> Cause? {
 
   // Nor is anyone's, where 0 shares would leave just this one behind whatever had been used.
   claim if only_fewer_has_no_shares { result != :usage }
+
+  // Or where it changes no weight, since the fork or a branch above it has 0 shares.
+  claim if are_inside_zero_shares { result != :usage }
 
   // Demand is blamed only on one that asked for less than the other was given.
   claim if result == :demand { terms.demand < more.allowance() }
@@ -207,8 +213,9 @@ pub fn Explanation.main_cause(self) -> Cause? {
 
   // A third member's usage adds to both of their rows, in proportion to their shares.
   has_usage = @first.steps[0].terms.usage > 0 or @second.steps[0].terms.usage > 0
+  usage_counts = has_usage and not @first.steps[0].is_inside_zero_shares
   lacks_shares = @lesser().passes_zero_shares() and not @greater().passes_zero_shares()
-  if cause == :usage and (not has_usage or lacks_shares) { :shares } else { cause }
+  if cause == :usage and (not usage_counts or lacks_shares) { :shares } else { cause }
 }
 
 // Whether the main cause is shares, usage, guarantees or a cap that acts through the hours that
@@ -465,6 +472,7 @@ pub fn explain(root: Account, first: Str, second: Str) -> Explanation fails Prob
     second: side(second_steps, shared),
   }
 
+  proof usage_is_not_named_inside_zero_shares(root, first_names, shared, explanation)
   proof no_usage_is_no_cause(root, first_names, shared, explanation.first.steps)
   proof no_usage_is_no_cause(root, second_names, shared, explanation.second.steps)
   proof full_cap_is_found(root, first_names, first_steps, explanation.first.full_cap)
@@ -493,6 +501,7 @@ fn steps_to(root: Account, path: Str) -> List<Step> fails Problem {
     steps.push(Step {
       terms: member.terms,
       entitlement: member.entitlement,
+      is_inside_zero_shares: member.is_inside_zero_shares,
       weight: member.weight,
       grant: member.grant,
       pool: parent.pool,
@@ -687,6 +696,7 @@ pub spec fn is_step_to(root: Account, names: [[u8]], at: Int, step: Step) -> Boo
     and member_at(root, names[..at + 1]) is some(member)
     and step.terms == member.terms
     and step.entitlement == member.entitlement
+    and step.is_inside_zero_shares == member.is_inside_zero_shares
     and step.weight == member.weight
     and step.grant == member.grant
     and step.pool == parent.pool

@@ -311,9 +311,12 @@ test "0 shares anywhere on the lesser's way are named in place of past usage" {
   }
 }
 
-test "0 shares at the fork, or only on the greater's way, leave past usage as the main cause" {
-  expect beside_a_heavy_project(0, 1, 1, 5000).main_cause() == :usage
+test "0 shares at the fork leave past usage no part in the difference" {
+  explanation = beside_a_heavy_project(0, 1, 1, 5000)
+  expect explanation.difference_from(:usage) == 0 and explanation.main_cause() == :shares
+}
 
+test "0 shares only on the greater's way leave past usage as the main cause" {
   // Bob is lifted to 300 hours. Shares would give Ann 500, but her usage leaves her next to none.
   bob = user("bob", 999, shares: 0, guarantee: 300)
   ice = project("ice", [user("ann", 999, used: [90_000]), bob, user("cy", 999)])

@@ -394,6 +394,24 @@ pub proof fn usage_changes_no_weight_inside_zero_shares(branch: Account) {
   require branch.terms.shares == 0
 
   claim is_weighted_by_shares_alone(branch)
+
+  usage_is_ignored_all_the_way_down(branch)
+}
+
+spec fn is_discounted(member: Account) -> Bool {
+  member.weight == usage.discounted(member.terms.shares, member.entitlement, member.terms.usage)
+}
+
+// Everyone else's shares are discounted for their usage, however small their entitlement is.
+pub proof fn usage_counts_outside_zero_shares(run: Run, i: Int) {
+  require is_real(run), 0 <= i < run.root.members.size
+
+  spec institution = run.root.members[i]
+  claim is_discounted(institution)
+  claim institution.terms.shares == 0 or every project in institution.members {
+    is_discounted(project)
+      and (project.terms.shares == 0 or every user in project.members { is_discounted(user) })
+  }
 }
 
 spec fn demand_of(user: User, run: Run) -> Int { user.demand.get(run.machine) else 0 }

@@ -198,6 +198,7 @@ pub spec fn is_guaranteed(request: Request, guarantee: Int) -> Bool {
 pub spec fn describes_plan(request: Request, plan: Plan, machine: Name) -> Bool {
   request.terms.level == :machine
     and request.terms.name == machine
+    and request.terms.shares > 0
     and request.terms.cap is none
     and is_guaranteed(request, 0)
     and request.members.size == plan.institutions.size

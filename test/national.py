@@ -77,20 +77,21 @@ def divide_and_lift(hours, weights, members):
         others = [at for at in others if at not in short]
 
 
-def hand_down(node, hours, entitlement, prefix, allowances):
+def hand_down(node, hours, entitlement, shares_above, prefix, allowances):
     members = node["members"]
     all_shares = sum(each["shares"] for each in members)
     entitlements = [each["shares"] and entitlement * each["shares"] // all_shares for each in members]
     weights = [
         max(1, each["shares"] * BILLION * entitled // (entitled + each["usage"]))
-        if each["usage"] and each["shares"]
+        if each["usage"] and each["shares"] and 0 not in shares_above
         else each["shares"] * BILLION
         for each, entitled in zip(members, entitlements)
     ]
     granted = divide_and_lift(hours, weights, members)
     for member, given, entitled in zip(members, granted, entitlements):
-        allowances[prefix + member["name"]] = given
-        hand_down(member, given, entitled, prefix + member["name"] + "/", allowances)
+        path = prefix + member["name"]
+        allowances[path] = given
+        hand_down(member, given, entitled, shares_above + [member["shares"]], path + "/", allowances)
 
 
 def model(plan, machine):
@@ -103,7 +104,7 @@ def model(plan, machine):
     root = add_up(plan, machine, factors)
     given = min(hours, root["wanted"])
     allowances = {}
-    hand_down(root, given, hours * BILLION, "", allowances)
+    hand_down(root, given, hours * BILLION, [], "", allowances)
     return {"hours": hours, "idle": hours - given, "allowances": allowances}
 
 

@@ -96,17 +96,52 @@ proof fn plenty_meets_every_member(branch: Account) {
   prove branch.members.sum(member => member.terms.wanted) <= branch.pool
 }
 
-proof fn members_have_part_of_the_usage(branch: Account, member: Account) {
-  require branch.members.has(member)
+// Nobody in the branch has any usage that counts against their weight.
+spec fn discounts_nobody(branch: Account) -> Bool {
+  branch.terms.usage == 0 or branch.terms.shares == 0 or branch.is_inside_zero_shares
+}
 
-  claim member.terms.usage <= branch.terms.usage
+proof fn members_discount_nobody(branch: Account, member: Account) {
+  require branch.members.has(member), discounts_nobody(branch)
+
+  claim discounts_nobody(member)
+}
+
+proof fn zero_shares_reach_down(root: Account, names: [[u8]], depth: Int) {
+  require 0 <= depth < names.size
+  decreases depth
+
+  claim if meets_zero_shares(root, names, depth)
+      and member_at(root, names[..depth + 1]) is some(member) {
+    member.is_inside_zero_shares
+  }
+
+  if depth > 0 { zero_shares_reach_down(root, names, depth - 1) }
+}
+
+proof fn usage_is_not_named_inside_zero_shares(
+  root: Account,
+  names: [[u8]],
+  depth: Int,
+  explanation: Explanation,
+) {
+  require 0 <= depth, leads_down(root, names, depth, explanation.first.steps)
+
+  claim if meets_zero_shares(root, names, depth) {
+    explanation.main_cause() != :usage
+      and member_at(root, names[..depth]) is some(fork)
+      and discounts_nobody(fork)
+  }
+
+  zero_shares_reach_down(root, names, depth)
+  prove is_step_to(root, names, depth, explanation.first.steps[0])
 }
 
 proof fn weights_are_within_shares(branch: Account) {
   spec all_shares = branch.members.sum(member => member.terms.shares)
   spec all_weight = branch.members.sum(member => member.weight)
   claim all_weight <= all_shares * billion
-  claim if branch.terms.usage == 0 { all_weight == all_shares * billion }
+  claim if discounts_nobody(branch) { all_weight == all_shares * billion }
 
   prove every member in branch.members { member.weight <= member.terms.shares * billion }
 }
@@ -310,22 +345,22 @@ proof fn usage_is_the_only_discount(steps: Steps, count: Int) {
 proof fn no_usage_is_no_cause(root: Account, names: [[u8]], depth: Int, steps: Steps) {
   require 0 <= depth, leads_down(root, names, depth, steps), is_descent(steps)
 
-  claim if member_at(root, names[..depth]) is some(fork) and fork.terms.usage == 0 {
+  claim if member_at(root, names[..depth]) is some(fork) and discounts_nobody(fork) {
     hours_by_weight(steps, steps.size) == hours_by_shares(steps, steps.size)
   }
 
-  if member_at(root, names[..depth]) is some(fork) and fork.terms.usage == 0 {
+  if member_at(root, names[..depth]) is some(fork) and discounts_nobody(fork) {
     weights_follow_shares(root, names, depth, steps, steps.size)
   }
 }
 
 proof fn weights_follow_shares(root: Account, names: [[u8]], depth: Int, steps: Steps, count: Int) {
   require 0 <= depth, leads_down(root, names, depth, steps), is_descent(steps)
-  require member_at(root, names[..depth]) is some(fork) and fork.terms.usage == 0
+  require member_at(root, names[..depth]) is some(fork) and discounts_nobody(fork)
   require 0 <= count <= steps.size
   decreases count
 
-  claim member_at(root, names[..depth + count]) is some(member) and member.terms.usage == 0
+  claim member_at(root, names[..depth + count]) is some(member) and discounts_nobody(member)
   claim hours_by_weight(steps, count) == hours_by_shares(steps, count)
 
   if count > 0 {
@@ -336,7 +371,7 @@ proof fn weights_follow_shares(root: Account, names: [[u8]], depth: Int, steps: 
     if member_at(root, names[..depth + count - 1]) is some(parent) {
       weights_are_within_shares(parent)
       if member_at(root, names[..depth + count]) is some(member) {
-        members_have_part_of_the_usage(parent, member)
+        members_discount_nobody(parent, member)
       }
     }
 

@@ -40,14 +40,27 @@ proof fn nothing_is_handed_down(account: Account) {
   }
 }
 
+proof fn usage_is_ignored_all_the_way_down(branch: Account) {
+  require branch.terms.shares == 0 or branch.is_inside_zero_shares
+
+  claim is_weighted_by_shares_alone(branch)
+
+  prove every member in branch.members { is_weighted_by_shares_alone(member) } by {
+    usage_is_ignored_all_the_way_down(member)
+  }
+}
+
 proof fn weight_falls(light: Account, heavy: Account, shares: [Shares], at: Int) {
   require is_shared_as(light, shares), is_shared_as(heavy, shares), 0 <= at < shares.size
   require light.entitlement == heavy.entitlement
+  require light.is_inside_zero_shares == heavy.is_inside_zero_shares
+  require (light.terms.shares == 0) == (heavy.terms.shares == 0)
   require light.members[at].terms.usage <= heavy.members[at].terms.usage
 
   spec before = light.members[at]
   spec after = heavy.members[at]
   claim after.entitlement == before.entitlement and after.weight <= before.weight
+  claim after.is_inside_zero_shares == before.is_inside_zero_shares
 
   usage.more_usage_never_raises_a_weight(
     shares[at],
@@ -179,6 +192,7 @@ proof fn institution_wants_what_it_can_use(run: Run, institution: Institution, r
 proof fn same_grant_is_divided_alike(plain: Account, promised: Account) {
   require meets_guarantees_anyway(plain, promised)
   require plain.grant == promised.grant, plain.entitlement == promised.entitlement
+  require plain.is_inside_zero_shares == promised.is_inside_zero_shares
 
   claim have_the_same_grants(plain, promised)
 
@@ -193,6 +207,7 @@ proof fn same_grant_is_divided_alike(plain: Account, promised: Account) {
 proof fn members_get_the_same(plain: Account, promised: Account) {
   require meets_guarantees_anyway(plain, promised)
   require plain.grant == promised.grant, plain.entitlement == promised.entitlement
+  require plain.is_inside_zero_shares == promised.is_inside_zero_shares
 
   claim every at, member in plain.members {
     member.grant == promised.members[at].grant
