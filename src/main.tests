@@ -25,6 +25,9 @@ const quarks_and_storms: Str = embed "../test/expected/guarantees/explain_projec
 const bob_and_cy: Str = embed "../test/expected/guarantees/explain_users.txt"
 const both_lifted: Str = embed "../test/expected/guarantees/both_lifted.txt"
 const both_lifted_demand: Str = embed "../test/expected/guarantees/both_lifted_demand.txt"
+const lifted_user: Str = embed "../test/expected/guarantees/lifted_user.txt"
+const lifted_project: Str = embed "../test/expected/guarantees/lifted_project.txt"
+const loan_after_lifting: Str = embed "../test/expected/guarantees/loan_after_lifting.txt"
 const no_shares_project: Str = embed "../test/expected/no_shares/project.txt"
 const no_shares_by_machine: Str = embed "../test/expected/no_shares/by_machine.txt"
 const no_shares_all_siblings: Str = embed "../test/expected/no_shares/all_siblings.txt"
@@ -227,6 +230,40 @@ test "two lifted members are told guarantees, unless the lesser has all it asked
       expect explain_in_north(1000, [project("storms", storms_users)], paths)
         == CommandResult { stdout }
     }
+  })
+}
+
+test "a lifted user is told guarantees, though her project borrowed the hours" with scenarios {
+  with_tool(() => {
+    users = [user("ann", 1000, guarantee: 400), user("bob", 1000, shares: 9)]
+    north = institution("north", [project("old", users, shares: 0)])
+    genes = project("genes", [user("cy", 100), user("di", 1000), user("eve", 1000, shares: 3)])
+    source = json.encode(samples.plan(1000, [north, institution("south", [genes])]))
+    expect run_command("explain - north/old/ann south/genes/di", input: source)
+      == CommandResult { stdout: lifted_user }
+  })
+}
+
+test "so is the user of a lifted project, though its institution borrowed them" with scenarios {
+  with_tool(() => {
+    north = institution("north", [
+      project("storms", [user("ann", 1000)], guarantee: 150),
+      project("quarks", [user("bob", 1000)], shares: 9),
+    ])
+    genes = project("genes", [user("di", 1000), user("eve", 1000, shares: 3)])
+    south = institution("south", [genes], shares: 0, guarantee: 500)
+    source = json.encode(samples.plan(1000, [north, south, institution("west", [], shares: 8)]))
+    expect run_command("explain - south/genes/di north/storms/ann", input: source)
+      == CommandResult { stdout: lifted_project }
+  })
+}
+
+test "a user who borrows inside a lifted project is still told borrowing" with scenarios {
+  with_tool(() => {
+    lifted = project("storms", [user("ann", 1000), user("bob", 0, shares: 9)], guarantee: 600)
+    quarks = project("quarks", [user("cy", 1000), user("di", 1000)])
+    expect explain_in_north(1000, [lifted, quarks], "north/storms/ann north/quarks/cy")
+      == CommandResult { stdout: loan_after_lifting }
   })
 }
 
