@@ -191,6 +191,11 @@ pub fn Explanation.main_cause(self) -> Cause? {
   // Siblings borrow from the same lenders by weight, so a loan is never what parts them.
   claim if fewer.steps.size == 1 { result != :borrowing }
 
+  // Guaranteed hours don't depend on a loan, so they're never put down to one.
+  claim if more.member().grant.is_lifted or is_lifted_with_no_loan_below(more) {
+    result != :borrowing
+  }
+
   // Guarantees are blamed only if somebody on or beside either way down was lifted.
   claim if result == :guarantees {
     @first.steps.any(step => not step.set_asides.is_empty())
@@ -329,6 +334,14 @@ pub spec fn is_outweighed(side: Side) -> Bool {
 
 pub spec fn are_both_lifted(fewer: Side, more: Side) -> Bool {
   fewer.member().grant.is_lifted and more.member().grant.is_lifted
+}
+
+// A member on the way is lifted, and none further down it has borrowed hours.
+pub spec fn is_lifted_with_no_loan_below(side: Side) -> Bool {
+  any at, step in side.steps {
+    step.grant.is_lifted
+      and every below in at + 1..side.steps.size { side.steps[below].grant.borrowed() == 0 }
+  }
 }
 
 // The cause's row favors the one with more hours, and no row favors it more. A tie goes to the
