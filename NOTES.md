@@ -20,6 +20,7 @@
 13. Past usage is never the main cause if neither of the two branches that part at the fork has any.
 14. Adding a member with 0 shares never changes anyone else's entitlement.
 15. Inside a member with 0 shares, usage never changes anyone's weight, and past usage is never the main cause between two members who are both inside it.
+16. Borrowing is never the main cause where the one with more hours is lifted.
 
 ## Other rules that a user would notice
 - Usage is measured against a member's own entitlement, and not against its siblings' usage. So using just your entitlement every week halves your weight, and one hour used a year ago counts for next to nothing.
@@ -66,7 +67,7 @@ The lesser is the member with fewer hours, and the greater is the other. A short
 - Where the largest row is the borrowed one, it's the first of these that applies. G and L are the greater's and the lesser's allowances, and g and l are their hours by weight.
   1. Rounding, if the difference is one hour, g equals l, and the greater, or a branch on its way below the fork, got an odd hour.
   2. A cap, if one on the lesser's way below the fork is full, and its shortfall is at least half of the difference.
-  3. Borrowing, if they aren't siblings, and either g ≤ l or l × (G + L) > 2 × g × L. That is, most of the difference would go if the greater had borrowed only in the lesser's proportion.
+  3. Borrowing, if they aren't siblings, and either g ≤ l or l × (G + L) > 2 × g × L. That is, most of the difference would go if the greater had borrowed only in the lesser's proportion. But it's guarantees in place of borrowing if a member on the greater's way, from just below the fork to the greater itself, is lifted, and none further down has borrowed hours. An odd hour isn't a borrowed one.
   4. Guarantees, if that row favors the greater, and by more than each of the rows for shares and past usage does. Otherwise shares or past usage, whichever row favors the greater more. A tie goes to shares, unless they're siblings and the greater has no more shares than the lesser.
 - Where neither of the two branches that part at the fork has any usage, it's shares wherever it would be past usage. Usage that's shown as 0 counts until it has faded to nothing.
 - It's also shares wherever it would be past usage if, from just below the fork to the members themselves, only the lesser's way has a member with 0 shares, or if the fork or a branch above it has 0 shares.

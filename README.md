@@ -88,7 +88,8 @@ An explanation's first line names one of shares, past usage, guarantees, how muc
 cap, borrowing or rounding. Loans go by weight, so when the borrowed row is the largest, it looks for
 what's behind that, as in "mainly because of past usage, through the hours that each could borrow".
 Between two lifted members it's guarantees, unless a cap or demand holds the one with fewer hours back.
-[NOTES.md](NOTES.md) has the rule.
+It's also guarantees in place of borrowing if the one with more hours is lifted, or if a branch on its
+way down from the fork is, and nobody further down that way borrowed. [NOTES.md](NOTES.md) has the rule.
 
 The main cause comes from a simple rule, and not from dividing the hours again. So where several
 things hold a member back, it may not be the one whose removal would help most. And a lifted
@@ -192,12 +193,13 @@ most 10¹⁴ users and as many projects, which is checked as it runs.
   lesser's way has a member with 0 shares, or if both members are inside one with 0 shares.
 - It's guarantees only if someone on either way, or a sibling of theirs, was lifted. Between two
   lifted members, it's always guarantees, demand or a cap.
-- It's never borrowing between siblings.
+- It's never borrowing between siblings, or if the one with more hours is lifted. Nor is it if a
+  branch on that member's way is lifted, and nobody further down that way borrowed.
 - It's rounding only if the other member, or a branch on its way, got an odd hour.
 
 It isn't proved that the cause which is named is the one that made the difference. A lifted user's
-guaranteed hours can show as borrowed, if their project borrowed. And past usage can be named where
-nearly all of it is a third member's. [REVIEWS.md](REVIEWS.md) has examples.
+guaranteed hours can be in the sum's borrowed row, if their project borrowed. And past usage can be
+named where nearly all of it is a third member's. [REVIEWS.md](REVIEWS.md) has examples.
 
 The proofs take for granted that memory doesn't run out, that the stack holds the tree's four levels,
 and that Stet's standard library does what it claims.

@@ -94,6 +94,14 @@ fn Side.has_all_that_caps_allow(self) -> Bool {
 // Whether the member, or a branch on its way below the fork, has 0 shares.
 fn Side.passes_zero_shares(self) -> Bool { @steps.any(step => step.terms.shares == 0) }
 
+// Whether the lowest member on its way that was lifted or borrowed hours is one that was lifted.
+fn Side.rests_on_a_guarantee(self) -> Bool {
+  claim result == is_lifted_with_no_loan_below(self)
+
+  lowest = @steps.find_last_where(step => step.grant.is_lifted or step.grant.borrowed() > 0)
+  lowest is some(at) and @steps[at].grant.is_lifted
+}
+
 fn Side.part_by_weight(self) -> Int { @breakdown.shares + @breakdown.usage + @breakdown.guarantees }
 
 // Whether its part by weight covers its demand, or the fork has hours for everyone's.
@@ -216,6 +224,9 @@ pub fn Explanation.main_cause(self) -> Cause? {
   apparent = try @apparent_cause()
   cause = if apparent == :borrowing { @cause_behind_borrowing() } else { apparent }
 
+  // Guaranteed hours fall in the borrowed row if a branch above the lifted member borrowed.
+  if cause == :borrowing and @greater().rests_on_a_guarantee() { return :guarantees }
+
   // A third member's usage adds to both of their rows, in proportion to their shares.
   has_usage = @first.steps[0].terms.usage > 0 or @second.steps[0].terms.usage > 0
   usage_counts = has_usage and not @first.steps[0].is_inside_zero_shares
@@ -233,7 +244,8 @@ pub fn Explanation.is_through_borrowing(self) -> Bool {
     == (@main_cause() is some(:shares | :usage | :guarantees | :caps)
       and is_outweighed(fewer)
       and not are_both_lifted(fewer, more)
-      and is_largest_row(fewer, more, :borrowing))
+      and is_largest_row(fewer, more, :borrowing)
+      and not is_behind_the_borrowing(fewer, more, :borrowing))
 
   @apparent_cause() == :borrowing
     and @cause_behind_borrowing() is :shares | :usage | :guarantees | :caps
@@ -316,7 +328,11 @@ pub spec fn is_pointed_to(fewer: Side, more: Side, cause: Cause) -> Bool {
   } else if not is_outweighed(fewer) or is_largest_row(fewer, more, :caps) {
     if is_short_by_half(fewer, more) { cause == :caps } else { cause == :demand }
   } else if is_largest_row(fewer, more, :borrowing) {
-    is_behind_the_borrowing(fewer, more, cause)
+    if is_behind_the_borrowing(fewer, more, :borrowing) and is_lifted_with_no_loan_below(more) {
+      cause == :guarantees
+    } else {
+      is_behind_the_borrowing(fewer, more, cause)
+    }
   } else {
     is_largest_row(fewer, more, cause)
   }

@@ -237,6 +237,25 @@ test "guarantees are behind the borrowing if their row favors the greater most" 
   }
 }
 
+test "guarantees are named in place of borrowing, even if an odd hour follows the lifting" {
+  // North borrows most of its hours. Air is lifted to 301 of them, and Cy gets the odd one.
+  air = project("air", [user("cy", 5000), user("di", 5000)], shares: 0, guarantee: 301)
+  north = institution("north", [air, project("sea", [user("eve", 5000)])])
+  ice = project("ice", [user("ann", 5000), user("bob", 5000, shares: 3)])
+  south = institution("south", [ice], shares: 0, guarantee: 500)
+  root = accounts.allocate(plan(1000, [north, south, institution("west", [], shares: 8)]), "cpu")
+  explanation = explain(root, "south/ice/ann", "north/air/cy")
+  expect explanation.difference() < 0 and explanation.second.member().grant.has_odd_hour
+  expect Cause.all.min_by(cause => explanation.difference_from(cause)) == :borrowing
+  expect explanation.main_cause() == :guarantees and not explanation.is_through_borrowing()
+}
+
+test "it's still borrowing if only the lesser is lifted" {
+  ice = project("ice", [user("ann", 5000, guarantee: 300), user("bob", 5000)])
+  air = project("air", [user("cy", 5000), user("di", 0)])
+  expect why_ann_borrows_less(1000, ice, air) == :borrowing
+}
+
 // Why Ann trails Cy, who is lifted to 450 of 1,000 hours, and the row that favors Cy most.
 fn why_ann_trails_lifted_cy(ice: Project, sea: Project) -> (Cause?, Cause?) {
   air = project("air", [user("cy", 5000, guarantee: 450), user("di", 5000)], shares: 8)
