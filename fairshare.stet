@@ -25,6 +25,7 @@ pub type Terms = requests.Terms
 pub type Level = requests.Level
 pub type Grant = siblings.Grant
 pub type UnknownMachine = accounts.UnknownMachine
+pub type RepeatedMachine = allowance_report.RepeatedMachine
 
 pub type Explanation = explanations.Explanation
 pub type Side = explanations.Side
@@ -59,7 +60,9 @@ pub fn explain(root: Account, first: Str, second: Str) -> Explanation fails Path
 
 pub fn allowances_as_table(root: Account) -> Text { allowance_report.as_table(root) }
 
-pub fn allowances_as_json(roots: [Account]) -> Text { allowance_report.as_json(roots) }
+pub fn allowances_as_json(roots: [Account]) -> Text fails RepeatedMachine {
+  allowance_report.as_json(roots)
+}
 
 pub fn explanation_as_text(explanation: Explanation) -> Text {
   explanation_report.as_text(explanation)

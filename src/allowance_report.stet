@@ -44,8 +44,15 @@ fn add_rows(edit rows: List<List<Text>>, members: [Account], indent: Str) {
 // Allowances are keyed by path, such as north/climate/ann.
 data Summary is Json { hours: Int, idle: Int, allowances: Map<Text, Int> }
 
+// The JSON is keyed by machine, so it has room for only one result of each name.
+pub data RepeatedMachine { name: Text }
+
+RepeatedMachine is Shown {
+  fn text(self) -> Text { "two of the results are for a machine called {@name}" }
+}
+
 // Writes an object with a member for each machine.
-pub fn as_json(roots: [Account]) -> Text {
+pub fn as_json(roots: [Account]) -> Text fails RepeatedMachine {
   var summaries = Map<Text, Summary>()
   for root in roots {
     var allowances = Map<Text, Int>()

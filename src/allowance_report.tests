@@ -76,3 +76,10 @@ test "the JSON has every member's allowance on every machine" (seed: Int) {
     }
   }
 }
+
+test "the JSON of one machine under two plans, or twice under one, is refused" {
+  small = accounts.allocate(samples.plan(100, []), "cpu")
+  large = accounts.allocate(samples.plan(200, []), "cpu")
+  expect as_json([small, large]) fails RepeatedMachine { name: "cpu" }
+  expect as_json([small, small]) fails RepeatedMachine { name: "cpu" }
+}
