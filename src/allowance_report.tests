@@ -1,5 +1,6 @@
+import ./plans { Name, Plan }
 import ./samples { members_at, wide_plan, with_guarantees }
-import ./units { billion }
+import ./units { Hours, billion }
 
 // The figure that ends where a heading does, or none if that cell is blank.
 fn figure_under(heading: Str, headings_line: Str, line: Str) -> Int? {
@@ -82,4 +83,24 @@ test "the JSON of one machine under two plans, or twice under one, is refused" {
   large = accounts.allocate(samples.plan(200, []), "cpu")
   expect as_json([small, large]) fails RepeatedMachine { name: "cpu" }
   expect as_json([small, small]) fails RepeatedMachine { name: "cpu" }
+}
+
+test "the JSON has every result that it's given, or is refused with a name that's repeated" (
+  picks: List<(u8, u8)>,
+) {
+  choices: List<Name> = ["cpu", "CPU", "cpu ", "gpu", "big memory"]
+  names = picks.map(pick => choices[Int(pick.0) % choices.size])
+  roots = List.filled_by(picks.size, at => {
+    plan = Plan { machines: Map.of_pairs([(names[at], Hours(picks[at].1))]), institutions: [] }
+    accounts.allocate(plan, names[at])
+  })
+
+  report = as_json(roots) catch RepeatedMachine(repeated) {
+    expect names.count(name => name == repeated.name) > 1
+    return
+  }
+
+  printed = json.decode_strict<Map<Name, Summary>>(report)
+  expect printed.keys() == names
+  expect printed.values().map(summary => summary.hours) == picks.map(pick => Int(pick.1))
 }
