@@ -89,7 +89,8 @@ cap, borrowing or rounding. Loans go by weight, so when the borrowed row is the 
 what's behind that, as in "mainly because of past usage, through the hours that each could borrow".
 Between two lifted members it's guarantees, unless a cap or demand holds the one with fewer hours back.
 It's also guarantees in place of borrowing if the one with more hours is lifted, or if a branch on its
-way down from the fork is, and nobody further down that way borrowed. [NOTES.md](NOTES.md) has the rule.
+way down from the fork is, and nobody further down that way borrowed.
+[NOTES.md](NOTES.md) has the rule.
 
 The main cause comes from a simple rule, and not from dividing the hours again. So where several
 things hold a member back, it may not be the one whose removal would help most. And a lifted
@@ -116,6 +117,9 @@ expect why.difference() == -666 and why.main_cause() == :usage
 An account's `grant.is_lifted` says whether it was lifted, and `why.set_asides()` lists the lifted
 members that an explanation names.
 `allowances_as_table`, `allowances_as_json` and `explanation_as_text` turn those results into text.
+`allowances_as_json` fails with `RepeatedMachine { name }` if two results have the same machine name,
+even if they're identical.
+
 Only src/main.stet reads or writes anything. A plan of a million users on three machines takes about
 6 seconds and 2 GB, or 7 to 9 seconds if they all have guarantees.
 

@@ -55,6 +55,8 @@ RepeatedMachine is Shown {
 pub fn as_json(roots: [Account]) -> Text fails RepeatedMachine {
   var summaries = Map<Text, Summary>()
   for root in roots {
+    if summaries.has(root.terms.name) { fail RepeatedMachine { name: root.terms.name } }
+
     var allowances = Map<Text, Int>()
     add_allowances(edit allowances, root.members, "")
     summaries[root.terms.name] = Summary { hours: root.pool, idle: root.unused(), allowances }

@@ -28,6 +28,10 @@ fn main() {
   for each in fairshare.explain(storms, "north/quarks", "north/storms").set_asides() {
     Console.print("Set aside for {each.path}: {each.hours} hours.")
   }
+
+  Console.print(fairshare.allowances_as_json([cpu, storms]) catch fairshare.RepeatedMachine(e) {
+    "{e.name}: {e}"
+  })
 }
 END
 
@@ -37,6 +41,7 @@ END
   "$PROGRAM" explain caller/src/week.json north/climate/ann south/genomes/di --machine cpu
   echo 'storms is lifted'
   "$PROGRAM" explain caller/src/guarantee.json north/quarks north/storms | grep 'Set aside'
+  echo 'cpu: two of the results are for a machine called cpu'
 } > expected
 
 cd caller
