@@ -25,6 +25,7 @@ pub type Terms = requests.Terms
 pub type Level = requests.Level
 pub type Grant = siblings.Grant
 pub type UnknownMachine = accounts.UnknownMachine
+pub type NotAMachine = accounts.NotAMachine
 pub type RepeatedMachine = allowance_report.RepeatedMachine
 
 pub type Explanation = explanations.Explanation
@@ -54,13 +55,16 @@ pub fn allocate(plan: Plan, machine: Name) -> Account fails PlanProblem | Unknow
 
 // Compares two users, two projects or two institutions, given by paths such as north/climate/ann.
 // `root` is what `allocate` returned.
-pub fn explain(root: Account, first: Str, second: Str) -> Explanation fails PathProblem {
+pub fn explain(root: Account, first: Str, second: Str) -> Explanation
+    fails NotAMachine | PathProblem {
   explanations.explain(root, first, second)
 }
 
-pub fn allowances_as_table(root: Account) -> Text { allowance_report.as_table(root) }
+pub fn allowances_as_table(root: Account) -> Text fails NotAMachine {
+  allowance_report.as_table(root)
+}
 
-pub fn allowances_as_json(roots: [Account]) -> Text fails RepeatedMachine {
+pub fn allowances_as_json(roots: [Account]) -> Text fails NotAMachine | RepeatedMachine {
   allowance_report.as_json(roots)
 }
 

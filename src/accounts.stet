@@ -121,6 +121,13 @@ pub fn Account.allowance(self) -> Hours { @grant.hours }
 // The hours of its pool that none of its members could use. At the root, these are idle.
 pub fn Account.unused(self) -> Int { @pool - @allowance() }
 
+// The account of an institution, a project or a user was given in place of a whole machine's.
+pub data NotAMachine { name: Text }
+
+NotAMachine is Shown {
+  fn text(self) -> Text { "the result for {@name} isn't a whole machine's" }
+}
+
 pub data UnknownMachine { name: Text }
 
 UnknownMachine is Shown {

@@ -1,6 +1,6 @@
 // Writes allowances as a table for people, or as JSON for a scheduler.
 import json { Json }
-import ./accounts { Account }
+import ./accounts { Account, NotAMachine }
 import ./figures { rounded, unless_zero, whole }
 
 // The last five make a sum: portion - released + borrowed + rounding = allowance.
@@ -10,7 +10,7 @@ const headings: List<Text> = [
 ]
 
 // Writes one machine's tree, with a row for each institution, project and user.
-pub fn as_table(root: Account) -> Text {
+pub fn as_table(root: Account) -> Text fails NotAMachine {
   var rows: List<List<Text>> = [headings]
   add_rows(edit rows, root.members, "")
   if root.terms.guaranteed == 0 {
@@ -52,7 +52,7 @@ RepeatedMachine is Shown {
 }
 
 // Writes an object with a member for each machine.
-pub fn as_json(roots: [Account]) -> Text fails RepeatedMachine {
+pub fn as_json(roots: [Account]) -> Text fails NotAMachine | RepeatedMachine {
   var summaries = Map<Text, Summary>()
   for root in roots {
     if summaries.has(root.terms.name) { fail RepeatedMachine { name: root.terms.name } }

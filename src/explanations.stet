@@ -1,7 +1,7 @@
 // Explains why two members of the tree get different allowances, from where their branches part.
 part proofs/explanations
 
-import ./accounts { Account }
+import ./accounts { Account, NotAMachine }
 import ./requests { Terms, capped }
 import ./siblings { Grant }
 import ./units { Entitlement, Hours, Weight, billion, most_hours }
@@ -420,7 +420,7 @@ Problem is Shown {
 }
 
 // Compares two users, two projects or two institutions, given by paths such as north/climate/ann.
-pub fn explain(root: Account, first: Str, second: Str) -> Explanation fails Problem {
+pub fn explain(root: Account, first: Str, second: Str) -> Explanation fails NotAMachine | Problem {
   spec first_names = first.parts('/')
   spec second_names = second.parts('/')
 

@@ -489,3 +489,13 @@ test "the README's example of the library" {
   why = fairshare.explain(cpu, "north/climate/ann", "south/genomes/di")
   expect why.difference() == -666 and why.main_cause() == :usage
 }
+
+test "the library reports on a whole machine, and not on a branch" {
+  cpu = fairshare.allocate(fairshare.read(week), "cpu")
+  north = cpu.members[0]
+  stars = cpu.members[1].members[1]
+  expect fairshare.allowances_as_table(stars) fails fairshare.NotAMachine { name: "stars" }
+  expect fairshare.allowances_as_json([stars]) fails fairshare.NotAMachine { name: "stars" }
+  expect fairshare.explain(north, "climate", "quarks") fails fairshare.NotAMachine { name: "north" }
+  expect stars.grant.released() == 21_666 and cpu.unused() == 0
+}
