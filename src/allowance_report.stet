@@ -11,6 +11,8 @@ const headings: List<Text> = [
 
 // Writes one machine's tree, with a row for each institution, project and user.
 pub fn as_table(root: Account) -> Text fails NotAMachine {
+  claim succeeds == (root.terms.level == :machine)
+
   var rows: List<List<Text>> = [headings]
   add_rows(edit rows, root.members, "")
   if root.terms.guaranteed == 0 {
@@ -53,6 +55,10 @@ RepeatedMachine is Shown {
 
 // Writes an object with a member for each machine.
 pub fn as_json(roots: [Account]) -> Text fails NotAMachine | RepeatedMachine {
+  claim succeeds == every at, root in roots {
+    root.terms.level == :machine and not roots[..at].any(each => each.terms.name == root.terms.name)
+  }
+
   var summaries = Map<Text, Summary>()
   for root in roots {
     if summaries.has(root.terms.name) { fail RepeatedMachine { name: root.terms.name } }

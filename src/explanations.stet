@@ -427,9 +427,11 @@ pub fn explain(root: Account, first: Str, second: Str) -> Explanation fails NotA
   claim never panics
   claim terminates
 
-  // It refuses only a path that leads to nobody, two levels, or the same member twice.
+  // It refuses only a root that isn't a machine, a path that leads to nobody, two levels, or the
+  // same member twice.
   claim succeeds
-    == (member_at(root, first_names) is not none
+    == (root.terms.level == :machine
+      and member_at(root, first_names) is not none
       and member_at(root, second_names) is not none
       and first_names.size == second_names.size
       and first != second)

@@ -74,6 +74,21 @@ pub proof fn users_stay_within_demand_and_cap(run: Run, i: Int, p: Int, u: Int) 
   follows_to_user(run, i, p, u)
 }
 
+// The reports tell a whole machine's result by its level, so they take the root and nobody in it.
+pub proof fn only_the_root_is_a_machine(run: Run, i: Int, p: Int, u: Int) {
+  require is_real(run)
+
+  claim run.root.terms.level == :machine
+  claim if 0 <= i < run.plan.institutions.size { run.root.members[i].terms.level == :institution }
+  claim if has_project(run.plan, i, p) { run.root.members[i].members[p].terms.level == :project }
+  claim if has_user(run.plan, i, p, u) {
+    run.root.members[i].members[p].members[u].terms.level == :user
+  }
+
+  if has_project(run.plan, i, p) { follows_to_project(run, i, p) }
+  if has_user(run.plan, i, p, u) { follows_to_user(run, i, p, u) }
+}
+
 // If any hours are idle, each user has all that they asked for, or a cap in their way is full.
 pub proof fn no_wanted_hours_sit_idle(run: Run, i: Int, p: Int, u: Int) {
   require is_real(run), has_user(run.plan, i, p, u)
