@@ -117,8 +117,11 @@ expect why.difference() == -666 and why.main_cause() == :usage
 An account's `grant.is_lifted` says whether it was lifted, and `why.set_asides()` lists the lifted
 members that an explanation names.
 `allowances_as_table`, `allowances_as_json` and `explanation_as_text` turn those results into text.
-`allowances_as_json` fails with `RepeatedMachine { name }` if two results have the same machine name,
-even if they're identical.
+
+`explain`, `allowances_as_table` and `allowances_as_json` take only what `allocate` returned. Given an
+institution's, a project's or a user's account, they fail with `NotAMachine { name }`, so read a
+member's figures from its account. `allowances_as_json` fails with `RepeatedMachine { name }` if two
+results have the same machine name, even if they're identical.
 
 Only src/main.stet reads or writes anything. A plan of a million users on three machines takes about
 6 seconds and 2 GB, or 7 to 9 seconds if they all have guarantees.
@@ -170,7 +173,11 @@ most 10¹⁴ users and as many projects, which is checked as it runs.
 - An older week never counts for more than a newer one. With the same hours, fade, tree and shares,
   using more in any week never raises the weight of a user, their project or their institution.
 
-**An explanation,** for every pair of paths:
+**The table, the JSON and an explanation** always refuse an institution's, a project's or a user's
+result, and the JSON also refuses two results with the same machine name. The table and the JSON
+refuse nothing else. Which failure they give, and the name in it, are only tested.
+
+**An explanation,** for every pair of paths on a machine:
 
 - There always is one for two different members at one level, and any other pair is refused.
 - It compares the members asked for, with the hours and figures that `allocate` gave them. It starts

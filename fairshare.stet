@@ -54,7 +54,7 @@ pub fn allocate(plan: Plan, machine: Name) -> Account fails PlanProblem | Unknow
 }
 
 // Compares two users, two projects or two institutions, given by paths such as north/climate/ann.
-// `root` is what `allocate` returned.
+// Here and in the two reports below, a root has to be what `allocate` returned.
 pub fn explain(root: Account, first: Str, second: Str) -> Explanation
     fails NotAMachine | PathProblem {
   explanations.explain(root, first, second)

@@ -128,6 +128,12 @@ NotAMachine is Shown {
   fn text(self) -> Text { "the result for {@name} isn't a whole machine's" }
 }
 
+// A report needs the whole tree. A branch alone can't tell whether the hours that it released were
+// borrowed, or whether a cap above it is full.
+internal fn Account.check_is_machine(self) fails NotAMachine {
+  if @terms.level != :machine { fail NotAMachine { name: @terms.name } }
+}
+
 pub data UnknownMachine { name: Text }
 
 UnknownMachine is Shown {

@@ -13,6 +13,7 @@ const headings: List<Text> = [
 pub fn as_table(root: Account) -> Text fails NotAMachine {
   claim succeeds == (root.terms.level == :machine)
 
+  root.check_is_machine()
   var rows: List<List<Text>> = [headings]
   add_rows(edit rows, root.members, "")
   if root.terms.guaranteed == 0 {
@@ -60,7 +61,12 @@ pub fn as_json(roots: [Account]) -> Text fails NotAMachine | RepeatedMachine {
   }
 
   var summaries = Map<Text, Summary>()
-  for root in roots {
+  for at, root in roots {
+    invariant every name: Text {
+      summaries.has(name) == roots[..at].any(each => each.terms.name == name)
+    }
+
+    root.check_is_machine()
     if summaries.has(root.terms.name) { fail RepeatedMachine { name: root.terms.name } }
 
     var allowances = Map<Text, Int>()

@@ -104,3 +104,12 @@ test "the JSON has every result that it's given, or is refused with a name that'
   expect printed.keys() == names
   expect printed.values().map(summary => summary.hours) == picks.map(pick => Int(pick.1))
 }
+
+test "a member's result is refused, even if it has the machine's name and all of its hours" {
+  team = samples.project("cpu", [samples.user("cpu", 100)])
+  root = accounts.allocate(samples.plan(100, [samples.institution("cpu", [team])]), "cpu")
+  for member in in_table_order(root) {
+    expect as_table(member) fails NotAMachine { name: "cpu" }
+    expect as_json([root, member]) fails NotAMachine { name: "cpu" }
+  }
+}

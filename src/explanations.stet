@@ -477,6 +477,7 @@ pub fn explain(root: Account, first: Str, second: Str) -> Explanation fails NotA
       and result.main_cause() != :usage
   }
 
+  root.check_is_machine()
   first_steps = steps_to(root, first)
   second_steps = steps_to(root, second)
   if first_steps.size != second_steps.size { fail :different_levels }

@@ -1,6 +1,6 @@
 #!/bin/sh
 # Adds the library to a new project, as a user would, and checks that it gives that project the same
-# answers as the command. It runs in an empty folder.
+# answers as the command, and refusals that it can handle. It runs in an empty folder.
 set -eu
 
 project=$(cd "$(dirname "$0")/.." && pwd)
@@ -32,6 +32,13 @@ fn main() {
   Console.print(fairshare.allowances_as_json([cpu, storms]) catch fairshare.RepeatedMachine(e) {
     "{e.name}: {e}"
   })
+
+  north = cpu.members[0]
+  for member in [north, north.members[0], north.members[0].members[0]] {
+    Console.print(fairshare.allowances_as_table(member) catch fairshare.NotAMachine(e) { "{e}" })
+    Console.print(fairshare.allowances_as_json([cpu, member]) catch fairshare.NotAMachine(e) { "{e}" })
+    Console.print((fairshare.explain(member, "ann", "bob").fork) catch fairshare.NotAMachine(e) { "{e}" })
+  }
 }
 END
 
@@ -42,6 +49,9 @@ END
   echo 'storms is lifted'
   "$PROGRAM" explain caller/src/guarantee.json north/quarks north/storms | grep 'Set aside'
   echo 'cpu: two of the results are for a machine called cpu'
+  for name in north climate ann; do
+    for _ in table json explanation; do echo "the result for $name isn't a whole machine's"; done
+  done
 } > expected
 
 cd caller
