@@ -80,7 +80,11 @@ Siblings with 0 shares borrow those in equal parts. Inside it, weights go by sha
 anyone has used. To keep a member off a machine altogether, give it a cap of 0 there.
 
 Dropping a user from the plan drops their usage, from their project and institution too. So keep
-those who have left listed, with no demand, until their usage has faded.
+those who have left listed until their usage has faded, with no demand and **0 shares**, in any
+`machine_shares` too. Members who have shares and want nothing still lower their siblings'
+entitlements, so those siblings' usage counts for more. If ann and bob share 1,000 hours, and bob used
+1,000 last week, they get 667 and 333. Beside eight users with no demand or usage, they get 857 and
+143 if those have 1 share each, and still 667 and 333 if they have 0.
 
 ## The main cause
 

@@ -2,9 +2,9 @@
 import json
 import server/scenarios { CommandResult, run_command, start_command }
 import ../fairshare
-import ./plans { Project }
+import ./plans { Plan, Project }
 import ./samples { institution, project, user }
-import ./units { Hours }
+import ./units { Hours, Shares }
 
 const week: Str = embed "../examples/week.json"
 const week_allowances: Str = embed "../test/expected/allocate.txt"
@@ -36,6 +36,7 @@ const fossils_and_quarks: Str = embed "../test/expected/no_shares/explain_usage.
 const no_shares_old_hour: Str = embed "../test/expected/no_shares/old_hour.txt"
 const no_shares_bob_and_ann: Str = embed "../test/expected/no_shares/explain_inside.txt"
 const no_shares_institution: Str = embed "../test/expected/no_shares/inside_institution.txt"
+const no_shares_left: Str = embed "../test/expected/no_shares/left.txt"
 
 fn with_tool(scene: fn()) {
   scenarios.run(main, autostart: false, files: [("week.json", week)], scene)
@@ -362,6 +363,24 @@ test "usage changes weights in an institution only on a machine where it has sha
       + `{"name": "di", "demand": {"cpu": 200, "gpu": 200}}]}]}]}`
     expect run_command("allocate -", input: source)
       == CommandResult { stdout: no_shares_institution }
+  })
+}
+
+// Ann and Bob share 1,000 hours, which he used last week, beside eight users who have left.
+fn with_those_who_left(shares: Shares) -> Plan {
+  staying = [user("ann", 1000), user("bob", 1000, used: [1000])]
+  left = List.filled_by(8, at => user("left{at + 1}", 0, shares))
+  samples.plan(1000, [institution("north", [project("climate", staying + left)])])
+}
+
+test "those who have left make their siblings' usage count for more, unless they have 0 shares"
+    with scenarios {
+  climate = fairshare.allocate(with_those_who_left(1), "cpu").members[0].members[0]
+  expect climate.members[..2].map(member => member.allowance()) == [857, 143]
+
+  with_tool(() => {
+    expect run_command("allocate -", input: json.encode(with_those_who_left(0)))
+      == CommandResult { stdout: no_shares_left }
   })
 }
 
