@@ -1,8 +1,7 @@
 # Notes
 
 ## Open questions about the spec
-- **Should a member with 0 shares get hours that its siblings can't use?** Here it does. The ticket says that loans go by weight, which would give it none. But then hours would sit idle while it wants them, or pass over it to another branch, against rules 3 and 5. Of 1,000 hours, if quarks has 1 share and wants 200, and fossils has 0 and wants 500, fossils gets 500, even if another institution wants more. A cap of 0 keeps it from getting any.
-- **How should several siblings with 0 shares divide those hours?** Here it's equally, whatever their usage, since their weights are all the same. The alternatives are to go by demand, or to favor whoever has used least.
+None.
 
 ## Rules that must always hold
 1. A branch's allowance is the sum of its members' allowances, in whole hours, and no more hours are given out than the machine has.
@@ -43,7 +42,7 @@
 ## Shares of 0
 - On a machine where a member has 0 shares, its entitlement and its weight are 0, and everyone inside it is entitled to 0. Its usage and demand still count in the branches above it.
 - Siblings may all have 0 shares, and their parent keeps its entitlement.
-- Unless it's lifted, its portion is 0, and it gets hours only once every sibling with shares has all that it can use. Those hours show as borrowed, even if no sibling had a portion to release.
+- Unless it's lifted, its portion is 0, and it gets hours only once every sibling with shares has all that it can use. It gets them ahead of other branches, and they show as borrowed, even if no sibling had a portion to release.
 - Siblings with 0 shares divide those hours equally. What one can't use goes to the others, and odd hours go to those listed first.
 - Its guarantee, and those inside it, are kept like any others.
 - Everyone inside it, at any depth, has their shares as their weight on that machine, whatever they've used. Their usage is still shown. That doesn't go for a member whose entitlement is only rounded down to 0.
