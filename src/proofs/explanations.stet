@@ -187,11 +187,6 @@ proof fn step_is_above(root: Account, names: [[u8]], at: Int, branch: Step, step
   require is_step_to(root, names, at - 1, branch), is_step_to(root, names, at, step)
 
   claim is_above(branch, step)
-
-  if member_at(root, names[..at]) is some(parent)
-      and member_at(root, names[..at + 1]) is some(member) {
-    prove parent.members.has(member)
-  }
 }
 
 proof fn lineage_is_a_descent(root: Account, names: [[u8]], steps: [Step], depth: Int) {
@@ -278,6 +273,9 @@ proof fn only_a_cap_leaves_less(steps: Steps, at: Int) {
 
   if at > 0 { only_a_cap_leaves_less(steps, at - 1) }
   hours_stay_in_the_pool(steps, at)  // The part that reaches this step isn't negative.
+
+  // If those hours fit its parent's pool, its part of them fits its portion.
+  part_after_lifting_grows(min(hours_after_lifting(steps, at), step.pool), step.pool, step)
 }
 
 // If the fork has hours for all, a member gets all that it can use, unless a cap above it is full.

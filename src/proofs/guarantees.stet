@@ -222,6 +222,8 @@ proof fn members_get_the_same(plain: Account, promised: Account) {
 
   prove plain.members.sum(each => each.terms.shares)
     == promised.members.sum(each => each.terms.shares)
+
+  // Guarantees have no part in an entitlement or a weight, so the bids are the same.
   prove every at, member in plain.members {
     member.entitlement == promised.members[at].entitlement
       and member.weight == promised.members[at].weight
