@@ -188,9 +188,9 @@ refuse nothing else. Which failure they give, and the name in it, are only teste
   at the fork, where their branches part. A member's way is the path from there down to it.
 - The causes add up to each allowance and to the difference. Their hours and the main cause follow
   the rules in NOTES.md.
-- Past usage has no hours in the sum if nobody below the fork has any usage, or if both members are
-  inside one with 0 shares. It's a loss for a member only if its own branch below the fork has some,
-  which may all be other users'.
+- Past usage has no hours in the sum if nobody below the fork has any usage, or if the fork or a
+  branch above it has 0 shares. It's a loss for a member only if its own branch below the fork has
+  some, which may all be other users'.
 - Guarantees have hours in the sum only if someone on the way, or a sibling of theirs, was lifted.
   Caps have hours only if one on the way or inside the member is full, and borrowing only if someone
   on the way borrowed. Rounding has no more than the odd hours given on the way.
@@ -205,7 +205,7 @@ refuse nothing else. Which failure they give, and the name in it, are only teste
 - It's always demand or a cap if the lesser has all that a cap allows, if the rows for shares, past
   usage and guarantees together cover its demand, or if the fork has hours for all that's asked.
 - It's never past usage if neither of the two branches that part at the fork has any, if only the
-  lesser's way has a member with 0 shares, or if both members are inside one with 0 shares.
+  lesser's way has a member with 0 shares, or if the fork or a branch above it has 0 shares.
 - It's guarantees only if someone on either way, or a sibling of theirs, was lifted. Between two
   lifted members, it's always guarantees, demand or a cap.
 - It's never borrowing between siblings, or if the one with more hours is lifted. Nor is it if a
