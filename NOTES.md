@@ -58,16 +58,19 @@ None.
 - The row "guarantees" is the change in the hours by weight if, at each level where the member or a sibling is lifted, it takes its portion ÷ its parent's pool in place of its weight's part, rounded down.
 
 ## The main cause
-The lesser is the member with fewer hours, and the greater is the other. A shortfall is the hours asked for and not given. A member's hours by weight are the sum of three rows: "by shares alone", "past usage" and "guarantees".
-- If no weight could have given the lesser more, the main cause is a cap or demand. That's so when it has all that it asked for, or all that its own cap, those inside it or one above it allow, or when its hours by weight cover its demand, or the fork has hours for everyone's.
-- Otherwise, if both of the members compared are lifted, it's guarantees, whichever row is largest, and the sentence doesn't mention borrowing. It isn't enough that branches above them are.
-- Otherwise it's the row that favors the greater most, and a tie goes to the earlier row.
-- Where any of those points to a cap, it's a cap if the lesser's shortfall is at least half of the difference, and demand if it's less.
-- Where the largest row is the borrowed one, it's the first of these that applies. G and L are the greater's and the lesser's allowances, and g and l are their hours by weight.
-  1. Rounding, if the difference is one hour, g equals l, and the greater, or a branch on its way below the fork, got an odd hour.
-  2. A cap, if one on the lesser's way below the fork is full, and its shortfall is at least half of the difference.
-  3. Borrowing, if they aren't siblings, and either g ≤ l or l × (G + L) > 2 × g × L. That is, most of the difference would go if the greater had borrowed only in the lesser's proportion. But it's guarantees in place of borrowing if a member on the greater's way, from just below the fork to the greater itself, is lifted, and none further down has borrowed hours. An odd hour isn't a borrowed one.
-  4. Guarantees, if that row favors the greater, and by more than each of the rows for shares and past usage does. Otherwise shares or past usage, whichever row favors the greater more. A tie goes to shares, unless they're siblings and the greater has no more shares than the lesser.
-- Where neither of the two branches that part at the fork has any usage, it's shares wherever it would be past usage. Usage that's shown as 0 counts until it has faded to nothing.
-- It's also shares wherever it would be past usage if, from just below the fork to the members themselves, only the lesser's way has a member with 0 shares, or if the fork or a branch above it has 0 shares.
-- Under 2 and 4, and only there, the sentence ends with "through the hours that each could borrow".
+The lesser is the member with fewer hours, and the greater is the other. The shortfall is the hours that the lesser asked for and didn't get. A member's hours by weight are the sum of the rows "by shares alone" and "past usage", and its hours after lifting add the row "guarantees".
+
+Two members with the same hours have no main cause. Otherwise it's the first of these that applies.
+
+1. If no weight could have given the lesser more, it's a cap where the shortfall is at least half of the difference, and demand where it's less. No weight could if the lesser has all that it asked for, or all that its own cap, those inside it or one on its way allow, or if its hours after lifting cover its demand, or if the fork has hours for everyone's.
+2. If both members are lifted, it's guarantees. It isn't enough that branches above them are.
+3. Take the row that favors the greater most, and the earlier one in a tie. Unless that's the borrowed row, it's that row's cause. The row for caps gives a cap or demand by the shortfall, as in 1.
+4. It's rounding if the difference is one hour, both have the same hours after lifting, and a member on the greater's way got an odd hour.
+5. It's a cap if one on the lesser's way is full, and the shortfall is at least half of the difference.
+6. If they aren't siblings, and most of the difference would go had the greater borrowed only in the lesser's proportion, it's guarantees or borrowing. It's guarantees if a member on the greater's way is lifted and none further down has borrowed hours. An odd hour isn't a borrowed one. The test of proportion is g ≤ l or l × (G + L) > 2 × g × L, where G and L are the greater's and the lesser's allowances, and g and l are their hours after lifting.
+7. It's guarantees if that row favors the greater, and by more than each of the rows for shares and past usage does.
+8. It's shares or past usage, whichever row favors the greater more. A tie goes to shares, unless they're siblings and the greater has no more shares than the lesser.
+
+Steps 3 and 8 name shares in place of past usage in three cases: where neither of the two branches that part at the fork has any usage, where the fork or a branch above it has 0 shares, and where only the lesser's way has a member with 0 shares. Usage that's shown as 0 counts until it has faded to nothing.
+
+Under 5, 7 and 8, and only there, the sentence ends with "through the hours that each could borrow".
