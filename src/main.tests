@@ -7,39 +7,17 @@ import ./samples { institution, project, user }
 import ./units { Hours, Shares }
 
 const week: Str = embed "../examples/week.json"
-const week_allowances: Str = embed "../test/expected/allocate.txt"
-const ann_and_di: Str = embed "../test/expected/explain.txt"
-const cy_and_fay: Str = embed "../test/expected/explain_capped.txt"
-const small_shortfall: Str = embed "../test/expected/explain_small_shortfall.txt"
-const borrowing_usage: Str = embed "../test/expected/borrowing/usage.txt"
-const borrowing_no_portions: Str = embed "../test/expected/borrowing/no_portions.txt"
-const borrowing_odd_hour: Str = embed "../test/expected/borrowing/odd_hour.txt"
-const borrowing_shares: Str = embed "../test/expected/borrowing/shares.txt"
-const borrowing_relatives: Str = embed "../test/expected/borrowing/relatives.txt"
-const borrowing_cap: Str = embed "../test/expected/borrowing/cap.txt"
-const storms: Str = embed "../examples/guarantee.json"
-const guaranteed_project: Str = embed "../test/expected/guarantees/project.txt"
-const guaranteed_users: Str = embed "../test/expected/guarantees/users.txt"
-const guarantees_unneeded: Str = embed "../test/expected/guarantees/unneeded.txt"
-const quarks_and_storms: Str = embed "../test/expected/guarantees/explain_projects.txt"
-const bob_and_cy: Str = embed "../test/expected/guarantees/explain_users.txt"
-const both_lifted: Str = embed "../test/expected/guarantees/both_lifted.txt"
-const both_lifted_demand: Str = embed "../test/expected/guarantees/both_lifted_demand.txt"
-const lifted_user: Str = embed "../test/expected/guarantees/lifted_user.txt"
-const lifted_project: Str = embed "../test/expected/guarantees/lifted_project.txt"
-const loan_after_lifting: Str = embed "../test/expected/guarantees/loan_after_lifting.txt"
-const no_shares_project: Str = embed "../test/expected/no_shares/project.txt"
-const no_shares_by_machine: Str = embed "../test/expected/no_shares/by_machine.txt"
-const no_shares_all_siblings: Str = embed "../test/expected/no_shares/all_siblings.txt"
-const fossils_and_ferns: Str = embed "../test/expected/no_shares/explain_siblings.txt"
-const fossils_and_quarks: Str = embed "../test/expected/no_shares/explain_usage.txt"
-const no_shares_old_hour: Str = embed "../test/expected/no_shares/old_hour.txt"
-const no_shares_bob_and_ann: Str = embed "../test/expected/no_shares/explain_inside.txt"
-const no_shares_institution: Str = embed "../test/expected/no_shares/inside_institution.txt"
-const no_shares_left: Str = embed "../test/expected/no_shares/left.txt"
+const guarantee: Str = embed "../examples/guarantee.json"
+const expected_files: [(Str, Str)] = embed "../test/expected/"
 
 fn with_tool(scene: fn()) {
   scenarios.run(main, autostart: false, files: [("week.json", week)], scene)
+}
+
+// A run that succeeds, and prints just what's in a file of test/expected/.
+fn output_in(file: Str) -> CommandResult {
+  (_, text) = expected_files.first_where(((name, _)) => name == file) else panic("the file exists")
+  CommandResult { stdout: text }
 }
 
 fn refusal(exit_code: u8, message: Str) -> CommandResult {
@@ -48,10 +26,10 @@ fn refusal(exit_code: u8, message: Str) -> CommandResult {
 
 test "allocate prints a table for each machine, or for one" with scenarios {
   with_tool(() => {
-    expect run_command("allocate week.json") == CommandResult { stdout: week_allowances }
-    expect run_command("allocate -", input: week) == CommandResult { stdout: week_allowances }
+    expect run_command("allocate week.json") == output_in("allocate.txt")
+    expect run_command("allocate -", input: week) == output_in("allocate.txt")
     expect run_command("allocate week.json --machine gpu").stdout
-      == week_allowances.cut_text("\n\n").1
+      == output_in("allocate.txt").stdout.cut_text("\n\n").1
   })
 }
 
@@ -70,9 +48,9 @@ test "allocate prints JSON" with scenarios {
 test "explain prints the verdict, the sum and the working" with scenarios {
   with_tool(() => {
     expect run_command("explain week.json north/climate/ann south/genomes/di --machine cpu")
-      == CommandResult { stdout: ann_and_di }
+      == output_in("explain.txt")
     expect run_command("explain week.json north/quarks/cy south/stars/fay --machine gpu")
-      == CommandResult { stdout: cy_and_fay }
+      == output_in("explain_capped.txt")
 
     on_each = run_command("explain week.json north/climate north/quarks").stdout
     expect on_each.starts_with("cpu: north/climate gets 16,667 hours more than north/quarks,")
@@ -107,7 +85,7 @@ test "a cap that costs 1 hour of 942 isn't the main cause" with scenarios {
   with_tool(() => {
     ice = project("ice", [user("ann", 59, cap: 58), user("bob", 1000)])
     expect explain_in_north(2000, [ice], "north/ice/ann north/ice/bob")
-      == CommandResult { stdout: small_shortfall }
+      == output_in("explain_small_shortfall.txt")
   })
 }
 
@@ -116,12 +94,12 @@ test "users who differ only in past usage are told so, though both borrowed" wit
     bob = user("bob", 5000)
     ice = project("ice", [user("ann", 5000, used: [200]), bob, user("cy", 0, shares: 10)])
     expect explain_in_north(1200, [ice], "north/ice/ann north/ice/bob")
-      == CommandResult { stdout: borrowing_usage }
+      == output_in("borrowing/usage.txt")
 
     // Their portions round down to nothing, so neither shares nor usage has any hours in its row.
     tiny = project("ice", [user("ann", 5000, used: [1]), bob, user("cy", 0, shares: 1998)])
     expect explain_in_north(1000, [tiny], "north/ice/bob north/ice/ann")
-      == CommandResult { stdout: borrowing_no_portions }
+      == output_in("borrowing/no_portions.txt")
   })
 }
 
@@ -129,7 +107,7 @@ test "an odd hour is called rounding, though it came with a loan" with scenarios
   with_tool(() => {
     ice = project("ice", [user("ann", 5000), user("bob", 5000), user("cy", 0)])
     expect explain_in_north(1001, [ice], "north/ice/ann north/ice/bob")
-      == CommandResult { stdout: borrowing_odd_hour }
+      == output_in("borrowing/odd_hour.txt")
   })
 }
 
@@ -137,10 +115,10 @@ test "borrowing is named only if most of the difference is out of proportion" wi
   with_tool(() => {
     ice = project("ice", [user("ann", 5000), user("bob", 5000)])
     sea = project("sea", [], shares: 3)
-    for (di_demand, stdout) in [(200, borrowing_shares), (199, borrowing_relatives)] {
+    for (di_demand, file) in [(200, "borrowing/shares.txt"), (199, "borrowing/relatives.txt")] {
       air = project("air", [user("cy", 5000), user("di", di_demand)], shares: 2)
       expect explain_in_north(1200, [ice, air, sea], "north/ice/ann north/air/cy")
-        == CommandResult { stdout }
+        == output_in(file)
     }
   })
 }
@@ -151,13 +129,13 @@ test "a cap that stops a project from borrowing is the main cause" with scenario
     air = project("air", [user("cy", 5000), user("di", 5000)])
     sea = project("sea", [], shares: 4)
     expect explain_in_north(1200, [ice, air, sea], "north/air/cy north/ice/ann")
-      == CommandResult { stdout: borrowing_cap }
+      == output_in("borrowing/cap.txt")
   })
 }
 
 test "a project's guarantee is paid for by its siblings, despite its usage" with scenarios {
   with_tool(() => {
-    expect run_command("allocate -", input: storms) == CommandResult { stdout: guaranteed_project }
+    expect run_command("allocate -", input: guarantee) == output_in("guarantees/project.txt")
   })
 }
 
@@ -170,7 +148,7 @@ test "users' guarantees lift their projects and their institution" with scenario
     ])
     south = institution("south", [project("genes", [user("eve", 5000)])])
     expect run_command("allocate -", input: json.encode(samples.plan(1000, [north, south])))
-      == CommandResult { stdout: guaranteed_users }
+      == output_in("guarantees/users.txt")
   })
 }
 
@@ -198,14 +176,14 @@ test "a guarantee that's met by a loan, or isn't wanted, changes nothing" with s
     var plan = samples.plan(1200, [institution("lab", [project("wind", users)])])
     plan.machines["gpu"] = 90
     expect run_command("allocate -", input: json.encode(plan))
-      == CommandResult { stdout: guarantees_unneeded }
+      == output_in("guarantees/unneeded.txt")
   })
 }
 
 test "explain names guarantees, whether they lift one of the two or a sibling" with scenarios {
   with_tool(() => {
-    expect run_command("explain - north/quarks north/storms", input: storms)
-      == CommandResult { stdout: quarks_and_storms }
+    expect run_command("explain - north/quarks north/storms", input: guarantee)
+      == output_in("guarantees/explain_projects.txt")
 
     lab = institution("lab", [
       project("wind", [user("ann", 900, guarantee: 480), user("bob", 900)]),
@@ -214,22 +192,24 @@ test "explain names guarantees, whether they lift one of the two or a sibling" w
     ])
     source = json.encode(samples.plan(1200, [lab]))
     expect run_command("explain - lab/wind/bob lab/rain/cy", input: source)
-      == CommandResult { stdout: bob_and_cy }
+      == output_in("guarantees/explain_users.txt")
   })
 }
 
 test "two lifted members are told guarantees, unless the lesser has all it asked for"
     with scenarios {
   with_tool(() => {
-    for (ann_demand, stdout) in [(1000, both_lifted), (250, both_lifted_demand)] {
+    for (ann_demand, file) in [
+      (1000, "guarantees/both_lifted.txt"),
+      (250, "guarantees/both_lifted_demand.txt"),
+    ] {
       storms_users = [
         user("ann", Hours(ann_demand), guarantee: 300),
         user("bob", 1000, shares: 5, guarantee: 400),
         user("cy", 1000, shares: 14),
       ]
       paths = "north/storms/ann north/storms/bob"
-      expect explain_in_north(1000, [project("storms", storms_users)], paths)
-        == CommandResult { stdout }
+      expect explain_in_north(1000, [project("storms", storms_users)], paths) == output_in(file)
     }
   })
 }
@@ -241,7 +221,7 @@ test "a lifted user is told guarantees, though her project borrowed the hours" w
     genes = project("genes", [user("cy", 100), user("di", 1000), user("eve", 1000, shares: 3)])
     source = json.encode(samples.plan(1000, [north, institution("south", [genes])]))
     expect run_command("explain - north/old/ann south/genes/di", input: source)
-      == CommandResult { stdout: lifted_user }
+      == output_in("guarantees/lifted_user.txt")
   })
 }
 
@@ -255,7 +235,7 @@ test "so is the user of a lifted project, though its institution borrowed them" 
     south = institution("south", [genes], shares: 0, guarantee: 500)
     source = json.encode(samples.plan(1000, [north, south, institution("west", [], shares: 8)]))
     expect run_command("explain - south/genes/di north/storms/ann", input: source)
-      == CommandResult { stdout: lifted_project }
+      == output_in("guarantees/lifted_project.txt")
   })
 }
 
@@ -264,7 +244,7 @@ test "a user who borrows inside a lifted project is still told borrowing" with s
     lifted = project("storms", [user("ann", 1000), user("bob", 0, shares: 9)], guarantee: 600)
     quarks = project("quarks", [user("cy", 1000), user("di", 1000)])
     expect explain_in_north(1000, [lifted, quarks], "north/storms/ann north/quarks/cy")
-      == CommandResult { stdout: loan_after_lifting }
+      == output_in("guarantees/loan_after_lifting.txt")
   })
 }
 
@@ -282,7 +262,7 @@ test "a project with 0 shares takes nothing from its siblings, but its usage cou
       project("quarks", [user("bob", 3000)]),
       project("stars", [user("cy", 300)], shares: 3),
     ])
-    expect run_command("allocate -", input: source) == CommandResult { stdout: no_shares_project }
+    expect run_command("allocate -", input: source) == output_in("no_shares/project.txt")
   })
 }
 
@@ -296,8 +276,7 @@ test "shares can be 0 on one machine and not on another" with scenarios {
       + `{"name": "di", "demand": {"cpu": 1000, "gpu": 200}},`
       + `{"name": "eve", "shares": 0, "machine_shares": {"gpu": 3},`
       + `"demand": {"cpu": 400, "gpu": 200}}]}]}]}`
-    expect run_command("allocate -", input: source)
-      == CommandResult { stdout: no_shares_by_machine }
+    expect run_command("allocate -", input: source) == output_in("no_shares/by_machine.txt")
   })
 }
 
@@ -307,10 +286,9 @@ test "siblings may all have 0 shares" with scenarios {
       project("fossils", [user("ann", 0, used: [1200])], shares: 0),
       project("ferns", [user("bob", 0)], shares: 0),
     ])
-    expect run_command("allocate -", input: source)
-      == CommandResult { stdout: no_shares_all_siblings }
+    expect run_command("allocate -", input: source) == output_in("no_shares/all_siblings.txt")
     expect run_command("explain - north/fossils north/ferns", input: source)
-      == CommandResult { stdout: fossils_and_ferns }
+      == output_in("no_shares/explain_siblings.txt")
   })
 }
 
@@ -322,7 +300,7 @@ test "a project with 0 shares is told shares, though the usage row is larger" wi
       project("stars", [user("cy", 2000, used: [14400])], shares: 9),
     ]
     expect explain_in_north(1000, projects, "north/fossils north/quarks")
-      == CommandResult { stdout: fossils_and_quarks }
+      == output_in("no_shares/explain_usage.txt")
   })
 }
 
@@ -334,7 +312,7 @@ test "in a project with 0 shares, one old hour costs a user nothing" with scenar
     var plan = samples.plan(1000, [north])
     plan.weekly_fade_percent = 10
     expect run_command("allocate -", input: json.encode(plan))
-      == CommandResult { stdout: no_shares_old_hour }
+      == output_in("no_shares/old_hour.txt")
   })
 }
 
@@ -344,7 +322,7 @@ test "in a project with 0 shares, users who both have usage are told shares" wit
     ended = project("old", users, shares: 0, guarantee: 601)
     quarks = project("quarks", [user("cy", 1000)])
     expect explain_in_north(1000, [ended, quarks], "north/old/bob north/old/ann")
-      == CommandResult { stdout: no_shares_bob_and_ann }
+      == output_in("no_shares/explain_inside.txt")
   })
 }
 
@@ -361,8 +339,7 @@ test "usage changes weights in an institution only on a machine where it has sha
       + `{"name": "cy", "demand": {"cpu": 1000, "gpu": 1000}}]}]},`
       + `{"name": "south", "shares": 1, "projects": [{"name": "genes", "shares": 1, "users": [`
       + `{"name": "di", "demand": {"cpu": 200, "gpu": 200}}]}]}]}`
-    expect run_command("allocate -", input: source)
-      == CommandResult { stdout: no_shares_institution }
+    expect run_command("allocate -", input: source) == output_in("no_shares/inside_institution.txt")
   })
 }
 
@@ -380,7 +357,7 @@ test "those who have left make their siblings' usage count for more, unless they
 
   with_tool(() => {
     expect run_command("allocate -", input: json.encode(with_those_who_left(0)))
-      == CommandResult { stdout: no_shares_left }
+      == output_in("no_shares/left.txt")
   })
 }
 
