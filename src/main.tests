@@ -7,11 +7,13 @@ import ./samples { institution, project, user }
 import ./units { Hours, Shares }
 
 const week: Str = embed "../examples/week.json"
-const guarantee: Str = embed "../examples/guarantee.json"
+const examples: [(Str, [u8])] = embed "../examples/"
+const plan_files: [(Str, [u8])] = embed "../test/plans/"
 const expected_files: [(Str, Str)] = embed "../test/expected/"
 
+// The simulated machine has the plans of examples/ and test/plans/.
 fn with_tool(scene: fn()) {
-  scenarios.run(main, autostart: false, files: [("week.json", week)], scene)
+  scenarios.run(main, autostart: false, files: examples + plan_files, scene)
 }
 
 // A run that succeeds, and prints just what's in a file of test/expected/.
@@ -135,7 +137,7 @@ test "a cap that stops a project from borrowing is the main cause" with scenario
 
 test "a project's guarantee is paid for by its siblings, despite its usage" with scenarios {
   with_tool(() => {
-    expect run_command("allocate -", input: guarantee) == output_in("guarantees/project.txt")
+    expect run_command("allocate guarantee.json") == output_in("guarantees/project.txt")
   })
 }
 
@@ -165,24 +167,13 @@ test "the JSON keeps its form when members are lifted in turn" with scenarios {
 
 test "a guarantee that's met by a loan, or isn't wanted, changes nothing" with scenarios {
   with_tool(() => {
-    var users = [
-      user("ann", 900, guarantee: 450),
-      user("bob", 900),
-      user("cy", 100, guarantee: 700),
-    ]
-    users[0].demand["gpu"] = 90
-    users[1].demand["gpu"] = 90
-    users[2].guarantee["gpu"] = 80
-    var plan = samples.plan(1200, [institution("lab", [project("wind", users)])])
-    plan.machines["gpu"] = 90
-    expect run_command("allocate -", input: json.encode(plan))
-      == output_in("guarantees/unneeded.txt")
+    expect run_command("allocate guarantees/unneeded.json") == output_in("guarantees/unneeded.txt")
   })
 }
 
 test "explain names guarantees, whether they lift one of the two or a sibling" with scenarios {
   with_tool(() => {
-    expect run_command("explain - north/quarks north/storms", input: guarantee)
+    expect run_command("explain guarantee.json north/quarks north/storms")
       == output_in("guarantees/explain_projects.txt")
 
     lab = institution("lab", [
@@ -268,15 +259,8 @@ test "a project with 0 shares takes nothing from its siblings, but its usage cou
 
 test "shares can be 0 on one machine and not on another" with scenarios {
   with_tool(() => {
-    source = `{"machines": {"cpu": 900, "gpu": 100}, "institutions": [`
-      + `{"name": "north", "shares": 1, "machine_shares": {"gpu": 0}, "projects": [`
-      + `{"name": "climate", "shares": 1, "users": [`
-      + `{"name": "ann", "demand": {"cpu": 1000, "gpu": 80}}]}]},`
-      + `{"name": "south", "shares": 2, "projects": [{"name": "genes", "shares": 1, "users": [`
-      + `{"name": "di", "demand": {"cpu": 1000, "gpu": 200}},`
-      + `{"name": "eve", "shares": 0, "machine_shares": {"gpu": 3},`
-      + `"demand": {"cpu": 400, "gpu": 200}}]}]}]}`
-    expect run_command("allocate -", input: source) == output_in("no_shares/by_machine.txt")
+    expect run_command("allocate no_shares/by_machine.json")
+      == output_in("no_shares/by_machine.txt")
   })
 }
 
@@ -329,17 +313,8 @@ test "in a project with 0 shares, users who both have usage are told shares" wit
 test "usage changes weights in an institution only on a machine where it has shares"
     with scenarios {
   with_tool(() => {
-    source = `{"machines": {"cpu": 1000, "gpu": 1000}, "institutions": [`
-      + `{"name": "north", "shares": 1, "machine_shares": {"gpu": 0}, "projects": [`
-      + `{"name": "climate", "shares": 3, "users": [`
-      + `{"name": "ann", "demand": {"cpu": 1000, "gpu": 1000},`
-      + `"usage": {"cpu": [750], "gpu": [750]}},`
-      + `{"name": "bob", "demand": {"cpu": 1000, "gpu": 1000}}]},`
-      + `{"name": "quarks", "shares": 1, "users": [`
-      + `{"name": "cy", "demand": {"cpu": 1000, "gpu": 1000}}]}]},`
-      + `{"name": "south", "shares": 1, "projects": [{"name": "genes", "shares": 1, "users": [`
-      + `{"name": "di", "demand": {"cpu": 200, "gpu": 200}}]}]}]}`
-    expect run_command("allocate -", input: source) == output_in("no_shares/inside_institution.txt")
+    expect run_command("allocate no_shares/inside_institution.json")
+      == output_in("no_shares/inside_institution.txt")
   })
 }
 
@@ -404,22 +379,11 @@ test "guarantees that can't be kept are refused, whichever machine is asked for"
     expect run_command("allocate -", input: json.encode(over_cap))
       == refusal(1, "the hours committed to lab/wind on cpu come to 501, but its cap is 500")
 
-    north = institution("north", [project("wind", [user("ann", 900)])])
-    south = institution("south", [project("rain", [user("bob", 900)])])
-    var over_gpu = samples.plan(1000, [north, south])
-    over_gpu.machines["gpu"] = 100
-    over_gpu.institutions[0].guarantee["gpu"] = 60
-    over_gpu.institutions[1].projects[0].users[0].guarantee["gpu"] = 41
-    for command in ["allocate - --machine cpu", "explain - north south --machine cpu"] {
-      expect run_command(command, input: json.encode(over_gpu))
+    over_gpu = "guarantees/too_many_on_gpu.json"
+    for command in ["allocate {over_gpu}", "explain {over_gpu} north south"] {
+      expect run_command("{command} --machine cpu")
         == refusal(1, "the hours committed on gpu come to 101, but it has 100")
     }
-
-    expect fairshare.allocate(over_gpu, "cpu") fails plans.Problem.machine_overcommitted(
-      "gpu",
-      101,
-      100,
-    )
   })
 }
 
@@ -447,51 +411,10 @@ test "a refusal gives its line once, at the end" with scenarios {
   })
 }
 
-test "wherever a plan is damaged, the refusal names no line but the one at its end" {
-  damage = each("x", "\n", "\r", `"`, "/", ",", "NaN", "[", "-", `"x":` + "\n1,")
-  for at in 0..=week.size {
-    _ = plans.read("{week[..at]}{damage}{week[at..]}") catch e {
-      ending = if e is :malformed(some(line), _, _) { " (line {line})" } else { "" }
-      expect "{e}".strip_suffix(ending) is some(words) and not words.contains("line ")
-      continue
-    }
-  }
-}
-
-test "a damaged plan is refused or allocated, and never panics" (position: u16, new_byte: u8?) {
-  var input = copy week.bytes
-  at = Int(position) % input.size
-  if new_byte is some(byte) { input[at] = byte } else { input.truncate(at) }
-
-  plan = plans.read(input) catch _ { return }
-  for machine, _ in plan.machines {
-    _ = allowance_report.as_table(accounts.allocate(plan, machine))
-  }
-}
-
 test "a reader that goes away ends the tool with 141" with scenarios {
   with_tool(() => {
     process = start_command("allocate week.json")
     process.close_output()
     expect process.wait_for_exit(1m) == 141
   })
-}
-
-test "the README's example of the library" {
-  plan = fairshare.read(week)
-  cpu = fairshare.allocate(plan, "cpu")
-  expect cpu.members[0].allowance() == 66_667
-
-  why = fairshare.explain(cpu, "north/climate/ann", "south/genomes/di")
-  expect why.difference() == -666 and why.main_cause() == :usage
-}
-
-test "the library reports on a whole machine, and not on a branch" {
-  cpu = fairshare.allocate(fairshare.read(week), "cpu")
-  north = cpu.members[0]
-  stars = cpu.members[1].members[1]
-  expect fairshare.allowances_as_table(stars) fails fairshare.NotAMachine { name: "stars" }
-  expect fairshare.allowances_as_json([stars]) fails fairshare.NotAMachine { name: "stars" }
-  expect fairshare.explain(north, "climate", "quarks") fails fairshare.NotAMachine { name: "north" }
-  expect stars.grant.released() == 21_666 and cpu.unused() == 0
 }

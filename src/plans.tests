@@ -1,4 +1,8 @@
+import ./accounts
+import ./allowance_report
 import ./samples
+
+const week: Str = embed "../examples/week.json"
 
 // A plan with one project. Each argument is spliced into the JSON.
 fn plan_text(users: Str, project: Str = "", institution: Str = "") -> Text {
@@ -82,5 +86,27 @@ test "each number is accepted up to its limit, and no further" {
     for number in [lowest - 1, highest + 1] {
       expect read("\{{before}{number}{after}}") fails :malformed(_, _, _)
     }
+  }
+}
+
+test "wherever a plan is damaged, the refusal names no line but the one at its end" {
+  damage = each("x", "\n", "\r", `"`, "/", ",", "NaN", "[", "-", `"x":` + "\n1,")
+  for at in 0..=week.size {
+    _ = read("{week[..at]}{damage}{week[at..]}") catch e {
+      ending = if e is :malformed(some(line), _, _) { " (line {line})" } else { "" }
+      expect "{e}".strip_suffix(ending) is some(words) and not words.contains("line ")
+      continue
+    }
+  }
+}
+
+test "a damaged plan is refused or allocated, and never panics" (position: u16, new_byte: u8?) {
+  var input = copy week.bytes
+  at = Int(position) % input.size
+  if new_byte is some(byte) { input[at] = byte } else { input.truncate(at) }
+
+  plan = read(input) catch _ { return }
+  for machine, _ in plan.machines {
+    _ = allowance_report.as_table(accounts.allocate(plan, machine))
   }
 }
