@@ -1,7 +1,6 @@
 // These tests run the real main on a simulated machine.
 import json
 import server/scenarios { CommandResult, run_command, start_command }
-import ../fairshare
 import ./plans { Plan, Project }
 import ./samples { institution, project, user }
 import ./units { Hours, Shares }
@@ -26,6 +25,14 @@ fn refusal(exit_code: u8, message: Str) -> CommandResult {
   CommandResult { exit_code, stderr: "fairshare: {message}\n" }
 }
 
+// Compares two members of a plan whose only institution is north.
+fn explain_in_north(hours: Hours, projects: List<Project>, paths: Str) -> CommandResult {
+  source = json.encode(samples.plan(hours, [institution("north", projects)]))
+  run_command("explain - {paths}", input: source)
+}
+
+// Allowances.
+
 test "allocate prints a table for each machine, or for one" with scenarios {
   with_tool(() => {
     expect run_command("allocate week.json") == output_in("allocate.txt")
@@ -46,6 +53,123 @@ test "allocate prints JSON" with scenarios {
         + `"south/stars":200,"south/stars/fay":200}}}`
   })
 }
+
+// Allowances with guarantees.
+
+test "a project's guarantee is paid for by its siblings, despite its usage" with scenarios {
+  with_tool(() => {
+    expect run_command("allocate guarantee.json") == output_in("guarantees/project.txt")
+  })
+}
+
+test "users' guarantees lift their projects and their institution" with scenarios {
+  with_tool(() => {
+    north = institution("north", [
+      project("storms", [user("ann", 900, guarantee: 600), user("bob", 100)]),
+      project("quarks", [user("cy", 900, cap: 300, guarantee: 200)]),
+      project("stars", [user("di", 900)]),
+    ])
+    south = institution("south", [project("genes", [user("eve", 5000)])])
+    expect run_command("allocate -", input: json.encode(samples.plan(1000, [north, south])))
+      == output_in("guarantees/users.txt")
+  })
+}
+
+test "the JSON keeps its form when members are lifted in turn" with scenarios {
+  with_tool(() => {
+    lifted = [user("ann", 900, guarantee: 500), user("bob", 900, guarantee: 200)]
+    wind = project("wind", lifted + [user("cy", 900), user("di", 900)])
+    source = json.encode(samples.plan(1001, [institution("lab", [wind])]))
+    expect run_command("allocate - --json", input: source).stdout.words().list().join("")
+      == `{"cpu":{"hours":1001,"idle":0,"allowances":{"lab":1001,"lab/wind":1001,`
+        + `"lab/wind/ann":500,"lab/wind/bob":200,"lab/wind/cy":151,"lab/wind/di":150}}}`
+  })
+}
+
+test "a guarantee that's met by a loan, or isn't wanted, changes nothing" with scenarios {
+  with_tool(() => {
+    expect run_command("allocate guarantees/unneeded.json") == output_in("guarantees/unneeded.txt")
+  })
+}
+
+// Allowances with shares of 0.
+
+// North has these projects. South has as many shares, and wants more than the machine has.
+fn north_and_south(hours: Hours, projects: List<Project>) -> Text {
+  south = institution("south", [project("genes", [user("di", 5000)])])
+  json.encode(samples.plan(hours, [institution("north", projects), south]))
+}
+
+test "a project with 0 shares takes nothing from its siblings, but its usage counts"
+    with scenarios {
+  with_tool(() => {
+    source = north_and_south(3000, [
+      project("fossils", [user("ann", 500, used: [3000])], shares: 0),
+      project("quarks", [user("bob", 3000)]),
+      project("stars", [user("cy", 300)], shares: 3),
+    ])
+    expect run_command("allocate -", input: source) == output_in("no_shares/project.txt")
+  })
+}
+
+test "siblings may all have 0 shares" with scenarios {
+  with_tool(() => {
+    source = north_and_south(1200, [
+      project("fossils", [user("ann", 0, used: [1200])], shares: 0),
+      project("ferns", [user("bob", 0)], shares: 0),
+    ])
+    expect run_command("allocate -", input: source) == output_in("no_shares/all_siblings.txt")
+    expect run_command("explain - north/fossils north/ferns", input: source)
+      == output_in("no_shares/explain_siblings.txt")
+  })
+}
+
+test "shares can be 0 on one machine and not on another" with scenarios {
+  with_tool(() => {
+    expect run_command("allocate no_shares/by_machine.json")
+      == output_in("no_shares/by_machine.txt")
+  })
+}
+
+test "in a project with 0 shares, one old hour costs a user nothing" with scenarios {
+  with_tool(() => {
+    ann = user("ann", 1000, shares: 9, used: List.filled(51, Hours(0)) + [Hours(1)])
+    ended = project("old", [ann, user("bob", 1000)], shares: 0, guarantee: 600)
+    north = institution("north", [ended, project("quarks", [user("cy", 1000)])])
+    var plan = samples.plan(1000, [north])
+    plan.weekly_fade_percent = 10
+    expect run_command("allocate -", input: json.encode(plan))
+      == output_in("no_shares/old_hour.txt")
+  })
+}
+
+test "usage changes weights in an institution only on a machine where it has shares"
+    with scenarios {
+  with_tool(() => {
+    expect run_command("allocate no_shares/inside_institution.json")
+      == output_in("no_shares/inside_institution.txt")
+  })
+}
+
+// Ann and Bob share 1,000 hours, which he used last week, beside eight users who have left.
+fn with_those_who_left(shares: Shares) -> Plan {
+  staying = [user("ann", 1000), user("bob", 1000, used: [1000])]
+  left = List.filled_by(8, at => user("left{at + 1}", 0, shares))
+  samples.plan(1000, [institution("north", [project("climate", staying + left)])])
+}
+
+test "those who have left make their siblings' usage count for more, unless they have 0 shares"
+    with scenarios {
+  climate = accounts.allocate(with_those_who_left(1), "cpu").members[0].members[0]
+  expect climate.members[..2].map(member => member.allowance()) == [857, 143]
+
+  with_tool(() => {
+    expect run_command("allocate -", input: json.encode(with_those_who_left(0)))
+      == output_in("no_shares/left.txt")
+  })
+}
+
+// Explanations.
 
 test "explain prints the verdict, the sum and the working" with scenarios {
   with_tool(() => {
@@ -77,12 +201,6 @@ test "explain says what stops each one from getting more" with scenarios {
   })
 }
 
-// Compares two members of a plan whose only institution is north.
-fn explain_in_north(hours: Hours, projects: List<Project>, paths: Str) -> CommandResult {
-  source = json.encode(samples.plan(hours, [institution("north", projects)]))
-  run_command("explain - {paths}", input: source)
-}
-
 test "a cap that costs 1 hour of 942 isn't the main cause" with scenarios {
   with_tool(() => {
     ice = project("ice", [user("ann", 59, cap: 58), user("bob", 1000)])
@@ -90,6 +208,8 @@ test "a cap that costs 1 hour of 942 isn't the main cause" with scenarios {
       == output_in("explain_small_shortfall.txt")
   })
 }
+
+// Explanations in which the borrowed row is the largest.
 
 test "users who differ only in past usage are told so, though both borrowed" with scenarios {
   with_tool(() => {
@@ -135,41 +255,7 @@ test "a cap that stops a project from borrowing is the main cause" with scenario
   })
 }
 
-test "a project's guarantee is paid for by its siblings, despite its usage" with scenarios {
-  with_tool(() => {
-    expect run_command("allocate guarantee.json") == output_in("guarantees/project.txt")
-  })
-}
-
-test "users' guarantees lift their projects and their institution" with scenarios {
-  with_tool(() => {
-    north = institution("north", [
-      project("storms", [user("ann", 900, guarantee: 600), user("bob", 100)]),
-      project("quarks", [user("cy", 900, cap: 300, guarantee: 200)]),
-      project("stars", [user("di", 900)]),
-    ])
-    south = institution("south", [project("genes", [user("eve", 5000)])])
-    expect run_command("allocate -", input: json.encode(samples.plan(1000, [north, south])))
-      == output_in("guarantees/users.txt")
-  })
-}
-
-test "the JSON keeps its form when members are lifted in turn" with scenarios {
-  with_tool(() => {
-    lifted = [user("ann", 900, guarantee: 500), user("bob", 900, guarantee: 200)]
-    wind = project("wind", lifted + [user("cy", 900), user("di", 900)])
-    source = json.encode(samples.plan(1001, [institution("lab", [wind])]))
-    expect run_command("allocate - --json", input: source).stdout.words().list().join("")
-      == `{"cpu":{"hours":1001,"idle":0,"allowances":{"lab":1001,"lab/wind":1001,`
-        + `"lab/wind/ann":500,"lab/wind/bob":200,"lab/wind/cy":151,"lab/wind/di":150}}}`
-  })
-}
-
-test "a guarantee that's met by a loan, or isn't wanted, changes nothing" with scenarios {
-  with_tool(() => {
-    expect run_command("allocate guarantees/unneeded.json") == output_in("guarantees/unneeded.txt")
-  })
-}
+// Explanations with guarantees.
 
 test "explain names guarantees, whether they lift one of the two or a sibling" with scenarios {
   with_tool(() => {
@@ -216,7 +302,8 @@ test "a lifted user is told guarantees, though her project borrowed the hours" w
   })
 }
 
-test "so is the user of a lifted project, though its institution borrowed them" with scenarios {
+test "the user of a lifted project is told guarantees, though its institution borrowed the hours"
+    with scenarios {
   with_tool(() => {
     north = institution("north", [
       project("storms", [user("ann", 1000)], guarantee: 150),
@@ -239,42 +326,7 @@ test "a user who borrows inside a lifted project is still told borrowing" with s
   })
 }
 
-// North has these projects. South has as many shares, and wants more than the machine has.
-fn north_and_south(hours: Hours, projects: List<Project>) -> Text {
-  south = institution("south", [project("genes", [user("di", 5000)])])
-  json.encode(samples.plan(hours, [institution("north", projects), south]))
-}
-
-test "a project with 0 shares takes nothing from its siblings, but its usage counts"
-    with scenarios {
-  with_tool(() => {
-    source = north_and_south(3000, [
-      project("fossils", [user("ann", 500, used: [3000])], shares: 0),
-      project("quarks", [user("bob", 3000)]),
-      project("stars", [user("cy", 300)], shares: 3),
-    ])
-    expect run_command("allocate -", input: source) == output_in("no_shares/project.txt")
-  })
-}
-
-test "shares can be 0 on one machine and not on another" with scenarios {
-  with_tool(() => {
-    expect run_command("allocate no_shares/by_machine.json")
-      == output_in("no_shares/by_machine.txt")
-  })
-}
-
-test "siblings may all have 0 shares" with scenarios {
-  with_tool(() => {
-    source = north_and_south(1200, [
-      project("fossils", [user("ann", 0, used: [1200])], shares: 0),
-      project("ferns", [user("bob", 0)], shares: 0),
-    ])
-    expect run_command("allocate -", input: source) == output_in("no_shares/all_siblings.txt")
-    expect run_command("explain - north/fossils north/ferns", input: source)
-      == output_in("no_shares/explain_siblings.txt")
-  })
-}
+// Explanations with shares of 0.
 
 test "a project with 0 shares is told shares, though the usage row is larger" with scenarios {
   with_tool(() => {
@@ -288,18 +340,6 @@ test "a project with 0 shares is told shares, though the usage row is larger" wi
   })
 }
 
-test "in a project with 0 shares, one old hour costs a user nothing" with scenarios {
-  with_tool(() => {
-    ann = user("ann", 1000, shares: 9, used: List.filled(51, Hours(0)) + [Hours(1)])
-    ended = project("old", [ann, user("bob", 1000)], shares: 0, guarantee: 600)
-    north = institution("north", [ended, project("quarks", [user("cy", 1000)])])
-    var plan = samples.plan(1000, [north])
-    plan.weekly_fade_percent = 10
-    expect run_command("allocate -", input: json.encode(plan))
-      == output_in("no_shares/old_hour.txt")
-  })
-}
-
 test "in a project with 0 shares, users who both have usage are told shares" with scenarios {
   with_tool(() => {
     users = [user("bob", 1000, used: [900]), user("ann", 1000, shares: 9, used: [1])]
@@ -310,41 +350,7 @@ test "in a project with 0 shares, users who both have usage are told shares" wit
   })
 }
 
-test "usage changes weights in an institution only on a machine where it has shares"
-    with scenarios {
-  with_tool(() => {
-    expect run_command("allocate no_shares/inside_institution.json")
-      == output_in("no_shares/inside_institution.txt")
-  })
-}
-
-// Ann and Bob share 1,000 hours, which he used last week, beside eight users who have left.
-fn with_those_who_left(shares: Shares) -> Plan {
-  staying = [user("ann", 1000), user("bob", 1000, used: [1000])]
-  left = List.filled_by(8, at => user("left{at + 1}", 0, shares))
-  samples.plan(1000, [institution("north", [project("climate", staying + left)])])
-}
-
-test "those who have left make their siblings' usage count for more, unless they have 0 shares"
-    with scenarios {
-  climate = fairshare.allocate(with_those_who_left(1), "cpu").members[0].members[0]
-  expect climate.members[..2].map(member => member.allowance()) == [857, 143]
-
-  with_tool(() => {
-    expect run_command("allocate -", input: json.encode(with_those_who_left(0)))
-      == output_in("no_shares/left.txt")
-  })
-}
-
-test "negative shares are refused" with scenarios {
-  with_tool(() => {
-    source = `{"machines": {"cpu": 1000}, "institutions": [{"name": "north", "shares": 1, `
-      + `"projects": [{"name": "fossils", "shares": -1, "users": [`
-      + `{"name": "ann", "demand": {"cpu": 500}}]}]}]}`
-    expect run_command("allocate -", input: source)
-      == refusal(1, "institutions[0].projects[0].shares: must be 0 to 1000000 (line 1)")
-  })
-}
+// Refusals and exit codes.
 
 test "a mistake is reported, and nothing is printed" with scenarios {
   with_tool(() => {
@@ -369,6 +375,16 @@ test "a mistake is reported, and nothing is printed" with scenarios {
     expect run_command("allocate -", input: "[]")
       == refusal(1, "the plan must be an object (line 1)")
     expect run_command("allocate").exit_code == 2
+  })
+}
+
+test "negative shares are refused" with scenarios {
+  with_tool(() => {
+    source = `{"machines": {"cpu": 1000}, "institutions": [{"name": "north", "shares": 1, `
+      + `"projects": [{"name": "fossils", "shares": -1, "users": [`
+      + `{"name": "ann", "demand": {"cpu": 500}}]}]}]}`
+    expect run_command("allocate -", input: source)
+      == refusal(1, "institutions[0].projects[0].shares: must be 0 to 1000000 (line 1)")
   })
 }
 
