@@ -3,7 +3,7 @@ import json
 import server/scenarios { CommandResult, run_command, start_command }
 import ./plans { Plan, Project }
 import ./samples { institution, project, user }
-import ./units { Hours, Shares }
+import ./units { Hours, Shares, most_hours }
 
 const week: Str = embed "../examples/week.json"
 const examples: [(Str, [u8])] = embed "../examples/"
@@ -51,6 +51,30 @@ test "allocate prints JSON" with scenarios {
         + `"north/quarks":1000,"north/quarks/cy":1000,`
         + `"south":3200,"south/genomes":3000,"south/genomes/di":3000,"south/genomes/eve":0,`
         + `"south/stars":200,"south/stars/fay":200}}}`
+  })
+}
+
+test "hours that a cap holds back sit idle once nobody else wants them" with scenarios {
+  with_tool(() => {
+    expect run_command("allocate capped_on_gpu.json --machine gpu")
+      == output_in("allocate_idle.txt")
+  })
+}
+
+test "at a fade of 100% only last week counts, and the JSON keeps the machines' order"
+    with scenarios {
+  with_tool(() => {
+    expect run_command("allocate full_fade.json --json") == output_in("allocate_full_fade.txt")
+  })
+}
+
+test "a table has room for the largest hours" with scenarios {
+  with_tool(() => {
+    shares: Shares = 1_000_000
+    users = [user("ann", most_hours, shares, used: [most_hours]), user("bob", most_hours, shares)]
+    north = institution("north", [project("ice", users, shares)], shares)
+    expect run_command("allocate -", input: json.encode(samples.plan(most_hours, [north])))
+      == output_in("allocate_largest.txt")
   })
 }
 
@@ -185,6 +209,13 @@ test "explain prints the verdict, the sum and the working" with scenarios {
   })
 }
 
+test "each machine has its own explanation and main cause" with scenarios {
+  with_tool(() => {
+    expect run_command("explain capped_on_gpu.json north south")
+      == output_in("explain_two_machines.txt")
+  })
+}
+
 test "explain says what stops each one from getting more" with scenarios {
   with_tool(() => {
     for (paths, sentence) in [
@@ -206,6 +237,25 @@ test "a cap that costs 1 hour of 942 isn't the main cause" with scenarios {
     ice = project("ice", [user("ann", 59, cap: 58), user("bob", 1000)])
     expect explain_in_north(2000, [ice], "north/ice/ann north/ice/bob")
       == output_in("explain_small_shortfall.txt")
+  })
+}
+
+test "a full cap above the fork is named, but isn't the main cause" with scenarios {
+  with_tool(() => {
+    ice = project("ice", [user("ann", 500), user("bob", 500, shares: 3)])
+    source = json.encode(samples.plan(1000, [institution("north", [ice], cap: 200)]))
+    expect run_command("explain - north/ice/ann north/ice/bob", input: source)
+      == output_in("explain_cap_above_fork.txt")
+  })
+}
+
+test "two users with no usage are told shares, though a third's makes that row the largest"
+    with scenarios {
+  with_tool(() => {
+    cy = user("cy", 1000, shares: 7, used: [8400])
+    ice = project("ice", [user("ann", 1000, shares: 2), user("bob", 1000), cy])
+    expect explain_in_north(1000, [ice], "north/ice/ann north/ice/bob")
+      == output_in("explain_third_member.txt")
   })
 }
 
@@ -252,6 +302,16 @@ test "a cap that stops a project from borrowing is the main cause" with scenario
     sea = project("sea", [], shares: 4)
     expect explain_in_north(1200, [ice, air, sea], "north/air/cy north/ice/ann")
       == output_in("borrowing/cap.txt")
+  })
+}
+
+test "a sibling's guarantee that takes a project's loan is the main cause" with scenarios {
+  with_tool(() => {
+    ice = project("ice", [user("ann", 5000), user("bob", 5000, guarantee: 400)])
+    air = project("air", [user("cy", 5000), user("di", 5000)])
+    sea = project("sea", [], shares: 8)
+    expect explain_in_north(1000, [ice, air, sea], "north/ice/ann north/air/cy")
+      == output_in("borrowing/guarantees.txt")
   })
 }
 
@@ -368,6 +428,8 @@ test "a mistake is reported, and nothing is printed" with scenarios {
     expect run_command("explain week.json north west")
       == refusal(1, "the plan has nobody with the path west")
     expect run_command("explain week.json north south/stars")
+      == refusal(1, "compare two users, two projects or two institutions")
+    expect run_command("explain capped_on_gpu.json north south/sea")
       == refusal(1, "compare two users, two projects or two institutions")
     expect run_command("explain week.json north north") == refusal(1, "the two paths are the same")
     expect run_command("explain - a b", input: `{"machines": {}, "institutions": []}`)
