@@ -102,11 +102,13 @@ fn Side.rests_on_a_guarantee(self) -> Bool {
   lowest is some(at) and @steps[at].grant.is_lifted
 }
 
-fn Side.part_by_weight(self) -> Int { @breakdown.shares + @breakdown.usage + @breakdown.guarantees }
+fn Side.hours_after_lifting(self) -> Int {
+  @breakdown.shares + @breakdown.usage + @breakdown.guarantees
+}
 
-// Whether its part by weight covers its demand, or the fork has hours for everyone's.
+// Whether its hours after lifting cover its demand, or the fork has hours for everyone's.
 fn Side.would_be_met_without_caps(self) -> Bool {
-  @part_by_weight() >= @member().terms.demand or @steps[0].pool >= @steps[0].all_demand
+  @hours_after_lifting() >= @member().terms.demand or @steps[0].pool >= @steps[0].all_demand
 }
 
 // How many more hours the first gets than the second, which may be negative.
@@ -131,10 +133,14 @@ pub proof fn causes_add_up_to_the_difference(explanation: Explanation) {
 
 // The side with fewer hours.
 fn Explanation.lesser(self) -> read Side {
+  claim identical(result, if @first.allowance() < @second.allowance() { @first } else { @second })
+
   if @difference() < 0 { @first } else { @second }
 }
 
 fn Explanation.greater(self) -> read Side {
+  claim identical(result, if @first.allowance() < @second.allowance() { @second } else { @first })
+
   if @difference() < 0 { @second } else { @first }
 }
 
@@ -151,56 +157,58 @@ fn Explanation.is_mostly_shortfall(self) -> Bool {
 
 // Why the one with fewer hours has fewer, or none if they have the same.
 pub fn Explanation.main_cause(self) -> Cause? {
-  spec fewer = if @difference() < 0 { @first } else { @second }
-  spec more = if @difference() < 0 { @second } else { @first }
-  spec terms = fewer.member().terms
-  spec only_fewer_has_no_shares = (any step in fewer.steps { step.terms.shares == 0 })
-    and every step in more.steps { step.terms.shares > 0 }
-  spec neither_has_usage = fewer.steps[0].terms.usage + more.steps[0].terms.usage == 0
+  spec lesser = @lesser()
+  spec greater = @greater()
+  spec terms = lesser.member().terms
+  spec only_lesser_has_no_shares = (any step in lesser.steps { step.terms.shares == 0 })
+    and every step in greater.steps { step.terms.shares > 0 }
+  spec neither_has_usage = lesser.steps[0].terms.usage + greater.steps[0].terms.usage == 0
   spec are_inside_zero_shares = @first.steps[0].is_inside_zero_shares
   claim never panics
   claim (result is none) == (@first.allowance() == @second.allowance())
   claim if result is some(main) {
-    if (neither_has_usage or are_inside_zero_shares or only_fewer_has_no_shares)
+    if (neither_has_usage or are_inside_zero_shares or only_lesser_has_no_shares)
         and main == :shares {
-      is_pointed_to(fewer, more, :shares) or is_pointed_to(fewer, more, :usage)
+      is_pointed_to(lesser, greater, :shares) or is_pointed_to(lesser, greater, :usage)
     } else {
-      is_pointed_to(fewer, more, main)
+      is_pointed_to(lesser, greater, main)
     }
   }
 
-  // A third member's usage is never blamed.
+  // Usage is blamed only if one of the two branches that part at the fork has some. Most of its row
+  // may still come from a third member's.
   claim if result == :usage {
     @first.steps[0].terms.usage > 0 or @second.steps[0].terms.usage > 0
   }
 
-  // Nor is anyone's, where 0 shares would leave just this one behind whatever had been used.
-  claim if only_fewer_has_no_shares { result != :usage }
+  // It isn't blamed where 0 shares would leave just the lesser behind, whatever had been used.
+  claim if only_lesser_has_no_shares { result != :usage }
 
   // Or where it changes no weight, since the fork or a branch above it has 0 shares.
   claim if are_inside_zero_shares { result != :usage }
 
   // Demand is blamed only on one that asked for less than the other was given.
-  claim if result == :demand { terms.demand < more.allowance() }
+  claim if result == :demand { terms.demand < greater.allowance() }
 
   // A cap is blamed only if one stands in its way.
   claim if result == :caps {
-    fewer.allowance() < terms.demand and has_met_a_cap(fewer.steps)
+    lesser.allowance() < terms.demand and has_met_a_cap(lesser.steps)
   }
 
   // And only if all that it asked for would close at least half of the difference.
   claim if result == :caps {
-    more.allowance() - terms.demand <= terms.demand - fewer.allowance()
+    greater.allowance() - terms.demand <= terms.demand - lesser.allowance()
   }
 
-  // How the hours were divided is blamed only if it left this one short, with room under every cap.
-  claim if result is some(main) and main != :demand and main != :caps { is_outweighed(fewer) }
+  // How the hours were divided is blamed only if it left the lesser short, with room under every
+  // cap.
+  claim if result is some(main) and main != :demand and main != :caps { is_outweighed(lesser) }
 
   // Siblings borrow from the same lenders by weight, so a loan is never what parts them.
-  claim if fewer.steps.size == 1 { result != :borrowing }
+  claim if lesser.steps.size == 1 { result != :borrowing }
 
   // Guaranteed hours don't depend on a loan, so they're never put down to one.
-  claim if more.member().grant.is_lifted or is_lifted_with_no_loan_below(more) {
+  claim if greater.member().grant.is_lifted or is_lifted_with_no_loan_below(greater) {
     result != :borrowing
   }
 
@@ -215,11 +223,11 @@ pub fn Explanation.main_cause(self) -> Cause? {
     result is none | some(:guarantees | :demand | :caps)
   }
 
-  // Rounding is blamed only if the other, or a branch on its way, got an odd hour.
-  claim if result == :rounding { more.steps.any(step => step.grant.has_odd_hour) }
+  // Rounding is blamed only if the greater, or a branch on its way, got an odd hour.
+  claim if result == :rounding { greater.steps.any(step => step.grant.has_odd_hour) }
 
-  proof branches_hold_their_members(fewer.steps, fewer.steps.size - 1)
-  proof only_a_cap_limits_plenty(fewer.steps, fewer.steps.size - 1)
+  proof branches_hold_their_members(lesser.steps, lesser.steps.size - 1)
+  proof only_a_cap_limits_plenty(lesser.steps, lesser.steps.size - 1)
 
   apparent = try @apparent_cause()
   cause = if apparent == :borrowing { @cause_behind_borrowing() } else { apparent }
@@ -237,15 +245,13 @@ pub fn Explanation.main_cause(self) -> Cause? {
 // Whether the main cause is shares, usage, guarantees or a cap that acts through the hours that
 // each could borrow. Then the largest row is the borrowed one, and not the main cause's own.
 pub fn Explanation.is_through_borrowing(self) -> Bool {
-  spec fewer = if @difference() < 0 { @first } else { @second }
-  spec more = if @difference() < 0 { @second } else { @first }
   claim never panics
   claim result
     == (@main_cause() is some(:shares | :usage | :guarantees | :caps)
-      and is_outweighed(fewer)
-      and not are_both_lifted(fewer, more)
-      and is_largest_row(fewer, more, :borrowing)
-      and not is_behind_the_borrowing(fewer, more, :borrowing))
+      and is_outweighed(@lesser())
+      and not are_both_lifted(@lesser(), @greater())
+      and is_largest_row(@lesser(), @greater(), :borrowing)
+      and not is_behind_the_borrowing(@lesser(), @greater(), :borrowing))
 
   @apparent_cause() == :borrowing
     and @cause_behind_borrowing() is :shares | :usage | :guarantees | :caps
@@ -253,15 +259,13 @@ pub fn Explanation.is_through_borrowing(self) -> Bool {
 
 // The main cause, if borrowing is taken as a cause of its own.
 fn Explanation.apparent_cause(self) -> Cause? {
-  spec fewer = if @difference() < 0 { @first } else { @second }
-  spec more = if @difference() < 0 { @second } else { @first }
   claim if result is some(cause) {
-    if is_outweighed(fewer) and are_both_lifted(fewer, more) {
+    if is_outweighed(@lesser()) and are_both_lifted(@lesser(), @greater()) {
       cause == :guarantees
-    } else if not is_outweighed(fewer) or is_largest_row(fewer, more, :caps) {
-      if is_short_by_half(fewer, more) { cause == :caps } else { cause == :demand }
+    } else if not is_outweighed(@lesser()) or is_largest_row(@lesser(), @greater(), :caps) {
+      if is_short_by_half(@lesser(), @greater()) { cause == :caps } else { cause == :demand }
     } else {
-      is_largest_row(fewer, more, cause)
+      is_largest_row(@lesser(), @greater(), cause)
     }
   }
 
@@ -282,14 +286,12 @@ fn Explanation.apparent_cause(self) -> Cause? {
 
 // Loans go by weight, so there's usually another reason why the greater borrowed more.
 fn Explanation.cause_behind_borrowing(self) -> Cause {
-  spec fewer = if @difference() < 0 { @first } else { @second }
-  spec more = if @difference() < 0 { @second } else { @first }
-  claim if @difference() != 0 { is_behind_the_borrowing(fewer, more, result) }
+  claim if @difference() != 0 { is_behind_the_borrowing(@lesser(), @greater(), result) }
 
   lesser = @lesser()
   greater = @greater()
   if @difference().abs() == 1
-      and greater.part_by_weight() == lesser.part_by_weight()
+      and greater.hours_after_lifting() == lesser.hours_after_lifting()
       and greater.steps.any(step => step.grant.has_odd_hour) {
     return :rounding
   }
@@ -316,30 +318,31 @@ fn Explanation.cause_behind_borrowing(self) -> Cause {
 fn has_borrowed_out_of_proportion(greater: Side, lesser: Side) -> Bool {
   claim result == is_mostly_a_larger_loan(lesser, greater)
 
-  greater.part_by_weight() <= lesser.part_by_weight()
-    or i128(lesser.part_by_weight()) * (greater.allowance() + lesser.allowance())
-      > 2 * i128(greater.part_by_weight()) * lesser.allowance()
+  greater.hours_after_lifting() <= lesser.hours_after_lifting()
+    or i128(lesser.hours_after_lifting()) * (greater.allowance() + lesser.allowance())
+      > 2 * i128(greater.hours_after_lifting()) * lesser.allowance()
 }
 
 // The rule in NOTES.md gives this cause, before it asks whether usage can be blamed.
-pub spec fn is_pointed_to(fewer: Side, more: Side, cause: Cause) -> Bool {
-  if is_outweighed(fewer) and are_both_lifted(fewer, more) {
+pub spec fn is_pointed_to(lesser: Side, greater: Side, cause: Cause) -> Bool {
+  if is_outweighed(lesser) and are_both_lifted(lesser, greater) {
     cause == :guarantees
-  } else if not is_outweighed(fewer) or is_largest_row(fewer, more, :caps) {
-    if is_short_by_half(fewer, more) { cause == :caps } else { cause == :demand }
-  } else if is_largest_row(fewer, more, :borrowing) {
-    if is_behind_the_borrowing(fewer, more, :borrowing) and is_lifted_with_no_loan_below(more) {
+  } else if not is_outweighed(lesser) or is_largest_row(lesser, greater, :caps) {
+    if is_short_by_half(lesser, greater) { cause == :caps } else { cause == :demand }
+  } else if is_largest_row(lesser, greater, :borrowing) {
+    if is_behind_the_borrowing(lesser, greater, :borrowing)
+        and is_lifted_with_no_loan_below(greater) {
       cause == :guarantees
     } else {
-      is_behind_the_borrowing(fewer, more, cause)
+      is_behind_the_borrowing(lesser, greater, cause)
     }
   } else {
-    is_largest_row(fewer, more, cause)
+    is_largest_row(lesser, greater, cause)
   }
 }
 
-// The division left the member short: its part by weight doesn't cover its demand, the fork hasn't
-// hours for everyone's, and no cap would stop it from having one more.
+// The division left the member short: its hours after lifting don't cover its demand, the fork
+// hasn't hours for everyone's, and no cap would stop it from having one more.
 pub spec fn is_outweighed(side: Side) -> Bool {
   terms = side.member().terms
   hours_after_lifting(side.steps, side.steps.size) < terms.demand
@@ -348,8 +351,8 @@ pub spec fn is_outweighed(side: Side) -> Bool {
     and every step in side.steps { step.terms.cap != side.allowance() }
 }
 
-pub spec fn are_both_lifted(fewer: Side, more: Side) -> Bool {
-  fewer.member().grant.is_lifted and more.member().grant.is_lifted
+pub spec fn are_both_lifted(lesser: Side, greater: Side) -> Bool {
+  lesser.member().grant.is_lifted and greater.member().grant.is_lifted
 }
 
 // A member on the way is lifted, and none further down it has borrowed hours.
@@ -360,48 +363,52 @@ pub spec fn is_lifted_with_no_loan_below(side: Side) -> Bool {
   }
 }
 
-// The cause's row favors the one with more hours, and no row favors it more. A tie goes to the
-// earlier row.
-pub spec fn is_largest_row(fewer: Side, more: Side, cause: Cause) -> Bool {
-  lead = more.breakdown.hours(cause) - fewer.breakdown.hours(cause)
+// The cause's row favors the greater, and no row favors it more. A tie goes to the earlier row.
+pub spec fn is_largest_row(lesser: Side, greater: Side, cause: Cause) -> Bool {
+  lead = greater.breakdown.hours(cause) - lesser.breakdown.hours(cause)
   lead > 0 and every other: Cause {
-    other_lead = more.breakdown.hours(other) - fewer.breakdown.hours(other)
+    other_lead = greater.breakdown.hours(other) - lesser.breakdown.hours(other)
     other_lead < lead or (other_lead == lead and Int(other) >= Int(cause))
   }
 }
 
-pub spec fn is_short_by_half(fewer: Side, more: Side) -> Bool {
-  2 * (fewer.member().terms.demand - fewer.allowance()) >= more.allowance() - fewer.allowance()
+pub spec fn is_short_by_half(lesser: Side, greater: Side) -> Bool {
+  2 * (lesser.member().terms.demand - lesser.allowance())
+    >= greater.allowance() - lesser.allowance()
 }
 
 // The letters are those of the rule in NOTES.md.
-pub spec fn is_mostly_a_larger_loan(fewer: Side, more: Side) -> Bool {
+pub spec fn is_mostly_a_larger_loan(lesser: Side, greater: Side) -> Bool {
   opaque
-  g = hours_after_lifting(more.steps, more.steps.size)
-  l = hours_after_lifting(fewer.steps, fewer.steps.size)
-  g <= l or l * (more.allowance() + fewer.allowance()) > 2 * g * fewer.allowance()
+  g = hours_after_lifting(greater.steps, greater.steps.size)
+  l = hours_after_lifting(lesser.steps, lesser.steps.size)
+  g <= l or l * (greater.allowance() + lesser.allowance()) > 2 * g * lesser.allowance()
 }
 
 // The cause is the first of the four in NOTES.md that applies.
-pub spec fn is_behind_the_borrowing(fewer: Side, more: Side, cause: Cause) -> Bool {
-  shares_lead = more.breakdown.shares - fewer.breakdown.shares
-  usage_lead = more.breakdown.usage - fewer.breakdown.usage
-  guarantees_lead = more.breakdown.guarantees - fewer.breakdown.guarantees
-  if more.allowance() == fewer.allowance() + 1
-      and hours_after_lifting(more.steps, more.steps.size)
-        == hours_after_lifting(fewer.steps, fewer.steps.size)
-      and any step in more.steps { step.grant.has_odd_hour } {
+pub spec fn is_behind_the_borrowing(lesser: Side, greater: Side, cause: Cause) -> Bool {
+  shares_lead = greater.breakdown.shares - lesser.breakdown.shares
+  usage_lead = greater.breakdown.usage - lesser.breakdown.usage
+  guarantees_lead = greater.breakdown.guarantees - lesser.breakdown.guarantees
+  if greater.allowance() == lesser.allowance() + 1
+      and hours_after_lifting(greater.steps, greater.steps.size)
+        == hours_after_lifting(lesser.steps, lesser.steps.size)
+      and any step in greater.steps { step.grant.has_odd_hour } {
     cause == :rounding
-  } else if is_short_by_half(fewer, more)
-      and any step in fewer.steps { step.terms.cap == step.grant.hours } {
+  } else if is_short_by_half(lesser, greater)
+      and any step in lesser.steps { step.terms.cap == step.grant.hours } {
     cause == :caps
-  } else if fewer.steps.size > 1 and is_mostly_a_larger_loan(fewer, more) {
+  } else if lesser.steps.size > 1 and is_mostly_a_larger_loan(lesser, greater) {
     cause == :borrowing
   } else if guarantees_lead > 0 and guarantees_lead > shares_lead and guarantees_lead > usage_lead {
     cause == :guarantees
-  } else if shares_lead == usage_lead and fewer.steps.size == 1 {
+  } else if shares_lead == usage_lead and lesser.steps.size == 1 {
     cause
-      == if more.member().terms.shares <= fewer.member().terms.shares { :usage } else { :shares }
+      == if greater.member().terms.shares <= lesser.member().terms.shares {
+        :usage
+      } else {
+        :shares
+      }
   } else {
     cause == if shares_lead >= usage_lead { :shares } else { :usage }
   }

@@ -58,7 +58,7 @@ test "guarantees are a cause for a lifted member, and for those who pay" {
 }
 
 test "later rows go on from the hours that guarantees leave" {
-  // Ann's part by weight would cover her demand, but Bob's guarantee leaves her only 20 of 200.
+  // Ann's hours by weight would cover her demand, but Bob's guarantee leaves her only 20 of 200.
   ann = user("ann", 90)
   root = family(ann, user("bob", 999, guarantee: 180))
   expect explain(root, "north/ice/ann", "north/ice/bob").first.breakdown == Breakdown {

@@ -262,7 +262,7 @@ proof fn hours_stay_in_the_pool(steps: Steps, count: Int) {
   }
 }
 
-// A member gets what it can use of its part by weight, unless a cap above it is full.
+// A member gets what it can use of its hours after lifting, unless a cap above it is full.
 proof fn only_a_cap_leaves_less(steps: Steps, at: Int) {
   require is_descent(steps), 0 <= at < steps.size
   decreases at
