@@ -229,17 +229,7 @@ pub fn Explanation.main_cause(self) -> Cause? {
   proof branches_hold_their_members(lesser.steps, lesser.steps.size - 1)
   proof only_a_cap_limits_plenty(lesser.steps, lesser.steps.size - 1)
 
-  apparent = try @apparent_cause()
-  cause = if apparent == :borrowing { @cause_behind_borrowing() } else { apparent }
-
-  // Guaranteed hours fall in the borrowed row if a branch above the lifted member borrowed.
-  if cause == :borrowing and @greater().rests_on_a_guarantee() { return :guarantees }
-
-  // A third member's usage adds to both of their rows, in proportion to their shares.
-  has_usage = @first.steps[0].terms.usage > 0 or @second.steps[0].terms.usage > 0
-  usage_counts = has_usage and not @first.steps[0].is_inside_zero_shares
-  lacks_shares = @lesser().passes_zero_shares() and not @greater().passes_zero_shares()
-  if cause == :usage and (not usage_counts or lacks_shares) { :shares } else { cause }
+  @verdict()?.cause
 }
 
 // Whether the main cause is shares, usage, guarantees or a cap that acts through the hours that
@@ -253,69 +243,89 @@ pub fn Explanation.is_through_borrowing(self) -> Bool {
       and is_largest_row(@lesser(), @greater(), :borrowing)
       and not is_behind_the_borrowing(@lesser(), @greater(), :borrowing))
 
-  @apparent_cause() == :borrowing
-    and @cause_behind_borrowing() is :shares | :usage | :guarantees | :caps
+  @verdict() is some(verdict) and verdict.is_through_borrowing
 }
 
-// The main cause, if borrowing is taken as a cause of its own.
-fn Explanation.apparent_cause(self) -> Cause? {
-  claim if result is some(cause) {
-    if is_outweighed(@lesser()) and are_both_lifted(@lesser(), @greater()) {
-      cause == :guarantees
-    } else if not is_outweighed(@lesser()) or is_largest_row(@lesser(), @greater(), :caps) {
-      if is_short_by_half(@lesser(), @greater()) { cause == :caps } else { cause == :demand }
-    } else {
-      is_largest_row(@lesser(), @greater(), cause)
-    }
-  }
+data Verdict { cause: Cause, is_through_borrowing: Bool }
 
+fn directly(cause: Cause) -> Verdict { Verdict { cause, is_through_borrowing: false } }
+
+fn through_borrowing(cause: Cause) -> Verdict { Verdict { cause, is_through_borrowing: true } }
+
+// Follows the rule in NOTES.md, in its order. The first step that applies gives the final answer.
+fn Explanation.verdict(self) -> Verdict? {
   if @difference() == 0 { return none }
 
-  // A cap can cost the lesser only its shortfall. The rest is hours that it didn't ask for.
+  // No weight could have given the lesser more.
   lesser = @lesser()
-  cap_or_demand: Cause = if @is_mostly_shortfall() { :caps } else { :demand }
+  if lesser.has_all_that_caps_allow() or lesser.would_be_met_without_caps() {
+    return directly(@cap_or_demand())
+  }
 
-  // No weight could have given it more.
-  if lesser.has_all_that_caps_allow() or lesser.would_be_met_without_caps() { return cap_or_demand }
+  if lesser.member().grant.is_lifted and @greater().member().grant.is_lifted {
+    return directly(:guarantees)
+  }
 
-  if @first.member().grant.is_lifted and @second.member().grant.is_lifted { return :guarantees }
-
-  largest = Cause.all.max_by(cause => @lead_from(cause))
-  if largest == :caps { cap_or_demand } else { largest }
+  largest_row = try Cause.all.max_by(cause => @lead_from(cause))
+  match largest_row {
+    :shares | :guarantees | :demand | :rounding => directly(largest_row)
+    :usage => directly(@usage_or_shares())
+    :caps => directly(@cap_or_demand())
+    :borrowing => @verdict_on_borrowing()
+  }
 }
 
-// Loans go by weight, so there's usually another reason why the greater borrowed more.
-fn Explanation.cause_behind_borrowing(self) -> Cause {
-  claim if @difference() != 0 { is_behind_the_borrowing(@lesser(), @greater(), result) }
-
+// Steps 4 to 8 of the rule. Loans go by weight, so there's usually another reason why the greater
+// borrowed more.
+fn Explanation.verdict_on_borrowing(self) -> Verdict {
   lesser = @lesser()
   greater = @greater()
   if @difference().abs() == 1
       and greater.hours_after_lifting() == lesser.hours_after_lifting()
       and greater.steps.any(step => step.grant.has_odd_hour) {
-    return :rounding
+    return directly(:rounding)
   }
 
   is_under_a_full_cap = lesser.steps.any(step => step.terms.cap == step.grant.hours)
-  if is_under_a_full_cap and @is_mostly_shortfall() { return :caps }
+  if is_under_a_full_cap and @is_mostly_shortfall() { return through_borrowing(:caps) }
 
-  are_siblings = lesser.steps.size == 1
-  if not are_siblings and has_borrowed_out_of_proportion(greater, lesser) { return :borrowing }
-
-  if @lead_from(:guarantees) > max(0, max(@lead_from(:shares), @lead_from(:usage))) {
-    return :guarantees
+  if not @are_siblings() and has_borrowed_out_of_proportion(lesser, greater) {
+    // Guaranteed hours fall in the borrowed row if a branch above the lifted member borrowed.
+    return directly(if greater.rests_on_a_guarantee() { :guarantees } else { :borrowing })
   }
 
-  if @lead_from(:shares) > @lead_from(:usage) { return :shares }
-  if @lead_from(:usage) > @lead_from(:shares) { return :usage }
+  if @lead_from(:guarantees) > max(0, max(@lead_from(:shares), @lead_from(:usage))) {
+    return through_borrowing(:guarantees)
+  }
 
-  // Small portions can round to the same hours, though the weights differ.
-  has_more_shares = greater.member().terms.shares > lesser.member().terms.shares
-  if are_siblings and not has_more_shares { :usage } else { :shares }
+  through_borrowing(if @is_usage_ahead_of_shares() { @usage_or_shares() } else { :shares })
 }
 
+// A cap can cost the lesser only its shortfall. The rest is hours that it didn't ask for.
+fn Explanation.cap_or_demand(self) -> Cause {
+  if @is_mostly_shortfall() { :caps } else { :demand }
+}
+
+// What the row for past usage is put down to. A third member's usage adds to both of their rows, in
+// proportion to their shares, so that row can lead where it's shares that part them.
+fn Explanation.usage_or_shares(self) -> Cause {
+  has_usage = @first.steps[0].terms.usage > 0 or @second.steps[0].terms.usage > 0
+  usage_counts = has_usage and not @first.steps[0].is_inside_zero_shares
+  lacks_shares = @lesser().passes_zero_shares() and not @greater().passes_zero_shares()
+  if usage_counts and not lacks_shares { :usage } else { :shares }
+}
+
+fn Explanation.is_usage_ahead_of_shares(self) -> Bool {
+  if @lead_from(:usage) != @lead_from(:shares) { return @lead_from(:usage) > @lead_from(:shares) }
+
+  // Small portions can round to the same hours, though the weights differ.
+  @are_siblings() and @greater().member().terms.shares <= @lesser().member().terms.shares
+}
+
+fn Explanation.are_siblings(self) -> Bool { @lesser().steps.size == 1 }
+
 // Whether most of the difference would go if the greater had borrowed in the lesser's proportion.
-fn has_borrowed_out_of_proportion(greater: Side, lesser: Side) -> Bool {
+fn has_borrowed_out_of_proportion(lesser: Side, greater: Side) -> Bool {
   claim result == is_mostly_a_larger_loan(lesser, greater)
 
   greater.hours_after_lifting() <= lesser.hours_after_lifting()
@@ -323,7 +333,7 @@ fn has_borrowed_out_of_proportion(greater: Side, lesser: Side) -> Bool {
       > 2 * i128(greater.hours_after_lifting()) * lesser.allowance()
 }
 
-// The rule in NOTES.md gives this cause, before it asks whether usage can be blamed.
+// The rule in NOTES.md gives this cause, leaving aside where it names shares in place of usage.
 pub spec fn is_pointed_to(lesser: Side, greater: Side, cause: Cause) -> Bool {
   if is_outweighed(lesser) and are_both_lifted(lesser, greater) {
     cause == :guarantees
@@ -385,7 +395,7 @@ pub spec fn is_mostly_a_larger_loan(lesser: Side, greater: Side) -> Bool {
   g <= l or l * (greater.allowance() + lesser.allowance()) > 2 * g * lesser.allowance()
 }
 
-// The cause is the first of the four in NOTES.md that applies.
+// Steps 4 to 8 of the rule give this cause, taking step 6's as borrowing whoever was lifted.
 pub spec fn is_behind_the_borrowing(lesser: Side, greater: Side, cause: Cause) -> Bool {
   shares_lead = greater.breakdown.shares - lesser.breakdown.shares
   usage_lead = greater.breakdown.usage - lesser.breakdown.usage
