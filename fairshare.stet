@@ -11,6 +11,7 @@ import ./src/plans
 import ./src/requests
 import ./src/siblings
 import ./src/units
+import ./src/ways
 
 pub type Plan = plans.Plan
 pub type Machines = plans.Machines
@@ -30,9 +31,9 @@ pub type RepeatedMachine = allowance_report.RepeatedMachine
 
 pub type Explanation = explanations.Explanation
 pub type Side = explanations.Side
-pub type Steps = explanations.Steps
-pub type Step = explanations.Step
-pub type SetAside = explanations.SetAside
+pub type Steps = ways.Steps
+pub type Step = ways.Step
+pub type SetAside = ways.SetAside
 pub type Breakdown = explanations.Breakdown
 pub type Cause = explanations.Cause
 pub type PathProblem = explanations.Problem

@@ -1,6 +1,7 @@
 // Writes an explanation for people: the answer, then the sum behind it, then the working.
-import ./explanations { Cause, Explanation, Side, Step }
+import ./explanations { Cause, Explanation, Side }
 import ./figures { as_columns, rounded, whole }
+import ./ways { Step }
 
 table cause_label(cause: Cause) -> Str {
   :shares     => "by shares alone"

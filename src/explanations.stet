@@ -2,9 +2,8 @@
 part proofs/explanations
 
 import ./accounts { Account, NotAMachine }
-import ./requests { Terms, capped }
-import ./siblings { Grant }
-import ./units { Entitlement, Hours, Weight, billion, most_hours }
+import ./units { Hours, most_hours }
+import ./ways { SetAside, Step, Steps, is_descent, leads_down, member_at, path_of }
 
 pub data Explanation {
   machine: Text,
@@ -26,30 +25,6 @@ pub type Side {
   claim @breakdown.follows_the_rules(@steps)
   claim @breakdown.blames_only_what_happened(@steps)
   claim every cause: Cause { -most_hours <= @breakdown.hours(cause) <= most_hours }
-
-pub type Steps = List<Step> where it.size > 0
-
-// How one member fared beside its siblings.
-pub data Step {
-  terms: Terms,
-  entitlement: Entitlement,
-  is_inside_zero_shares: Bool = false,
-  weight: Weight,
-  grant: Grant,
-  pool: Hours,       // The hours that the siblings were dividing.
-  all_shares: i128,  // The siblings' shares, with this member's.
-  all_weight: i128,
-  all_demand: i128,
-  set_asides: List<SetAside> = [],  // For each of the siblings that was lifted, with this member.
-}
-
-// The guaranteed hours of a member that was lifted.
-pub data SetAside {
-  path: Text,
-  // Where the plan lists it, as in [0, 2] for the first institution's third project.
-  place: List<Int>,
-  hours: Hours,
-}
 
 pub type Cause = shares | usage | guarantees | demand | caps | borrowing | rounding
 
@@ -226,7 +201,7 @@ pub fn Explanation.main_cause(self) -> Cause? {
   // Rounding is blamed only if the greater, or a branch on its way, got an odd hour.
   claim if result == :rounding { greater.steps.any(step => step.grant.has_odd_hour) }
 
-  proof branches_hold_their_members(lesser.steps, lesser.steps.size - 1)
+  proof ways.branches_hold_their_members(lesser.steps, lesser.steps.size - 1)
   proof only_a_cap_limits_plenty(lesser.steps, lesser.steps.size - 1)
 
   @verdict()?.cause
@@ -495,12 +470,12 @@ pub fn explain(root: Account, first: Str, second: Str) -> Explanation fails NotA
   }
 
   root.check_is_machine()
-  first_steps = steps_to(root, first)
-  second_steps = steps_to(root, second)
+  first_steps = ways.steps_to(root, first) else fail :unknown_member(first)
+  second_steps = ways.steps_to(root, second) else fail :unknown_member(second)
   if first_steps.size != second_steps.size { fail :different_levels }
 
-  proof path_reads_back(root, first, first_steps)
-  proof path_reads_back(root, second, second_steps)
+  proof ways.path_reads_back(root, first, first_steps)
+  proof ways.path_reads_back(root, second, second_steps)
 
   var shared = 0
   while first_steps[shared].terms.name == second_steps[shared].terms.name {
@@ -511,8 +486,8 @@ pub fn explain(root: Account, first: Str, second: Str) -> Explanation fails NotA
     if shared == first_steps.size { fail :same_member }
   }
 
-  proof lineage_is_a_descent(root, first_names, first_steps, shared)
-  proof lineage_is_a_descent(root, second_names, second_steps, shared)
+  proof ways.lineage_is_a_descent(root, first_names, first_steps, shared)
+  proof ways.lineage_is_a_descent(root, second_names, second_steps, shared)
 
   explanation = Explanation {
     machine: root.terms.name,
@@ -529,62 +504,6 @@ pub fn explain(root: Account, first: Str, second: Str) -> Explanation fails NotA
 
   explanation
 }
-
-fn steps_to(root: Account, path: Str) -> List<Step> fails Problem {
-  spec names = path.parts('/')
-  claim never panics
-  claim succeeds == (member_at(root, names) is not none)
-  claim if succeeds { leads_down(root, names, 0, result) }
-
-  var steps = List<Step>(), place = List<Int>()
-  var parent: read Account = root
-  for name in path.split('/') {
-    invariant steps.size <= names.size and _rest.remaining() == names[steps.size..]
-    invariant member_at(root, names[..steps.size]) is some(found) and identical(found, parent)
-    invariant every at, step in steps { is_step_to(root, names, at, step) }
-
-    proof nobody_is_below_nobody(root, names, steps.size + 1)
-    position =
-      parent.members.find_where(each => each.terms.name == name) else fail :unknown_member(path)
-    member = parent.members[position]
-    steps.push(Step {
-      terms: member.terms,
-      entitlement: member.entitlement,
-      is_inside_zero_shares: member.is_inside_zero_shares,
-      weight: member.weight,
-      grant: member.grant,
-      pool: parent.pool,
-      all_shares: parent.members.sum(each => i128(each.terms.shares)),
-      all_weight: parent.members.sum(each => i128(each.weight)),
-      all_demand: parent.terms.demand,
-      set_asides: set_asides_in(parent, path_of(steps), place),
-    })
-
-    place.push(position)
-    parent = member
-  }
-
-  steps
-}
-
-fn set_asides_in(branch: Account, path: Str, place: List<Int>) -> List<SetAside> {
-  claim result.is_empty() == not branch.members.any(member => member.grant.is_lifted)
-
-  var set_asides = List<SetAside>()
-  for at, member in branch.members {
-    if not member.grant.is_lifted { continue }
-
-    set_asides.push(SetAside {
-      path: if path.is_empty() { member.terms.name } else { "{path}/{member.terms.name}" },
-      place: place + [at],
-      hours: member.allowance(),
-    })
-  }
-
-  set_asides
-}
-
-fn path_of(steps: [Step]) -> Text { steps.map(step => step.terms.name).join("/") }
 
 // `lineage` starts at the institution, and its first `shared` steps lead to the fork.
 fn side(lineage: [Step], shared: Int) -> Side {
@@ -711,13 +630,6 @@ pub spec fn has_met_a_cap(steps: Steps) -> Bool {
     or member.grant.hours == member.terms.wanted < member.terms.demand
 }
 
-// The account that a path's names lead to. With no names, that's the root.
-pub spec fn member_at(root: Account, names: [[u8]]) -> Account? {
-  name = names.last() else return root
-  parent = try member_at(root, names[..names.size - 1])
-  parent.members.first_where(member => member.terms.name == name)
-}
-
 // One of the path's first `depth` names stands for a member with 0 shares.
 pub spec fn meets_zero_shares(root: Account, names: [[u8]], depth: Int) -> Bool {
   0 < depth <= names.size
@@ -730,29 +642,6 @@ pub spec fn part_at(first: [[u8]], second: [[u8]], depth: Int) -> Bool {
   0 <= depth < min(first.size, second.size)
     and first[..depth] == second[..depth]
     and first[depth] != second[depth]
-}
-
-// There's a step for each of the path's names after the first `depth`.
-pub spec fn leads_down(root: Account, names: [[u8]], depth: Int, steps: [Step]) -> Bool {
-  depth + steps.size == names.size
-    and every at, step in steps { is_step_to(root, names, depth + at, step) }
-}
-
-// The step has the figures of the member that `names[at]` stands for.
-pub spec fn is_step_to(root: Account, names: [[u8]], at: Int, step: Step) -> Bool {
-  0 <= at < names.size
-    and member_at(root, names[..at]) is some(parent)
-    and member_at(root, names[..at + 1]) is some(member)
-    and step.terms == member.terms
-    and step.entitlement == member.entitlement
-    and step.is_inside_zero_shares == member.is_inside_zero_shares
-    and step.weight == member.weight
-    and step.grant == member.grant
-    and step.pool == parent.pool
-    and step.all_shares == parent.members.sum(each => each.terms.shares)
-    and step.all_weight == parent.members.sum(each => each.weight)
-    and step.all_demand == parent.members.sum(each => each.terms.demand)
-    and step.set_asides.is_empty() == not parent.members.any(each => each.grant.is_lifted)
 }
 
 // `path` is that of the lowest member on the way down whose cap is full, or none if there isn't
