@@ -5,6 +5,7 @@ pub module
 
 import ./src/accounts
 import ./src/allowance_report
+import ./src/breakdowns
 import ./src/explanation_report
 import ./src/explanations
 import ./src/plans
@@ -34,8 +35,8 @@ pub type Side = explanations.Side
 pub type Steps = ways.Steps
 pub type Step = ways.Step
 pub type SetAside = ways.SetAside
-pub type Breakdown = explanations.Breakdown
-pub type Cause = explanations.Cause
+pub type Breakdown = breakdowns.Breakdown
+pub type Cause = breakdowns.Cause
 pub type PathProblem = explanations.Problem
 
 pub type Hours = units.Hours

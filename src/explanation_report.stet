@@ -1,5 +1,6 @@
 // Writes an explanation for people: the answer, then the sum behind it, then the working.
-import ./explanations { Cause, Explanation, Side }
+import ./breakdowns { Cause }
+import ./explanations { Explanation, Side }
 import ./figures { as_columns, rounded, whole }
 import ./ways { Step }
 

@@ -124,3 +124,15 @@ internal proof fn branches_hold_their_members(steps: Steps, at: Int) {
 
   if at > 0 { branches_hold_their_members(steps, at - 1) }
 }
+
+// If the fork has hours for all, a member gets all that it can use, unless a cap above it is full.
+internal proof fn only_a_cap_limits_plenty(steps: Steps, at: Int) {
+  require is_descent(steps), 0 <= at < steps.size
+  decreases at
+
+  claim steps[0].pool < steps[0].all_demand
+    or steps[at].grant.hours == steps[at].terms.wanted
+    or any above in 0..at { steps[above].terms.cap == steps[above].grant.hours }
+
+  if at > 0 { only_a_cap_limits_plenty(steps, at - 1) }
+}
