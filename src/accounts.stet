@@ -159,7 +159,8 @@ pub fn allocate(plan: Plan, machine: Name) -> Account {
   hours = plan.machines.get(machine) else fail UnknownMachine { name: machine }
   request = requests.for_machine(plan, machine)
   grant = Grant { portion: hours, hours: Hours(min(request.terms.wanted, hours)) }
-  settle(request, i128(hours) * billion, billion, grant, is_inside_zero_shares: false)
+  weight = usage.full_weight(request.terms.shares)
+  settle(request, i128(hours) * billion, weight, grant, is_inside_zero_shares: false)
 }
 
 // Each branch has already said how much it can use, so its siblings have been lent the rest. Its
@@ -182,14 +183,12 @@ fn settle(
 
   pool = Hours(requests.within_cap(max(grant.portion, grant.hours), request.terms.cap))
   all_shares = request.members.sum(member => i128(member.terms.shares))
-
-  // Under 0 shares nobody has an entitlement to measure usage against.
-  ignores_usage = is_inside_zero_shares or request.terms.shares == 0
+  members_are_inside_zero_shares = is_inside_zero_shares or request.terms.shares == 0
   bids = request.members.map(member => Bid {
-    weight: usage.weight(
-      member.terms.shares,
+    weight: weight_of(
+      member.terms,
       part_of(entitlement, member.terms.shares, all_shares),
-      if ignores_usage { 0 } else { member.terms.usage },
+      members_are_inside_zero_shares,
     ),
     wanted: member.terms.wanted,
   })
@@ -205,17 +204,21 @@ fn settle(
         and members[i].terms == request.members[i].terms
         and members[i].grant == grants[i]
         and members[i].weight == bids[i].weight
-        and members[i].is_inside_zero_shares == ignores_usage
+        and members[i].is_inside_zero_shares == members_are_inside_zero_shares
         and members[i].entitlement
           == entitlement * request.members[i].terms.shares / max(all_shares, 1)
     }
 
     own_entitlement = part_of(entitlement, member.terms.shares, all_shares)
-    members.push(settle(member, own_entitlement, bids[at].weight, grants[at], ignores_usage))
+    members.push(
+      settle(member, own_entitlement, bids[at].weight, grants[at], members_are_inside_zero_shares)
+    )
   }
 
   // The members have the hours that the division gave them.
   prove members.sum(each => each.grant.hours) == grants.sum(each => each.hours)
+  prove bids.sum(bid => bid.wanted) == request.members.sum(each => each.terms.wanted)
+  prove members.sum(each => each.terms.wanted) == request.members.sum(each => each.terms.wanted)
   prove bids_of(members) == bids
   prove members.sum(each => each.grant.set_aside()) == grants.sum(each => each.set_aside())
   prove members.sum(each => if each.grant.is_lifted { 0 } else { each.weight })
@@ -229,15 +232,25 @@ fn settle(
   }
 
   // A pool that's large enough meets every member in full.
-  prove if bids.sum(bid => bid.wanted) <= pool {
-    every at in 0..bids.size { grants[at].hours == bids[at].wanted }
-  }
+  proof full_total_meets_every_member(members)
 
   Account { terms: request.terms, entitlement, is_inside_zero_shares, weight, grant, pool, members }
 }
 
+// Inside a member with 0 shares, nobody has an entitlement to measure usage against.
+fn weight_of(terms: Terms, entitlement: Entitlement, is_inside_zero_shares: Bool) -> Weight {
+  if is_inside_zero_shares { return usage.full_weight(terms.shares) }
+  usage.weight(terms.shares, entitlement, terms.usage)
+}
+
 fn part_of(entitlement: Entitlement, shares: Shares, all_shares: i128) -> Entitlement {
   if shares == 0 { 0 } else { Entitlement(entitlement * shares / all_shares) }
+}
+
+proof fn full_total_meets_every_member(members: [Account]) {
+  claim if members.sum(each => each.grant.hours) == members.sum(each => each.terms.wanted) {
+    every member in members { member.grant.hours == member.terms.wanted }
+  }
 }
 
 // The account has the request's shape, and the same terms for each member.

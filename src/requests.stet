@@ -43,6 +43,10 @@ pub fn within_cap(hours: TotalHours, cap: Hours?) -> TotalHours {
   if cap is some(most) { min(hours, most) } else { hours }
 }
 
+// The machine has no siblings, so its shares divide nothing. But they mustn't be 0, which would put
+// everyone inside a member with 0 shares, where nobody's usage counts.
+const root_shares: Shares = 1
+
 pub fn for_machine(plan: Plan, machine: Name) -> Request {
   proved require plan.institutions.sum(each => each.user_count()) <= most_users
   proved require commitments.can_be_kept(plan, machine)
@@ -61,7 +65,7 @@ pub fn for_machine(plan: Plan, machine: Name) -> Request {
     members.push(for_institution(institution, machine, fade))
   }
 
-  for_branch(:machine, machine, 1, none, 0, members)
+  for_branch(:machine, machine, root_shares, cap: none, guarantee: 0, members)
 }
 
 fn for_institution(institution: Institution, machine: Name, fade: FadePercent) -> Request {

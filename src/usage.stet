@@ -72,6 +72,9 @@ pub proof fn more_hours_never_lower_usage(light: [Hours], heavy: [Hours], fade: 
     == range_list(0, both).sum(age => (heavy.get(age) else 0) * factor_at(age, fade))
 }
 
+// The weight of shares that no usage discounts.
+pub fn full_weight(shares: Shares) -> Weight { shares * billion }
+
 // Returns shares × entitlement ÷ (entitlement + usage). So using just the entitlement each week
 // halves a weight, and siblings who all do that keep the proportions of their shares.
 pub fn weight(shares: Shares, entitlement: Entitlement, usage: FineHours) -> Weight {
@@ -81,7 +84,7 @@ pub fn weight(shares: Shares, entitlement: Entitlement, usage: FineHours) -> Wei
   claim (result == 0) == (shares == 0)
   claim if usage == 0 { result == shares * billion }
 
-  full = shares * billion
+  full = full_weight(shares)
   if usage == 0 or shares == 0 { return full }
   Weight(max(full * entitlement / (entitlement + usage), 1))
 }
