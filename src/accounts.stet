@@ -1,5 +1,4 @@
 // Divides a machine's hours down the tree, and keeps the working for each member.
-import ./commitments
 import ./plans { Name, Plan }
 import ./requests { Request, Terms }
 import ./siblings { Bid, Grant }
@@ -154,8 +153,7 @@ pub fn allocate(plan: Plan, machine: Name) -> Account {
     any request: Request { is_allocation(result, request, plan, machine) }
   }
 
-  plan.check_names()
-  commitments.check(plan)
+  plan.check_contents()
   hours = plan.machines.get(machine) else fail UnknownMachine { name: machine }
   request = requests.for_machine(plan, machine)
   grant = Grant { portion: hours, hours: Hours(min(request.terms.wanted, hours)) }

@@ -107,6 +107,17 @@ pub fn Plan.check(self) fails Problem {
 
   claim succeeds == @is_valid()
 
+  @check_contents()
+}
+
+// All of `check` but its limits on size. `allocate` tests those itself, and its claim that it never
+// panics can't be proved if the users are counted again inside it.
+internal fn Plan.check_contents(self) fails Problem {
+  proved require @institutions.sum(each => each.user_count()) <= most_users
+  proved require @institutions.sum(each => each.projects.size) <= most_users
+
+  claim succeeds == @is_valid()
+
   @check_names()
   commitments.check(self)
 }
