@@ -138,7 +138,7 @@ siblings take 0.1 seconds and 20,000 take 10, and the time grows with the square
 
 The proofs start from a `Plan` and end at the values that `allocate` and `explain` return. The claims
 are in src/: on those two functions and the main cause, on the types `Account` and `Side`, and in
-guarantees.stet. fairshare.stet only passes calls on, which test/caller.sh tries from another project.
+promises.stet. fairshare.stet only passes calls on, which test/caller.sh tries from another project.
 
 **A valid plan gets an answer.** `allocate` refuses a plan only for a name that siblings share, a
 machine that isn't listed, or a commitment over a cap or over any machine's hours, and it always

@@ -148,7 +148,7 @@ pub fn allocate(plan: Plan, machine: Name) -> Account {
   claim terminates
   claim succeeds == (plan.is_valid() and plan.machines.has(machine))
 
-  // guarantees.stet derives the spec's promises from this.
+  // promises.stet derives the spec's promises from this.
   claim if succeeds {
     any request: Request { is_allocation(result, request, plan, machine) }
   }

@@ -1,5 +1,5 @@
-// The steps behind the promises in guarantees.stet.
-part of guarantees
+// The steps behind the promises in promises.stet.
+part of promises
 
 proof fn shares_give_entitlements(branch: Account, shares: [Shares]) {
   require branch.members.map(member => member.terms.shares) == shares

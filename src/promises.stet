@@ -1,6 +1,6 @@
 // The spec's promises, stated from the plan that staff supply to the allowances that they get back.
 // `i`, `p` and `u` are the positions of an institution, one of its projects and one of its users.
-part proofs/guarantees
+part proofs/promises
 
 import ./accounts { Account }
 import ./plans { Institution, Name, Plan, Project, User }
