@@ -58,8 +58,7 @@ pub proof fn projects_add_up_within_their_caps(run: Run, i: Int, p: Int) {
   claim account.terms.name == project.name and account.members.size == project.users.size
   claim adds_up(account) and is_within(account, project.cap.get(run.machine))
 
-  prove accounts.answers(run.root.members[i], run.request.members[i])
-  prove accounts.answers(run.root.members[i].members[p], run.request.members[i].members[p])
+  follows_to_project(run, i, p)
 }
 
 pub proof fn users_stay_within_demand_and_cap(run: Run, i: Int, p: Int, u: Int) {
@@ -145,8 +144,7 @@ pub proof fn projects_get_their_guarantees(run: Run, i: Int, p: Int) {
     >= min(project.guarantee.get(run.machine) else 0, usable_by_project(project, run))
 
   project_wants_what_it_can_use(run, project, run.request.members[i].members[p])
-  prove accounts.answers(run.root.members[i], run.request.members[i])
-  prove accounts.answers(run.root.members[i].members[p], run.request.members[i].members[p])
+  follows_to_project(run, i, p)
 }
 
 pub proof fn institutions_get_their_guarantees(run: Run, i: Int) {
@@ -275,8 +273,7 @@ pub proof fn projects_are_shared_as_planned(run: Run, i: Int, p: Int) {
   spec shares = user_shares(run, run.plan.institutions[i].projects[p])
   claim is_shared_as(run.root.members[i].members[p], shares)
 
-  prove accounts.answers(run.root.members[i], run.request.members[i])
-  prove accounts.answers(run.root.members[i].members[p], run.request.members[i].members[p])
+  follows_to_project(run, i, p)
   shares_give_entitlements(run.root.members[i].members[p], shares)
 }
 

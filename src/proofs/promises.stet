@@ -143,20 +143,19 @@ proof fn follows_to_user(run: Run, i: Int, p: Int, u: Int) {
   claim run.root.members[i].members[p].terms == institution.members[p].terms
   claim run.root.members[i].members[p].members[u].terms == institution.members[p].members[u].terms
 
-  prove accounts.answers(run.root.members[i], run.request.members[i])
-  prove accounts.answers(run.root.members[i].members[p], run.request.members[i].members[p])
+  follows_to_project(run, i, p)
 }
 
+// A project's account answers the request that describes it, and so does its institution's.
 proof fn follows_to_project(run: Run, i: Int, p: Int) {
   require is_real(run), has_project(run.plan, i, p)
 
   claim i < run.root.members.size and p < run.root.members[i].members.size
+  claim accounts.answers(run.root.members[i], run.request.members[i])
+  claim accounts.answers(run.root.members[i].members[p], run.request.members[i].members[p])
   claim run.root.members[i].members[p].terms.level == :project
   claim run.root.members[i].members[p].members.size
     == run.plan.institutions[i].projects[p].users.size
-
-  prove accounts.answers(run.root.members[i], run.request.members[i])
-  prove accounts.answers(run.root.members[i].members[p], run.request.members[i].members[p])
 }
 
 proof fn totals_are_sums(branch: Account, demands: [Int], usages: [Int]) {
