@@ -1,6 +1,98 @@
 // The steps behind the promises in promises.stet.
 part of promises
 
+// A project's account answers the request that describes it, and so does its institution's.
+proof fn follows_to_project(run: Run, i: Int, p: Int) {
+  require is_real(run), has_project(run.plan, i, p)
+
+  claim i < run.root.members.size and p < run.root.members[i].members.size
+  claim accounts.answers(run.root.members[i], run.request.members[i])
+  claim accounts.answers(run.root.members[i].members[p], run.request.members[i].members[p])
+  claim run.root.members[i].members[p].terms.level == :project
+  claim run.root.members[i].members[p].members.size
+    == run.plan.institutions[i].projects[p].users.size
+}
+
+proof fn follows_to_user(run: Run, i: Int, p: Int, u: Int) {
+  require is_real(run), has_user(run.plan, i, p, u)
+
+  spec institution = run.request.members[i]
+  claim run.root.members[i].terms == institution.terms
+  claim run.root.members[i].members[p].terms == institution.members[p].terms
+  claim run.root.members[i].members[p].members[u].terms == institution.members[p].members[u].terms
+
+  follows_to_project(run, i, p)
+}
+
+// For promises/guarantees.stet.
+
+proof fn project_wants_what_it_can_use(run: Run, project: Project, request: Request) {
+  require requests.describes_project(request, project, run.machine, run.plan.weekly_fade_percent)
+
+  claim request.terms.wanted == usable_by_project(project, run)
+}
+
+proof fn institution_wants_what_it_can_use(run: Run, institution: Institution, request: Request) {
+  require requests.describes_institution(
+    request, institution, run.machine, run.plan.weekly_fade_percent,
+  )
+
+  claim request.terms.wanted == usable_by_institution(institution, run)
+
+  prove every p, project in institution.projects {
+    request.members[p].terms.wanted == usable_by_project(project, run)
+  } by {
+    project_wants_what_it_can_use(run, project, request.members[p])
+  }
+}
+
+proof fn same_grant_is_divided_alike(plain: Account, promised: Account) {
+  require meets_guarantees_anyway(plain, promised)
+  require plain.grant == promised.grant, plain.entitlement == promised.entitlement
+  require plain.is_inside_zero_shares == promised.is_inside_zero_shares
+
+  claim have_the_same_grants(plain, promised)
+
+  members_get_the_same(plain, promised)
+  prove every at in 0..plain.members.size {
+    have_the_same_grants(plain.members[at], promised.members[at])
+  } by {
+    same_grant_is_divided_alike(plain.members[at], promised.members[at])
+  }
+}
+
+proof fn members_get_the_same(plain: Account, promised: Account) {
+  require meets_guarantees_anyway(plain, promised)
+  require plain.grant == promised.grant, plain.entitlement == promised.entitlement
+  require plain.is_inside_zero_shares == promised.is_inside_zero_shares
+
+  claim every at, member in plain.members {
+    member.grant == promised.members[at].grant
+      and member.entitlement == promised.members[at].entitlement
+  }
+
+  prove every at, member in plain.members {
+    meets_guarantees_anyway(member, promised.members[at])
+      and member.terms == requests.Terms { ..promised.members[at].terms, guaranteed: 0 }
+      and member.allowance() >= promised.members[at].terms.guaranteed
+  }
+
+  prove plain.members.sum(each => each.terms.shares)
+    == promised.members.sum(each => each.terms.shares)
+
+  // Guarantees have no part in an entitlement or a weight, so the bids are the same.
+  prove every at, member in plain.members {
+    member.entitlement == promised.members[at].entitlement
+      and member.weight == promised.members[at].weight
+  }
+
+  prove plain.pool == promised.pool
+    and accounts.bids_of(plain.members) == accounts.bids_of(promised.members)
+  prove plain.members.map(member => member.grant) == promised.members.map(member => member.grant)
+}
+
+// For promises/entitlements.stet.
+
 proof fn shares_give_entitlements(branch: Account, shares: [Shares]) {
   require branch.members.map(member => member.terms.shares) == shares
 
@@ -38,6 +130,18 @@ proof fn nothing_is_handed_down(account: Account) {
   prove every member in account.members { is_entitled_to_nothing(member) } by {
     nothing_is_handed_down(member)
   }
+}
+
+// For promises/weights.stet.
+
+proof fn totals_are_sums(branch: Account, demands: [Int], usages: [Int]) {
+  require branch.terms.level != :user
+  require demands.size == branch.members.size, usages.size == branch.members.size
+  require every at, member in branch.members {
+    member.terms.demand == demands[at] and member.terms.usage == usages[at]
+  }
+
+  claim branch.terms.demand == demands.sum() and branch.terms.usage == usages.sum()
 }
 
 proof fn usage_is_ignored_all_the_way_down(branch: Account) {
@@ -133,102 +237,4 @@ proof fn branch_usage_grows(light: Account, heavy: Account) {
   require every at, member in light.members { member.terms.usage <= heavy.members[at].terms.usage }
 
   claim light.terms.usage <= heavy.terms.usage
-}
-
-proof fn follows_to_user(run: Run, i: Int, p: Int, u: Int) {
-  require is_real(run), has_user(run.plan, i, p, u)
-
-  spec institution = run.request.members[i]
-  claim run.root.members[i].terms == institution.terms
-  claim run.root.members[i].members[p].terms == institution.members[p].terms
-  claim run.root.members[i].members[p].members[u].terms == institution.members[p].members[u].terms
-
-  follows_to_project(run, i, p)
-}
-
-// A project's account answers the request that describes it, and so does its institution's.
-proof fn follows_to_project(run: Run, i: Int, p: Int) {
-  require is_real(run), has_project(run.plan, i, p)
-
-  claim i < run.root.members.size and p < run.root.members[i].members.size
-  claim accounts.answers(run.root.members[i], run.request.members[i])
-  claim accounts.answers(run.root.members[i].members[p], run.request.members[i].members[p])
-  claim run.root.members[i].members[p].terms.level == :project
-  claim run.root.members[i].members[p].members.size
-    == run.plan.institutions[i].projects[p].users.size
-}
-
-proof fn totals_are_sums(branch: Account, demands: [Int], usages: [Int]) {
-  require branch.terms.level != :user
-  require demands.size == branch.members.size, usages.size == branch.members.size
-  require every at, member in branch.members {
-    member.terms.demand == demands[at] and member.terms.usage == usages[at]
-  }
-
-  claim branch.terms.demand == demands.sum() and branch.terms.usage == usages.sum()
-}
-
-proof fn project_wants_what_it_can_use(run: Run, project: Project, request: Request) {
-  require requests.describes_project(request, project, run.machine, run.plan.weekly_fade_percent)
-
-  claim request.terms.wanted == usable_by_project(project, run)
-}
-
-proof fn institution_wants_what_it_can_use(run: Run, institution: Institution, request: Request) {
-  require requests.describes_institution(
-    request, institution, run.machine, run.plan.weekly_fade_percent,
-  )
-
-  claim request.terms.wanted == usable_by_institution(institution, run)
-
-  prove every p, project in institution.projects {
-    request.members[p].terms.wanted == usable_by_project(project, run)
-  } by {
-    project_wants_what_it_can_use(run, project, request.members[p])
-  }
-}
-
-proof fn same_grant_is_divided_alike(plain: Account, promised: Account) {
-  require meets_guarantees_anyway(plain, promised)
-  require plain.grant == promised.grant, plain.entitlement == promised.entitlement
-  require plain.is_inside_zero_shares == promised.is_inside_zero_shares
-
-  claim have_the_same_grants(plain, promised)
-
-  members_get_the_same(plain, promised)
-  prove every at in 0..plain.members.size {
-    have_the_same_grants(plain.members[at], promised.members[at])
-  } by {
-    same_grant_is_divided_alike(plain.members[at], promised.members[at])
-  }
-}
-
-proof fn members_get_the_same(plain: Account, promised: Account) {
-  require meets_guarantees_anyway(plain, promised)
-  require plain.grant == promised.grant, plain.entitlement == promised.entitlement
-  require plain.is_inside_zero_shares == promised.is_inside_zero_shares
-
-  claim every at, member in plain.members {
-    member.grant == promised.members[at].grant
-      and member.entitlement == promised.members[at].entitlement
-  }
-
-  prove every at, member in plain.members {
-    meets_guarantees_anyway(member, promised.members[at])
-      and member.terms == requests.Terms { ..promised.members[at].terms, guaranteed: 0 }
-      and member.allowance() >= promised.members[at].terms.guaranteed
-  }
-
-  prove plain.members.sum(each => each.terms.shares)
-    == promised.members.sum(each => each.terms.shares)
-
-  // Guarantees have no part in an entitlement or a weight, so the bids are the same.
-  prove every at, member in plain.members {
-    member.entitlement == promised.members[at].entitlement
-      and member.weight == promised.members[at].weight
-  }
-
-  prove plain.pool == promised.pool
-    and accounts.bids_of(plain.members) == accounts.bids_of(promised.members)
-  prove plain.members.map(member => member.grant) == promised.members.map(member => member.grant)
 }
