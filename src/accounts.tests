@@ -1,18 +1,14 @@
 import ./models
-import ./plans { Project, User }
-import ./samples { Sketch, institution, plan, project, user, wide_plan, with_guarantees }
+import ./plans { Project }
+import ./samples {
+  Sketch, everyone_in, family, institution, plan, project, user, wide_plan, with_guarantees,
+}
 import ./units { most_hours }
 
 // The users' allowances, in the plan's order.
 fn allowances(of: Plan) -> List<Int> {
   projects = allocate(of, "cpu").members.flat_map(each => each.members)
   projects.flat_map(each => each.members).map(each => Int(each.allowance()))
-}
-
-// Ann and Bob share a project, Cy's is beside it, and Di is at another institution.
-fn family(ann: User, bob: User, cy: User, di: User, ice_cap: Hours? = none) -> Plan {
-  north = institution("north", [project("ice", [ann, bob], cap: ice_cap), project("air", [cy])])
-  plan(800, [north, institution("south", [project("sea", [di])])])
 }
 
 fn asking(ann: Hours, bob: Hours, cy: Hours, di: Hours, ice_cap: Hours? = none) -> List<Int> {
@@ -36,16 +32,14 @@ test "a project's cap binds its users, even when hours are idle" {
 
 test "a user with 0 shares gets what no sibling can use, before any other relative does" {
   ann = user("ann", 999, shares: 0)
-  cy = user("cy", 999)
-  di = user("di", 999)
-  expect allowances(family(ann, user("bob", 999, used: [most_hours]), cy, di))[0] == 0
-  expect allowances(family(ann, user("bob", 999), cy, di)) == [0, 200, 200, 400]
-  expect allowances(family(ann, user("bob", 150), cy, di)) == [50, 150, 200, 400]
-  expect allowances(family(ann, user("bob", 999, shares: 0), cy, di)) == [100, 100, 200, 400]
+  expect allowances(family(ann, user("bob", 999, used: [most_hours])))[0] == 0
+  expect allowances(family(ann, user("bob", 999))) == [0, 200, 200, 400]
+  expect allowances(family(ann, user("bob", 150))) == [50, 150, 200, 400]
+  expect allowances(family(ann, user("bob", 999, shares: 0))) == [100, 100, 200, 400]
   expect allowances(family(ann, user("bob", 1), user("cy", 2), user("di", 3))) == [794, 1, 2, 3]
 
   kept_off = user("ann", 999, shares: 0, cap: 0)
-  expect allowances(family(kept_off, user("bob", 150), cy, di)) == [0, 150, 250, 400]
+  expect allowances(family(kept_off, user("bob", 150))) == [0, 150, 250, 400]
 }
 
 test "a project with 0 shares keeps its guarantee, and its users divide it by shares alone" {
@@ -70,14 +64,13 @@ test "usage still counts where an entitlement is 0 only because it's rounded dow
 
 test "usage lowers the weight of the user and of each branch above" {
   // Ann's faded usage is 400: all of north's entitlement, twice ice's and four times her own.
-  busy = family(user("ann", 999, used: [800]), user("bob", 999), user("cy", 999), user("di", 999))
+  busy = family(user("ann", 999, used: [800]))
   expect allowances(busy) == [11, 56, 200, 533]
 }
 
 test "usage that's long past no longer matters" {
   ann = user("ann", 999, used: List.filled(30, Hours(0)) + [Hours(800)])
-  expect allowances(family(ann, user("bob", 999), user("cy", 999), user("di", 999)))
-    == [100, 100, 200, 400]
+  expect allowances(family(ann)) == [100, 100, 200, 400]
 }
 
 test "week after week, heavy users come back to their entitlements" {
@@ -167,12 +160,8 @@ test "the nearest relatives pay first for a guarantee" {
     (700, [700, 0, 0, 100]),
   ] {
     ann = user("ann", 999, guarantee: Hours(guarantee))
-    expect allowances(family(ann, user("bob", 999), user("cy", 999), user("di", 999))) == expected
+    expect allowances(family(ann)) == expected
   }
-}
-
-fn everyone_in(branch: Account) -> List<Account> {
-  branch.members.flat_map(member => [member] + everyone_in(member))
 }
 
 test "guarantees change no entitlement, weight or total, and nothing if they're met anyway" (

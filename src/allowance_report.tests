@@ -1,5 +1,5 @@
 import ./plans { Name, Plan }
-import ./samples { members_at, wide_plan, with_guarantees }
+import ./samples { everyone_in, members_at, wide_plan, with_guarantees }
 import ./units { Hours, billion }
 
 // The figure that ends where a heading does, or none if that cell is blank.
@@ -7,10 +7,6 @@ fn figure_under(heading: Str, headings_line: Str, line: Str) -> Int? {
   end = (headings_line.find_bytes(heading) else panic("every column has a heading")) + heading.size
   if line[end - 1] == ' ' { return none }
   line[..end].words().list().last()?.replace(",", "").to_int()
-}
-
-fn in_table_order(branch: Account) -> List<Account> {
-  branch.members.flat_map(member => [member] + in_table_order(member))
 }
 
 test "a table has each member's figures under the right headings, and they add up" (seed: Int) {
@@ -22,7 +18,7 @@ test "a table has each member's figures under the right headings, and they add u
     expect lines[0].replace(",", "")
       == "{machine}: {root.allowance()} of {hours} hours given out {hours - root.allowance()} idle"
 
-    members = in_table_order(root)
+    members = everyone_in(root)
     expect lines.size == 2 + members.size
     is_any_guaranteed = members.any(member => member.terms.guaranteed > 0)
     expect lines[1].words().list().join(" ")
@@ -108,7 +104,7 @@ test "the JSON has every result that it's given, or is refused with a name that'
 test "a member's result is refused, even if it has the machine's name and all of its hours" {
   team = samples.project("cpu", [samples.user("cpu", 100)])
   root = accounts.allocate(samples.plan(100, [samples.institution("cpu", [team])]), "cpu")
-  for member in in_table_order(root) {
+  for member in everyone_in(root) {
     expect as_table(member) fails NotAMachine { name: "cpu" }
     expect as_json([root, member]) fails NotAMachine { name: "cpu" }
   }

@@ -1,7 +1,7 @@
 import ./accounts { Account }
 import ./plans { User }
 import ./samples {
-  Sketch, institution, members_at, plan, project, user, wide_plan, with_guarantees,
+  Sketch, institution, members_at, pick_two, plan, project, user, wide_plan, with_guarantees,
 }
 import ./units { Hours, most_hours }
 
@@ -80,12 +80,8 @@ test "each cause has its own words, in the verdict and in the sum" {
 
 test "what a report says of two members is true of their accounts" (seed: Int, pick: (u8, u8)) {
   root = accounts.allocate(each(wide_plan(seed), with_guarantees(wide_plan(seed), seed)), "gpu")
-  members = members_at(root, each(1, 2, 3))
-  if members.size < 2 { return }
-
-  at = Int(pick.0) % members.size
-  (first_path, first) = members[at]
-  (second_path, second) = members[(at + 1 + Int(pick.1) % (members.size - 1)) % members.size]
+  ((first_path, first), (second_path, second)) =
+    pick_two(members_at(root, each(1, 2, 3)), pick) else return
   explanation = explanations.explain(root, first_path, second_path)
   report = as_text(explanation).replace(",", "")
   [words, causes, _] = report.split_text("\n\n").list() else panic("a report has three parts")

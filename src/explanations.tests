@@ -1,25 +1,18 @@
 import ./plans { Name, Plan, Project, User }
 import ./samples {
-  FewShares, ProjectSketch, Sketch, institution, members_at, plan, project, user, with_guarantees,
+  FewShares, ProjectSketch, Sketch, family, institution, members_at, pick_two, plan, project, user,
+  with_guarantees,
 }
 import ./units { Shares }
 
-// Ann and Bob share a project, Cy's is beside it, and Di is at another institution.
-fn family(ann: User, bob: User, ice_cap: Hours? = none) -> Account {
-  ice = project("ice", [ann, bob], cap: ice_cap)
-  north = institution("north", [ice, project("air", [user("cy", 999)])])
-  south = institution("south", [project("sea", [user("di", 999)])])
-  accounts.allocate(plan(800, [north, south]), "cpu")
-}
-
 // The parts of the difference between Ann and Cy, in the order of Cause, and the main cause.
-fn ann_and_cy(root: Account) -> (List<Int>, Cause?) {
-  explanation = explain(root, "north/ice/ann", "north/air/cy")
+fn ann_and_cy(of: Plan) -> (List<Int>, Cause?) {
+  explanation = explain(accounts.allocate(of, "cpu"), "north/ice/ann", "north/air/cy")
   (Cause.all.map(cause => explanation.difference_from(cause)), explanation.main_cause())
 }
 
 test "an explanation starts where the branches part" {
-  root = family(user("ann", 999), user("bob", 999))
+  root = accounts.allocate(family(user("ann", 999), user("bob", 999)), "cpu")
   for (other, fork, pool, names) in [
     ("north/ice/bob", "north/ice", 200, "ann"),
     ("north/air/cy", "north", 400, "ice ann"),
@@ -60,7 +53,7 @@ test "guarantees are a cause for a lifted member, and for those who pay" {
 test "later rows go on from the hours that guarantees leave" {
   // Ann's hours by weight would cover her demand, but Bob's guarantee leaves her only 20 of 200.
   ann = user("ann", 90)
-  root = family(ann, user("bob", 999, guarantee: 180))
+  root = accounts.allocate(family(ann, user("bob", 999, guarantee: 180)), "cpu")
   expect explain(root, "north/ice/ann", "north/ice/bob").first.breakdown == Breakdown {
     shares: 100,
     usage: 0,
@@ -74,7 +67,7 @@ test "later rows go on from the hours that guarantees leave" {
   expect explain(root, "north/ice/ann", "north/ice/bob").main_cause() == :guarantees
 
   // Under a cap of 100 he has four fifths of the pool, and so of its 200 hours by weight.
-  capped_root = family(ann, user("bob", 999, guarantee: 80), ice_cap: 100)
+  capped_root = accounts.allocate(family(ann, user("bob", 999, guarantee: 80), ice_cap: 100), "cpu")
   expect explain(capped_root, "north/ice/bob", "north/air/cy").first.breakdown == Breakdown {
     shares: 100,
     usage: 0,
@@ -143,8 +136,8 @@ test "so is a cap whose row is the largest" {
   air = project("air", [user("cy", 400, shares: 2), user("di", 5000)])
   for (demand, cause) in [(275, Cause.caps), (274, :demand)] {
     ice = project("ice", [user("ann", demand), user("bob", 5000)], cap: 300)
-    root = accounts.allocate(plan(1000, [institution("north", [ice, air])]), "cpu")
-    expect ann_and_cy(root) == ([-83, 0, 0, 0, -100, -67, 0], cause)
+    expect ann_and_cy(plan(1000, [institution("north", [ice, air])]))
+      == ([-83, 0, 0, 0, -100, -67, 0], cause)
   }
 }
 
@@ -433,7 +426,7 @@ test "set-asides are those on or beside either way below the fork, in the plan's
 }
 
 test "the paths have to name two different members at one level" {
-  root = family(user("ann", 1), user("bob", 1))
+  root = accounts.allocate(family(user("ann", 1), user("bob", 1)), "cpu")
   unknown = each("", "ann", "north/ice/", "north/air/ann", "north/ice/ann/x")
   expect explain(root, "north/ice/bob", unknown) fails :unknown_member(_)
   expect explain(root, "north/ice", "north/ice") fails :same_member
@@ -446,15 +439,11 @@ test "an explanation adds up, and blames nothing that isn't there" (
   seed: Int,
 ) {
   root = accounts.allocate(each(sketch.plan(), with_guarantees(sketch.plan(), seed)), "cpu")
-  members = members_at(root, each(1, 2, 3))
-  if members.size < 2 { return }
-
-  at = Int(pick.0) % members.size
-  first = members[at]
-  second = members[(at + 1 + Int(pick.1) % (members.size - 1)) % members.size]
-  explanation = explain(root, first.0, second.0)
+  ((first_path, first), (second_path, second)) =
+    pick_two(members_at(root, each(1, 2, 3)), pick) else return
+  explanation = explain(root, first_path, second_path)
   expect Cause.all.sum(cause => explanation.difference_from(cause))
-    == first.1.allowance() - second.1.allowance()
+    == first.allowance() - second.allowance()
 
   side = explanation.first
   terms = side.member().terms

@@ -1,4 +1,5 @@
-// Short ways to build plans for the other tests. Most have one machine, called cpu.
+// Short ways for the other tests to build plans and to look through accounts. Most of the plans
+// have one machine, called cpu.
 import random { Rng }
 import ./accounts { Account }
 import ./plans { Institution, Name, Plan, Project, User }
@@ -54,6 +55,23 @@ pub fn plan(hours: Hours, institutions: List<Institution>) -> Plan {
   Plan { machines: on_cpu(hours), institutions }
 }
 
+// Ann and Bob share a project, Cy's is beside it, and Di is at another institution.
+pub fn family(
+  ann: User,
+  bob: User = user("bob", 999),
+  cy: User = user("cy", 999),
+  di: User = user("di", 999),
+  ice_cap: Hours? = none,
+) -> Plan {
+  north = institution("north", [project("ice", [ann, bob], cap: ice_cap), project("air", [cy])])
+  plan(800, [north, institution("south", [project("sea", [di])])])
+}
+
+// Lists the members at every depth, in the order of the table.
+pub fn everyone_in(branch: Account) -> List<Account> {
+  branch.members.flat_map(member => [member] + everyone_in(member))
+}
+
 // Lists the paths and accounts of the members that are `depth` levels below.
 pub fn members_at(account: Account, depth: Int) -> List<(Text, Account)> {
   account.members.flat_map(member => {
@@ -61,6 +79,14 @@ pub fn members_at(account: Account, depth: Int) -> List<(Text, Account)> {
     if depth == 1 { return [(Text(name), member)] }
     members_at(member, depth - 1).map(((path, below)) => ("{name}/{path}", below))
   })
+}
+
+// Picks two different members by a generated pair of numbers, if there are two.
+pub fn pick_two(members: [(Text, Account)], pick: (u8, u8)) -> ((Text, Account), (Text, Account))? {
+  if members.size < 2 { return none }
+
+  at = Int(pick.0) % members.size
+  (members[at], members[(at + 1 + Int(pick.1) % (members.size - 1)) % members.size])
 }
 
 // A generated plan. Its numbers are small and close together, so that caps, demands and the

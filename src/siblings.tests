@@ -77,7 +77,7 @@ test "any bids at all use up the pool or are all met" (pool: Hours, bids: List<B
 }
 
 // Each bid is a weight, the hours wanted and the hours guaranteed.
-fn with_guarantees(pool: Hours, bids: [(Int, Int, Int)]) -> List<Grant> {
+fn grants_of(pool: Hours, bids: [(Int, Int, Int)]) -> List<Grant> {
   divide_with_guarantees(
     pool,
     bids.map(bid => Bid { weight: Weight(bid.0), wanted: TotalHours(bid.1) }),
@@ -88,33 +88,33 @@ fn with_guarantees(pool: Hours, bids: [(Int, Int, Int)]) -> List<Grant> {
 fn lifted(hours: Hours) -> Grant { Grant { portion: hours, hours, is_lifted: true } }
 
 test "a guarantee is a floor, and the others get new portions of the rest" {
-  expect with_guarantees(100, [(1, 99, 40), (1, 99, 0), (2, 10, 0)])
-    == with_guarantees(100, [(1, 99, 0), (1, 99, 0), (2, 10, 0)])
-  expect with_guarantees(100, [(1, 99, 70), (1, 99, 0), (2, 10, 0)])
+  expect grants_of(100, [(1, 99, 40), (1, 99, 0), (2, 10, 0)])
+    == grants_of(100, [(1, 99, 0), (1, 99, 0), (2, 10, 0)])
+  expect grants_of(100, [(1, 99, 70), (1, 99, 0), (2, 10, 0)])
     == [lifted(70), Grant { portion: 10, hours: 20 }, Grant { portion: 20, hours: 10 }]
-  expect with_guarantees(100, [(1, 999, 100), (9, 999, 0)])
+  expect grants_of(100, [(1, 999, 100), (9, 999, 0)])
     == [lifted(100), Grant { portion: 0, hours: 0 }]
 }
 
 test "lifting one member can leave another short, which is then lifted too" {
-  expect with_guarantees(90, [(1, 99, 50), (1, 99, 25), (1, 99, 0)])
+  expect grants_of(90, [(1, 99, 50), (1, 99, 25), (1, 99, 0)])
     == [lifted(50), lifted(25), Grant { portion: 15, hours: 15 }]
 }
 
 test "an odd hour counts toward a guarantee" {
   odd = Grant { portion: 3, hours: 4, has_odd_hour: true }
   even = Grant { portion: 3, hours: 3 }
-  expect with_guarantees(7, [(1, 9, 4), (1, 9, 0)]) == [odd, even]
-  expect with_guarantees(7, [(1, 9, 0), (1, 9, 4)]) == [even, lifted(4)]
+  expect grants_of(7, [(1, 9, 4), (1, 9, 0)]) == [odd, even]
+  expect grants_of(7, [(1, 9, 0), (1, 9, 4)]) == [even, lifted(4)]
 }
 
 test "a bid with no weight is lifted, unless it borrows its guaranteed hours anyway" {
-  expect with_guarantees(100, [(0, 99, 30), (1, 999, 0), (0, 99, 0)])
+  expect grants_of(100, [(0, 99, 30), (1, 999, 0), (0, 99, 0)])
     == [lifted(30), Grant { portion: 70, hours: 70 }, Grant { portion: 0, hours: 0 }]
-  expect with_guarantees(100, [(0, 99, 30), (1, 60, 0), (0, 99, 0)])
+  expect grants_of(100, [(0, 99, 30), (1, 60, 0), (0, 99, 0)])
     == [lifted(30), Grant { portion: 70, hours: 60 }, Grant { portion: 0, hours: 10 }]
-  expect with_guarantees(100, [(0, 99, 30), (1, 20, 0), (0, 99, 0)])
-    == with_guarantees(100, [(0, 99, 0), (1, 20, 0), (0, 99, 0)])
+  expect grants_of(100, [(0, 99, 30), (1, 20, 0), (0, 99, 0)])
+    == grants_of(100, [(0, 99, 0), (1, 20, 0), (0, 99, 0)])
 }
 
 type FewGuarantees = List<(SmallWeight, SmallHours, SmallHours)> where it.size <= 7
@@ -122,7 +122,6 @@ type FewGuarantees = List<(SmallWeight, SmallHours, SmallHours)> where it.size <
 test "lifting matches a slow model" (spare: SmallHours, drawn: FewGuarantees) {
   bids = drawn.map(bid => (Int(bid.0), Int(max(bid.1, bid.2)), Int(min(bid.1, bid.2))))
   pool = Hours(bids.sum(bid => bid.2) + spare)
-  expect with_guarantees(pool, bids)
-      .map(grant => (Int(grant.portion), Int(grant.hours), grant.is_lifted))
+  expect grants_of(pool, bids).map(grant => (Int(grant.portion), Int(grant.hours), grant.is_lifted))
     == models.lifted(pool, bids.map(bid => (i128(bid.0), i128(bid.1), i128(bid.2))))
 }
