@@ -1,9 +1,9 @@
 import ./plans { User }
-import ./samples { institution, plan, project, user }
+import ./samples { in_north, institution, plan, project, user }
 
 // Ann and Bob share a project at north, and the machine has 100 hours.
 fn north_with(ann: User, bob: User, ice_cap: Hours? = none, north_cap: Hours? = none) -> Plan {
-  plan(100, [institution("north", [project("ice", [ann, bob], cap: ice_cap)], cap: north_cap)])
+  in_north(100, [project("ice", [ann, bob], cap: ice_cap)], north_cap)
 }
 
 test "a commitment may reach a cap or the machine's hours, but not pass it, whatever the demand" {

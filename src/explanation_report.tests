@@ -1,15 +1,14 @@
 import ./accounts { Account }
 import ./plans { User }
 import ./samples {
-  Sketch, institution, members_at, pick_two, plan, project, user, wide_plan, with_guarantees,
+  Sketch, in_north, members_at, pick_two, project, user, wide_plan, with_guarantees,
 }
 import ./units { Hours, most_hours }
 
 // The lines of the report on Ann and Bob, who are in the machine's only project.
 fn report_on(machine_hours: Hours, users: List<User>, ice_cap: Hours? = none) -> List<Text> {
-  north = institution("north", [project("ice", users, cap: ice_cap)])
-  root = accounts.allocate(plan(machine_hours, [north]), "cpu")
-  report = as_text(explanations.explain(root, "north/ice/ann", "north/ice/bob"))
+  ice = project("ice", users, cap: ice_cap)
+  report = as_text(explanations.ann_and_bob(in_north(machine_hours, [ice])))
   report.lines().map(line => line.replace("north/ice/", "").words().list().join(" "))
 }
 
@@ -23,8 +22,8 @@ test "a cap is mentioned only if it's full" {
 
 test "a project that its users' caps hold back isn't sent to its institution's cap" {
   projects = [project("ice", [user("ann", 500, cap: 10)]), project("air", [user("cy", 500)])]
-  root = accounts.allocate(plan(1000, [institution("north", projects, cap: 100)]), "cpu")
-  report = as_text(explanations.explain(root, "north/ice", "north/air"))
+  report =
+    as_text(explanations.compare(in_north(1000, projects, cap: 100), "north/ice", "north/air"))
   expect report.lines()[1]
     == "north/ice gets 10 hours of the 500 asked for, and caps inside it hold back the rest."
   expect report.lines()[2]

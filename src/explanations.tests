@@ -1,15 +1,53 @@
 import ./plans { Name, Plan, Project, User }
 import ./samples {
-  FewShares, ProjectSketch, Sketch, family, institution, members_at, pick_two, plan, project, user,
-  with_guarantees,
+  FewShares, ProjectSketch, Sketch, family, in_north, institution, members_at, pick_two, plan,
+  project, user, with_guarantees,
 }
 import ./units { Shares }
 
-// The parts of the difference between Ann and Cy, in the order of Cause, and the main cause.
-fn ann_and_cy(of: Plan) -> (List<Int>, Cause?) {
-  explanation = explain(accounts.allocate(of, "cpu"), "north/ice/ann", "north/air/cy")
-  (Cause.all.map(cause => explanation.difference_from(cause)), explanation.main_cause())
+// Allocates a plan's cpu, and compares two of its members.
+pub fn compare(of: Plan, first: Str, second: Str) -> Explanation {
+  explain(accounts.allocate(of, "cpu"), first, second)
 }
+
+pub fn ann_and_bob(of: Plan) -> Explanation { compare(of, "north/ice/ann", "north/ice/bob") }
+
+fn ann_and_cy(of: Plan) -> Explanation { compare(of, "north/ice/ann", "north/air/cy") }
+
+// The same, for a plan in which Ann is meant to get fewer hours.
+fn ann_behind_cy(of: Plan) -> Explanation {
+  explanation = ann_and_cy(of)
+  expect explanation.difference() < 0
+  explanation
+}
+
+// The main cause, and each cause's part of the difference.
+data Causes {
+  main: Cause?,
+  shares: Int = 0,
+  usage: Int = 0,
+  guarantees: Int = 0,
+  demand: Int = 0,
+  caps: Int = 0,
+  borrowing: Int = 0,
+  rounding: Int = 0,
+}
+
+fn Explanation.causes(self) -> Causes {
+  Causes {
+    main: @main_cause(),
+    shares: @difference_from(:shares),
+    usage: @difference_from(:usage),
+    guarantees: @difference_from(:guarantees),
+    demand: @difference_from(:demand),
+    caps: @difference_from(:caps),
+    borrowing: @difference_from(:borrowing),
+    rounding: @difference_from(:rounding),
+  }
+}
+
+// The row in which the first member is furthest behind.
+fn Explanation.worst_row(self) -> Cause? { Cause.all.min_by(cause => @difference_from(cause)) }
 
 test "an explanation starts where the branches part" {
   root = accounts.allocate(family(user("ann", 999), user("bob", 999)), "cpu")
@@ -29,32 +67,35 @@ test "an explanation starts where the branches part" {
 
 test "each cause is found" {
   bob = user("bob", 999)
-  expect ann_and_cy(family(user("ann", 999), bob)) == ([-100, 0, 0, 0, 0, 0, 0], :shares)
-  expect ann_and_cy(family(user("ann", 30), bob)) == ([-100, 0, 0, -70, 0, 0, 0], :demand)
-  expect ann_and_cy(family(user("ann", 999, cap: 30), bob)) == ([-100, 0, 0, 0, -70, 0, 0], :caps)
-  expect ann_and_cy(family(user("ann", 999, shares: 3), bob, ice_cap: 40))
-    == ([-50, 0, 0, 0, -120, -160, 0], :caps)
+  expect ann_and_cy(family(user("ann", 999), bob)).causes()
+    == Causes { main: :shares, shares: -100 }
+  expect ann_and_cy(family(user("ann", 30), bob)).causes()
+    == Causes { main: :demand, shares: -100, demand: -70 }
+  expect ann_and_cy(family(user("ann", 999, cap: 30), bob)).causes()
+    == Causes { main: :caps, shares: -100, caps: -70 }
+  expect ann_and_cy(family(user("ann", 999, shares: 3), bob, ice_cap: 40)).causes()
+    == Causes { main: :caps, shares: -50, caps: -120, borrowing: -160 }
 
   // North now has 267 hours. Shares would give Ann 99 and Cy 133, and weights give them 29 and 200.
-  expect ann_and_cy(family(user("ann", 999, shares: 3, used: [800]), bob))
-    == ([-34, -137, 0, 0, 0, 0, 1], :usage)
+  expect ann_and_cy(family(user("ann", 999, shares: 3, used: [800]), bob)).causes()
+    == Causes { main: :usage, shares: -34, usage: -137, rounding: 1 }
 }
 
 test "guarantees are a cause for a lifted member, and for those who pay" {
   bob = user("bob", 999)
-  expect ann_and_cy(family(user("ann", 999, guarantee: 300), bob))
-    == ([-100, 0, 300, 0, 0, 0, 0], :guarantees)
-  expect ann_and_cy(family(user("ann", 999), user("bob", 999, guarantee: 200)))
-    == ([-100, 0, -100, 0, 0, 0, 0], :shares)
-  expect ann_and_cy(family(user("ann", 999, shares: 3), user("bob", 999, guarantee: 200)))
-    == ([-50, 0, -150, 0, 0, 0, 0], :guarantees)
+  expect ann_and_cy(family(user("ann", 999, guarantee: 300), bob)).causes()
+    == Causes { main: :guarantees, shares: -100, guarantees: 300 }
+  expect ann_and_cy(family(user("ann", 999), user("bob", 999, guarantee: 200))).causes()
+    == Causes { main: :shares, shares: -100, guarantees: -100 }
+  expect ann_and_cy(family(user("ann", 999, shares: 3), user("bob", 999, guarantee: 200))).causes()
+    == Causes { main: :guarantees, shares: -50, guarantees: -150 }
 }
 
 test "later rows go on from the hours that guarantees leave" {
   // Ann's hours by weight would cover her demand, but Bob's guarantee leaves her only 20 of 200.
   ann = user("ann", 90)
-  root = accounts.allocate(family(ann, user("bob", 999, guarantee: 180)), "cpu")
-  expect explain(root, "north/ice/ann", "north/ice/bob").first.breakdown == Breakdown {
+  explanation = ann_and_bob(family(ann, user("bob", 999, guarantee: 180)))
+  expect explanation.first.breakdown == Breakdown {
     shares: 100,
     usage: 0,
     guarantees: -80,
@@ -64,11 +105,11 @@ test "later rows go on from the hours that guarantees leave" {
     rounding: 0,
   }
 
-  expect explain(root, "north/ice/ann", "north/ice/bob").main_cause() == :guarantees
+  expect explanation.main_cause() == :guarantees
 
   // Under a cap of 100 he has four fifths of the pool, and so of its 200 hours by weight.
-  capped_root = accounts.allocate(family(ann, user("bob", 999, guarantee: 80), ice_cap: 100), "cpu")
-  expect explain(capped_root, "north/ice/bob", "north/air/cy").first.breakdown == Breakdown {
+  under_a_cap = family(ann, user("bob", 999, guarantee: 80), ice_cap: 100)
+  expect compare(under_a_cap, "north/ice/bob", "north/air/cy").first.breakdown == Breakdown {
     shares: 100,
     usage: 0,
     guarantees: 60,
@@ -80,28 +121,19 @@ test "later rows go on from the hours that guarantees leave" {
 }
 
 test "an odd hour is called rounding" {
-  twins = [institution("north", [project("ice", [user("ann", 9), user("bob", 9)])])]
-  explanation = explain(accounts.allocate(plan(7, twins), "cpu"), "north/ice/ann", "north/ice/bob")
+  explanation = ann_and_bob(in_north(7, [project("ice", [user("ann", 9), user("bob", 9)])]))
   expect explanation.difference() == 1 and explanation.main_cause() == :rounding
 }
 
 test "on an idle machine, larger shares aren't given the credit" {
-  root = accounts.allocate(
-    plan(1000, [
-      institution("north", [project("ice", [user("ann", 50, shares: 9), user("bob", 10)])]),
-    ]),
-    "cpu",
-  )
-  expect explain(root, "north/ice/ann", "north/ice/bob").main_cause() == :demand
+  ice = project("ice", [user("ann", 50, shares: 9), user("bob", 10)])
+  expect ann_and_bob(in_north(1000, [ice])).main_cause() == :demand
 }
 
 // Why Ann gets fewer of 1,000 hours than Cy, whose project is beside hers and has 3 shares.
 fn why_ann_trails(ice: Project, cy_demand: Hours) -> Cause? {
-  north = institution("north", [ice, project("air", [user("cy", cy_demand)], shares: 3)])
-  root = accounts.allocate(plan(1000, [north]), "cpu")
-  explanation = explain(root, "north/ice/ann", "north/air/cy")
-  expect explanation.difference() < 0
-  explanation.main_cause()
+  air = project("air", [user("cy", cy_demand)], shares: 3)
+  ann_behind_cy(in_north(1000, [ice, air])).main_cause()
 }
 
 test "a cap is the main cause for a user who has all that their project's cap allows" {
@@ -132,12 +164,12 @@ test "a member's own cap is the main cause only if it costs half of the differen
   }
 }
 
-test "so is a cap whose row is the largest" {
+test "a cap whose row is the largest is the main cause only if it costs half of the difference" {
   air = project("air", [user("cy", 400, shares: 2), user("di", 5000)])
   for (demand, cause) in [(275, Cause.caps), (274, :demand)] {
     ice = project("ice", [user("ann", demand), user("bob", 5000)], cap: 300)
-    expect ann_and_cy(plan(1000, [institution("north", [ice, air])]))
-      == ([-83, 0, 0, 0, -100, -67, 0], cause)
+    expect ann_and_cy(in_north(1000, [ice, air])).causes()
+      == Causes { main: cause, shares: -83, caps: -100, borrowing: -67 }
   }
 }
 
@@ -153,11 +185,8 @@ fn why_ann_borrows_less(
   air: Project,
   north_cap: Hours? = none,
 ) -> Cause? {
-  north = institution("north", [ice, air, project("sea", [], shares: 8)], cap: north_cap)
-  explanation =
-    explain(accounts.allocate(plan(hours, [north]), "cpu"), "north/ice/ann", "north/air/cy")
-  expect explanation.difference() < 0
-  expect Cause.all.min_by(cause => explanation.difference_from(cause)) == :borrowing
+  explanation = ann_behind_cy(in_north(hours, [ice, air, project("sea", [], shares: 8)], north_cap))
+  expect explanation.worst_row() == :borrowing
   expect explanation.is_through_borrowing()
     == (explanation.main_cause() is some(:shares | :usage | :guarantees | :caps))
   explanation.main_cause()
@@ -166,9 +195,8 @@ fn why_ann_borrows_less(
 test "an odd hour that a project got with its loan is rounding for its user" {
   air = project("air", [user("cy", 5000), user("di", 5000)])
   ice = project("ice", [user("ann", 5000), user("bob", 5000)])
-  north = institution("north", [air, ice, project("sea", [], shares: 8)])
-  explanation =
-    explain(accounts.allocate(plan(1001, [north]), "cpu"), "north/air/cy", "north/ice/ann")
+  air_first = in_north(1001, [air, ice, project("sea", [], shares: 8)])
+  explanation = compare(air_first, "north/air/cy", "north/ice/ann")
   expect explanation.difference_from(:borrowing) == 1 and explanation.main_cause() == :rounding
 
   // Here Cy's one hour is a real loan, from Di.
@@ -236,10 +264,10 @@ test "guarantees are named in place of borrowing, even if an odd hour follows th
   north = institution("north", [air, project("sea", [user("eve", 5000)])])
   ice = project("ice", [user("ann", 5000), user("bob", 5000, shares: 3)])
   south = institution("south", [ice], shares: 0, guarantee: 500)
-  root = accounts.allocate(plan(1000, [north, south, institution("west", [], shares: 8)]), "cpu")
-  explanation = explain(root, "south/ice/ann", "north/air/cy")
+  west = institution("west", [], shares: 8)
+  explanation = compare(plan(1000, [north, south, west]), "south/ice/ann", "north/air/cy")
   expect explanation.difference() < 0 and explanation.second.member().grant.has_odd_hour
-  expect Cause.all.min_by(cause => explanation.difference_from(cause)) == :borrowing
+  expect explanation.worst_row() == :borrowing
   expect explanation.main_cause() == :guarantees and not explanation.is_through_borrowing()
 }
 
@@ -252,11 +280,9 @@ test "it's still borrowing if only the lesser is lifted" {
 // Why Ann trails Cy, who is lifted to 450 of 1,000 hours, and the row that favors Cy most.
 fn why_ann_trails_lifted_cy(ice: Project, sea: Project) -> (Cause?, Cause?) {
   air = project("air", [user("cy", 5000, guarantee: 450), user("di", 5000)], shares: 8)
-  root = accounts.allocate(plan(1000, [institution("north", [ice, air, sea])]), "cpu")
-  explanation = explain(root, "north/ice/ann", "north/air/cy")
-  expect explanation.difference() < 0 and explanation.second.member().grant.is_lifted
-  expect not explanation.is_through_borrowing()
-  (explanation.main_cause(), Cause.all.min_by(cause => explanation.difference_from(cause)))
+  explanation = ann_behind_cy(in_north(1000, [ice, air, sea]))
+  expect explanation.second.member().grant.is_lifted and not explanation.is_through_borrowing()
+  (explanation.main_cause(), explanation.worst_row())
 }
 
 test "guarantees are the main cause between two lifted members, whichever row is largest" {
@@ -281,9 +307,8 @@ test "a third member's usage isn't blamed, as the largest row or behind the borr
   for (ann_used, cause) in [(0, Cause.shares), (1, :usage)] {
     ann = user("ann", 5000, used: [ann_used])
     cy = user("cy", cy_demand, shares: 10, used: [5000])
-    north = institution("north", [project("ice", [ann, user("bob", 5000, shares: 2), cy])])
-    root = accounts.allocate(plan(1300, [north]), "cpu")
-    explanation = explain(root, "north/ice/ann", "north/ice/bob")
+    ice = project("ice", [ann, user("bob", 5000, shares: 2), cy])
+    explanation = ann_and_bob(in_north(1300, [ice]))
     expect explanation.difference_from(:usage) < explanation.difference_from(:shares)
     expect explanation.main_cause() == cause
     expect explanation.is_through_borrowing() == is_through_borrowing
@@ -292,7 +317,7 @@ test "a third member's usage isn't blamed, as the largest row or behind the borr
 
 test "usage anywhere in a branch that parts at the fork can still be the main cause" {
   bob = user("bob", 999, used: [9000])
-  expect ann_and_cy(family(user("ann", 999, shares: 1000), bob)).1 == :usage
+  expect ann_and_cy(family(user("ann", 999, shares: 1000), bob)).main_cause() == :usage
 }
 
 // Compares Ann with Cy, who gains from the usage of a third project. Ann has used a little too.
@@ -310,7 +335,7 @@ fn beside_a_heavy_project(
   ]
   north = institution("north", projects, shares: north_shares, guarantee: 1000)
   south = institution("south", [project("sun", [user("eve", 5000)])])
-  explain(accounts.allocate(plan(2000, [north, south]), "cpu"), "north/ice/ann", "north/air/cy")
+  ann_and_cy(plan(2000, [north, south]))
 }
 
 test "0 shares anywhere on the lesser's way are named in place of past usage" {
@@ -332,8 +357,7 @@ test "0 shares only on the greater's way leave past usage as the main cause" {
   // Bob is lifted to 300 hours. Shares would give Ann 500, but her usage leaves her next to none.
   bob = user("bob", 999, shares: 0, guarantee: 300)
   ice = project("ice", [user("ann", 999, used: [90_000]), bob, user("cy", 999)])
-  root = accounts.allocate(plan(1000, [institution("north", [ice])]), "cpu")
-  expect explain(root, "north/ice/ann", "north/ice/bob").main_cause() == :usage
+  expect ann_and_bob(in_north(1000, [ice])).main_cause() == :usage
 }
 
 test "a member that's behind, with 0 shares on its way, is never told past usage" (
@@ -383,8 +407,7 @@ test "inside a member with 0 shares, usage changes no allowance and no cause" (
 // The cap that's named for Ann, who shares a project and 100 hours with Bob. Each asks for 80.
 fn full_cap_of_ann(ann_cap: Hours?, ice_cap: Hours?, north_cap: Hours?) -> Text? {
   ice = project("ice", [user("ann", 80, cap: ann_cap), user("bob", 80)], cap: ice_cap)
-  root = accounts.allocate(plan(100, [institution("north", [ice], cap: north_cap)]), "cpu")
-  explain(root, "north/ice/ann", "north/ice/bob").first.full_cap
+  ann_and_bob(in_north(100, [ice], north_cap)).first.full_cap
 }
 
 test "the cap that's named is the lowest one that's full" {
@@ -487,8 +510,7 @@ test "with hours for all that's asked, institutions' members differ only by dema
 fn cause_among(others: Project, hours: Hours, ann: User, bob: User) -> Cause? {
   var ice = others
   ice.users.extend([ann, bob, user("idle", 0, shares: 20)])
-  root = accounts.allocate(plan(hours, [institution("north", [ice])]), "cpu")
-  explanation = explain(root, "north/ice/ann", "north/ice/bob")
+  explanation = ann_and_bob(in_north(hours, [ice]))
   if explanation.difference().abs() == 1 and explanation.main_cause() == :rounding { return none }
   explanation.main_cause()
 }

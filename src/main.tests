@@ -2,7 +2,7 @@
 import json
 import server/scenarios { CommandResult, run_command, start_command }
 import ./plans { Plan, Project }
-import ./samples { institution, project, user }
+import ./samples { in_north, institution, project, user }
 import ./units { Hours, Shares, most_hours }
 
 const week: Str = embed "../examples/week.json"
@@ -27,8 +27,7 @@ fn refusal(exit_code: u8, message: Str) -> CommandResult {
 
 // Compares two members of a plan whose only institution is north.
 fn explain_in_north(hours: Hours, projects: List<Project>, paths: Str) -> CommandResult {
-  source = json.encode(samples.plan(hours, [institution("north", projects)]))
-  run_command("explain - {paths}", input: source)
+  run_command("explain - {paths}", input: json.encode(in_north(hours, projects)))
 }
 
 // Allowances.
@@ -179,7 +178,7 @@ test "usage changes weights in an institution only on a machine where it has sha
 fn with_those_who_left(shares: Shares) -> Plan {
   staying = [user("ann", 1000), user("bob", 1000, used: [1000])]
   left = List.filled_by(8, at => user("left{at + 1}", 0, shares))
-  samples.plan(1000, [institution("north", [project("climate", staying + left)])])
+  in_north(1000, [project("climate", staying + left)])
 }
 
 test "those who have left make their siblings' usage count for more, unless they have 0 shares"
@@ -243,7 +242,7 @@ test "a cap that costs 1 hour of 942 isn't the main cause" with scenarios {
 test "a full cap above the fork is named, but isn't the main cause" with scenarios {
   with_tool(() => {
     ice = project("ice", [user("ann", 500), user("bob", 500, shares: 3)])
-    source = json.encode(samples.plan(1000, [institution("north", [ice], cap: 200)]))
+    source = json.encode(in_north(1000, [ice], cap: 200))
     expect run_command("explain - north/ice/ann north/ice/bob", input: source)
       == output_in("explain_cap_above_fork.txt")
   })

@@ -55,6 +55,11 @@ pub fn plan(hours: Hours, institutions: List<Institution>) -> Plan {
   Plan { machines: on_cpu(hours), institutions }
 }
 
+// A plan whose only institution is north, which has these projects and this cap.
+pub fn in_north(hours: Hours, projects: List<Project>, cap: Hours? = none) -> Plan {
+  plan(hours, [institution("north", projects, cap: cap)])
+}
+
 // Ann and Bob share a project, Cy's is beside it, and Di is at another institution.
 pub fn family(
   ann: User,
