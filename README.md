@@ -1,38 +1,97 @@
 # Fair Shares of a Supercomputer
 
-A Stet library that divides next week's computing hours down a tree of institutions, projects and
-users, and explains why one got more than another. A small command drives it.
+This program is for the staff who run a shared supercomputer. It divides next week's computing hours
+among institutions, their projects and their users, and it explains why one got more than another.
+Those who have used a lot lately get less, and hours that someone doesn't want are lent to their
+nearest relatives in the tree. It's a library written in Stet, with a small command that drives it.
+
+## A first plan
+
+You describe the week in a plan. This one, examples/small.json, has 1,200 hours for two projects with
+equal shares. Ann has twice Bob's shares, and Bob used the whole machine last week.
+
+```json
+{
+  "machines": {"cpu": 1200},
+  "institutions": [
+    {"name": "north", "shares": 1, "projects": [
+      {"name": "climate", "shares": 1, "users": [
+        {"name": "ann", "shares": 2, "demand": {"cpu": 1000}},
+        {"name": "bob", "demand": {"cpu": 1000}, "usage": {"cpu": [1200]}}
+      ]},
+      {"name": "quarks", "shares": 1, "users": [
+        {"name": "cy", "demand": {"cpu": 300}}
+      ]}
+    ]}
+  ]
+}
+```
+
+Run `stet build`, which writes the command to tmp/main. Then ask for everyone's hours, which are in
+the last column:
+
+```
+$ tmp/main allocate examples/small.json
+cpu: 1,200 of 1,200 hours given out, 0 idle
+           entitled  usage  demand  cap  portion  released  borrowed  rounding  allowance
+north         1,200    600   2,300         1,200                                    1,200
+  climate       600    600   2,000           400                 500                  900
+    ann         400      0   1,000           800                                      800
+    bob         200    600   1,000           100                                      100
+  quarks        600      0     300           800       500                            300
+    cy          600      0     300           800       500                            300
+```
+
+Each project is entitled to 600 hours, but Bob's usage cuts climate's portion to 400. Quarks wants
+only 300 of its 800, so climate borrows the other 500. If Bob asks why he got so much less than Ann,
+give `explain` their two paths:
+
+```
+$ tmp/main explain examples/small.json north/climate/bob north/climate/ann
+cpu: north/climate/bob gets 700 hours less than north/climate/ann, mainly because of past usage.
+north/climate/bob gets 100 hours of the 1,000 asked for.
+north/climate/ann gets 800 hours of the 1,000 asked for.
+Their branches part at north/climate, which has 900 hours to divide.
+
+                 north/climate/bob  north/climate/ann  difference
+by shares alone                300                600        -300
+past usage                    -200               +200        -400
+allowance                      100                800        -700
+
+                  bob     ann
+parent's pool     900     900
+shares         1 of 3  2 of 3
+entitled          200     400
+usage             600       0
+weight         11.11%  88.89%
+demand          1,000   1,000
+portion           100     800
+allowance         100     800
+```
+
+The first line names the main cause. The first table is a sum that accounts for every hour of the
+difference, and the second has the figures behind it. You can compare two users, two projects or two
+institutions.
 
 ## The command
 
-`stet build` writes the command to tmp/main.
+Both commands cover every kind of machine in the plan, unless `--machine` names one. With `--json`,
+`allocate` prints the allowances for a scheduler to read. These use the two larger examples:
 
     tmp/main allocate examples/week.json
     tmp/main allocate examples/week.json --machine gpu --json
-    tmp/main explain examples/guarantee.json north/quarks north/storms
-    tmp/main explain examples/week.json north/climate north/quarks
     tmp/main explain examples/week.json north/climate/ann south/genomes/di --machine cpu
+    tmp/main explain examples/guarantee.json north/quarks north/storms
 
-The last prints this, and then the figures for each level from the fork down:
-
-    cpu: north/climate/ann gets 666 hours less than south/genomes/di, mainly because of past usage.
-    north/climate/ann gets 37,667 hours of the 90,000 asked for.
-    south/genomes/di gets 38,333 hours of the 60,000 asked for.
-    Their branches part at the top of the tree, which has 120,000 hours to divide.
-
-                     north/climate/ann  south/genomes/di  difference
-    by shares alone             30,000            13,333     +16,667
-    past usage                 -16,883            +4,444     -21,327
-    borrowed                   +24,550           +20,556      +3,994
-    allowance                   37,667            38,333        -666
-
-A plan of `-` is read from standard input. The exit code is 1 for a mistake in the plan or an unknown
-path or machine, 2 for a wrong option or a file that can't be read, and 3 if output was lost.
+A plan of `-` is read from standard input. The exit code is 1 for a mistake in the plan, in the paths
+or in the machine's name, and 2 for a wrong option or a file that can't be read. It's 3 if the output
+couldn't be written, or 141 if the program that was reading it went away.
 
 ## The plan
 
-A plan is JSON, like [examples/week.json](examples/week.json). Hours are whole numbers up to 10¹², and
-shares run from 0 to 1,000,000.
+A plan is written in JSON. Each institution, project and user in it is a *member* of the tree.
+Institutions and projects are *branches*, and members with the same parent are *siblings*. Hours are
+whole numbers up to 10¹², and shares run from 0 to 1,000,000.
 
 | Field | Of | Meaning |
 |-|-|-|
@@ -42,7 +101,7 @@ shares run from 0 to 1,000,000.
 | `name` | any member | Different from its siblings', and with no slash |
 | `shares` | any member | Its part, beside its siblings'. A user's default is 1 |
 | `machine_shares` | any member | Other shares for some machines, as in `{"gpu": 4}` |
-| `cap` | any member | The most that it may get, by machine |
+| `cap` | any member | The most that it may get, by machine, even if hours then sit idle |
 | `guarantee` | any member | The hours that it gets at least, if it can use them, by machine. The default is 0 |
 | `demand` | a user | The hours wanted next week, by machine. The default is 0 |
 | `usage` | a user | The hours used each week, by machine, starting with last week |
@@ -59,19 +118,21 @@ Each machine is divided by itself, from the top down. The tables use the words i
 2. Its **usage** is a fading weekly average of its users' hours. At 50%, last week counts for a half,
    the week before for a quarter, and so on.
 3. Its **weight** is shares × entitled ÷ (entitled + usage), or just its shares if a branch above it
-   has 0 shares.
+   has 0 shares. So using just its entitlement every week halves its weight.
 4. Its **portion** is its weight's part of its parent's **pool**, rounded down. The top pool is the
    whole machine. A branch's pool is its portion or its allowance, whichever is more, up to its cap.
 5. Hours that it doesn't want, or that a cap keeps from it, are **released**. They're **borrowed** by
    the siblings that can use them, by weight. Only what no sibling can use is released by the parent.
 6. **Rounding** gives the odd hours to the largest fractions, and a tie to the member listed first.
 7. A member's **guaranteed** hours are its guarantee or the sum of its members' guaranteed hours,
-   whichever is more, but no more than it can use. If it now has less, it's lifted: those hours are
+   whichever is more, but no more than it can use. If it now has less, it's *lifted*: those hours are
    set aside as its portion and its allowance. Steps 4 to 7 are repeated for the other siblings with
    the rest of the pool, until nobody more is lifted.
 
 So portion − released + borrowed + rounding = **allowance**. A guarantee is a floor and not an extra,
 and the nearest relatives pay for it first, even down to 0 hours.
+
+## Those who have left
 
 Give a member 0 shares to keep it listed after its award ends. It has no weight, and neither it nor
 anyone inside it is entitled to anything, but its usage and demand still count in the branches above.

@@ -5,6 +5,8 @@ import ./plans { Plan, Project }
 import ./samples { in_north, institution, project, user }
 import ./units { Hours, Shares, most_hours }
 
+const readme: Str = embed "../README.md"
+const small: Str = embed "../examples/small.json"
 const week: Str = embed "../examples/week.json"
 const examples: [(Str, [u8])] = embed "../examples/"
 const plan_files: [(Str, [u8])] = embed "../test/plans/"
@@ -28,6 +30,19 @@ fn refusal(exit_code: u8, message: Str) -> CommandResult {
 // Compares two members of a plan whose only institution is north.
 fn explain_in_north(hours: Hours, projects: List<Project>, paths: Str) -> CommandResult {
   run_command("explain - {paths}", input: json.encode(in_north(hours, projects)))
+}
+
+test "the README's first plan runs as it's shown" with scenarios {
+  expect readme.contains("```json\n{small}```")
+  with_tool(() => {
+    for command in [
+      "allocate examples/small.json",
+      "explain examples/small.json north/climate/bob north/climate/ann",
+    ] {
+      printed = run_command(command.replace("examples/", "")).stdout
+      expect readme.contains("$ tmp/main {command}\n{printed}```")
+    }
+  })
 }
 
 // Allowances.
