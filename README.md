@@ -143,29 +143,55 @@ anyone has used. To keep a member off a machine altogether, give it a cap of 0 t
 Dropping a user from the plan drops their usage, from their project and institution too. So keep
 those who have left listed until their usage has faded, with no demand and **0 shares**, in any
 `machine_shares` too. Members who have shares and want nothing still lower their siblings'
-entitlements, so those siblings' usage counts for more. If ann and bob share 1,000 hours, and bob used
+entitlements, so those siblings' usage counts for more. If Ann and Bob share 1,000 hours, and Bob used
 1,000 last week, they get 667 and 333. Beside eight users with no demand or usage, they get 857 and
 143 if those have 1 share each, and still 667 and 333 if they have 0.
 
-## The main cause
+## Reading an explanation
 
-An explanation's first line names one of shares, past usage, guarantees, how much each asked for, a
-cap, borrowing or rounding. Loans go by weight, so when the borrowed row is the largest, it looks for
-what's behind that, as in "mainly because of past usage, through the hours that each could borrow".
-Between two lifted members it's guarantees, unless a cap or demand holds the one with fewer hours back.
-It's also guarantees in place of borrowing if the one with more hours is lifted, or if a branch on its
-way down from the fork is, and nobody further down that way borrowed.
-[NOTES.md](NOTES.md) has the rule.
+An explanation starts at the *fork*, which is the lowest branch that holds both members, or the
+machine if no branch does. A member's *way* leads down from just below the fork to the member itself.
+For two users in different projects of north, the fork is north, and each way is a project and a user.
 
-The main cause comes from a simple rule, and not from dividing the hours again. So where several
-things hold a member back, it may not be the one whose removal would help most. And a lifted
-member might have borrowed some of those hours anyway, so the row "guarantees" can overstate what
-dropping a guarantee would change.
+The sum starts with what shares alone would give each member from the fork's pool. Each later row is
+the change that one more cause makes: past usage, guarantees, hours not asked for, caps, borrowing
+and rounding.
+
+The main cause is usually the row that most favors the member with more hours. But if no weight could
+have given the other member more, it's a cap or how much each asked for. And loans go by weight, so
+when the borrowed row is the largest, the first line looks for what's behind that, as in "mainly
+because of past usage, through the hours that each could borrow". [NOTES.md](NOTES.md) has the whole
+rule.
+
+## Limits
+
+**The main cause may not be what would help most.** It comes from a simple rule, and not from dividing
+the hours again without each cause. The rows can mislead in the same way. A lifted member might have
+borrowed some of its hours anyway, so the row "guarantees" can overstate what dropping a guarantee
+would change. And if a lifted user's project borrowed, their guaranteed hours can be in the borrowed row.
+
+**Past usage can be named when nearly all of it is a third member's.** Say that Ann has 2 shares, Bob 1
+and Cy 7, that each wants all of 1,000 hours, and that Cy used 20,000 last week. Ann gets 578 and Bob
+289, "mainly because of shares". If Ann used one hour last week, they get the same hours, but "mainly
+because of past usage".
+
+**A project can gain by how it lists its users.** It sheds a user's usage by dropping them from the
+plan. And a user's cap binds only that user, so it can gain by passing their demand to another.
+
+**At a fade of 100%, allowances can swing from week to week,** since only last week counts. In a
+project that borrows nearly all of its 1,000 hours, one of two equal users can get 5, 990, 15, 980 and
+so on. At 50%, the same user has 500 by the fifth week.
+
+**Time can grow with the square of the number of lifted siblings, or of machines.** An ordinary plan
+of a million users on three machines takes about 5 seconds and 2 GB, or about 9 seconds if they all
+have guarantees. But lifting can take a round for each sibling, if nearly all of them are guaranteed
+just their part rounded up. Then 2,000 siblings take 0.1 seconds, and 20,000 take 8. And just 300 users
+take 4 seconds if each has demand and usage on 1,000 machines.
 
 ## The library
 
 Add it to your project with `stet add DIR ops/fairshare`, where DIR is this folder.
-[fairshare.stet](fairshare.stet) lists all that you can call.
+[fairshare.stet](fairshare.stet) lists the functions and types that you can use.
 
 ```stet
 import ops/fairshare
@@ -188,39 +214,33 @@ institution's, a project's or a user's account, they fail with `NotAMachine { na
 member's figures from its account. `allowances_as_json` fails with `RepeatedMachine { name }` if two
 results have the same machine name, even if they're identical.
 
-Only src/main.stet reads or writes anything. A plan of a million users on three machines takes about
-6 seconds and 2 GB, or 7 to 9 seconds if they all have guarantees.
-
-Lifting usually takes a few rounds. It can take one for each sibling, if nearly all of them are
-guaranteed just their part rounded up, so that each takes the odd hour of the next. Then 2,000
-siblings take 0.1 seconds and 20,000 take 10, and the time grows with the square of their number.
+The library reads and writes nothing itself. Only the command, in src/main.stet, does.
 
 ## What's proved
 
-The proofs start from a `Plan` and end at the values that `allocate` and `explain` return. The claims
-are in src/: on those two functions and the main cause, on the types `Account` and `Side`, and in
-promises.stet. fairshare.stet only passes calls on, which test/caller.sh tries from another project.
+`stet prove` shows that each statement here holds for every plan. The proofs start from a plan that
+has been read, and end at the figures that `allocate` and `explain` return. Reading the JSON and
+printing those figures are only tested.
 
-**A valid plan gets an answer.** `allocate` refuses a plan only for a name that siblings share, a
-machine that isn't listed, or a commitment over a cap or over any machine's hours, and it always
-refuses those. Otherwise it finishes, with no overflow or other panic. It requires that there are at
-most 10¹⁴ users and as many projects, which is checked as it runs.
+### What staff rely on
 
-**The allowances,** for every plan:
-
-- Each branch's allowance is the sum of its members', and the total fits the machine.
+- Each branch's allowance is the sum of its members', in whole hours, and the total fits the machine.
 - No user gets more than their demand, and no user, project or institution more than its cap.
 - If hours are idle, each user has all they asked for, or they, their project or their institution
   is at its cap.
-- Every member gets at least its guarantee, or all that it can use if that's less. A lifted member
-  gets just its guaranteed hours.
-- If everyone would get their guaranteed hours without any guarantees, no allowance changes.
+- Every member gets at least its guarantee, or all that it can use if that's less.
 - A project's entitlement depends only on the machine's hours and the shares of institutions and
-  projects, so adding users or guarantees never changes it. Adding members with 0 shares never changes
-  anyone else's entitlement. Those additions can still change allowances, up or down.
-- A member with 0 shares has no weight, and it and everyone inside it are entitled to 0. Unless it's
-  lifted, it has hours only if each sibling with shares has all that it can use. It can have hours
-  while members of other branches go short.
+  projects, so adding users or guarantees never changes it. They can still change its allowance.
+- Any two different members at one level have an explanation. Its causes add up to each one's
+  allowance, and to the difference.
+- A valid plan gets an answer, with no overflow or other crash. `allocate` refuses a plan only for a
+  name that siblings share, a machine that isn't listed, or a commitment over a cap or over any
+  machine's hours, and it always refuses those.
+
+### Lending and guarantees
+
+- Entitlements, pools and guaranteed hours are those of the seven steps above, and so are portions,
+  given who was lifted.
 - Everyone gets as much of their portion as they can use, and a branch releases hours only if it's at
   its cap or none of its members can use more.
 - Hours go by weight, loans included. Whoever could use more has as much for their weight as any
@@ -228,39 +248,45 @@ most 10¹⁴ users and as many projects, which is checked as it runs.
   at most an hour ahead.
 - Nobody borrows without a lender: a sibling with shares that wasn't lifted, and can use no more than
   its portion. The exception is where all the siblings that weren't lifted have 0 shares.
+- A lifted member gets just its guaranteed hours. If everyone would get their guaranteed hours without
+  any guarantees, the guarantees change no allowance.
+
+### Usage and shares of 0
+
 - A user's usage is their history on that machine, faded at the plan's rate, and a branch's usage and
-  demand are the sums of its users'. Entitlements, weights, pools and guaranteed hours are those of
-  the steps above, and so are portions, given who was lifted.
+  demand are the sums of its users'.
+- An older week never counts for more than a newer one. With the same hours, fade, tree and shares,
+  using more in any week never raises the weight of a user, their project or their institution.
 - Everyone inside a member with 0 shares, at any depth, has their shares as their weight. Everyone
   else has the weight that step 3's formula gives, with two exceptions. Even if it's entitled to 0, a
   member with no usage has its shares as its weight. And usage never takes a weight below a billionth
   of a share.
-- An older week never counts for more than a newer one. With the same hours, fade, tree and shares,
-  using more in any week never raises the weight of a user, their project or their institution.
+- A member with 0 shares has no weight, and it and everyone inside it are entitled to 0. Unless it's
+  lifted, it has hours only if each sibling with shares has all that it can use. It can have hours
+  while members of other branches go short.
+- Adding members with 0 shares never changes anyone else's entitlement, though it can change their
+  allowances.
 
-**The table, the JSON and an explanation** always refuse an institution's, a project's or a user's
-result, and the JSON also refuses two results with the same machine name. The table and the JSON
-refuse nothing else. Which failure they give, and the name in it, are only tested.
+### Explanations
 
-**An explanation,** for every pair of paths on a machine:
-
-- There always is one for two different members at one level, and any other pair is refused.
-- It compares the members asked for, with the hours and figures that `allocate` gave them. It starts
-  at the fork, where their branches part. A member's way is the path from there down to it.
-- The causes add up to each allowance and to the difference. Their hours and the main cause follow
-  the rules in NOTES.md.
+- An explanation compares the members asked for, with the hours and figures that `allocate` gave them,
+  and it starts at their fork. An unknown path, two levels or the same member twice is refused.
+- The rows' hours and the main cause follow the rules in NOTES.md.
 - Past usage has no hours in the sum if nobody below the fork has any usage, or if the fork or a
-  branch above it has 0 shares. It's a loss for a member only if its own branch below the fork has
-  some, which may all be other users'.
+  branch above it has 0 shares. It's a loss for a member only if the first member on its way has some,
+  which in a branch may all be other users'.
 - Guarantees have hours in the sum only if someone on the way, or a sibling of theirs, was lifted.
   Caps have hours only if one on the way or inside the member is full, and borrowing only if someone
   on the way borrowed. Rounding has no more than the odd hours given on the way.
-- `full_cap` is the lowest full cap on the member or any branch above it, if there is one. Whether
-  the report names that cap or those inside the member is only tested.
+- An explanation finds the lowest full cap on the member or any branch above it, if there is one.
+  Whether its text names that cap or those inside the member is only tested.
 
-**The main cause,** where the lesser is the member with fewer hours:
+### The main cause
 
-- It's demand only if the lesser asked for less than the other got.
+Here the *lesser* is the member with fewer hours, and the *greater* is the other. It isn't proved that
+the cause which is named is the one that made the difference, as Limits explains.
+
+- The main cause is demand only if the lesser asked for less than the greater got.
 - It's a cap only if one on the lesser's way or inside it is full, and the hours that the lesser asked
   for and didn't get are at least half of the difference.
 - It's always demand or a cap if the lesser has all that a cap allows, if the rows for shares, past
@@ -269,33 +295,38 @@ refuse nothing else. Which failure they give, and the name in it, are only teste
   lesser's way has a member with 0 shares, or if the fork or a branch above it has 0 shares.
 - It's guarantees only if someone on either way, or a sibling of theirs, was lifted. Between two
   lifted members, it's always guarantees, demand or a cap.
-- It's never borrowing between siblings, or if the one with more hours is lifted. Nor is it if a
-  branch on that member's way is lifted, and nobody further down that way borrowed.
-- It's rounding only if the other member, or a branch on its way, got an odd hour.
+- It's never borrowing between siblings, or if the greater is lifted. Nor is it if a branch on the
+  greater's way is lifted, and nobody further down that way borrowed.
+- It's rounding only if someone on the greater's way got an odd hour.
 
-It isn't proved that the cause which is named is the one that made the difference. A lifted user's
-guaranteed hours can be in the sum's borrowed row, if their project borrowed. And past usage can be
-named where nearly all of it is a third member's. [REVIEWS.md](REVIEWS.md) has examples.
+### For callers of the library
 
-The proofs take for granted that memory doesn't run out, that the stack holds the tree's four levels,
-and that Stet's standard library does what it claims.
+The table, the JSON and an explanation always refuse an institution's, a project's or a user's
+result, and the JSON also refuses two results with the same machine name. The table and the JSON
+refuse nothing else. Which failure they give, and the name in it, are only tested.
+
+### What the proofs assume
+
+They take for granted that memory doesn't run out, that the stack holds the tree's four levels, and
+that Stet's standard library does what it claims. They also need a plan to have at most 10¹⁴ users and
+as many projects, which is checked on every call.
 
 ## What's only tested
 
-- Just who is lifted, who gets an odd hour, and which hours are marked as odd ones. The division at
-  each branch of generated plans is compared with a slow model. Those plans have three machines, any
-  fade, and hours and shares from 0 to their limits. Every allowance in two plans of 20,000 users, with
-  and without guarantees and shares of 0, is also compared with a separate model (test/national.py).
-- Which set-asides an explanation lists, with their hours and their order.
-- That without guarantees, a project gains no hours by spreading an uncapped user's demand and usage
-  over more users. A user's cap binds only that user, so a project can gain by passing their demand
-  to another.
-- That in a plan without guarantees, two users in a project who have shares, and differ only in past
-  usage, are told so, or that it's an odd hour. The same goes for two who differ only in shares, and
-  have no usage.
-- That the main cause isn't past usage where both ways down have a member with 0 shares.
-- Reading JSON into a `Plan`, which refuses bad names and numbers, and which message a refusal gives,
-  with its line once at most.
-- All that's printed, and the exit codes. For generated plans, the tables of allowances, the JSON and
-  an explanation's sentences and sum are read back and compared with the accounts. The figures for
-  each level are only checked on fifteen examples.
+- Tests check just who is lifted, who gets an odd hour, and which hours are marked as odd ones. The
+  division at each branch of generated plans is compared with a slow model. Those plans have three
+  machines, any fade, and hours and shares from 0 to their limits. Every allowance in two plans of
+  20,000 users, with and without guarantees and shares of 0, is also compared with a separate model in
+  test/national.py.
+- Tests check which lifted members an explanation lists, with their hours and their order.
+- In generated plans without guarantees, a project gains no hours by spreading an uncapped user's
+  demand and usage over more users.
+- In generated plans without guarantees, two users in a project who have shares, and differ only in
+  past usage, are told so, or that it's an odd hour. The same goes for two who differ only in shares,
+  and have no usage.
+- In generated plans, the main cause isn't past usage where both ways have a member with 0 shares.
+- Tests check that reading a plan refuses bad names and numbers, and which message a refusal gives.
+- Tests check what's printed, and the exit codes. For generated plans, the tables of allowances, the
+  JSON and an explanation's sentences and sum are read back and compared with the library's figures.
+  An explanation's second table is checked only on the example above and those in test/expected/.
+- test/caller.sh checks that another project gets the same answers from the library as the command gives.
